@@ -1,0 +1,21 @@
+# Notes
+
+## Open questions
+1. **What does a delay achieve, when nothing disclosed is ever forgotten?** We read it as: a recent
+   sighting needs a larger minimum, since the cat may still be there. A record that meets the usual
+   minimum but not that one waits until it's no longer recent.
+2. **The rule is about a sighting, but the aim is to hide a den.** A den gives many sightings, on
+   different dates. So all of an organization's grants count against each other, even when their
+   periods don't overlap. That withholds more than the rule alone would.
+3. **May the habitat map or the minimum change?** A new map could make old disclosures too narrow,
+   and would change their blurs. So both are fixed once the first grant is made.
+
+## Rules that must always hold
+1. All that an organization is told about a sighting leaves at least the minimum number of habitat
+   cells possible, even if it knows the map and the method, and notices what a grant leaves out.
+2. A grant that has expired or been revoked still counts as known.
+3. Asking the same question again never yields a different blur.
+4. A disclosed area really contains the sighting, and is never finer than the grant's grid.
+5. An organization sees only what its own live grants cover, and never an exact place or a reason.
+6. No area is disclosed before it's on record, and that record is never changed or lost.
+7. The steward is told why for each record that's coarsened, delayed or withheld.
