@@ -1,0 +1,48 @@
+// The stored data, and the rules that every change to it follows.
+import error
+import server/saved_state { Tx }
+import server/store
+
+const name_letters = ascii_set_where(c => c is 'a'..='z' | '0'..='9' | '-')
+
+pub type OrganizationName = Text
+  where 1 <= it.size <= 64 and it.bytes.all(c => name_letters.has(c)),
+    "must be 1 to 64 lower-case letters, digits or hyphens"
+
+pub data Organization { token_hash: Text }
+
+pub type State {
+  // By name.
+  pub organizations: store.Table<Text, Organization, store.InMemory, OrganizationIndexes> =
+    store.Table(),
+}
+
+pub State is store.Tables
+
+pub const database = saved_state.Database<State>.new()
+
+pub data OrganizationIndexes { token_hash: store.Index<Text> }
+
+OrganizationIndexes is store.Indexes<Text, Organization> {
+  fn add_keys(edit self, _name: Text, organization: Organization) {
+    @token_hash.add_unique(organization.token_hash)
+  }
+}
+
+pub State is saved_state.Stored {
+  // A token may be replaced while a request that used it is still running.
+  fn check_caller(self, user: saved_state.AppUser, _now: Moment) {
+    hash = user.key_hash else return
+    if @organizations.find(it => it.token_hash, hash) is none {
+      fail error.new(401, code: "token_replaced")
+    }
+  }
+
+  fn rules(before: State, after: State, edit tx: Tx) {
+    State { organizations } = after
+
+    // Otherwise it could be added again, with no record of what it knows.
+    none_removed = organizations.all_changes(before.organizations, (_, _, new) => new is not none)
+    tx.guard_rule("an organization is never removed", none_removed)
+  }
+}
