@@ -1,0 +1,155 @@
+// Cuts a region along a grid's lines into blocks, each of which has enough possible cells.
+//
+// The cuts never depend on where a sighting is. Growing a square around the sighting until it's
+// large enough would be simpler, but would give the place away: a recipient who knows the method
+// can tell that a grown area came from the sparse square in it.
+import ./geometry { max_side, Area, Cell, Position, Zone }
+import ./habitat { one_counted, Habitat }
+
+// The side of a grid's squares, in cells. Every grid starts at the map's south-west corner.
+pub type GridSize = Int where 1 <= it <= max_side
+
+pub type Minimum = Int where 1 <= it <= max_side * max_side
+
+// A cell is possible if it's both habitat and in the zone.
+pub data Cutter { habitat: read Habitat, zone: Zone, grid: GridSize, minimum: Minimum }
+
+type Axis = west_east | south_north
+
+data Halves { low: Area, high: Area }
+
+// Returns the block of the region that has this cell.
+pub fn Cutter.block(self, region: Area, cell: Cell) -> Area {
+  proved require @habitat.has(cell), @zone.has(cell), region.has(cell)
+  proved require @cells_in(region) >= @minimum
+
+  claim result.has(cell) and @cells_in(result) >= @minimum
+  claim follows_grid(result, region, @grid)
+  claim result == @block_of(region, cell)
+
+  var block = region
+  while @cut(block) is some(halves) {
+    invariant block.has(cell) and @cells_in(block) >= @minimum
+    invariant follows_grid(block, region, @grid)
+    invariant @block_of(block, cell) == @block_of(region, cell)
+
+    block = halves.side_with(cell)
+    proof one_counted(@habitat, cell, other => @zone.has(other) and block.has(other))
+  }
+
+  block
+}
+
+// The block is made of whole squares of the grid, except where the region's border crosses them.
+pub spec fn follows_grid(block: Area, region: Area, grid: GridSize) -> Bool {
+  (block.west == region.west or block.west > region.west and block.west % grid == 0)
+    and (block.south == region.south or block.south > region.south and block.south % grid == 0)
+    and (block.east == region.east or block.east < region.east and block.east % grid == 0)
+    and (block.north == region.north or block.north < region.north and block.north % grid == 0)
+}
+
+pub spec fn Cutter.cells_in(self, area: Area) -> Int {
+  @habitat.cells_where(cell => @zone.has(cell) and area.has(cell))
+}
+
+fn Cutter.count(self, area: Area) -> Int { @habitat.count_within(@zone, area) }
+
+// Chooses the next cut, or returns none if no cut is safe. Empty margins go first, and then the
+// longer side is halved, which keeps the blocks compact.
+//
+// Careful: the blocks of grants that are already made depend on this choice, so it mustn't change.
+fn Cutter.cut(self, area: Area) -> Halves? {
+  claim if result is some(halves) { @is_safe(area, halves) }
+
+  total = @count(area)
+  is_wide = area.east - area.west >= area.north - area.south
+  axes: [Axis; 2] = if is_wide { [:west_east, :south_north] } else { [:south_north, :west_east] }
+  for axis in axes {
+    first = @square_of(area, axis, 1)
+    if @cut_before(area, axis, first) is some(halves) { return halves }
+    last = @square_of(area, axis, total)
+    if @cut_before(area, axis, last + 1) is some(halves) { return halves }
+  }
+
+  // If any line along an axis is safe, then so is one of the two beside the middle cell.
+  for axis in axes {
+    middle = @square_of(area, axis, total.ceil_div(2))
+    if @cut_before(area, axis, middle + 1) is some(halves) { return halves }
+    if @cut_before(area, axis, middle) is some(halves) { return halves }
+  }
+
+  none
+}
+
+// Returns the grid's column or row that has the area's nth possible cell, going along the axis.
+fn Cutter.square_of(self, area: Area, axis: Axis, nth: Int) -> Int {
+  (start, end) = span(area, axis)
+  var low = start, high = end
+  while high - low > 1 {
+    middle = (low + high) / 2
+    if @count(split(area, axis, middle).low) >= nth { high = middle } else { low = middle }
+  }
+
+  low / @grid
+}
+
+// Cuts along the line where that column or row of the grid starts, if that's safe.
+fn Cutter.cut_before(self, area: Area, axis: Axis, square: Int) -> Halves? {
+  claim if result is some(halves) { @is_safe(area, halves) }
+
+  (start, end) = span(area, axis)
+  line = square * @grid
+  if not (start < line < end) { return none }
+  halves = split(area, axis, line)
+  if 0 < @count(halves.low) < @minimum or 0 < @count(halves.high) < @minimum { return none }
+  halves
+}
+
+fn span(area: Area, axis: Axis) -> (Position, Position) {
+  match axis {
+    :west_east => (area.west, area.east)
+    :south_north => (area.south, area.north)
+  }
+}
+
+fn split(area: Area, axis: Axis, line: Position) -> Halves {
+  match axis {
+    :west_east => Halves { low: Area { ..area, east: line }, high: Area { ..area, west: line } }
+    :south_north => Halves { low: Area { ..area, north: line }, high: Area { ..area, south: line } }
+  }
+}
+
+fn Halves.side_with(self, cell: Cell) -> Area {
+  if @low.has(cell) { @low } else { @high }
+}
+
+// The halves meet on a line of the grid, and each has either enough possible cells or none.
+spec fn Cutter.is_safe(self, area: Area, halves: Halves) -> Bool {
+  (x, y) = (halves.low.east, halves.low.north)
+  is_on_grid = area.west < x < area.east and x % @grid == 0 and halves == split(area, :west_east, x)
+    or area.south < y < area.north and y % @grid == 0 and halves == split(area, :south_north, y)
+
+  is_on_grid
+    and not (0 < @cells_in(halves.low) < @minimum)
+    and not (0 < @cells_in(halves.high) < @minimum)
+}
+
+pub spec fn Cutter.block_of(self, area: Area, cell: Cell) -> Area {
+  decreases 2 * max_side + area.east - area.west + area.north - area.south
+  claim every other: Cell {
+    if result.has(other) { area.has(other) }
+  }
+
+  if @cut(area) is some(halves) { @block_of(halves.side_with(cell), cell) } else { area }
+}
+
+// Every cell of a block leads to that same block, so a block doesn't tell its cells apart.
+pub proof fn block_is_shared(cutter: Cutter, area: Area, cell: Cell, other: Cell) {
+  decreases 2 * max_side + area.east - area.west + area.north - area.south
+  require cutter.block_of(area, cell).has(other)
+  claim cutter.block_of(area, other) == cutter.block_of(area, cell)
+
+  if cutter.cut(area) is some(halves) {
+    block_is_shared(cutter, halves.side_with(cell), cell, other)
+  }
+}
