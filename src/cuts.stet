@@ -20,24 +20,30 @@ data Halves { low: Area, high: Area }
 
 // Returns the block of the region that has this cell.
 pub fn Cutter.block(self, region: Area, cell: Cell) -> Area {
-  proved require @habitat.has(cell), @zone.has(cell), region.has(cell)
-  proved require @cells_in(region) >= @minimum
-
-  claim result.has(cell) and @cells_in(result) >= @minimum
+  claim if region.has(cell) { result.has(cell) }
+  claim if @hides(region, cell) { @hides(result, cell) }
   claim follows_grid(result, region, @grid)
   claim result == @block_of(region, cell)
 
   var block = region
   while @cut(block) is some(halves) {
-    invariant block.has(cell) and @cells_in(block) >= @minimum
+    invariant if region.has(cell) { block.has(cell) }
+    invariant if @hides(region, cell) { @hides(block, cell) }
     invariant follows_grid(block, region, @grid)
     invariant @block_of(block, cell) == @block_of(region, cell)
 
     block = halves.side_with(cell)
-    proof one_counted(@habitat, cell, other => @zone.has(other) and block.has(other))
+    prove if @hides(region, cell) { @cells_in(block) > 0 } by {
+      one_counted(@habitat, cell, other => @zone.has(other) and block.has(other))
+    }
   }
 
   block
+}
+
+// The cell is one of enough possible cells in the area.
+pub spec fn Cutter.hides(self, area: Area, cell: Cell) -> Bool {
+  @habitat.has(cell) and @zone.has(cell) and area.has(cell) and @cells_in(area) >= @minimum
 }
 
 // The block is made of whole squares of the grid, except where the region's border crosses them.

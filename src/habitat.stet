@@ -10,6 +10,7 @@ pub type Habitat {
   // takes four lookups.
   corners: List<List<Int>>,
 }
+  claim @rows.size == @height and every row in @rows { row.size == @width }
   claim @corners.size == @height + 1
   claim every y, line in @corners { is_counted(line, @rows, @width, y) }
 
@@ -87,6 +88,14 @@ pub fn Habitat.count_within(self, zone: Zone, area: Area) -> Int {
   total
 }
 
+pub fn Habitat.count_in(self, zone: Zone) -> Int {
+  claim result == @cells_where(cell => zone.has(cell))
+
+  extent = @extent()
+  proof same_count(self, cell => zone.has(cell), cell => zone.has(cell) and extent.has(cell))
+  @count_within(zone, extent)
+}
+
 spec fn is_in_first(zone: Zone, pieces: Int, cell: Cell) -> Bool {
   0 <= pieces <= zone.pieces.size and layers(zone.pieces[..pieces], cell) > 0
 }
@@ -109,7 +118,7 @@ pub proof fn parts_add_up(
   first: fn(Cell) -> Bool,
   second: fn(Cell) -> Bool,
 ) {
-  require every cell: Cell { Int(whole(cell)) == Int(first(cell)) + Int(second(cell)) }
+  require every cell: Cell { if habitat.extent().has(cell) { Int(whole(cell)) == Int(first(cell)) + Int(second(cell)) } }
   claim habitat.cells_where(whole) == habitat.cells_where(first) + habitat.cells_where(second)
 
   tally.parts_add_up(
@@ -138,4 +147,12 @@ pub proof fn one_counted(habitat: Habitat, wanted: Cell, is_wanted: fn(Cell) -> 
     wanted,
     cell => is_marked(habitat.rows, cell) and is_wanted(cell),
   )
+}
+
+pub proof fn same_count(habitat: Habitat, first: fn(Cell) -> Bool, second: fn(Cell) -> Bool) {
+  require every cell: Cell { if habitat.extent().has(cell) { first(cell) == second(cell) } }
+  claim habitat.cells_where(first) == habitat.cells_where(second)
+
+  parts_add_up(habitat, first, second, _ => false)
+  none_counted(habitat, _ => false)
 }

@@ -25,7 +25,7 @@ pub proof fn parts_add_up(
   first: fn(Cell) -> Bool,
   second: fn(Cell) -> Bool,
 ) {
-  require every cell: Cell { Int(whole(cell)) == Int(first(cell)) + Int(second(cell)) }
+  require every cell: Cell { if cell.x < east and cell.y < north { Int(whole(cell)) == Int(first(cell)) + Int(second(cell)) } }
   claim cells(east, north, whole) == cells(east, north, first) + cells(east, north, second)
 
   if north == 0 { return }

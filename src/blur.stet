@@ -1,0 +1,99 @@
+// Decides what each of an organization's grants shows of the sightings in one cell, given all that
+// its earlier grants have told it. A grant tells by silence too: a sighting that it leaves out may
+// be known to lie beyond its border.
+//
+// Nothing here depends on a sighting's date, or on other sightings. So many sightings at one den
+// tell no more than one does.
+part blur_laws
+
+import ./cuts { Cutter, GridSize, Minimum }
+import ./geometry { Area, Cell, Zone }
+import ./habitat { one_counted, same_count, Habitat }
+
+// The terms of a grant that say where, and how finely, it looks.
+pub data Lens { region: Area, grid: GridSize }
+
+pub type Answer = shown(Area) | outside | withheld(Danger)
+
+// Each case has the number of cells that would be left.
+pub type Danger =
+  | few_inside(Int)   // Too few of the possible cells are in the region.
+  | few_outside(Int)  // Too few are beyond it, so a sighting there would be exposed by its absence.
+
+// What an organization can work out about where a sighting is.
+pub data Knowledge {
+  possible: Zone,      // Each habitat cell in here would have had the same answers.
+  is_disclosed: Bool,  // whether any answer has shown an area
+}
+
+data Step { answer: Answer, known: Knowledge }
+
+pub data Blurrer { habitat: read Habitat, minimum: Minimum }
+
+// What a lens shows of a cell. `granted` has the lenses of all the organization's grants, from the
+// oldest. Only those before the lens's first use count, so a renewed grant repeats its answers.
+pub fn Blurrer.answer(self, granted: [Lens], lens: Lens, cell: Cell) -> Answer {
+  claim if result is :shown(area) {
+    area.has(cell) and cuts.follows_grid(area, lens.region, lens.grid)
+  }
+
+  @look(@knowledge(earlier(granted, lens), cell), lens, cell).answer
+}
+
+fn earlier(granted: [Lens], lens: Lens) -> [Lens] {
+  granted[..granted.find(lens) else granted.size]
+}
+
+// What's known after looking through each of these lenses in turn.
+pub fn Blurrer.knowledge(self, lenses: [Lens], cell: Cell) -> Knowledge {
+  claim @replayed(lenses, cell) == some(result)
+
+  var known = @ignorance()
+  for done, lens in lenses {
+    invariant @replayed(lenses[..done], cell) == some(known)
+
+    known = @look(known, lens, cell).known
+  }
+
+  known
+}
+
+fn Blurrer.ignorance(self) -> Knowledge {
+  Knowledge { possible: Zone(@habitat.extent()), is_disclosed: false }
+}
+
+// One more lens's answer, and what's known after it.
+fn Blurrer.look(self, take known: Knowledge, lens: Lens, cell: Cell) -> Step {
+  // This is the same for every possible cell, so withholding tells nothing.
+  if @danger(known, lens.region) is some(danger) {
+    return Step { answer: :withheld(danger), known }
+  }
+
+  if not lens.region.has(cell) {
+    return Step {
+      answer: :outside,
+      known: Knowledge { ..known, possible: known.possible.without(lens.region) },
+    }
+  }
+
+  block = @cutter(known, lens).block(lens.region, cell)
+  Step {
+    answer: :shown(block),
+    known: Knowledge { possible: known.possible.within(block), is_disclosed: true },
+  }
+}
+
+// Says why the region's border can't be allowed to divide the possible cells, if it can't.
+fn Blurrer.danger(self, known: Knowledge, region: Area) -> Danger? {
+  inside = @habitat.count_within(known.possible, region)
+  outside = @habitat.count_in(known.possible.without(region))
+  if inside < @minimum { return :few_inside(inside) }
+
+  // Nobody misses a sighting that they've never been shown.
+  if known.is_disclosed and 0 < outside < @minimum { return :few_outside(outside) }
+  none
+}
+
+fn Blurrer.cutter(self, known: Knowledge, lens: Lens) -> Cutter {
+  Cutter { habitat: @habitat, zone: known.possible, grid: lens.grid, minimum: @minimum }
+}

@@ -1,0 +1,70 @@
+import random
+import ./sketches { area, drawn }
+
+fn plain() -> Habitat { drawn(["########", "########", "########", "########"]) }
+
+// What the last of the lenses shows of a cell on the plain's southern edge.
+fn last_answer(minimum: Minimum, lenses: [Lens], x: Int) -> Answer {
+  habitat = plain()
+  Blurrer { habitat, minimum }.answer(lenses, lenses[lenses.size - 1], Cell { x, y: 0 })
+}
+
+fn columns(west: Int, east: Int, grid: GridSize) -> Lens {
+  Lens { region: area(west, 0, east, 4), grid }
+}
+
+test "a square that the border cuts too small joins its neighbor" {
+  expect last_answer(5, [columns(3, 8, 4)], each(3, 7)) == :shown(area(3, 0, 8, 4))
+}
+
+test "a region with too little habitat shows nothing, and tells nothing" {
+  expect last_answer(5, [columns(3, 4, 1)], 3) == :withheld(:few_inside(4))
+  expect last_answer(5, [columns(3, 4, 1), columns(0, 8, 4)], 3) == :shown(area(0, 0, 4, 4))
+}
+
+test "exactly the minimum is enough" {
+  expect last_answer(4, [columns(3, 4, 1)], 3) == :shown(area(3, 0, 4, 4))
+}
+
+test "a second grid is coarsened where it would cross the first too closely" {
+  expect last_answer(5, [columns(0, 8, 3)], 3) == :shown(area(3, 0, 6, 4))
+  expect last_answer(5, [columns(0, 8, 4), columns(0, 8, 3)], 3) == :shown(area(0, 0, 6, 4))
+}
+
+test "a region that's one column wider doesn't show what the first one left out" {
+  expect last_answer(5, [columns(0, 4, 8), columns(0, 5, 8)], 4) == :withheld(:few_inside(4))
+}
+
+test "a region that's one column narrower doesn't show which sightings drop out" {
+  expect last_answer(5, [columns(0, 5, 8), columns(0, 4, 8)], each(0..5))
+    == :withheld(:few_outside(4))
+}
+
+test "a renewed grant repeats its answer, whatever came between" {
+  expect last_answer(4, [columns(0, 8, 4), columns(0, 8, 2), columns(0, 8, 4)], 0)
+    == :shown(area(0, 0, 4, 4))
+}
+
+// The attacker knows the map, the grants and this code. They work out what they would have been
+// shown of each cell, and keep the cells that match what they were shown.
+test "an attacker who tries every cell is left with the minimum" (seed: u64) {
+  var rng = random.new(seed)
+  habitat = sketches.random_habitat(edit rng)
+  blurrer = Blurrer { habitat, minimum: 1 + rng.below(8) }
+  lenses = List.filled_by(1 + rng.below(5), _ => Lens {
+    region: sketches.random_area(edit rng),
+    grid: 1 + rng.below(6),
+  })
+
+  var suspects = Map<Text, Int>()
+  for cell in sketches.habitat_cells(habitat) {
+    var seen = ""
+    for at, lens in lenses {
+      if blurrer.answer(lenses, lens, cell) is :shown(block) { seen.add("{at}: {block} ") }
+    }
+
+    if not seen.is_empty() { suspects.increment(seen) }
+  }
+
+  expect suspects.all((_, count) => count >= blurrer.minimum)
+}
