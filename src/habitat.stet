@@ -118,7 +118,10 @@ pub proof fn parts_add_up(
   first: fn(Cell) -> Bool,
   second: fn(Cell) -> Bool,
 ) {
-  require every cell: Cell { if habitat.extent().has(cell) { Int(whole(cell)) == Int(first(cell)) + Int(second(cell)) } }
+  require every cell: Cell {
+    if habitat.extent().has(cell) { Int(whole(cell)) == Int(first(cell)) + Int(second(cell)) }
+  }
+
   claim habitat.cells_where(whole) == habitat.cells_where(first) + habitat.cells_where(second)
 
   tally.parts_add_up(
@@ -150,7 +153,10 @@ pub proof fn one_counted(habitat: Habitat, wanted: Cell, is_wanted: fn(Cell) -> 
 }
 
 pub proof fn same_count(habitat: Habitat, first: fn(Cell) -> Bool, second: fn(Cell) -> Bool) {
-  require every cell: Cell { if habitat.extent().has(cell) { first(cell) == second(cell) } }
+  require every cell: Cell {
+    if habitat.extent().has(cell) { first(cell) == second(cell) }
+  }
+
   claim habitat.cells_where(first) == habitat.cells_where(second)
 
   parts_add_up(habitat, first, second, _ => false)

@@ -6,14 +6,27 @@ import settings
 import system
 import server/config
 import server/http
+import server/rules
 import server/saved_state
 import ./access
 import ./organizations
 import ./state { database }
+import ./survey { Survey, Terrain }
 
 fn add_routes(edit router: http.Router<Text>) {
   organizations.add_routes(edit router)
   router.health("/healthz", () => true)
+}
+
+// Returns the survey to work with. It's saved with the data, which means nothing without it.
+fn adopt_survey(offered: Survey?) -> Survey {
+  saved = database.state().survey()
+  wanted = offered else saved else fail settings.invalid("SURVEY", "is needed at the first start")
+  if saved != some(wanted) {
+    database.change(rules.no_caller(), (state, _) => state.set_survey(wanted))
+  }
+
+  wanted
 }
 
 fn main() {
@@ -21,21 +34,24 @@ fn main() {
   host = settings.host("HOST") else "127.0.0.1"
   port = settings.port("PORT") else 8080
   people = access.People.from_settings()
+  offered_survey = survey.from_settings()
   http_config = http.Config { max_body: 65_536, staff_role: access.steward_role }
 
   // Check the settings first, since opening the data may upgrade it, and that can't be undone.
   http_config.validate(host)
   with saved_state.Store = database.open() {
-    cores.each(config.core_count(port), _ => {
-      http.serve(
-        host,
-        port,
-        http_config,
-        request => access.sign_in(people, request),
-        http.coded_errors,
-        add_routes,
-        store: database.upkeep(),
-      )
-    })
+    with settings.Given = settings.give(Terrain(adopt_survey(offered_survey))) {
+      cores.each(config.core_count(port), _ => {
+        http.serve(
+          host,
+          port,
+          http_config,
+          request => access.sign_in(people, request),
+          http.coded_errors,
+          add_routes,
+          store: database.upkeep(),
+        )
+      })
+    }
   }
 }

@@ -2,7 +2,10 @@
 import json
 import server/scenarios { TestClient, as_user }
 
-pub const variables: [Str] = ["STEWARD_TOKENS=aigul:a-token-for-the-steward"]
+pub const variables: [Str] = ["STEWARD_TOKENS=aigul:a-token-for-the-steward", "SURVEY=survey.json"]
+
+// Its cells are 0.01 degrees, from 78 east and 41 north, and at least 5 have to stay possible.
+pub const survey_file: [u8] = embed "../examples/survey.json"
 
 pub fn bearing(name: Str, token: Str) -> TestClient {
   as_user(name).with_header("authorization", "Bearer {token}")

@@ -2,6 +2,7 @@
 import error
 import server/saved_state { Tx }
 import server/store
+import ./survey { Survey }
 
 const name_letters = ascii_set_where(c => c is 'a'..='z' | '0'..='9' | '-')
 
@@ -12,6 +13,8 @@ pub type OrganizationName = Text
 pub data Organization { token_hash: Text }
 
 pub type State {
+  // This has one row. It isn't a plain field, since every change would copy that.
+  surveys: store.Table<Int, Survey> = store.Table(),
   // By name.
   pub organizations: store.Table<Text, Organization, store.InMemory, OrganizationIndexes> =
     store.Table(),
@@ -20,6 +23,10 @@ pub type State {
 pub State is store.Tables
 
 pub const database = saved_state.Database<State>.new()
+
+pub fn State.survey(self) -> Survey? { @surveys.get(0) }
+
+pub fn State.set_survey(edit self, take survey: Survey) { @surveys.put(0, survey) }
 
 pub data OrganizationIndexes { token_hash: store.Index<Text> }
 
@@ -39,7 +46,7 @@ pub State is saved_state.Stored {
   }
 
   fn rules(before: State, after: State, edit tx: Tx) {
-    State { organizations } = after
+    State { surveys: _, organizations } = after
 
     // Otherwise it could be added again, with no record of what it knows.
     none_removed = organizations.all_changes(before.organizations, (_, _, new) => new is not none)

@@ -25,38 +25,56 @@ pub proof fn parts_add_up(
   first: fn(Cell) -> Bool,
   second: fn(Cell) -> Bool,
 ) {
-  require every cell: Cell { if cell.x < east and cell.y < north { Int(whole(cell)) == Int(first(cell)) + Int(second(cell)) } }
+  require every cell: Cell {
+    if cell.x < east and cell.y < north { Int(whole(cell)) == Int(first(cell)) + Int(second(cell)) }
+  }
+
   claim cells(east, north, whole) == cells(east, north, first) + cells(east, north, second)
 
   if north == 0 { return }
   parts_add_up(east, north - 1, whole, first, second)
   y = north - 1
-  prove every x in 0..=east { in_row(x, y, whole) == in_row(x, y, first) + in_row(x, y, second) }
+  prove every x in 0..=east {
+    in_row(x, y, whole) == in_row(x, y, first) + in_row(x, y, second)
+  }
 }
 
 // `inside` is the part of `all` that's in the area.
-pub proof fn area_from_corners(width: Position, height: Position, area: Area, all: fn(Cell) -> Bool, inside: fn(Cell) -> Bool) {
+pub proof fn area_from_corners(
+  width: Position,
+  height: Position,
+  area: Area,
+  all: fn(Cell) -> Bool,
+  inside: fn(Cell) -> Bool,
+) {
   require not area.is_empty()
   require every cell: Cell { inside(cell) == (all(cell) and area.has(cell)) }
-  claim cells(width, height, inside) ==
-    cells(min(width, area.east), min(height, area.north), all)
-    - cells(min(width, area.west), min(height, area.north), all)
-    - cells(min(width, area.east), min(height, area.south), all)
-    + cells(min(width, area.west), min(height, area.south), all)
+  claim cells(width, height, inside)
+    == cells(min(width, area.east), min(height, area.north), all)
+      - cells(min(width, area.west), min(height, area.north), all)
+      - cells(min(width, area.east), min(height, area.south), all)
+      + cells(min(width, area.west), min(height, area.south), all)
 
   if height == 0 { return }
   area_from_corners(width, height - 1, area, all, inside)
   row_from_ends(width, height - 1, area, all, inside)
 }
 
-proof fn row_from_ends(width: Position, y: Position, area: Area, all: fn(Cell) -> Bool, inside: fn(Cell) -> Bool) {
+proof fn row_from_ends(
+  width: Position,
+  y: Position,
+  area: Area,
+  all: fn(Cell) -> Bool,
+  inside: fn(Cell) -> Bool,
+) {
   require not area.is_empty()
   require every cell: Cell { inside(cell) == (all(cell) and area.has(cell)) }
-  claim in_row(width, y, inside) == if area.south <= y < area.north {
-    in_row(min(width, area.east), y, all) - in_row(min(width, area.west), y, all)
-  } else {
-    0
-  }
+  claim in_row(width, y, inside)
+    == if area.south <= y < area.north {
+      in_row(min(width, area.east), y, all) - in_row(min(width, area.west), y, all)
+    } else {
+      0
+    }
 
   if width > 0 { row_from_ends(width - 1, y, area, all, inside) }
 }

@@ -1,0 +1,16 @@
+{
+  "west": 78,
+  "south": 41,
+  "cell_degrees": 0.01,
+  "minimum_cells": 5,
+  "rows": [
+    "########....#...",
+    "########..##....",
+    "########.###....",
+    "########..##...#",
+    "########........",
+    "########........",
+    "########........",
+    "########........"
+  ]
+}
