@@ -1,12 +1,15 @@
-// Who is calling. Stewards have tokens in the server's settings, and they issue a token to each
-// organization that receives sightings.
+// Who is calling. Stewards and researchers have tokens in the server's settings, and a steward
+// issues a token to each organization that receives sightings.
 import codec
+import settings
 import server/auth
 import server/config
 import server/http
+import server/verbs
 import ./state { database }
 
 const recipient_role = 0
+const researcher_role = 1
 pub const steward_role = 2
 
 // This keeps an organization from sharing an id with a person of the same name.
@@ -14,15 +17,28 @@ const recipient_prefix = "organization:"
 
 pub type Steward = http.Staff<Text>
 
-pub type People { stewards: config.Tokens }
+// A steward counts as one too.
+pub type Researcher = verbs.HasRole<Text, researcher_role>
+
+pub type People { stewards: config.Tokens, researchers: config.Tokens }
 
 pub fn People.from_settings() -> People {
-  People { stewards: config.tokens_from_env("STEWARD_TOKENS") }
+  researchers = if settings.has("RESEARCHER_TOKENS") {
+    config.tokens_from_env("RESEARCHER_TOKENS")
+  } else {
+    config.empty_tokens()
+  }
+
+  People { stewards: config.tokens_from_env("STEWARD_TOKENS"), researchers }
 }
 
 pub fn sign_in(people: People, request: http.SignInRequest) -> auth.SignIn<Text> {
   if auth.verify_token(request.bearer(), people.stewards) is some(steward) {
     return auth.by_proof(steward, steward_role)
+  }
+
+  if auth.verify_token(request.bearer(), people.researchers) is some(researcher) {
+    return auth.by_proof(researcher, researcher_role)
   }
 
   auth.by_hash(request.bearer(), hash => {

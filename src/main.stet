@@ -10,11 +10,13 @@ import server/rules
 import server/saved_state
 import ./access
 import ./organizations
+import ./sightings
 import ./state { database }
 import ./survey { Survey, Terrain }
 
 fn add_routes(edit router: http.Router<Text>) {
   organizations.add_routes(edit router)
+  sightings.add_routes(edit router)
   router.health("/healthz", () => true)
 }
 

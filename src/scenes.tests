@@ -1,8 +1,11 @@
 // What the tests of the running server share.
 import json
-import server/scenarios { TestClient, as_user }
+import server/scenarios { Reply, TestClient, as_user }
 
-pub const variables: [Str] = ["STEWARD_TOKENS=aigul:a-token-for-the-steward", "SURVEY=survey.json"]
+pub const variables: [Str] = [
+  "STEWARD_TOKENS=aigul:a-token-for-the-steward",
+  "RESEARCHER_TOKENS=bakyt:a-token-for-the-researcher", "SURVEY=survey.json",
+]
 
 // Its cells are 0.01 degrees, from 78 east and 41 north, and at least 5 have to stay possible.
 pub const survey_file: [u8] = embed "../examples/survey.json"
@@ -13,8 +16,16 @@ pub fn bearing(name: Str, token: Str) -> TestClient {
 
 pub fn steward() -> TestClient { bearing("aigul", "a-token-for-the-steward") }
 
+pub fn researcher() -> TestClient { bearing("bakyt", "a-token-for-the-researcher") }
+
 // Adds an organization, and returns a client that has its token.
 pub fn enroll(name: Str) -> TestClient {
   added = steward().post("/organizations", json.object().put("name", name).finish())
   bearing(name, added.text_at("token"))
+}
+
+// Reports a sighting in the middle of a cell. A scene starts on 2027-03-01.
+pub fn report(x: Int, y: Int, date: Str = "2026-06-01") -> Reply {
+  place = "\"latitude\":41.{y.zero_pad(2)}5,\"longitude\":78.{x.zero_pad(2)}5"
+  researcher().post("/sightings", "\{\"sightings\":[\{\"date\":\"{date}\",{place}}]}")
 }

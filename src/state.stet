@@ -1,7 +1,9 @@
 // The stored data, and the rules that every change to it follows.
 import error
+import time { Date }
 import server/saved_state { Tx }
 import server/store
+import ./degrees { Point }
 import ./survey { Survey }
 
 const name_letters = ascii_set_where(c => c is 'a'..='z' | '0'..='9' | '-')
@@ -12,12 +14,16 @@ pub type OrganizationName = Text
 
 pub data Organization { token_hash: Text }
 
+pub data Sighting { date: Date, place: Point, reported_by: Text }
+
 pub type State {
   // This has one row. It isn't a plain field, since every change would copy that.
   surveys: store.Table<Int, Survey> = store.Table(),
   // By name.
   pub organizations: store.Table<Text, Organization, store.InMemory, OrganizationIndexes> =
     store.Table(),
+  // By id.
+  pub sightings: store.Table<Text, Sighting, store.InMemory, SightingIndexes> = store.Table(),
 }
 
 pub State is store.Tables
@@ -36,6 +42,12 @@ OrganizationIndexes is store.Indexes<Text, Organization> {
   }
 }
 
+pub data SightingIndexes { date: store.Index<Date> }
+
+SightingIndexes is store.Indexes<Text, Sighting> {
+  fn add_keys(edit self, _id: Text, sighting: Sighting) { @date.add(sighting.date) }
+}
+
 pub State is saved_state.Stored {
   // A token may be replaced while a request that used it is still running.
   fn check_caller(self, user: saved_state.AppUser, _now: Moment) {
@@ -46,10 +58,20 @@ pub State is saved_state.Stored {
   }
 
   fn rules(before: State, after: State, edit tx: Tx) {
-    State { surveys: _, organizations } = after
+    State { surveys: _, organizations, sightings } = after
 
     // Otherwise it could be added again, with no record of what it knows.
     none_removed = organizations.all_changes(before.organizations, (_, _, new) => new is not none)
     tx.guard_rule("an organization is never removed", none_removed)
+
+    // Two places under one id would give a recipient two areas to intersect.
+    none_edited =
+      sightings.all_changes(before.sightings, (_, was, new) => was is none or new is none)
+    tx.guard_rule("a sighting is never edited", none_edited)
+    tx.guard_rule(
+      "sightings are limited",
+      sightings.size() <= 100_000,
+      message: "The service holds at most 100,000 sightings.",
+    )
   }
 }

@@ -1,0 +1,6 @@
+// A sighting's date is the one in Kyrgyzstan, whose clocks don't change with the seasons.
+import time { Date }
+
+const ahead_of_utc = 6h
+
+pub fn date_at(moment: Moment) -> Date { time.date(moment + ahead_of_utc) }

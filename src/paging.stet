@@ -1,0 +1,7 @@
+// How callers ask for one page of a list.
+import server/http
+
+pub type PageSize = Int where 1 <= it <= 200
+
+// `from` is the `next` of the page before.
+pub data Wanted is http.Query { from: Text = "", limit: PageSize = 100 }
