@@ -1,6 +1,7 @@
 // Who is calling. Stewards and researchers have tokens in the server's settings, and a steward
 // issues a token to each organization that receives sightings.
 import codec
+import error
 import settings
 import server/auth
 import server/config
@@ -19,6 +20,19 @@ pub type Steward = http.Staff<Text>
 
 // A steward counts as one too.
 pub type Researcher = verbs.HasRole<Text, researcher_role>
+
+// An organization, which can only ever ask about its own grants.
+pub check Recipient { pub readonly caller: http.SignedIn<Text>, pub readonly organization: Text }
+
+pub Recipient is verbs.Caller<Text> {
+  checks = ["recipient"]
+
+  fn admit(take by: http.SignedIn<Text>, _given: (), edit _tx: verbs.NoDatabase) -> Recipient {
+    if by.role != recipient_role { fail error.forbidden(code: "not_a_recipient") }
+    organization: Text = by.id.trim_prefix(recipient_prefix)
+    Recipient { caller: by, organization }
+  }
+}
 
 pub type People { stewards: config.Tokens, researchers: config.Tokens }
 

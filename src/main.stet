@@ -9,6 +9,7 @@ import server/http
 import server/rules
 import server/saved_state
 import ./access
+import ./grants
 import ./organizations
 import ./sightings
 import ./state { database }
@@ -17,6 +18,7 @@ import ./survey { Survey, Terrain }
 fn add_routes(edit router: http.Router<Text>) {
   organizations.add_routes(edit router)
   sightings.add_routes(edit router)
+  grants.add_routes(edit router)
   router.health("/healthz", () => true)
 }
 
@@ -24,10 +26,12 @@ fn add_routes(edit router: http.Router<Text>) {
 fn adopt_survey(offered: Survey?) -> Survey {
   saved = database.state().survey()
   wanted = offered else saved else fail settings.invalid("SURVEY", "is needed at the first start")
-  if saved != some(wanted) {
-    database.change(rules.no_caller(), (state, _) => state.set_survey(wanted))
+  if saved == some(wanted) { return wanted }
+  if database.state().grants.size() > 0 {
+    fail settings.invalid("SURVEY", "isn't the one that the grants were made under")
   }
 
+  database.change(rules.no_caller(), (state, _) => state.set_survey(wanted))
   wanted
 }
 

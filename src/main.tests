@@ -1,6 +1,6 @@
 // These tests run the real server on a simulated network, disk and clock.
-import server/scenarios { anonymous, kill, move_clock, start }
-import ./scenes { enroll, report, researcher, steward }
+import server/scenarios { anonymous, day, kill, move_clock, run_command, start, write_file }
+import ./scenes { enroll, grant, proposal, report, researcher, steward }
 
 with scenarios
 
@@ -77,5 +77,49 @@ test "a date can be reported once it has begun in Kyrgyzstan" {
     expect report(1, 2, "2027-03-02").text_at("error") == "future_date"
     move_clock(1h)
     expect report(1, 2, "2027-03-02").status() == 201
+  })
+}
+
+test "an organization lists its own grants, even once they've ended" {
+  with_server(() => {
+    (planners, students) = (enroll("planners"), enroll("students"))
+    for number in 1..=2 {
+      expect grant("planners", proposal(0, 8, 4)).int_at("number") == number
+    }
+
+    expect steward().delete("/organizations/planners/grants/1").status() == 204
+    expect planners.get("/grants").text_at("grants.0.status") == "revoked"
+    expect planners.get("/grants").text_at("grants.1.status") == "live"
+    move_clock(day * 306)
+    expect planners.get("/grants").text_at("grants.1.status") == "expired"
+    expect steward().get("/organizations/planners/grants").body == planners.get("/grants").body
+    expect students.get("/grants").int_at("grants.size") == 0
+  })
+}
+
+test "a grant needs an organization, a region, a grid, a period and time to run" {
+  with_server(() => {
+    terms = proposal(0, 8, 4)
+    expect grant("planners", terms).status() == 404
+    expect enroll("planners").post("/organizations/planners/grants", terms).status() == 403
+    expect grant("planners", proposal(8, 0, 4)).text_at("error") == "empty_region"
+    expect grant("planners", proposal(16, 20, 4)).text_at("error") == "empty_region"
+    expect grant("planners", proposal(0, 8, 0)).status() == 400
+    expect grant("planners", terms.replace("2027-12-31", "2025-12-31")).status() == 400
+    expect grant("planners", terms.replace("2028", "2027")).text_at("error") == "already_expired"
+  })
+}
+
+test "the survey can be replaced until the first grant" {
+  with_server(() => {
+    _ = enroll("planners")
+    kill()
+    write_file("survey.json", scenes.survey_file.replace(": 5,", ": 6,"))
+    start([])
+    expect grant("planners", proposal(0, 8, 4)).status() == 201
+    kill()
+    write_file("survey.json", scenes.survey_file)
+    refused = run_command("")
+    expect refused.exit_code == 2 and refused.stderr.contains("grants were made under")
   })
 }

@@ -29,3 +29,19 @@ pub fn report(x: Int, y: Int, date: Str = "2026-06-01") -> Reply {
   place = "\"latitude\":41.{y.zero_pad(2)}5,\"longitude\":78.{x.zero_pad(2)}5"
   researcher().post("/sightings", "\{\"sightings\":[\{\"date\":\"{date}\",{place}}]}")
 }
+
+// Terms for these columns of the map, from 2026 to 2027, which expire on 2028-01-01.
+pub fn proposal(west: Int, east: Int, grid: Int) -> Text {
+  """
+    \{
+      "region": \{"west": 78.{west.zero_pad(2)}, "south": 41, "east": 78.{east.zero_pad(2)}, "north": 41.08},
+      "grid": {grid},
+      "period": \{"first_day": "2026-01-01", "last_day": "2027-12-31"},
+      "expires_at": "2028-01-01T00:00:00Z"
+    }
+    """
+}
+
+pub fn grant(name: Str, terms: Str) -> Reply {
+  steward().post("/organizations/{name}/grants", terms)
+}

@@ -3,6 +3,8 @@ import error
 import time { Date }
 import server/saved_state { Tx }
 import server/store
+import ./blur { Lens }
+import ./calendar { Period }
 import ./degrees { Point }
 import ./survey { Survey }
 
@@ -16,6 +18,15 @@ pub data Organization { token_hash: Text }
 
 pub data Sighting { date: Date, place: Point, reported_by: Text }
 
+// A grant covers the sightings that are dated in its period, and can be used until it expires.
+pub data Terms { lens: Lens, period: Period, expires_at: Moment }
+pub data Grant { terms: Terms, is_revoked: Bool = false }
+pub type GrantStatus = live | expired | revoked
+
+pub fn Grant.status(self, now: Moment) -> GrantStatus {
+  if @is_revoked { :revoked } else if now >= @terms.expires_at { :expired } else { :live }
+}
+
 pub type State {
   // This has one row. It isn't a plain field, since every change would copy that.
   surveys: store.Table<Int, Survey> = store.Table(),
@@ -24,6 +35,8 @@ pub type State {
     store.Table(),
   // By id.
   pub sightings: store.Table<Text, Sighting, store.InMemory, SightingIndexes> = store.Table(),
+  // By organization and number, which counts that organization's grants from 1.
+  pub grants: store.Table<(Text, Int), Grant> = store.Table(),
 }
 
 pub State is store.Tables
@@ -58,7 +71,10 @@ pub State is saved_state.Stored {
   }
 
   fn rules(before: State, after: State, edit tx: Tx) {
-    State { surveys: _, organizations, sightings } = after
+    State { surveys, organizations, sightings, grants } = after
+
+    is_fixed = before.grants.size() == 0 or surveys.all_changes(before.surveys, (_, _, _) => false)
+    tx.guard_rule("the survey is fixed by the first grant", is_fixed)
 
     // Otherwise it could be added again, with no record of what it knows.
     none_removed = organizations.all_changes(before.organizations, (_, _, new) => new is not none)
@@ -72,6 +88,25 @@ pub State is saved_state.Stored {
       "sightings are limited",
       sightings.size() <= 100_000,
       message: "The service holds at most 100,000 sightings.",
+    )
+
+    // Each blur is worked out from the grants before it, so those have to stay as they were.
+    only_added = grants.all_changes(before.grants, ((name, number), was, new) => {
+      match (was, new) {
+        (some(earlier), some(later)) => later.terms == earlier.terms
+        (none, _) => before.grants.count_under(name) < number <= grants.count_under(name)
+        (_, none) => false
+      }
+    })
+
+    tx.guard_rule("grants keep their terms and their order", only_added)
+
+    few_grants =
+      grants.all_changes(before.grants, ((name, _), _, _) => grants.count_under(name) <= 1_000)
+    tx.guard_rule(
+      "grants are limited",
+      few_grants,
+      message: "An organization has at most 1,000 grants.",
     )
   }
 }

@@ -1,0 +1,68 @@
+// These tests break each rule in `State.rules` on purpose. The routes never do, so nothing else
+// would notice if a rule were weakened or removed.
+import json
+import ./scenes
+import ./sketches { area }
+
+const june = Date { year: 2026, month: 6, day: 1 }
+
+fn survey() -> Survey { json.decode<Survey>(scenes.survey_file) }
+
+fn sighting(latitude: degrees.Latitude) -> Sighting {
+  Sighting { date: june, place: Point { latitude, longitude: 78 }, reported_by: "bakyt" }
+}
+
+fn grant(grid: Int) -> Grant {
+  period = Period { first_day: june, last_day: june }
+  lens = Lens { region: area(0, 0, 8, 8), grid }
+  Grant { terms: Terms { lens, period, expires_at: Moment.epoch() } }
+}
+
+// Whether the rules allow an edit to a State that has one row in each table.
+fn is_allowed(make_edit: fn(edit State)) -> Bool {
+  var before = State {}
+  before.set_survey(survey())
+  before.organizations.insert("planners", Organization { token_hash: "old" })
+  before.sightings.insert("a", sighting(41))
+  before.grants.insert(("planners", 1), grant(4))
+  var after = copy before, tx = saved_state.fake_tx("aigul", Moment.epoch())
+  make_edit(edit after)
+  saved_state.run_rules(before, after, edit tx)
+  tx.broken_rule is none
+}
+
+test "the survey is fixed by the first grant" {
+  laxer = Survey { ..survey(), minimum_cells: 1 }
+  expect not is_allowed(state => state.set_survey(laxer))
+}
+
+test "an organization is never removed" {
+  expect is_allowed(state => state.organizations.put("planners", Organization {
+    token_hash: "new",
+  }))
+
+  expect not is_allowed(state => state.organizations.remove("planners"))
+}
+
+test "a sighting is never edited" {
+  expect is_allowed(state => state.sightings.remove("a"))
+  expect not is_allowed(state => state.sightings.put("a", sighting(41.01)))
+}
+
+test "grants keep their terms and their order" {
+  expect is_allowed(state => state.grants.put(("planners", 1), Grant {
+    ..grant(4),
+    is_revoked: true,
+  }))
+
+  expect is_allowed(state => state.grants.put(("planners", 2), grant(2)))
+  expect not is_allowed(state => state.grants.put(("planners", each(0, 1, 3)), grant(2)))
+  expect not is_allowed(state => state.grants.remove(("planners", 1)))
+}
+
+test "an organization has at most 1,000 grants" {
+  expect is_allowed(state => for n in 2..=1_000 { state.grants.insert(("planners", n), grant(4)) })
+  expect not is_allowed(
+    state => for n in 2..=1_001 { state.grants.insert(("planners", n), grant(4)) }
+  )
+}
