@@ -6,3 +6,5 @@ limits src/main.stet
   may read $BACKUP_SENT, $SURVEY
   // `including` lets an operator link a subfolder to another disk, which they name in MORE_DATA.
   may edit ($DATA or data) including $MORE_DATA
+  // A reason narrows down where a sighting is, so only the steward's routes may give one.
+  only src/reviews may use src/reasons.stet

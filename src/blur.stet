@@ -37,7 +37,11 @@ pub fn Blurrer.answer(self, granted: [Lens], lens: Lens, cell: Cell) -> Answer {
     area.has(cell) and cuts.follows_grid(area, lens.region, lens.grid)
   }
 
-  @look(@knowledge(earlier(granted, lens), cell), lens, cell).answer
+  @look(@known_before(granted, lens, cell), lens, cell).answer
+}
+
+pub fn Blurrer.known_before(self, granted: [Lens], lens: Lens, cell: Cell) -> Knowledge {
+  @knowledge(earlier(granted, lens), cell)
 }
 
 fn earlier(granted: [Lens], lens: Lens) -> [Lens] {

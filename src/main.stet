@@ -11,6 +11,7 @@ import server/saved_state
 import ./access
 import ./grants
 import ./organizations
+import ./reviews
 import ./sightings
 import ./state { database }
 import ./survey { Survey, Terrain }
@@ -19,6 +20,7 @@ fn add_routes(edit router: http.Router<Text>) {
   organizations.add_routes(edit router)
   sightings.add_routes(edit router)
   grants.add_routes(edit router)
+  reviews.add_routes(edit router)
   router.health("/healthz", () => true)
 }
 

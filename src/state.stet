@@ -6,6 +6,7 @@ import server/store
 import ./blur { Lens }
 import ./calendar { Period }
 import ./degrees { Point }
+import ./paging { Wanted }
 import ./survey { Survey }
 
 const name_letters = ascii_set_where(c => c is 'a'..='z' | '0'..='9' | '-')
@@ -46,6 +47,23 @@ pub const database = saved_state.Database<State>.new()
 pub fn State.survey(self) -> Survey? { @surveys.get(0) }
 
 pub fn State.set_survey(edit self, take survey: Survey) { @surveys.put(0, survey) }
+
+// Each lens that an organization has ever been granted, once, from the oldest. A grant that has
+// expired or been revoked still counts as known.
+pub fn State.lenses(self, organization: Str) -> List<Lens> {
+  Set.of(@grants.all().under(organization).values().map(grant => grant.terms.lens)).keys()
+}
+
+// A page of the sightings in a period, by date, without those for which `to_item` returns none.
+pub fn State.page_of_period<T: Owned>(
+  self,
+  period: Period,
+  wanted: Wanted,
+  to_item: fn(Text, Sighting) -> T?,
+) -> store.Page<T> {
+  dated = @sightings.all_by(it => it.date).from(period.first_day).through(period.last_day)
+  dated.page(wanted.from, wanted.limit, to_item)
+}
 
 pub data OrganizationIndexes { token_hash: store.Index<Text> }
 
