@@ -9,6 +9,7 @@ import server/http
 import server/rules
 import server/saved_state
 import ./access
+import ./disclosures
 import ./grants
 import ./organizations
 import ./reviews
@@ -21,20 +22,25 @@ fn add_routes(edit router: http.Router<Text>) {
   sightings.add_routes(edit router)
   grants.add_routes(edit router)
   reviews.add_routes(edit router)
+  disclosures.add_routes(edit router)
   router.health("/healthz", () => true)
 }
 
-// Returns the survey to work with. It's saved with the data, which means nothing without it.
-fn adopt_survey(offered: Survey?) -> Survey {
-  saved = database.state().survey()
-  wanted = offered else saved else fail settings.invalid("SURVEY", "is needed at the first start")
-  if saved == some(wanted) { return wanted }
-  if database.state().grants.size() > 0 {
+fn choose_survey(offered: Survey?) -> Survey {
+  state = database.state()
+  saved = state.survey()
+  chosen = offered else saved else fail settings.invalid("SURVEY", "is needed at the first start")
+  if state.grants.size() > 0 and saved != some(chosen) {
     fail settings.invalid("SURVEY", "isn't the one that the grants were made under")
   }
 
-  database.change(rules.no_caller(), (state, _) => state.set_survey(wanted))
-  wanted
+  chosen
+}
+
+// The survey is saved with the grants, which mean nothing without it.
+fn save_survey(chosen: Survey) {
+  if database.state().survey() == some(chosen) { return }
+  database.change(rules.no_caller(), (state, _) => state.set_survey(chosen))
 }
 
 fn main() {
@@ -48,7 +54,9 @@ fn main() {
   // Check the settings first, since opening the data may upgrade it, and that can't be undone.
   http_config.validate(host)
   with saved_state.Store = database.open() {
-    with settings.Given = settings.give(Terrain(adopt_survey(offered_survey))) {
+    chosen = choose_survey(offered_survey)
+    with settings.Given = settings.give(Terrain(chosen)) {
+      save_survey(chosen)
       cores.each(config.core_count(port), _ => {
         http.serve(
           host,

@@ -1,5 +1,8 @@
 // These tests run the real server on a simulated network, disk and clock.
-import server/scenarios { Reply, anonymous, day, kill, move_clock, run_command, start, write_file }
+import tasks
+import server/scenarios {
+  Reply, TestClient, anonymous, day, kill, move_clock, run_command, start, write_file,
+}
 import ./scenes { enroll, grant, proposal, report, researcher, steward }
 
 with scenarios
@@ -179,5 +182,106 @@ test "a preview shows what a grant would do, and doesn't count as one" {
     expect previewed.int_at("sightings.size") == 1 and previewed.contains("as_granted")
     _ = grant("planners", proposal(0, 8, 3))
     expect review(1).body == previewed.body
+  })
+}
+
+fn fetch(recipient: TestClient, number: Int, query: Str = "") -> Reply {
+  recipient.post("/grants/{number}/fetch{query}", "")
+}
+
+fn ledger() -> Reply { steward().get("/organizations/planners/disclosures") }
+
+test "a recipient gets an id, a date and an area for just the sightings that its grant shows" {
+  with_server(() => {
+    planners = enroll("planners")
+    id = report(5, 1, "2026-01-01").text_at("ids.0")
+    _ = (report(5, 1, "2025-12-31"), report(12, 7), report(9, 0))
+    _ = grant("planners", proposal(0, 12, 4))
+    area = `{"west":78.040000,"south":41.000000,"east":78.080000,"north":41.040000}`
+    expect fetch(planners, 1).body
+      == "\{\"sightings\":[\{\"id\":\"{id}\",\"date\":\"2026-01-01\",\"area\":{area}}],\"next\":null}"
+    expect fetch(enroll("students"), 1).status() == 404
+    expect fetch(each(steward(), researcher()), 1).status() == 403
+  })
+}
+
+test "a grant that has ended shows nothing, and what it showed stays on record" {
+  with_server(() => {
+    planners = enroll("planners")
+    id = report(5, 1).text_at("ids.0")
+    for _ in 0..2 { _ = grant("planners", proposal(0, 8, 4)) }
+    area = fetch(planners, 1).json_at("sightings.0.area")
+    _ = steward().delete("/organizations/planners/grants/1")
+    expect fetch(planners, 1).text_at("error") == "grant_revoked"
+    move_clock(day * 306)
+    expect fetch(planners, 2).text_at("error") == "grant_expired"
+    _ = steward().delete("/sightings/{id}")
+    expect ledger().int_at("disclosures.size") == 1
+    expect ledger().json_at("disclosures.0.area") == area
+  })
+}
+
+test "the same question gets the same blur after other grants, a renewal and a crash" {
+  with_server(() => {
+    planners = enroll("planners")
+    _ = (report(3, 0), report(12, 7), grant("planners", proposal(0, 16, 4)))
+    first = fetch(planners, 1)
+    expect first.int_at("sightings.size") == 2
+    _ = (grant("planners", proposal(0, 16, 1)), grant("planners", proposal(0, 16, 4)))
+    expect fetch(planners, 2).body != first.body
+    kill()
+    start([])
+    expect fetch(planners, 1).body == first.body and fetch(planners, 3).body == first.body
+  })
+}
+
+test "sightings at one den can't be crossed through grants for different periods" {
+  with_server(() => {
+    planners = enroll("planners")
+    _ = (report(3, 0, "2026-12-31"), report(3, 0, "2027-01-01"))
+    _ = grant("planners", proposal(0, 8, 4).replace("2027-12-31", "2026-12-31"))
+    _ = grant("planners", proposal(3, 8, 8).replace("2026-01-01", "2027-01-01"))
+    expect fetch(planners, 1).int_at("sightings.size") == 1
+    expect fetch(planners, 2).int_at("sightings.size") == 0
+  })
+}
+
+test "pages go by date, and leave no gap where a sighting is withheld" {
+  with_server(() => {
+    planners = enroll("planners")
+    for (x, month) in [(1, 3), (9, 2), (0, 1), (9, 4)] { _ = report(x, 0, "2026-0{month}-01") }
+    _ = grant("planners", proposal(0, 16, 4))
+    first = fetch(planners, 1, "?limit=1")
+    second = fetch(planners, 1, "?limit=1&from={first.text_at("next")}")
+    expect first.text_at("sightings.0.date") == "2026-01-01"
+    expect second.text_at("sightings.0.date") == "2026-03-01" and second.json_at("next") == "null"
+  })
+}
+
+test "of two grants that would cross, only one shows the sighting, though both come at once" {
+  with_server(() => {
+    planners = enroll("planners")
+    _ = report(3, 0)
+    crossing = [proposal(0, 4, 4), proposal(3, 8, 4)]
+    counts = simulate(only: [], () => tasks.map_index(2, i => {
+      fetch(planners, grant("planners", crossing[i]).int_at("number")).int_at("sightings.size")
+    }))
+
+    expect counts.sum() == 1 and ledger().int_at("disclosures.size") == 1
+  })
+}
+
+test "whatever fails, an area that was sent is on record, once" {
+  with_server(() => {
+    planners = enroll("planners")
+    _ = (report(3, 0), grant("planners", proposal(0, 8, 4)))
+    replies = simulate(() => tasks.map_index(2, _ => fetch(planners, 1)))
+    for reply in replies {
+      if reply.end is :status(200) {
+        expect ledger().json_at("disclosures.0.area") == reply.json_at("sightings.0.area")
+      }
+    }
+
+    expect fetch(planners, 1).status() == 200 and ledger().int_at("disclosures.size") == 1
   })
 }

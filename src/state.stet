@@ -6,8 +6,9 @@ import server/store
 import ./blur { Lens }
 import ./calendar { Period }
 import ./degrees { Point }
+import ./geometry { Area }
 import ./paging { Wanted }
-import ./survey { Survey }
+import ./survey { Survey, Terrain }
 
 const name_letters = ascii_set_where(c => c is 'a'..='z' | '0'..='9' | '-')
 
@@ -28,6 +29,9 @@ pub fn Grant.status(self, now: Moment) -> GrantStatus {
   if @is_revoked { :revoked } else if now >= @terms.expires_at { :expired } else { :live }
 }
 
+// An area that was sent to an organization, and when it first was.
+pub data Disclosure { area: Area, at: Moment }
+
 pub type State {
   // This has one row. It isn't a plain field, since every change would copy that.
   surveys: store.Table<Int, Survey> = store.Table(),
@@ -38,6 +42,8 @@ pub type State {
   pub sightings: store.Table<Text, Sighting, store.InMemory, SightingIndexes> = store.Table(),
   // By organization and number, which counts that organization's grants from 1.
   pub grants: store.Table<(Text, Int), Grant> = store.Table(),
+  // By organization, sighting and grant.
+  pub disclosures: store.Table<(Text, Text, Int), Disclosure> = store.Table(),
 }
 
 pub State is store.Tables
@@ -65,6 +71,16 @@ pub fn State.page_of_period<T: Owned>(
   dated.page(wanted.from, wanted.limit, to_item)
 }
 
+// Whether the areas that an organization has been sent for a sighting overlap on enough habitat.
+fn State.leaves_enough(self, terrain: Terrain, organization: Str, sighting: Str) -> Bool {
+  var common = terrain.habitat.extent()
+  for row in @disclosures.all().under((organization, sighting)) {
+    common = common.overlap(row.value().area)
+  }
+
+  terrain.habitat.count(common) >= terrain.minimum
+}
+
 pub data OrganizationIndexes { token_hash: store.Index<Text> }
 
 OrganizationIndexes is store.Indexes<Text, Organization> {
@@ -89,7 +105,7 @@ pub State is saved_state.Stored {
   }
 
   fn rules(before: State, after: State, edit tx: Tx) {
-    State { surveys, organizations, sightings, grants } = after
+    State { surveys, organizations, sightings, grants, disclosures } = after
 
     is_fixed = before.grants.size() == 0 or surveys.all_changes(before.surveys, (_, _, _) => false)
     tx.guard_rule("the survey is fixed by the first grant", is_fixed)
@@ -126,5 +142,17 @@ pub State is saved_state.Stored {
       few_grants,
       message: "An organization has at most 1,000 grants.",
     )
+
+    all_kept = disclosures.all_old_rows(before.disclosures, _ => false)
+    tx.guard_rule("a disclosure is never changed or forgotten", all_kept)
+
+    // blur.stet is proved to do better than this. But the proof is about one release, and this
+    // holds even if a later one cuts differently.
+    terrain = Terrain.current()
+    is_hidden = disclosures.all_changes(
+      before.disclosures,
+      ((name, sighting, _), _, _) => after.leaves_enough(terrain, name, sighting),
+    )
+    tx.guard_rule("disclosed areas overlap on enough habitat", is_hidden)
   }
 }

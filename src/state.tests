@@ -1,6 +1,7 @@
 // These tests break each rule in `State.rules` on purpose. The routes never do, so nothing else
 // would notice if a rule were weakened or removed.
 import json
+import settings
 import ./scenes
 import ./sketches { area }
 
@@ -18,6 +19,10 @@ fn grant(grid: Int) -> Grant {
   Grant { terms: Terms { lens, period, expires_at: Moment.epoch() } }
 }
 
+fn disclose(edit state: State, name: Str, number: Int, shown: Area) {
+  state.disclosures.put((name, "a", number), Disclosure { area: shown, at: Moment.epoch() })
+}
+
 // Whether the rules allow an edit to a State that has one row in each table.
 fn is_allowed(make_edit: fn(edit State)) -> Bool {
   var before = State {}
@@ -25,9 +30,13 @@ fn is_allowed(make_edit: fn(edit State)) -> Bool {
   before.organizations.insert("planners", Organization { token_hash: "old" })
   before.sightings.insert("a", sighting(41))
   before.grants.insert(("planners", 1), grant(4))
+  disclose(edit before, "planners", 1, area(0, 0, 5, 4))
   var after = copy before, tx = saved_state.fake_tx("aigul", Moment.epoch())
   make_edit(edit after)
-  saved_state.run_rules(before, after, edit tx)
+  with settings.Given = settings.give(Terrain(survey())) {
+    saved_state.run_rules(before, after, edit tx)
+  }
+
   tx.broken_rule is none
 }
 
@@ -65,4 +74,16 @@ test "an organization has at most 1,000 grants" {
   expect not is_allowed(
     state => for n in 2..=1_001 { state.grants.insert(("planners", n), grant(4)) }
   )
+}
+
+test "a disclosure is never changed or forgotten" {
+  expect not is_allowed(state => state.disclosures.remove(("planners", "a", 1)))
+  expect not is_allowed(state => disclose(edit state, "planners", 1, area(0, 0, 8, 8)))
+}
+
+test "the areas disclosed to one organization overlap on enough habitat" {
+  expect is_allowed(state => disclose(edit state, "planners", 2, area(0, 3, 8, 8)))
+  expect not is_allowed(state => disclose(edit state, "planners", 2, area(1, 3, 8, 8)))
+  expect is_allowed(state => disclose(edit state, "students", 1, area(1, 3, 8, 8)))
+  expect not is_allowed(state => disclose(edit state, "students", 1, area(12, 0, 16, 8)))
 }
