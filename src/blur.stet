@@ -37,7 +37,22 @@ pub fn Blurrer.answer(self, granted: [Lens], lens: Lens, cell: Cell) -> Answer {
     area.has(cell) and cuts.follows_grid(area, lens.region, lens.grid)
   }
 
-  @look(@known_before(granted, lens, cell), lens, cell).answer
+  @step(granted, lens, cell).answer
+}
+
+// Whether a larger minimum would give the same answer, and leave the same cells possible.
+//
+// It isn't enough to count the cells that are left. If one block were shown at once and a small
+// one beside it were held back, a sighting that's known to be in one of them would be exposed by
+// its lateness.
+pub fn Blurrer.also_meets(self, larger: Minimum, granted: [Lens], lens: Lens, cell: Cell) -> Bool {
+  usual = @step(granted, lens, cell)
+  strict = Blurrer { habitat: @habitat, minimum: larger }.step(granted, lens, cell)
+  strict.answer == usual.answer and @habitat.is_same_in(strict.known.possible, usual.known.possible)
+}
+
+fn Blurrer.step(self, granted: [Lens], lens: Lens, cell: Cell) -> Step {
+  @look(@known_before(granted, lens, cell), lens, cell)
 }
 
 pub fn Blurrer.known_before(self, granted: [Lens], lens: Lens, cell: Cell) -> Knowledge {

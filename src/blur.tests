@@ -45,6 +45,15 @@ test "a renewed grant repeats its answer, whatever came between" {
     == :shown(area(0, 0, 4, 4))
 }
 
+test "a large block waits with a small one that was cut from the same known area" {
+  habitat = plain()
+  lenses = [columns(0, 4, 4), columns(0, 4, 3)]
+  blurrer = Blurrer { habitat, minimum: 4 }
+  cell = Cell { x: each(0, 3), y: 0 }
+  expect blurrer.also_meets(8, lenses, lenses[0], cell)
+  expect not blurrer.also_meets(8, lenses, lenses[1], cell)
+}
+
 // The attacker knows the map, the grants and this code. They work out what they would have been
 // shown of each cell, and keep the cells that match what they were shown.
 test "an attacker who tries every cell is left with the minimum" (seed: u64) {
@@ -56,15 +65,21 @@ test "an attacker who tries every cell is left with the minimum" (seed: u64) {
     grid: 1 + rng.below(6),
   })
 
-  var suspects = Map<Text, Int>()
+  recent_minimum = blurrer.minimum + rng.below(8)
+  var suspects = Map<Text, Int>(), early_suspects = Map<Text, Int>()
   for cell in sketches.habitat_cells(habitat) {
-    var seen = ""
+    var seen = "", seen_early = ""
     for at, lens in lenses {
-      if blurrer.answer(lenses, lens, cell) is :shown(block) { seen.add("{at}: {block} ") }
+      :shown(block) = blurrer.answer(lenses, lens, cell) else continue
+      is_early = blurrer.also_meets(recent_minimum, lenses, lens, cell)
+      seen.add("{at}: {block} {is_early} ")
+      if is_early { seen_early.add("{at}: {block} ") }
     }
 
     if not seen.is_empty() { suspects.increment(seen) }
+    if not seen_early.is_empty() { early_suspects.increment(seen_early) }
   }
 
   expect suspects.all((_, count) => count >= blurrer.minimum)
+  expect early_suspects.all((_, count) => count >= recent_minimum)
 }

@@ -5,6 +5,7 @@ import time { Date }
 import server/http { Request, Response }
 import server/verbs { Verbs }
 import ./access { Recipient, Steward }
+import ./calendar
 import ./degrees { Bounds }
 import ./geometry { Area }
 import ./paging { Wanted }
@@ -29,11 +30,8 @@ fn fetch(recipient: Recipient, request: Request, number: Int, wanted: Wanted) ->
   // This is the slow part, so it stays out of the write. A grant that's made in between can't
   // change its answers.
   page = database.read(request, state => {
-    judge = Judge {
-      terrain,
-      granted: state.lenses(name),
-      terms: live_terms(state, name, number, now),
-    }
+    terms = live_terms(state, name, number, now)
+    judge = Judge { terrain, granted: state.lenses(name), terms, today: calendar.date_at(now) }
 
     state.page_of_period(judge.terms.period, wanted, (id, sighting) => {
       if judge.rule_on(sighting) is some(:shown(area)) {

@@ -96,6 +96,12 @@ pub fn Habitat.count_in(self, zone: Zone) -> Int {
   @count_within(zone, extent)
 }
 
+// Whether two zones have the same habitat cells.
+pub fn Habitat.is_same_in(self, first: Zone, second: Zone) -> Bool {
+  common = second.pieces.sum(piece => @count_within(first, piece))
+  common == @count_in(first) and common == @count_in(second)
+}
+
 spec fn is_in_first(zone: Zone, pieces: Int, cell: Cell) -> Bool {
   0 <= pieces <= zone.pieces.size and layers(zone.pieces[..pieces], cell) > 0
 }

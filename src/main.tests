@@ -285,3 +285,23 @@ test "whatever fails, an area that was sent is on record, once" {
     expect fetch(planners, 1).status() == 200 and ledger().int_at("disclosures.size") == 1
   })
 }
+
+test "a recent sighting is shown coarsely at once, and finely after 30 days" {
+  with_server(() => {
+    planners = enroll("planners")
+    _ = report(0, 0, "2027-03-01")
+    _ = (grant("planners", proposal(0, 6, 8)), grant("planners", proposal(0, 6, 3)))
+    coarse = fetch(planners, 1)
+    expect coarse.int_at("sightings.size") == 1
+    expect review(2).text_at("sightings.0.outcome") == "delayed"
+    expect review(2).text_at("sightings.0.delayed_until") == "2027-03-31"
+    expect review(2).text_at("sightings.0.reasons.0.code") == "recent_sighting"
+    promised = review(2).json_at("sightings.0.area")
+
+    move_clock(day * 29)
+    expect fetch(planners, 2).int_at("sightings.size") == 0
+    move_clock(day)
+    expect fetch(planners, 2).json_at("sightings.0.area") == promised
+    expect fetch(planners, 1).body == coarse.body
+  })
+}

@@ -1,6 +1,7 @@
 // Explains a ruling to the steward. A reason narrows down where the sighting is, so recipients
 // never get one.
 import json { Json }
+import time { Date }
 import ./blur { Danger }
 import ./geometry { max_side, Area, Cell }
 import ./rulings { Judge }
@@ -13,6 +14,7 @@ pub type Code =
   | small_region
   | telling_absence
   | off_habitat
+  | recent_sighting
 
 pub data Reason is Json { code: Code, message: Text }
 
@@ -71,6 +73,14 @@ pub fn for_withholding(judge: Judge, danger: Danger) -> Reason {
         "The border cuts an area that an earlier grant shows. A sighting's absence from this grant"
       too_few(judge, :telling_absence, subject, left)
     }
+  }
+}
+
+pub fn for_delay(judge: Judge, until: Date) -> Reason {
+  needed = judge.terrain.recent.minimum_cells
+  Reason {
+    code: :recent_sighting,
+    message: "Until {until} it needs {needed} possible cells, and this grant or an earlier one leaves fewer here or nearby.",
   }
 }
 

@@ -5,12 +5,14 @@ import time { Date }
 import server/http { Request }
 import server/verbs { Verbs }
 import ./access { Steward }
+import ./calendar
 import ./degrees { Bounds }
+import ./geometry { Area, Cell }
 import ./grants { Proposal }
 import ./paging { Wanted }
 import ./reasons { Reason }
 import ./rulings { Judge }
-import ./state { database, Sighting, State }
+import ./state { database, Sighting, Terms }
 import ./survey { Terrain }
 
 pub fn add_routes(edit router: http.Router<Text>) {
@@ -18,56 +20,63 @@ pub fn add_routes(edit router: http.Router<Text>) {
   router.read("POST /organizations/:name/preview", preview)
 }
 
-type Outcome = as_granted | coarsened | withheld
+type Outcome = as_granted | coarsened | delayed | withheld
 
-data Entry { id: Text, date: Date, outcome: Outcome, area: Bounds? = none, reasons: List<Reason> }
+data Entry {
+  id: Text,
+  date: Date,
+  outcome: Outcome,
+  area: Bounds? = none,
+  delayed_until: Date? = none,
+  reasons: List<Reason> = [],
+}
+
 data Review { sightings: List<Entry>, next: Text? }
 Review is Json { writes_null = true }
 
 fn review(_: Steward, request: Request, name: Str, number: Int, wanted: Wanted) -> Review {
-  terrain = Terrain.current()
-  database.read(request, state => {
-    terms = error.found(state.grants.get((name, number))).terms
-    review_page(state, Judge { terrain, granted: state.lenses(name), terms }, wanted)
-  })
+  grant = error.found(database.state().grants.get((name, number)))
+  review_terms(request, name, grant.terms, wanted)
 }
 
 // Reviews a grant without making it, since one that's made counts as known for good.
 fn preview(_: Steward, request: Request, name: Str, proposal: Proposal, wanted: Wanted) -> Review {
-  terrain = Terrain.current()
-  terms = proposal.terms(terrain, Clock.now())
-  database.read(request, state => {
-    if not state.organizations.has(name) { fail error.not_found() }
-    review_page(state, Judge { terrain, granted: state.lenses(name), terms }, wanted)
-  })
+  if not database.state().organizations.has(name) { fail error.not_found() }
+  review_terms(request, name, proposal.terms(Terrain.current(), Clock.now()), wanted)
 }
 
-fn review_page(state: State, judge: Judge, wanted: Wanted) -> Review {
-  page = state.page_of_period(
-    judge.terms.period,
-    wanted,
-    (id, sighting) => entry_for(judge, id, sighting),
-  )
-  Review { sightings: page.items, next: page.next }
+fn review_terms(request: Request, name: Str, terms: Terms, wanted: Wanted) -> Review {
+  (terrain, today) = (Terrain.current(), calendar.date_at(Clock.now()))
+  database.read(request, state => {
+    judge = Judge { terrain, granted: state.lenses(name), terms, today }
+    page = state.page_of_period(terms.period, wanted, (id, seen) => entry_for(judge, id, seen))
+    Review { sightings: page.items, next: page.next }
+  })
 }
 
 fn entry_for(judge: Judge, id: Str, sighting: Sighting) -> Entry? {
   cell = try judge.covered_cell(sighting)
-  date = sighting.date
+  var entry = Entry { id, date: sighting.date, outcome: :withheld }
   match try judge.rule_on(sighting) {
-    :shown(area) => {
-      bounds = judge.terrain.bounds_of(area)
-      match reasons.for_coarsening(judge, cell, area) {
-        some(reason) => Entry { id, date, outcome: :coarsened, area: bounds, reasons: [reason] }
-        none => Entry { id, date, outcome: :as_granted, area: bounds, reasons: [] }
-      }
+    :shown(area) => entry.show(judge, cell, area)
+    :delayed(area, until) => {
+      entry.show(judge, cell, area)
+      entry.outcome = :delayed
+      entry.delayed_until = until
+      entry.reasons.push(reasons.for_delay(judge, until))
     }
-    :withheld(danger) => Entry {
-      id,
-      date,
-      outcome: :withheld,
-      reasons: [reasons.for_withholding(judge, danger)],
-    }
-    :off_habitat => Entry { id, date, outcome: :withheld, reasons: [reasons.off_habitat()] }
+    :withheld(danger) => entry.reasons.push(reasons.for_withholding(judge, danger))
+    :off_habitat => entry.reasons.push(reasons.off_habitat())
+  }
+
+  entry
+}
+
+fn Entry.show(edit self, judge: Judge, cell: Cell, area: Area) {
+  @area = judge.terrain.bounds_of(area)
+  @outcome = :as_granted
+  if reasons.for_coarsening(judge, cell, area) is some(reason) {
+    @outcome = :coarsened
+    @reasons.push(reason)
   }
 }

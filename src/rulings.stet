@@ -1,14 +1,15 @@
 // What one grant does with one sighting. Recipients' replies and the steward's review both come
 // from here, so they always agree.
+import time { Date }
 import ./blur { Danger, Lens }
 import ./geometry { Area, Cell }
 import ./state { Sighting, Terms }
 import ./survey { Terrain }
 
-pub type Ruling = shown(Area) | withheld(Danger) | off_habitat
+pub type Ruling = shown(Area) | delayed(Area, until: Date) | withheld(Danger) | off_habitat
 
 // `granted` is what `State.lenses` returns for the grant's organization.
-pub data Judge { terrain: read Terrain, granted: List<Lens>, terms: Terms }
+pub data Judge { terrain: read Terrain, granted: List<Lens>, terms: Terms, today: Date }
 
 // Returns the sighting's cell, if the grant's period and region cover it.
 pub fn Judge.covered_cell(self, sighting: Sighting) -> Cell? {
@@ -33,8 +34,24 @@ pub fn Judge.rule_on(self, sighting: Sighting) -> Ruling? {
   // The cuts only count habitat, so nothing would keep grants from closing in on another cell.
   if not @terrain.habitat.has(cell) { return :off_habitat }
   match @terrain.blurrer().answer(@granted, @terms.lens, cell) {
-    :shown(area) => :shown(area)
+    :shown(area) => if @wait(sighting.date, cell) is some(until) {
+      :delayed(area, until)
+    } else {
+      :shown(area)
+    }
     :withheld(danger) => :withheld(danger)
     :outside => panic("a covered cell is in the region")
   }
+}
+
+// Returns the date on which a sighting stops being recent, if it can't be shown before then.
+fn Judge.wait(self, seen: Date, cell: Cell) -> Date? {
+  recent = @terrain.recent
+  until = seen.plus_days(recent.days) else panic("a sighting isn't dated in the far future")
+  if @today >= until
+      or @terrain.blurrer().also_meets(recent.minimum_cells, @granted, @terms.lens, cell) {
+    return none
+  }
+
+  until
 }

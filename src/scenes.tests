@@ -8,6 +8,7 @@ pub const variables: [Str] = [
 ]
 
 // Its cells are 0.01 degrees, from 78 east and 41 north, and at least 5 have to stay possible.
+// For 30 days, 16 do.
 pub const survey_file: [u8] = embed "../examples/survey.json"
 
 pub fn bearing(name: Str, token: Str) -> TestClient {

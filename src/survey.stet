@@ -1,4 +1,4 @@
-// The operator's file, which has the habitat map and the minimum, and what's worked out from it.
+// The operator's file, which has the habitat map and the minimums, and what's worked out from it.
 import json { Json }
 import settings
 import ./blur { Blurrer }
@@ -15,11 +15,17 @@ pub type Rows = List<Row>
   where 1 <= it.size <= max_side and it.all(row => row.size == it[0].size),
     "must be 1 to 2000 rows of the same length"
 
+pub type Days = Int where 0 <= it <= 36_500
+
+// For this many days, starting with its date, a sighting needs a larger minimum.
+pub data Recent { days: Days, minimum_cells: Minimum }
+
 pub data Survey is Json {
   west: Longitude,
   south: Latitude,
   cell_degrees: CellSize,
   minimum_cells: Minimum,
+  recent: Recent,
   rows: Rows,  // from north to south, as a map is drawn
 }
 
@@ -32,6 +38,10 @@ pub fn from_settings() -> Survey? {
     fail settings.invalid("SURVEY", "the map runs past a pole or the 180th meridian")
   }
 
+  if survey.recent.minimum_cells < survey.minimum_cells {
+    fail settings.invalid("SURVEY", "recent.minimum_cells is less than minimum_cells")
+  }
+
   survey
 }
 
@@ -40,7 +50,12 @@ fn Survey.frame(self) -> Frame {
 }
 
 // A survey in the form that the server works with.
-pub type Terrain { frame: Frame, pub readonly habitat: Habitat, pub readonly minimum: Minimum }
+pub type Terrain {
+  frame: Frame,
+  pub readonly habitat: Habitat,
+  pub readonly minimum: Minimum,
+  pub readonly recent: Recent,
+}
 
 pub fn Terrain.new(survey: Survey) -> Terrain {
   rows = survey.rows.reversed().map(row => row.bytes.map(mark => mark == '#'))
@@ -48,6 +63,7 @@ pub fn Terrain.new(survey: Survey) -> Terrain {
     frame: survey.frame(),
     habitat: Habitat(survey.rows[0].size, survey.rows.size, rows),
     minimum: survey.minimum_cells,
+    recent: survey.recent,
   }
 }
 
