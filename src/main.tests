@@ -305,3 +305,14 @@ test "a recent sighting is shown coarsely at once, and finely after 30 days" {
     expect fetch(planners, 1).body == coarse.body
   })
 }
+
+test "a new token shuts out the old one, and keeps the organization's grants" {
+  with_server(() => {
+    leaked = enroll("planners")
+    _ = grant("planners", proposal(0, 8, 4))
+    token = steward().post("/organizations/planners/token", "").text_at("token")
+    expect fetch(leaked, 1).status() == 401
+    expect fetch(scenes.bearing("renewed", token), 1).status() == 200
+    expect steward().get("/organizations").json_at("organizations") == `["planners"]`
+  })
+}
