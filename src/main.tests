@@ -1,8 +1,11 @@
 // These tests run the real server on a simulated network, disk and clock.
 import tasks
+import server/access_test { Customer }
+import server/request_search
 import server/scenarios {
   Reply, TestClient, anonymous, day, kill, move_clock, run_command, start, write_file,
 }
+import server/two_worlds
 import ./scenes { enroll, grant, proposal, report, researcher, steward }
 
 with scenarios
@@ -316,3 +319,54 @@ test "a new token shuts out the old one, and keeps the organization's grants" {
     expect steward().get("/organizations").json_at("organizations") == `["planners"]`
   })
 }
+
+fn set_up_customer(name: Str) -> Customer {
+  recipient = enroll(name)
+  terms = proposal(0, 8, 4)
+  _ = (report(3, 0), steward().post("/organizations/{name}/preview", terms), grant(name, terms))
+  _ = fetch(recipient, 1)
+  Customer {
+    people: [recipient],
+    staff: [steward(), researcher()],
+    staff_only: ["/organizations/*", "/sightings/*"],
+    refused: [(researcher(), "/organizations/*"), (researcher(), "GET DELETE /sightings/*")],
+  }
+}
+
+test "each route keeps organizations apart" {
+  set_time_limit(5m)
+
+  // Each set-up reports a sighting, which the other organization's grant rightly shows too.
+  access_test.run(with_server, set_up_customer, [:shared_reply("POST /grants/:number/fetch")])
+}
+
+test "no sequence of requests breaks a rule" (seed: request_search.Seed) {
+  request_search.run(with_server, seed, set_up_customer)
+}
+
+// Reports a sighting in one of two cells, and fails if a recipient is sent anything different.
+fn check_alike(first: (Int, Int), second: (Int, Int)?) {
+  two_worlds.run(with_server, worlds => {
+    planners = enroll("planners")
+    _ = (report(0, 0), grant("planners", proposal(0, 16, 4)))
+    outsiders = [planners, anonymous()]
+    _ = if second is some((x, y)) {
+      worlds.secretly_either(
+        steward(),
+        outsiders,
+        () => report(first.0, first.1),
+        () => report(x, y),
+      )
+    } else {
+      worlds.secretly(steward(), outsiders, () => report(first.0, first.1))
+    }
+
+    expect fetch(planners, 1).int_at("sightings.size") == if second is none { 1 } else { 2 }
+  })
+}
+
+test "a recipient can't tell a lone ledge from the slope that shares its area" {
+  check_alike((12, 7), (10, 5))
+}
+
+test "a recipient can't tell that a sighting was withheld" { check_alike((9, 0), none) }
