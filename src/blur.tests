@@ -1,4 +1,6 @@
+import codec
 import random
+import sha256
 import ./sketches { area, drawn }
 
 fn plain() -> Habitat { drawn(["########", "########", "########", "########"]) }
@@ -54,6 +56,14 @@ test "a large block waits with a small one that was cut from the same known area
   expect not blurrer.also_meets(8, lenses, lenses[1], cell)
 }
 
+fn random_lenses(edit rng: random.Rng) -> List<Lens> {
+  count = 1 + rng.below(5)
+  List.filled_by(count, _ => Lens {
+    region: sketches.random_area(edit rng),
+    grid: 1 + rng.below(6),
+  })
+}
+
 // The attacker knows the map, the grants and this code. They work out what they would have been
 // shown of each cell, and keep the cells that match what they were shown.
 test "an attacker who tries every cell is left with the minimum" (seed: u64) {
@@ -82,4 +92,26 @@ test "an attacker who tries every cell is left with the minimum" (seed: u64) {
 
   expect suspects.all((_, count) => count >= blurrer.minimum)
   expect early_suspects.all((_, count) => count >= recent_minimum)
+}
+
+// A server works old grants' answers out afresh. If a release changed them, two sightings at one
+// den could get different areas, so don't update this hash once there's real data.
+test "the answers are the ones that earlier releases gave" {
+  var rng = random.new(2027), answers = ""
+  for _ in 0..40 {
+    habitat = sketches.random_habitat(edit rng)
+    blurrer = Blurrer { habitat, minimum: 1 + rng.below(8) }
+    lenses = random_lenses(edit rng)
+    for cell in sketches.habitat_cells(habitat) {
+      for lens in lenses {
+        if blurrer.answer(lenses, lens, cell) is :shown(Area { west, south, east, north }) {
+          answers.add("{west} {south} {east} {north}")
+        }
+
+        answers.add(";")
+      }
+    }
+  }
+
+  expect codec.hex(sha256.sha256(answers))[..16] == "24c86d5891937bd9"
 }
