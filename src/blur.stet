@@ -105,12 +105,12 @@ fn Blurrer.look(self, take known: Knowledge, lens: Lens, cell: Cell) -> Step {
 // Says why the region's border can't be allowed to divide the possible cells, if it can't.
 fn Blurrer.danger(self, known: Knowledge, region: Area) -> Danger? {
   inside = @habitat.count_within(known.possible, region)
-  outside = @habitat.count_in(known.possible.without(region))
   if inside < @minimum { return :few_inside(inside) }
 
   // Nobody misses a sighting that they've never been shown.
-  if known.is_disclosed and 0 < outside < @minimum { return :few_outside(outside) }
-  none
+  if not known.is_disclosed { return none }
+  outside = @habitat.count_in(known.possible.without(region))
+  if 0 < outside < @minimum { :few_outside(outside) } else { none }
 }
 
 fn Blurrer.cutter(self, known: Knowledge, lens: Lens) -> Cutter {

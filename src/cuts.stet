@@ -67,19 +67,21 @@ fn Cutter.count(self, area: Area) -> Int { @habitat.count_within(@zone, area) }
 fn Cutter.cut(self, area: Area) -> Halves? {
   claim if result is some(halves) { @is_safe(area, halves) }
 
-  total = @count(area)
+  // A zone can have thousands of pieces, and the searches below count it many times.
+  nearby = Cutter { habitat: @habitat, zone: @zone.within(area), grid: @grid, minimum: @minimum }
+  total = nearby.count(area)
   is_wide = area.east - area.west >= area.north - area.south
   axes: [Axis; 2] = if is_wide { [:west_east, :south_north] } else { [:south_north, :west_east] }
   for axis in axes {
-    first = @square_of(area, axis, 1)
+    first = nearby.square_of(area, axis, 1)
     if @cut_before(area, axis, first) is some(halves) { return halves }
-    last = @square_of(area, axis, total)
+    last = nearby.square_of(area, axis, total)
     if @cut_before(area, axis, last + 1) is some(halves) { return halves }
   }
 
   // If any line along an axis is safe, then so is one of the two beside the middle cell.
   for axis in axes {
-    middle = @square_of(area, axis, total.ceil_div(2))
+    middle = nearby.square_of(area, axis, total.ceil_div(2))
     if @cut_before(area, axis, middle + 1) is some(halves) { return halves }
     if @cut_before(area, axis, middle) is some(halves) { return halves }
   }

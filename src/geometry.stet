@@ -29,12 +29,12 @@ pub fn Area.overlap(self, other: Area) -> Area {
 
 // Returns what lies south, north, west and east of the hole.
 fn Area.around(self, hole: Area) -> List<Area> {
+  require not @overlap(hole).is_empty()
   claim every cell: Cell {
     layers(result, cell) == Int(@has(cell) and not hole.has(cell))
   }
 
   gap = @overlap(hole)
-  if gap.is_empty() { return [self] }
   sides = [
     Area { ..self, north: gap.south },
     Area { ..self, south: gap.north },
@@ -86,7 +86,11 @@ pub fn Zone.without(self, area: Area) -> Zone {
       layers(pieces, cell) == if area.has(cell) { 0 } else { layers(@pieces[..done], cell) }
     }
 
-    pieces.append(piece.around(area))
+    if piece.overlap(area).is_empty() {
+      pieces.push(piece)
+    } else {
+      pieces.append(piece.around(area))
+    }
   }
 
   Zone { pieces }

@@ -143,6 +143,15 @@ pub State is saved_state.Stored {
       message: "An organization has at most 1,000 grants.",
     )
 
+    // The time to blur a sighting can grow with the square of this.
+    few_lenses =
+      grants.all_changes(before.grants, ((name, _), _, _) => after.lenses(name).size <= 200)
+    tx.guard_rule(
+      "lenses are limited",
+      few_lenses,
+      message: "An organization's grants have at most 200 different pairs of a region and a grid.",
+    )
+
     all_kept = disclosures.all_old_rows(before.disclosures, _ => false)
     tx.guard_rule("a disclosure is never changed or forgotten", all_kept)
 

@@ -76,6 +76,15 @@ test "an organization has at most 1,000 grants" {
   )
 }
 
+test "an organization has at most 200 lenses" {
+  expect is_allowed(
+    state => for n in 2..=200 { state.grants.insert(("planners", n), grant(n + 4)) }
+  )
+  expect not is_allowed(
+    state => for n in 2..=201 { state.grants.insert(("planners", n), grant(n + 4)) }
+  )
+}
+
 test "a disclosure is never changed or forgotten" {
   expect not is_allowed(state => state.disclosures.remove(("planners", "a", 1)))
   expect not is_allowed(state => disclose(edit state, "planners", 1, area(0, 0, 8, 8)))
