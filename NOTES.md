@@ -9,6 +9,8 @@
    periods don't overlap. That withholds more than the rule alone would.
 3. **May the habitat map or the minimum change?** A new map could make old disclosures too narrow,
    and would change their blurs. So both are fixed once the first grant is made.
+4. **Should organizations that might share their data be counted together?** The spec counts each
+   alone, and so do we. Enroll such partners as one organization.
 
 ## Rules that must always hold
 1. All that an organization is told about a sighting leaves at least the minimum number of habitat
@@ -19,3 +21,15 @@
 5. An organization sees only what its own live grants cover, and never an exact place or a reason.
 6. No area is disclosed before it's on record, and that record is never changed or lost.
 7. The steward is told why for each record that's coarsened, delayed or withheld.
+
+## Other rules
+- A grant counts as known from when it's made, even if it's never fetched.
+- A grant with the region and grid of one of the organization's earlier grants gives the same areas.
+- A region shrinks to the whole cells of the map that are inside it. Every grid starts at the map's
+  south-west corner.
+- A place on the line between two cells is in the one to the north or east. Degrees have at most six
+  decimal places.
+- Dates are Kyrgyzstan's (UTC+6), and aren't blurred. A period includes its first and last days.
+- A sighting that's off the map or dated in the future is refused.
+- A withdrawn sighting is no longer shown, but what was disclosed of it stays on record.
+- An organization can't be removed or renamed.
