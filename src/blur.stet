@@ -8,7 +8,7 @@ part blur_laws
 
 import ./cuts { Cutter, GridSize, Minimum }
 import ./geometry { Area, Cell, Zone }
-import ./habitat { one_counted, same_count, Habitat }
+import ./habitat { one_counted, Habitat }
 
 // The terms of a grant that say where, and how finely, it looks.
 pub data Lens { region: Area, grid: GridSize }

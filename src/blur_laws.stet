@@ -8,7 +8,6 @@ pub proof fn enough_stay_possible(blurrer: Blurrer, granted: [Lens], lens: Lens,
   claim blurrer.has_enough(blurrer.knowledge(granted, cell).possible)
 
   at = earlier(granted, lens).size
-  prove granted[..at + 1][..at] == granted[..at]
   replay_is_safe(blurrer, granted, cell)
   knowledge_only_grows(blurrer, granted, at + 1, cell)
 }
@@ -25,7 +24,6 @@ pub proof fn possible_cells_look_alike(
   claim blurrer.answer(granted, lens, other) == blurrer.answer(granted, lens, cell)
 
   at = earlier(granted, lens).size
-  prove granted[..at + 1][..at] == granted[..at]
   knowledge_only_grows(blurrer, granted, at + 1, cell)
   before = blurrer.replayed(granted[..at], cell) else return
   look_is_shared(blurrer, before, lens, cell, other)
@@ -42,8 +40,6 @@ pub proof fn answers_are_final(
 ) {
   require granted.has(lens), granted.is_prefix_of(later)
   claim blurrer.answer(later, lens, cell) == blurrer.answer(granted, lens, cell)
-
-  prove earlier(later, lens) == earlier(granted, lens)
 }
 
 pub spec fn Blurrer.has_enough(self, zone: Zone) -> Bool {
@@ -71,14 +67,6 @@ proof fn look_is_safe(blurrer: Blurrer, known: Knowledge, lens: Lens, cell: Cell
   step = blurrer.look(known, lens, cell)
   if step.answer is :outside {
     one_counted(blurrer.habitat, cell, other => step.known.possible.has(other))
-  }
-
-  if step.answer is :shown(block) {
-    same_count(
-      blurrer.habitat,
-      other => step.known.possible.has(other),
-      other => known.possible.has(other) and block.has(other),
-    )
   }
 }
 
@@ -125,6 +113,5 @@ proof fn knowledge_only_grows(blurrer: Blurrer, lenses: [Lens], at: Int, cell: C
 
   if at == lenses.size { return }
   rest = lenses[..lenses.size - 1]
-  prove rest[..at] == lenses[..at]
   knowledge_only_grows(blurrer, rest, at, cell)
 }

@@ -28,9 +28,10 @@ pub fn Cutter.block(self, region: Area, cell: Cell) -> Area {
   var block = region
   while @cut(block) is some(halves) {
     invariant if region.has(cell) { block.has(cell) }
-    invariant if @hides(region, cell) { @hides(block, cell) }
     invariant follows_grid(block, region, @grid)
-    invariant @block_of(block, cell) == @block_of(region, cell)
+
+    // Each side of a cut has enough possible cells or none, and the cell's own side has one.
+    invariant if @hides(region, cell) { @hides(block, cell) }
 
     block = halves.side_with(cell)
     prove if @hides(region, cell) { @cells_in(block) > 0 } by {

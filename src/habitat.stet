@@ -91,9 +91,7 @@ pub fn Habitat.count_within(self, zone: Zone, area: Area) -> Int {
 pub fn Habitat.count_in(self, zone: Zone) -> Int {
   claim result == @cells_where(cell => zone.has(cell))
 
-  extent = @extent()
-  proof same_count(self, cell => zone.has(cell), cell => zone.has(cell) and extent.has(cell))
-  @count_within(zone, extent)
+  @count_within(zone, @extent())
 }
 
 // Whether two zones have the same habitat cells.
@@ -156,15 +154,4 @@ pub proof fn one_counted(habitat: Habitat, wanted: Cell, is_wanted: fn(Cell) -> 
     wanted,
     cell => is_marked(habitat.rows, cell) and is_wanted(cell),
   )
-}
-
-pub proof fn same_count(habitat: Habitat, first: fn(Cell) -> Bool, second: fn(Cell) -> Bool) {
-  require every cell: Cell {
-    if habitat.extent().has(cell) { first(cell) == second(cell) }
-  }
-
-  claim habitat.cells_where(first) == habitat.cells_where(second)
-
-  parts_add_up(habitat, first, second, _ => false)
-  none_counted(habitat, _ => false)
 }

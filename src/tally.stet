@@ -84,5 +84,4 @@ pub proof fn one_counted(east: Position, north: Position, cell: Cell, is_wanted:
   claim cells(east, north, is_wanted) > 0
 
   if cell.y < north - 1 { one_counted(east, north - 1, cell, is_wanted) }
-  prove every x in cell.x + 1..=east { in_row(x, cell.y, is_wanted) > 0 }
 }
