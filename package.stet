@@ -8,3 +8,5 @@ limits src/main.stet
   may edit ($DATA or data) including $MORE_DATA
   // A reason narrows down where a sighting is, so only the steward's routes may give one.
   only src/reviews may use src/reasons.stet
+  // So the rules that are proved in `State.rules` are proved for every change.
+  nobody may use saved_state.Tx.skip_proof

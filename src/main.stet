@@ -27,20 +27,20 @@ fn add_routes(edit router: http.Router<Text>) {
 }
 
 fn choose_survey(offered: Survey?) -> Survey {
-  state = database.state()
-  saved = state.survey()
-  chosen = offered else saved else fail settings.invalid("SURVEY", "is needed at the first start")
-  if state.grants.size() > 0 and saved != some(chosen) {
-    fail settings.invalid("SURVEY", "isn't the one that the grants were made under")
-  }
-
-  chosen
+  saved = database.state().survey()
+  offered else saved else fail settings.invalid("SURVEY", "is needed at the first start")
 }
 
 // The survey is saved with the grants, which mean nothing without it.
 fn save_survey(chosen: Survey) {
   if database.state().survey() == some(chosen) { return }
-  database.change(rules.no_caller(), (state, _) => state.set_survey(chosen))
+  database.change(rules.no_caller(), (state, _) => {
+    if state.grants.size() > 0 {
+      fail settings.invalid("SURVEY", "isn't the one that the grants were made under")
+    }
+
+    state.set_survey(chosen)
+  })
 }
 
 fn main() {

@@ -108,16 +108,19 @@ pub State is saved_state.Stored {
     State { surveys, organizations, sightings, grants, disclosures } = after
 
     is_fixed = before.grants.size() == 0 or surveys.all_changes(before.surveys, (_, _, _) => false)
-    tx.guard_rule("the survey is fixed by the first grant", is_fixed)
+    kept_survey = tx.keeps_rule("the survey is fixed by the first grant", is_fixed)
+    proved require kept_survey
 
     // Otherwise it could be added again, with no record of what it knows.
     none_removed = organizations.all_changes(before.organizations, (_, _, new) => new is not none)
-    tx.guard_rule("an organization is never removed", none_removed)
+    kept_organizations = tx.keeps_rule("an organization is never removed", none_removed)
+    proved require kept_organizations
 
     // Two places under one id would give a recipient two areas to intersect.
     none_edited =
       sightings.all_changes(before.sightings, (_, was, new) => was is none or new is none)
-    tx.guard_rule("a sighting is never edited", none_edited)
+    kept_sightings = tx.keeps_rule("a sighting is never edited", none_edited)
+    proved require kept_sightings
     tx.guard_rule(
       "sightings are limited",
       sightings.size() <= 100_000,
@@ -133,7 +136,8 @@ pub State is saved_state.Stored {
       }
     })
 
-    tx.guard_rule("grants keep their terms and their order", only_added)
+    kept_grants = tx.keeps_rule("grants keep their terms and their order", only_added)
+    proved require kept_grants
 
     few_grants =
       grants.all_changes(before.grants, ((name, _), _, _) => grants.count_under(name) <= 1_000)
@@ -153,7 +157,8 @@ pub State is saved_state.Stored {
     )
 
     all_kept = disclosures.all_old_rows(before.disclosures, _ => false)
-    tx.guard_rule("a disclosure is never changed or forgotten", all_kept)
+    kept_disclosures = tx.keeps_rule("a disclosure is never changed or forgotten", all_kept)
+    proved require kept_disclosures
 
     // blur.stet is proved to do better than this. But the proof is about one release, and this
     // holds even if a later one cuts differently.
