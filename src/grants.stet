@@ -71,7 +71,7 @@ fn grants_of(request: Request, name: Str) -> GrantList {
   (terrain, now) = (Terrain.current(), Clock.now())
   database.read(request, state => {
     if not state.organizations.has(name) { fail error.not_found() }
-    rows = state.grants.all().under(name).to_list()
+    rows = state.grants_of(name)
     GrantList { grants: rows.map((((_, number), grant)) => view_of(number, grant, terrain, now)) }
   })
 }

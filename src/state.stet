@@ -1,4 +1,6 @@
 // The stored data, and the rules that every change to it follows.
+part state_laws
+
 import error
 import time { Date }
 import server/saved_state { Tx }
@@ -54,10 +56,56 @@ pub fn State.survey(self) -> Survey? { @surveys.get(0) }
 
 pub fn State.set_survey(edit self, take survey: Survey) { @surveys.put(0, survey) }
 
+// All of an organization's grants, with their keys, from the oldest.
+pub fn State.grants_of(self, organization: Str) -> List<((Text, Int), Grant)> {
+  claim result.size == @last_number(organization)
+  claim every (key, grant) in result { key.0 == organization and @grants.row(key) == grant }
+  claim every number: Int {
+    if @grants.row((organization, number)) is some(grant) {
+      any row in result { row.1 == grant }
+    }
+  }
+
+  claim if @is_numbered() {
+    every at, (key, _) in result { key.1 == at + 1 }
+  }
+
+  rows = @grants.all().under(organization).to_list()
+  prove every (key, grant) in rows { key.0 == organization and @grants.row(key) == grant }
+  prove rows.size == @last_number(organization)
+  prove every (key, _) in rows { @grants.row((organization, key.1)) is not none }
+  prove if @is_numbered() {
+    every at, (key, _) in rows { key.1 == at + 1 }
+  } by {
+    numbers_count_up(rows)
+  }
+
+  rows
+}
+
 // Each lens that an organization has ever been granted, once, from the oldest. A grant that has
 // expired or been revoked still counts as known.
 pub fn State.lenses(self, organization: Str) -> List<Lens> {
-  Set.of(@grants.all().under(organization).values().map(grant => grant.terms.lens)).keys()
+  claim every number: Int {
+    if @grants.row((organization, number)) is some(grant) { result.has(grant.terms.lens) }
+  }
+
+  claim result.all_distinct(lens => lens)
+  claim if @is_numbered() {
+    result == @lenses_through(organization, @last_number(organization))
+  }
+
+  grants = @grants_of(organization)
+  var lenses = List<Lens>()
+  for done, (_, grant) in grants {
+    invariant every i in 0..done { lenses.has(grants[i].1.terms.lens) }
+    invariant lenses.all_distinct(lens => lens)
+    invariant if @is_numbered() { lenses == @lenses_through(organization, done) }
+
+    lenses.push_unique(grant.terms.lens)
+  }
+
+  lenses
 }
 
 // A page of the sightings in a period, by date, without those for which `to_item` returns none.
@@ -138,6 +186,11 @@ pub State is saved_state.Stored {
 
     kept_grants = tx.keeps_rule("grants keep their terms and their order", only_added)
     proved require kept_grants
+
+    // This is what `lenses_only_grow` needs. Only a test of the rules skips proofs.
+    if not tx.skips_proof {
+      proved require if before.is_numbered() { after.is_numbered() and after.follows(before) }
+    }
 
     few_grants =
       grants.all_changes(before.grants, ((name, _), _, _) => grants.count_under(name) <= 1_000)

@@ -96,3 +96,13 @@ test "the areas disclosed to one organization overlap on enough habitat" {
   expect is_allowed(state => disclose(edit state, "students", 1, area(1, 3, 8, 8)))
   expect not is_allowed(state => disclose(edit state, "students", 1, area(12, 0, 16, 8)))
 }
+
+test "an organization's lenses are those of all its own grants, in the order of their first use" {
+  var state = State {}
+  for at, grid in [9, 8, 9, 7, 7, 6, 5, 4, 3, 2, 8, 1] {
+    state.grants.insert(("planners", at + 1), Grant { ..grant(grid), is_revoked: at % 2 == 0 })
+  }
+
+  state.grants.insert(("planners-2", 1), grant(10))
+  expect state.lenses("planners").map(lens => lens.grid) == [9, 8, 7, 6, 5, 4, 3, 2, 1]
+}
