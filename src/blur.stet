@@ -37,7 +37,24 @@ pub fn Blurrer.answer(self, granted: [Lens], lens: Lens, cell: Cell) -> Answer {
     area.has(cell) and cuts.follows_grid(area, lens.region, lens.grid)
   }
 
+  // Nothing is left out without cause.
+  claim if result is :outside { not lens.region.has(cell) }
+  claim if result is :withheld(danger) {
+    @is_real(danger, @known_before(granted, lens, cell), lens.region)
+  }
+
   @step(granted, lens, cell).answer
+}
+
+// The danger's count is the true one, and it's too small.
+pub spec fn Blurrer.is_real(self, danger: Danger, known: Knowledge, region: Area) -> Bool {
+  match danger {
+    :few_inside(left) => left < @minimum
+      and left == @habitat.cells_where(cell => known.possible.has(cell) and region.has(cell))
+    :few_outside(left) => known.is_disclosed
+      and 0 < left < @minimum
+      and left == @habitat.cells_where(cell => known.possible.has(cell) and not region.has(cell))
+  }
 }
 
 // Whether a larger minimum would give the same answer, and leave the same cells possible.
@@ -104,6 +121,8 @@ fn Blurrer.look(self, take known: Knowledge, lens: Lens, cell: Cell) -> Step {
 
 // Says why the region's border can't be allowed to divide the possible cells, if it can't.
 fn Blurrer.danger(self, known: Knowledge, region: Area) -> Danger? {
+  claim if result is some(danger) { @is_real(danger, known, region) }
+
   inside = @habitat.count_within(known.possible, region)
   if inside < @minimum { return :few_inside(inside) }
 

@@ -1,4 +1,4 @@
-// Why no series of grants pinpoints a sighting, or changes an answer.
+// Why no series of grants pinpoints a sighting, changes an answer or withholds without cause.
 part of blur
 
 // Once any grant has shown a cell, at least the minimum number of habitat cells stay possible.
@@ -28,6 +28,34 @@ pub proof fn possible_cells_look_alike(
   before = blurrer.replayed(granted[..at], cell) else return
   look_is_shared(blurrer, before, lens, cell, other)
   replay_is_shared(blurrer, granted[..at], cell, other)
+}
+
+// The organization is never taken to know more than the answers tell, which would withhold records
+// that are safe. A cell is only ruled out by an answer that would have been different for it.
+pub proof fn look_alikes_are_possible(blurrer: Blurrer, granted: [Lens], cell: Cell, other: Cell) {
+  require granted.all_distinct(lens => lens), blurrer.habitat.has(other)
+  require every lens in granted {
+    blurrer.answer(granted, lens, other) returns _
+      and blurrer.answer(granted, lens, cell) returns _
+      and blurrer.answer(granted, lens, other) == blurrer.answer(granted, lens, cell)
+  }
+
+  claim blurrer.knowledge(granted, cell).possible.has(other)
+
+  replay_follows_answers(blurrer, granted, granted.size, cell, other)
+}
+
+// Nor is it taken to know of a sighting that no answer shows.
+pub proof fn disclosed_only_if_shown(blurrer: Blurrer, granted: [Lens], cell: Cell) {
+  require granted.all_distinct(lens => lens)
+  require every lens in granted {
+    blurrer.answer(granted, lens, cell) returns _
+      and blurrer.answer(granted, lens, cell) is not :shown(_)
+  }
+
+  claim not blurrer.knowledge(granted, cell).is_disclosed
+
+  replay_stays_silent(blurrer, granted, granted.size, cell)
 }
 
 // No later grant changes an answer.
@@ -114,4 +142,46 @@ proof fn knowledge_only_grows(blurrer: Blurrer, lenses: [Lens], at: Int, cell: C
   if at == lenses.size { return }
   rest = lenses[..lenses.size - 1]
   knowledge_only_grows(blurrer, rest, at, cell)
+}
+
+proof fn replay_follows_answers(
+  blurrer: Blurrer,
+  granted: [Lens],
+  done: Int,
+  cell: Cell,
+  other: Cell,
+) {
+  require granted.all_distinct(lens => lens), blurrer.habitat.has(other), 0 <= done <= granted.size
+  require every lens in granted {
+    blurrer.answer(granted, lens, other) returns _
+      and blurrer.answer(granted, lens, cell) returns _
+      and blurrer.answer(granted, lens, other) == blurrer.answer(granted, lens, cell)
+  }
+
+  claim if blurrer.replayed(granted[..done], cell) is some(known) { known.possible.has(other) }
+
+  if done == 0 { return }
+  (rest, last) = (granted[..done - 1], granted[done - 1])
+  replay_follows_answers(blurrer, granted, done - 1, cell, other)
+  before = blurrer.replayed(rest, cell) else return
+  prove earlier(granted, last) == rest
+  prove blurrer.answer(granted, last, other) == blurrer.answer(granted, last, cell)
+  replay_is_shared(blurrer, rest, cell, other)
+  prove blurrer.look(before, last, other).answer == blurrer.look(before, last, cell).answer
+}
+
+proof fn replay_stays_silent(blurrer: Blurrer, granted: [Lens], done: Int, cell: Cell) {
+  require granted.all_distinct(lens => lens), 0 <= done <= granted.size
+  require every lens in granted {
+    blurrer.answer(granted, lens, cell) returns _
+      and blurrer.answer(granted, lens, cell) is not :shown(_)
+  }
+
+  claim if blurrer.replayed(granted[..done], cell) is some(known) { not known.is_disclosed }
+
+  if done == 0 { return }
+  (rest, last) = (granted[..done - 1], granted[done - 1])
+  replay_stays_silent(blurrer, granted, done - 1, cell)
+  prove earlier(granted, last) == rest
+  prove blurrer.answer(granted, last, cell) is not :shown(_)
 }
