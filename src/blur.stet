@@ -37,7 +37,11 @@ pub fn Blurrer.answer(self, granted: [Lens], lens: Lens, cell: Cell) -> Answer {
     area.has(cell) and cuts.follows_grid(area, lens.region, lens.grid)
   }
 
-  // Nothing is left out without cause.
+  // Nothing is coarsened or left out without cause.
+  claim if result is :shown(area) and @habitat.has(cell) {
+    @cutter(@known_before(granted, lens, cell), lens).is_finest(area)
+  }
+
   claim if result is :outside { not lens.region.has(cell) }
   claim if result is :withheld(danger) {
     @is_real(danger, @known_before(granted, lens, cell), lens.region)
@@ -83,10 +87,12 @@ fn earlier(granted: [Lens], lens: Lens) -> [Lens] {
 // What's known after looking through each of these lenses in turn.
 pub fn Blurrer.knowledge(self, lenses: [Lens], cell: Cell) -> Knowledge {
   claim @replayed(lenses, cell) == some(result)
+  claim if @habitat.has(cell) { result.possible.has(cell) }
 
   var known = @ignorance()
   for done, lens in lenses {
     invariant @replayed(lenses[..done], cell) == some(known)
+    invariant if @habitat.has(cell) { known.possible.has(cell) }
 
     known = @look(known, lens, cell).known
   }
@@ -132,6 +138,6 @@ fn Blurrer.danger(self, known: Knowledge, region: Area) -> Danger? {
   if 0 < outside < @minimum { :few_outside(outside) } else { none }
 }
 
-fn Blurrer.cutter(self, known: Knowledge, lens: Lens) -> Cutter {
+pub fn Blurrer.cutter(self, known: Knowledge, lens: Lens) -> Cutter {
   Cutter { habitat: @habitat, zone: known.possible, grid: lens.grid, minimum: @minimum }
 }

@@ -3,8 +3,10 @@
 // The cuts never depend on where a sighting is. Growing a square around the sighting until it's
 // large enough would be simpler, but would give the place away: a recipient who knows the method
 // can tell that a grown area came from the sparse square in it.
+part cuts_laws
+
 import ./geometry { max_side, Area, Cell, Position, Zone }
-import ./habitat { one_counted, Habitat }
+import ./habitat { none_counted, one_counted, parts_add_up, Habitat }
 
 // The side of a grid's squares, in cells. Every grid starts at the map's south-west corner.
 pub type GridSize = Int where 1 <= it <= max_side
@@ -23,6 +25,7 @@ pub fn Cutter.block(self, region: Area, cell: Cell) -> Area {
   claim if region.has(cell) { result.has(cell) }
   claim if @hides(region, cell) { @hides(result, cell) }
   claim follows_grid(result, region, @grid)
+  claim if @hides(region, cell) { @is_finest(result) }
   claim result == @block_of(region, cell)
 
   var block = region
@@ -55,6 +58,21 @@ pub spec fn follows_grid(block: Area, region: Area, grid: GridSize) -> Bool {
     and (block.north == region.north or block.north < region.north and block.north % grid == 0)
 }
 
+// Any line of the grid that crosses the area would leave too few possible cells on one side.
+pub spec fn Cutter.is_finest(self, area: Area) -> Bool {
+  every axis: Axis {
+    every line: Position { not @can_cut(area, axis, line) }
+  }
+}
+
+spec fn Cutter.can_cut(self, area: Area, axis: Axis, line: Position) -> Bool {
+  (start, end) = span(area, axis)
+  start < line < end
+    and line % @grid == 0
+    and not (0 < @cells_in(split(area, axis, line).low) < @minimum)
+    and not (0 < @cells_in(split(area, axis, line).high) < @minimum)
+}
+
 pub spec fn Cutter.cells_in(self, area: Area) -> Int {
   @habitat.cells_where(cell => @zone.has(cell) and area.has(cell))
 }
@@ -67,49 +85,82 @@ fn Cutter.count(self, area: Area) -> Int { @habitat.count_within(@zone, area) }
 // Careful: the blocks of grants that are already made depend on this choice, so it mustn't change.
 fn Cutter.cut(self, area: Area) -> Halves? {
   claim if result is some(halves) { @is_safe(area, halves) }
+  claim if result is none and @cells_in(area) >= @minimum { @is_finest(area) }
 
   // A zone can have thousands of pieces, and the searches below count it many times.
   nearby = Cutter { habitat: @habitat, zone: @zone.within(area), grid: @grid, minimum: @minimum }
   total = nearby.count(area)
   is_wide = area.east - area.west >= area.north - area.south
   axes: [Axis; 2] = if is_wide { [:west_east, :south_north] } else { [:south_north, :west_east] }
-  for axis in axes {
+  proof counts_agree(self, nearby, area)
+  for done, axis in axes {
+    invariant if total >= @minimum {
+      every i in 0..done { @has_no_margin(area, axes[i]) }
+    }
+
     first = nearby.square_of(area, axis, 1)
     if @cut_before(area, axis, first) is some(halves) { return halves }
     last = nearby.square_of(area, axis, total)
     if @cut_before(area, axis, last + 1) is some(halves) { return halves }
+    prove if total >= @minimum { @has_no_margin(area, axis) } by {
+      margins_are_found(self, area, axis, first, last)
+    }
   }
 
   // If any line along an axis is safe, then so is one of the two beside the middle cell.
-  for axis in axes {
+  for done, axis in axes {
+    invariant if total >= @minimum {
+      every i in 0..done { @has_no_inner_cut(area, axes[i]) }
+    }
+
     middle = nearby.square_of(area, axis, total.ceil_div(2))
     if @cut_before(area, axis, middle + 1) is some(halves) { return halves }
     if @cut_before(area, axis, middle) is some(halves) { return halves }
+    prove if total >= @minimum { @has_no_inner_cut(area, axis) } by {
+      middle_is_best(self, area, axis, middle)
+    }
   }
+
+  prove if total >= @minimum { @is_finest(area) } by { no_cut_is_left(self, area) }
 
   none
 }
 
 // Returns the grid's column or row that has the area's nth possible cell, going along the axis.
 fn Cutter.square_of(self, area: Area, axis: Axis, nth: Int) -> Int {
+  claim if 1 <= nth <= @cells_in(area) { @has_nth(area, axis, result, nth) }
+
   (start, end) = span(area, axis)
   var low = start, high = end
+  proof counts_at_ends(self, area, axis)
   while high - low > 1 {
+    invariant if 1 <= nth <= @cells_in(area) {
+      start <= low < high <= end
+        and @cells_before(area, axis, low) < nth <= @cells_before(area, axis, high)
+    }
+
     middle = (low + high) / 2
+    proof halves_add_up(self, area, axis, middle)
     if @count(split(area, axis, middle).low) >= nth { high = middle } else { low = middle }
   }
 
+  spec square = low / @grid
+  prove square * @grid <= low < (square + 1) * @grid
+  proof counts_grow(self, area, axis, square * @grid, low)
+  proof counts_grow(self, area, axis, low + 1, (square + 1) * @grid)
   low / @grid
 }
 
 // Cuts along the line where that column or row of the grid starts, if that's safe.
 fn Cutter.cut_before(self, area: Area, axis: Axis, square: Int) -> Halves? {
   claim if result is some(halves) { @is_safe(area, halves) }
+  claim if result is none { @is_refused(area, axis, square) }
 
   (start, end) = span(area, axis)
   line = square * @grid
   if not (start < line < end) { return none }
   halves = split(area, axis, line)
+  proof halves_add_up(self, area, axis, line)
   if 0 < @count(halves.low) < @minimum or 0 < @count(halves.high) < @minimum { return none }
   halves
 }

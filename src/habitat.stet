@@ -137,7 +137,7 @@ pub proof fn parts_add_up(
   )
 }
 
-proof fn none_counted(habitat: Habitat, is_wanted: fn(Cell) -> Bool) {
+pub proof fn none_counted(habitat: Habitat, is_wanted: fn(Cell) -> Bool) {
   require every cell: Cell { not is_wanted(cell) }
   claim habitat.cells_where(is_wanted) == 0
 

@@ -1,0 +1,190 @@
+// Why the few lines that `Cutter.cut` tries include a safe one, if any line is safe.
+part of cuts
+
+// How many of the area's possible cells come before the line.
+spec fn Cutter.cells_before(self, area: Area, axis: Axis, line: Int) -> Int {
+  @habitat.cells_where(cell => @zone.has(cell) and area.has(cell) and along(cell, axis) < line)
+}
+
+spec fn along(cell: Cell, axis: Axis) -> Int {
+  match axis {
+    :west_east => cell.x
+    :south_north => cell.y
+  }
+}
+
+// That column or row of the grid has the area's nth possible cell.
+spec fn Cutter.has_nth(self, area: Area, axis: Axis, square: Int, nth: Int) -> Bool {
+  @cells_before(area, axis, square * @grid) < nth <= @cells_before(area, axis, (square + 1) * @grid)
+}
+
+// The line where that column or row starts misses the area, or leaves too few cells on one side.
+spec fn Cutter.is_refused(self, area: Area, axis: Axis, square: Int) -> Bool {
+  (start, end) = span(area, axis)
+  before = @cells_before(area, axis, square * @grid)
+  not (start < square * @grid < end)
+    or 0 < before < @minimum
+    or 0 < @cells_in(area) - before < @minimum
+}
+
+// Each line across the area has possible cells on both sides.
+spec fn Cutter.has_no_margin(self, area: Area, axis: Axis) -> Bool {
+  (start, end) = span(area, axis)
+  every line: Position {
+    if start < line < end and line % @grid == 0 {
+      0 < @cells_before(area, axis, line) < @cells_in(area)
+    }
+  }
+}
+
+// No line has the minimum on both sides.
+spec fn Cutter.has_no_inner_cut(self, area: Area, axis: Axis) -> Bool {
+  every line: Position {
+    if line % @grid == 0 {
+      not (@minimum <= @cells_before(area, axis, line) <= @cells_in(area) - @minimum)
+    }
+  }
+}
+
+proof fn margins_are_found(cutter: Cutter, area: Area, axis: Axis, first: Int, last: Int) {
+  require cutter.cells_in(area) >= cutter.minimum
+  require cutter.has_nth(area, axis, first, 1), cutter.is_refused(area, axis, first)
+  require cutter.has_nth(area, axis, last, cutter.cells_in(area)),
+    cutter.is_refused(area, axis, last + 1)
+  claim cutter.has_no_margin(area, axis)
+
+  (start, end) = span(area, axis)
+  counts_at_ends(cutter, area, axis)
+  counts_grow(cutter, area, axis, end, first * cutter.grid)
+  counts_grow(cutter, area, axis, (last + 1) * cutter.grid, start)
+  counts_fit(cutter, area, axis, first * cutter.grid)
+  counts_fit(cutter, area, axis, (last + 1) * cutter.grid)
+  prove first * cutter.grid <= start and end <= (last + 1) * cutter.grid
+  prove every line: Position {
+    if start < line < end and line % cutter.grid == 0 {
+      0 < cutter.cells_before(area, axis, line) < cutter.cells_in(area)
+    }
+  } by {
+    squares_are_whole(cutter.grid, first, line)
+    squares_are_whole(cutter.grid, last, line)
+    counts_grow(cutter, area, axis, (first + 1) * cutter.grid, line)
+    counts_grow(cutter, area, axis, line, last * cutter.grid)
+  }
+}
+
+proof fn middle_is_best(cutter: Cutter, area: Area, axis: Axis, middle: Int) {
+  require cutter.has_nth(area, axis, middle, cutter.cells_in(area).ceil_div(2))
+  require cutter.is_refused(area, axis, middle), cutter.is_refused(area, axis, middle + 1)
+  claim cutter.has_no_inner_cut(area, axis)
+
+  (start, end) = span(area, axis)
+  (low, high) = (middle * cutter.grid, (middle + 1) * cutter.grid)
+  counts_at_ends(cutter, area, axis)
+  counts_grow(cutter, area, axis, low, start)
+  counts_grow(cutter, area, axis, end, low)
+  counts_grow(cutter, area, axis, high, start)
+  counts_grow(cutter, area, axis, end, high)
+  prove every line: Position {
+    if line % cutter.grid == 0 {
+      not (cutter.minimum
+        <= cutter.cells_before(area, axis, line)
+        <= cutter.cells_in(area) - cutter.minimum)
+    }
+  } by {
+    squares_are_whole(cutter.grid, middle, line)
+    counts_grow(cutter, area, axis, line, low)
+    counts_grow(cutter, area, axis, high, line)
+  }
+}
+
+proof fn no_cut_is_left(cutter: Cutter, area: Area) {
+  require every axis: Axis {
+    cutter.has_no_margin(area, axis) and cutter.has_no_inner_cut(area, axis)
+  }
+
+  claim cutter.is_finest(area)
+
+  prove every axis: Axis {
+    every line: Position { not cutter.can_cut(area, axis, line) }
+  } by {
+    halves_add_up(cutter, area, axis, line)
+  }
+}
+
+// No line of the grid runs through one of its columns or rows.
+proof fn squares_are_whole(grid: GridSize, square: Int, line: Position) {
+  require line % grid == 0
+  claim line <= square * grid or (square + 1) * grid <= line
+
+  prove line == line / grid * grid
+
+  if line / grid <= square {
+    prove line <= square * grid
+  } else {
+    prove (square + 1) * grid <= line
+  }
+}
+
+proof fn counts_grow(cutter: Cutter, area: Area, axis: Axis, low: Int, high: Int) {
+  claim if low <= high {
+    cutter.cells_before(area, axis, low) <= cutter.cells_before(area, axis, high)
+  }
+
+  if low > high { return }
+  parts_add_up(
+    cutter.habitat,
+    cell => cutter.zone.has(cell) and area.has(cell) and along(cell, axis) < high,
+    cell => cutter.zone.has(cell) and area.has(cell) and along(cell, axis) < low,
+    cell => cutter.zone.has(cell) and area.has(cell) and low <= along(cell, axis) < high,
+  )
+}
+
+proof fn counts_fit(cutter: Cutter, area: Area, axis: Axis, line: Int) {
+  claim 0 <= cutter.cells_before(area, axis, line) <= cutter.cells_in(area)
+
+  counts_at_ends(cutter, area, axis)
+  counts_grow(cutter, area, axis, line, max(line, max_side))
+}
+
+proof fn counts_at_ends(cutter: Cutter, area: Area, axis: Axis) {
+  claim cutter.cells_before(area, axis, span(area, axis).0) == 0
+  claim cutter.cells_before(area, axis, span(area, axis).1) == cutter.cells_in(area)
+
+  none_counted(
+    cutter.habitat,
+    cell => cutter.zone.has(cell) and area.has(cell) and along(cell, axis) < span(area, axis).0,
+  )
+}
+
+proof fn halves_add_up(cutter: Cutter, area: Area, axis: Axis, line: Position) {
+  claim if span(area, axis).0 <= line <= span(area, axis).1 {
+    cutter.cells_in(split(area, axis, line).low) == cutter.cells_before(area, axis, line)
+      and cutter.cells_in(split(area, axis, line).high)
+        == cutter.cells_in(area) - cutter.cells_before(area, axis, line)
+  }
+
+  (start, end) = span(area, axis)
+  if not (start <= line <= end) { return }
+  Halves { low, high } = split(area, axis, line)
+  parts_add_up(
+    cutter.habitat,
+    cell => cutter.zone.has(cell) and area.has(cell),
+    cell => cutter.zone.has(cell) and low.has(cell),
+    cell => cutter.zone.has(cell) and high.has(cell),
+  )
+}
+
+// Dropping the parts of the zone that are outside the area changes no count inside it.
+proof fn counts_agree(cutter: Cutter, nearby: Cutter, area: Area) {
+  require identical(nearby.habitat, cutter.habitat)
+  require every cell: Cell {
+    nearby.zone.has(cell) == (cutter.zone.has(cell) and area.has(cell))
+  }
+
+  claim nearby.cells_in(area) == cutter.cells_in(area)
+  claim every axis: Axis {
+    every line: Int {
+      nearby.cells_before(area, axis, line) == cutter.cells_before(area, axis, line)
+    }
+  }
+}
