@@ -21,6 +21,8 @@
 5. An organization sees only what its own live grants cover, and never an exact place or a reason.
 6. No area is disclosed before it's on record, and that record is never changed or lost.
 7. The steward is told why for each record that's coarsened, delayed or withheld.
+8. While a sighting is recent, all that an organization has been told about it leaves at least the
+   larger minimum possible. A delay ends when it's no longer recent, and itself tells nothing.
 
 ## Other rules
 - A grant counts as known from when it's made, even if it's never fetched.

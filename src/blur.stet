@@ -4,7 +4,7 @@
 //
 // Nothing here depends on a sighting's date, or on other sightings. So many sightings at one den
 // tell no more than one does.
-part blur_laws
+part blur_laws, delay_laws
 
 import ./cuts { Cutter, GridSize, Minimum }
 import ./geometry { Area, Cell, Zone }
@@ -68,8 +68,12 @@ pub spec fn Blurrer.is_real(self, danger: Danger, known: Knowledge, region: Area
 // its lateness.
 pub fn Blurrer.also_meets(self, larger: Minimum, granted: [Lens], lens: Lens, cell: Cell) -> Bool {
   usual = @step(granted, lens, cell)
-  strict = Blurrer { habitat: @habitat, minimum: larger }.step(granted, lens, cell)
+  strict = @with_minimum(larger).step(granted, lens, cell)
   strict.answer == usual.answer and @habitat.is_same_in(strict.known.possible, usual.known.possible)
+}
+
+pub fn Blurrer.with_minimum(self, minimum: Minimum) -> Blurrer {
+  Blurrer { habitat: @habitat, minimum }
 }
 
 fn Blurrer.step(self, granted: [Lens], lens: Lens, cell: Cell) -> Step {

@@ -96,7 +96,26 @@ pub fn Habitat.count_in(self, zone: Zone) -> Int {
 
 // Whether two zones have the same habitat cells.
 pub fn Habitat.is_same_in(self, first: Zone, second: Zone) -> Bool {
-  common = second.pieces.sum(piece => @count_within(first, piece))
+  claim result == every cell: Cell {
+    if @has(cell) { first.has(cell) == second.has(cell) }
+  }
+
+  var common = 0
+  proof none_counted(self, cell => first.has(cell) and is_in_first(second, 0, cell))
+  for done, piece in second.pieces {
+    invariant common == @cells_where(cell => first.has(cell) and is_in_first(second, done, cell))
+
+    proof parts_add_up(
+      self,
+      cell => first.has(cell) and is_in_first(second, done + 1, cell),
+      cell => first.has(cell) and is_in_first(second, done, cell),
+      cell => first.has(cell) and piece.has(cell),
+    )
+    common += @count_within(first, piece)
+  }
+
+  proof part_is_whole(self, cell => first.has(cell), cell => first.has(cell) and second.has(cell))
+  proof part_is_whole(self, cell => second.has(cell), cell => first.has(cell) and second.has(cell))
   common == @count_in(first) and common == @count_in(second)
 }
 
@@ -154,4 +173,36 @@ pub proof fn one_counted(habitat: Habitat, wanted: Cell, is_wanted: fn(Cell) -> 
     wanted,
     cell => is_marked(habitat.rows, cell) and is_wanted(cell),
   )
+}
+
+// A part of a set has as much habitat as the whole just when the rest has none.
+proof fn part_is_whole(habitat: Habitat, whole: fn(Cell) -> Bool, part: fn(Cell) -> Bool) {
+  require every cell: Cell { whole(cell) or not part(cell) }
+  claim (habitat.cells_where(part) == habitat.cells_where(whole)) == every cell: Cell {
+    if habitat.has(cell) and whole(cell) { part(cell) }
+  }
+
+  parts_add_up(habitat, whole, part, cell => whole(cell) and not part(cell))
+  some_counted(habitat, cell => whole(cell) and not part(cell))
+}
+
+pub proof fn some_counted(habitat: Habitat, is_wanted: fn(Cell) -> Bool) {
+  claim (habitat.cells_where(is_wanted) > 0)
+    == any cell: Cell { habitat.has(cell) and is_wanted(cell) }
+
+  prove every wanted: Cell {
+    if habitat.has(wanted) and is_wanted(wanted) { habitat.cells_where(is_wanted) > 0 }
+  } by {
+    one_counted(habitat, wanted, is_wanted)
+  }
+
+  if every cell: Cell { not (habitat.has(cell) and is_wanted(cell)) } {
+    tally.parts_add_up(
+      habitat.width,
+      habitat.height,
+      cell => is_marked(habitat.rows, cell) and is_wanted(cell),
+      cell => is_marked(habitat.rows, cell) and is_wanted(cell),
+      cell => is_marked(habitat.rows, cell) and is_wanted(cell),
+    )
+  }
 }

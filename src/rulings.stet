@@ -1,7 +1,7 @@
 // What one grant does with one sighting. Recipients' replies and the steward's review both come
 // from here, so they always agree.
 import time { Date }
-import ./blur { Danger, Lens }
+import ./blur { Answer, Danger, Lens }
 import ./geometry { Area, Cell }
 import ./state { Sighting, Terms }
 import ./survey { Terrain }
@@ -19,21 +19,36 @@ pub fn Judge.covered_cell(self, sighting: Sighting) -> Cell? {
 
 // Returns none if the grant doesn't cover the sighting.
 pub fn Judge.rule_on(self, sighting: Sighting) -> Ruling? {
-  // A sighting is only shown if the grant covers it, and then by the blur that blur_laws.stet is
-  // about.
-  claim if result is some(:shown(area)) {
-    @terms.period.first_day <= sighting.date <= @terms.period.last_day
-      and @terrain.cell_at(sighting.place) is some(cell)
+  claim (result is not none)
+    == (@terrain.cell_at(sighting.place) is some(cell)
       and @terms.lens.region.has(cell)
-      and @terrain.habitat.has(cell)
-      and @terrain.blurrer().answer(@granted, @terms.lens, cell) == :shown(area)
+      and @terms.period.first_day <= sighting.date <= @terms.period.last_day)
+
+  // The ruling is the answer that blur_laws.stet is about.
+  claim if result is some(ruling) and @terrain.cell_at(sighting.place) is some(cell) {
+    (ruling is :off_habitat) == not @terrain.habitat.has(cell) and match ruling {
+      :shown(area) | :delayed(area, _) => @answer(cell) == :shown(area)
+      :withheld(danger) => @answer(cell) == :withheld(danger)
+      :off_habitat => true
+    }
+  }
+
+  // An area is held back just while the sighting is recent and the larger minimum isn't met.
+  claim if result is some(:shown(_) | :delayed(_, _))
+      and @terrain.cell_at(sighting.place) is some(cell) {
+    (result is some(:delayed(_, _)))
+      == (@is_recent(sighting.date) and not @meets_larger_minimum(cell))
+  }
+
+  claim if result is some(:delayed(_, until)) {
+    until.day_number() == sighting.date.day_number() + @terrain.recent.days
   }
 
   cell = try @covered_cell(sighting)
 
   // The cuts only count habitat, so nothing would keep grants from closing in on another cell.
   if not @terrain.habitat.has(cell) { return :off_habitat }
-  match @terrain.blurrer().answer(@granted, @terms.lens, cell) {
+  match @answer(cell) {
     :shown(area) => if @wait(sighting.date, cell) is some(until) {
       :delayed(area, until)
     } else {
@@ -44,14 +59,21 @@ pub fn Judge.rule_on(self, sighting: Sighting) -> Ruling? {
   }
 }
 
+pub spec fn Judge.is_recent(self, seen: Date) -> Bool {
+  @today.day_number() < seen.day_number() + @terrain.recent.days
+}
+
+pub fn Judge.answer(self, cell: Cell) -> Answer {
+  @terrain.blurrer().answer(@granted, @terms.lens, cell)
+}
+
+pub fn Judge.meets_larger_minimum(self, cell: Cell) -> Bool {
+  @terrain.blurrer().also_meets(@terrain.recent.minimum_cells, @granted, @terms.lens, cell)
+}
+
 // Returns the date on which a sighting stops being recent, if it can't be shown before then.
 fn Judge.wait(self, seen: Date, cell: Cell) -> Date? {
-  recent = @terrain.recent
-  until = seen.plus_days(recent.days) else panic("a sighting isn't dated in the far future")
-  if @today >= until
-      or @terrain.blurrer().also_meets(recent.minimum_cells, @granted, @terms.lens, cell) {
-    return none
-  }
-
-  until
+  until =
+    seen.plus_days(@terrain.recent.days) else panic("a sighting isn't dated in the far future")
+  if @today >= until or @meets_larger_minimum(cell) { none } else { until }
 }
