@@ -42,7 +42,7 @@ pub fn Frame.bounds_of(self, area: Area) -> Bounds? {
   }
 }
 
-spec fn Bounds.has(self, point: Point) -> Bool {
+pub spec fn Bounds.has(self, point: Point) -> Bool {
   @west <= point.longitude < @east and @south <= point.latitude < @north
 }
 

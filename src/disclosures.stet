@@ -5,7 +5,6 @@ import time { Date }
 import server/http { Request, Response }
 import server/verbs { Verbs }
 import ./access { Recipient, Steward }
-import ./calendar
 import ./degrees { Bounds }
 import ./geometry { Area }
 import ./paging { Wanted }
@@ -31,14 +30,10 @@ fn fetch(recipient: Recipient, request: Request, number: Int, wanted: Wanted) ->
   // change its answers.
   page = database.read(request, state => {
     terms = live_terms(state, name, number, now)
-    judge = Judge { terrain, granted: state.lenses(name), terms, today: calendar.date_at(now) }
+    judge = Judge(state, terrain, name, terms, now)
 
     state.page_of_period(judge.terms.period, wanted, (id, sighting) => {
-      if judge.rule_on(sighting) is some(:shown(area)) {
-        some(Shown { id, date: sighting.date, area })
-      } else {
-        none
-      }
+      some(Shown { id, date: sighting.date, area: try judge.shown_area(sighting) })
     })
   })
 

@@ -12,6 +12,7 @@ import ./access
 import ./disclosures
 import ./grants
 import ./organizations
+import ./promises
 import ./reviews
 import ./sightings
 import ./state { database }

@@ -130,6 +130,20 @@ test "the survey can be replaced until the first grant" {
   })
 }
 
+test "a survey is refused if it leaves the globe, or asks less for a recent sighting" {
+  (good, bad, complaint) = each(
+    (`"south": 41`, `"south": 89.93`, "past a pole"),
+    (`"minimum_cells": 16`, `"minimum_cells": 4`, "is less than minimum_cells"),
+  )
+
+  with_server(() => {
+    kill()
+    write_file("survey.json", scenes.survey_file.replace(good, bad))
+    refused = run_command("")
+    expect refused.exit_code == 2 and refused.stderr.contains(complaint)
+  })
+}
+
 fn review(number: Int) -> Reply {
   steward().get("/organizations/planners/grants/{number}/review")
 }

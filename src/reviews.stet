@@ -5,7 +5,6 @@ import time { Date }
 import server/http { Request }
 import server/verbs { Verbs }
 import ./access { Steward }
-import ./calendar
 import ./degrees { Bounds }
 import ./geometry { Area, Cell }
 import ./grants { Proposal }
@@ -46,9 +45,9 @@ fn preview(_: Steward, request: Request, name: Str, proposal: Proposal, wanted: 
 }
 
 fn review_terms(request: Request, name: Str, terms: Terms, wanted: Wanted) -> Review {
-  (terrain, today) = (Terrain.current(), calendar.date_at(Clock.now()))
+  (terrain, now) = (Terrain.current(), Clock.now())
   database.read(request, state => {
-    judge = Judge { terrain, granted: state.lenses(name), terms, today }
+    judge = Judge(state, terrain, name, terms, now)
     page = state.page_of_period(terms.period, wanted, (id, seen) => entry_for(judge, id, seen))
     Review { sightings: page.items, next: page.next }
   })

@@ -2,14 +2,30 @@
 // from here, so they always agree.
 import time { Date }
 import ./blur { Answer, Danger, Lens }
+import ./calendar
 import ./geometry { Area, Cell }
-import ./state { Sighting, Terms }
+import ./state { Sighting, State, Terms }
 import ./survey { Terrain }
 
 pub type Ruling = shown(Area) | delayed(Area, until: Date) | withheld(Danger) | off_habitat
 
-// `granted` is what `State.lenses` returns for the grant's organization.
-pub data Judge { terrain: read Terrain, granted: List<Lens>, terms: Terms, today: Date }
+// Other modules can only get one from `Judge.new`, so they can't leave out an earlier grant.
+pub type Judge {
+  pub readonly terrain: read Terrain,
+  pub readonly granted: List<Lens>,
+  pub readonly terms: Terms,
+  pub readonly today: Date,
+}
+
+// The terms are those of one of the organization's grants, or of one that it might be given next.
+pub fn Judge.new(state: State, terrain: Terrain, name: Str, terms: Terms, now: Moment) -> Judge {
+  Judge { terrain, granted: state.lenses(name), terms, today: calendar.date_at(now) }
+}
+
+// All that a recipient learns of a ruling.
+pub fn Judge.shown_area(self, sighting: Sighting) -> Area? {
+  if @rule_on(sighting) is some(:shown(area)) { area } else { none }
+}
 
 // Returns the sighting's cell, if the grant's period and region cover it.
 pub fn Judge.covered_cell(self, sighting: Sighting) -> Cell? {
@@ -76,4 +92,11 @@ fn Judge.wait(self, seen: Date, cell: Cell) -> Date? {
   until =
     seen.plus_days(@terrain.recent.days) else panic("a sighting isn't dated in the far future")
   if @today >= until or @meets_larger_minimum(cell) { none } else { until }
+}
+
+// It judges by one of the organization's stored grants, and counts all of them.
+pub spec fn Judge.is_for(self, state: State, name: Text) -> Bool {
+  state.lenses(name) returns _ and @granted == state.lenses(name) and any number: Int {
+    state.grants.row((name, number)) is some(grant) and grant.terms == @terms
+  }
 }

@@ -58,6 +58,8 @@ pub type Terrain {
 }
 
 pub fn Terrain.new(survey: Survey) -> Terrain {
+  claim result.minimum == survey.minimum_cells and result.recent == survey.recent
+
   rows = survey.rows.reversed().map(row => row.bytes.map(mark => mark == '#'))
   Terrain {
     frame: survey.frame(),
@@ -83,5 +85,11 @@ pub fn Terrain.cells_inside(self, bounds: Bounds) -> Area {
 }
 
 pub fn Terrain.bounds_of(self, area: Area) -> Bounds {
+  claim every point: Point {
+    if @cell_at(point) is some(cell) { result.has(point) == area.has(cell) }
+  } by {
+    degrees.bounds_are_true(@frame, area, point)
+  }
+
   @frame.bounds_of(area) else panic("the area is on the map, and the map is on the globe")
 }

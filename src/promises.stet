@@ -1,0 +1,113 @@
+// What the service promises about a sighting, in terms of the stored grants and of the areas that a
+// recipient is shown. Nothing calls this. The grants may be live, expired or revoked.
+import ./blur
+import ./cuts { Minimum }
+import ./geometry { Cell, Zone }
+import ./rulings { Judge }
+import ./state { Sighting, State, Terms }
+import ./survey { Terrain }
+
+// Once a grant shows a sighting, its hiding place has as many habitat cells as it's owed.
+pub proof fn enough_cells_hide_it(
+  judge: Judge,
+  stored: State,
+  name: Text,
+  sighting: Sighting,
+  cell: Cell,
+  owed: Minimum,
+) {
+  require judge.is_for(stored, name), is_owed(judge, sighting, owed)
+  require judge.terrain.cell_at(sighting.place) == cell, judge.shown_area(sighting) is not none
+  claim habitat_in(judge.terrain, hiding_place(stored, judge.terrain, name, cell, owed)) >= owed
+
+  (blurrer, lens) = (judge.terrain.blurrer(), judge.terms.lens)
+  if owed == judge.terrain.minimum {
+    blur.enough_stay_possible(blurrer, judge.granted, lens, cell)
+  } else {
+    blur.more_stay_possible(blurrer, owed, judge.granted, lens, cell)
+  }
+}
+
+// Had it been in another habitat cell of that hiding place, each of the organization's grants would
+// show the same area, or none, on each day that the minimum is owed.
+pub proof fn hidden_cells_look_alike(
+  judge: Judge,
+  stored: State,
+  name: Text,
+  sighting: Sighting,
+  cell: Cell,
+  owed: Minimum,
+  twin: Sighting,
+  other: Cell,
+) {
+  require judge.is_for(stored, name), is_owed(judge, sighting, owed), twin.date == sighting.date
+  require judge.terrain.cell_at(sighting.place) == cell, judge.terrain.habitat.has(cell)
+  require judge.terrain.cell_at(twin.place) == other, judge.terrain.habitat.has(other)
+  require hiding_place(stored, judge.terrain, name, cell, owed).has(other)
+  require judge.answer(cell) returns _, judge.meets_larger_minimum(cell) returns _
+  require judge.answer(other) returns _, judge.meets_larger_minimum(other) returns _
+  claim judge.shown_area(twin) == judge.shown_area(sighting)
+
+  (blurrer, lens) = (judge.terrain.blurrer(), judge.terms.lens)
+  larger = judge.terrain.recent.minimum_cells
+  if owed == judge.terrain.minimum {
+    blur.possible_cells_look_alike(blurrer, judge.granted, lens, cell, other)
+    blur.delays_tell_nothing(blurrer, larger, judge.granted, lens, cell, other)
+  } else {
+    blur.recent_cells_look_alike(blurrer, larger, judge.granted, lens, cell, other)
+  }
+}
+
+// An area that was shown is shown again, whatever has been granted since, by the same grant or by
+// another with its region and grid that covers the date.
+pub proof fn blurs_are_final(
+  first: Judge,
+  earlier: State,
+  again: Judge,
+  later: State,
+  name: Text,
+  sighting: Sighting,
+) {
+  require earlier.is_numbered(), later.is_numbered(), later.follows(earlier)
+  require first.is_for(earlier, name), again.is_for(later, name)
+  require identical(again.terrain, first.terrain), again.terms.lens == first.terms.lens
+  require first.shown_area(sighting) is not none
+  claim again.shown_area(sighting) is none
+    or again.shown_area(sighting) == first.shown_area(sighting)
+  claim if again.today >= first.today and again.terms.period.has(sighting.date) {
+    again.shown_area(sighting) == first.shown_area(sighting)
+  }
+
+  cell = first.terrain.cell_at(sighting.place) else return
+  state.lenses_only_grow(earlier, later, name)
+  blur.answers_are_final(
+    first.terrain.blurrer(),
+    first.granted,
+    again.granted,
+    first.terms.lens,
+    cell,
+  )
+}
+
+// The rectangle that's sent, in degrees, has the sighting's exact place, and follows the grid.
+pub proof fn areas_are_true(judge: Judge, sighting: Sighting) {
+  claim if judge.shown_area(sighting) is some(area) {
+    cuts.follows_grid(area, judge.terms.lens.region, judge.terms.lens.grid)
+      and if judge.terrain.bounds_of(area) returns bounds { bounds.has(sighting.place) }
+  }
+}
+
+// The cells that all of the organization's grants together leave possible, under this minimum.
+fn hiding_place(stored: State, terrain: Terrain, name: Text, cell: Cell, minimum: Minimum) -> Zone {
+  terrain.blurrer().with_minimum(minimum).knowledge(stored.lenses(name), cell).possible
+}
+
+// A sighting is always owed the usual minimum, and the larger one too while it's recent.
+spec fn is_owed(judge: Judge, sighting: Sighting, cells: Int) -> Bool {
+  cells == judge.terrain.minimum
+    or judge.is_recent(sighting.date) and cells == judge.terrain.recent.minimum_cells
+}
+
+spec fn habitat_in(terrain: Terrain, zone: Zone) -> Int {
+  terrain.habitat.cells_where(cell => zone.has(cell))
+}
