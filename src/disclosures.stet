@@ -3,8 +3,11 @@ import error
 import json { Json }
 import time { Date }
 import server/http { Request, Response }
+import server/saved_state
+import server/store
 import server/verbs { Verbs }
 import ./access { Recipient, Steward }
+import ./calendar
 import ./degrees { Bounds }
 import ./geometry { Area }
 import ./paging { Wanted }
@@ -24,36 +27,131 @@ data BlurredPage { sightings: List<Blurred>, next: Text? }
 BlurredPage is Json { writes_null = true }
 
 fn fetch(recipient: Recipient, request: Request, number: Int, wanted: Wanted) -> Response {
+  // It decides for the caller's own grant, records that decision, and replies with what it
+  // recorded.
+  claim before decide(_, _, name, grant, _, at) {
+    name == recipient.organization and grant == number and Clock.now returned at
+  }
+
+  claim before disclose(_, _, name, grant, page, _) {
+    name == recipient.organization
+      and grant == number
+      and any decide returned decided { decided == page }
+  }
+
+  claim if succeeds {
+    any saved_state.Database<State>.write returned reply { identical(reply, result) }
+  }
+
   (name, terrain, now) = (recipient.organization, Terrain.current(), Clock.now())
 
   // This is the slow part, so it stays out of the write. A grant that's made in between can't
   // change its answers.
-  page = database.read(request, state => {
-    terms = live_terms(state, name, number, now)
-    judge = Judge(state, terrain, name, terms, now)
-
-    state.page_of_period(judge.terms.period, wanted, (id, sighting) => {
-      some(Shown { id, date: sighting.date, area: try judge.shown_area(sighting) })
-    })
-  })
-
+  page = database.read(request, state => decide(state, terrain, name, number, wanted, now))
   database.write(request, recipient.caller, (state, tx) => {
-    _ = live_terms(state, name, number, tx.now)
-    var sightings = List<Blurred>()
-    for Shown { id, date, area } in page.items {
-      recorded = record(edit state, (name, id, number), Disclosure { area, at: tx.now })
-      sightings.push(Blurred { id, date, area: terrain.bounds_of(recorded.area) })
+    claim before disclose(_, _, _, _, _, at) { at == old tx.now }
+    claim before http.json_of<BlurredPage>(_, sent) { last disclose returned sent }
+    claim if succeeds {
+      last http.json_of<BlurredPage> returned reply and identical(reply, result)
     }
 
-    http.json_of(200, BlurredPage { sightings, next: page.next })
+    http.json_of(200, disclose(edit state, terrain, name, number, page, tx.now))
   })
 }
 
-fn live_terms(state: State, name: Str, number: Int, now: Moment) -> Terms {
-  claim succeeds
-    == (state.grants.row((name, number)) is some(grant)
-      and not grant.is_revoked
-      and now < grant.terms.expires_at)
+// Works out a page of what a grant shows.
+fn decide(
+  state: State,
+  terrain: Terrain,
+  name: Text,
+  number: Int,
+  wanted: Wanted,
+  now: Moment,
+) -> store.Page<Shown> {
+  claim succeeds == is_live(state, name, number, now)
+
+  // The judge is one that promises.stet is about.
+  claim before shown_page(stored, judge, _) {
+    identical(stored, state)
+      and judge.is_for(state, name)
+      and state.grants.row((name, number))?.terms == judge.terms
+      and identical(judge.terrain, terrain)
+      and judge.today == calendar.date_at(now)
+  }
+
+  claim if succeeds { shown_page returned result }
+
+  shown_page(state, Judge(state, terrain, name, live_terms(state, name, number, now), now), wanted)
+}
+
+fn shown_page(state: State, judge: Judge, wanted: Wanted) -> store.Page<Shown> {
+  // Each item is a stored sighting, with the area that the judge shows of it.
+  claim every shown in result.items {
+    state.sightings.row(shown.id) is some(sighting)
+      and shown.date == sighting.date
+      and if judge.shown_area(sighting) returns area { area == shown.area }
+  }
+
+  state.page_of_period(judge.terms.period, wanted, (id, listed) => {
+    if judge.covered_cell(listed) is none { return none }
+
+    // This is the same row, but a proof only knows that if it's read by its id.
+    sighting = state.sightings.get(id) else panic("a page's ids are those of stored sightings")
+    some(Shown { id, date: sighting.date, area: try judge.shown_area(sighting) })
+  })
+}
+
+// Puts a page's areas on record, and returns the page as it's to be sent.
+fn disclose(
+  edit state: State,
+  terrain: Terrain,
+  name: Text,
+  number: Int,
+  page: store.Page<Shown>,
+  now: Moment,
+) -> BlurredPage {
+  // The grant may have ended since the page was decided.
+  claim succeeds == is_live(old state, name, number, now)
+
+  // Each sighting of the page is sent, with the area that's on record for it.
+  claim if succeeds {
+    result.next == page.next
+      and result.sightings.size == page.items.size
+      and every at, sent in result.sightings {
+        sent.id == page.items[at].id
+          and sent.date == page.items[at].date
+          and state.disclosures.row((name, sent.id, number)) is some(recorded)
+          and sent.area == terrain.bounds_of(recorded.area)
+      }
+  }
+
+  // Nothing is recorded but the page's areas.
+  claim every key: (Text, Text, Int) {
+    state.disclosures.row(key) == (old state).disclosures.row(key)
+      or (old state).disclosures.row(key) is none and any shown in page.items {
+        key == (name, shown.id, number)
+          and state.disclosures.row(key) == Disclosure { area: shown.area, at: now }
+      }
+  }
+
+  _ = live_terms(state, name, number, now)
+  var sightings = List<Blurred>()
+  for Shown { id, date, area } in page.items {
+    recorded = record(edit state, (name, id, number), Disclosure { area, at: now })
+    sightings.push(Blurred { id, date, area: terrain.bounds_of(recorded.area) })
+  }
+
+  BlurredPage { sightings, next: page.next }
+}
+
+spec fn is_live(state: State, name: Text, number: Int, now: Moment) -> Bool {
+  state.grants.row((name, number)) is some(grant)
+    and not grant.is_revoked
+    and now < grant.terms.expires_at
+}
+
+fn live_terms(state: State, name: Text, number: Int, now: Moment) -> Terms {
+  claim succeeds == is_live(state, name, number, now)
 
   grant = error.found(state.grants.get((name, number)))
   status = grant.status(now)

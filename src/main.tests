@@ -303,6 +303,28 @@ test "whatever fails, an area that was sent is on record, once" {
   })
 }
 
+test "a fetch that races a revocation is either sent and recorded, or neither" {
+  with_server(() => {
+    planners = enroll("planners")
+    _ = (report(3, 0), grant("planners", proposal(0, 8, 4)))
+    (fetched, revoked) = simulate(
+      only: [],
+      () => tasks.all(
+        () => fetch(planners, 1),
+        () => steward().delete("/organizations/planners/grants/1"),
+      ),
+    )
+
+    expect revoked.status() == 204
+    if fetched.status() == 200 {
+      expect ledger().json_at("disclosures.0.area") == fetched.json_at("sightings.0.area")
+    } else {
+      expect fetched.text_at("error") == "grant_revoked"
+        and ledger().int_at("disclosures.size") == 0
+    }
+  })
+}
+
 test "a recent sighting is shown coarsely at once, and finely after 30 days" {
   with_server(() => {
     planners = enroll("planners")
