@@ -6,7 +6,7 @@
 part cuts_laws
 
 import ./geometry { max_side, Area, Cell, Position, Zone }
-import ./habitat { none_counted, one_counted, parts_add_up, Habitat }
+import ./habitat { none_counted, one_counted, parts_add_up, some_counted, Habitat }
 
 // The side of a grid's squares, in cells. Every grid starts at the map's south-west corner.
 pub type GridSize = Int where 1 <= it <= max_side
@@ -56,6 +56,21 @@ pub spec fn follows_grid(block: Area, region: Area, grid: GridSize) -> Bool {
     and (block.south == region.south or block.south > region.south and block.south % grid == 0)
     and (block.east == region.east or block.east < region.east and block.east % grid == 0)
     and (block.north == region.north or block.north < region.north and block.north % grid == 0)
+}
+
+pub spec fn share_square(cell: Cell, other: Cell, grid: GridSize) -> Bool {
+  cell.x / grid == other.x / grid and cell.y / grid == other.y / grid
+}
+
+// The square of the grid that has the cell.
+pub fn square_around(cell: Cell, grid: GridSize) -> Area {
+  claim every other: Cell {
+    result.has(other)
+      == (share_square(cell, other, grid) and other.x < max_side and other.y < max_side)
+  }
+
+  (west, south) = (cell.x - cell.x % grid, cell.y - cell.y % grid)
+  Area { west, south, east: min(west + grid, max_side), north: min(south + grid, max_side) }
 }
 
 // Any line of the grid that crosses the area would leave too few possible cells on one side.

@@ -188,3 +188,69 @@ proof fn counts_agree(cutter: Cutter, nearby: Cutter, area: Area) {
     }
   }
 }
+
+// A finest block that's more than one square has a square with some possible cells, but too few.
+pub proof fn has_sparse_square(cutter: Cutter, region: Area, block: Area, cell: Cell) {
+  require block.has(cell), follows_grid(block, region, cutter.grid), cutter.is_finest(block)
+  require block != square_around(cell, cutter.grid).overlap(region)
+  claim any other: Cell {
+    cutter.habitat.has(other)
+      and cutter.zone.has(other)
+      and block.has(other)
+      and cutter.cells_in(square_around(other, cutter.grid).overlap(region)) < cutter.minimum
+  }
+
+  square = square_around(cell, cutter.grid)
+  (column, row) = (cell.x / cutter.grid, cell.y / cutter.grid)
+  prove square.west == column * cutter.grid and square.south == row * cutter.grid
+  if block.west % cutter.grid == 0 { squares_are_whole(cutter.grid, column, block.west) }
+  if block.east % cutter.grid == 0 { squares_are_whole(cutter.grid, column, block.east) }
+  if block.south % cutter.grid == 0 { squares_are_whole(cutter.grid, row, block.south) }
+  if block.north % cutter.grid == 0 { squares_are_whole(cutter.grid, row, block.north) }
+  (axis, line) = if block.west < square.west {
+    (Axis.west_east, square.west)
+  } else if square.east < block.east {
+    (Axis.west_east, square.east)
+  } else if block.south < square.south {
+    (Axis.south_north, square.south)
+  } else {
+    (Axis.south_north, square.north)
+  }
+
+  prove span(block, axis).0 < line < span(block, axis).1
+  prove line % cutter.grid == 0
+  prove not cutter.can_cut(block, axis, line)
+  Halves { low, high } = split(block, axis, line)
+  side = if 0 < cutter.cells_in(low) < cutter.minimum { low } else { high }
+  prove 0 < cutter.cells_in(side) < cutter.minimum
+  some_counted(cutter.habitat, other => cutter.zone.has(other) and side.has(other))
+  prove every other: Cell {
+    if side.has(other) {
+      cutter.cells_in(square_around(other, cutter.grid).overlap(region)) <= cutter.cells_in(side)
+    }
+  } by {
+    square_is_inside(cutter, region, side, other)
+  }
+}
+
+proof fn square_is_inside(cutter: Cutter, region: Area, block: Area, cell: Cell) {
+  require block.has(cell), follows_grid(block, region, cutter.grid)
+  claim cutter.cells_in(square_around(cell, cutter.grid).overlap(region)) <= cutter.cells_in(block)
+
+  (column, row) = (cell.x / cutter.grid, cell.y / cutter.grid)
+  if block.west % cutter.grid == 0 { squares_are_whole(cutter.grid, column, block.west) }
+  if block.east % cutter.grid == 0 { squares_are_whole(cutter.grid, column, block.east) }
+  if block.south % cutter.grid == 0 { squares_are_whole(cutter.grid, row, block.south) }
+  if block.north % cutter.grid == 0 { squares_are_whole(cutter.grid, row, block.north) }
+  square = square_around(cell, cutter.grid).overlap(region)
+  prove block.west <= square.west
+    and square.east <= block.east
+    and block.south <= square.south
+    and square.north <= block.north
+  parts_add_up(
+    cutter.habitat,
+    other => cutter.zone.has(other) and block.has(other),
+    other => cutter.zone.has(other) and square.has(other),
+    other => cutter.zone.has(other) and block.has(other) and not square.has(other),
+  )
+}

@@ -1,9 +1,13 @@
 // Explains a ruling to the steward. A reason narrows down where the sighting is, so recipients
 // never get one.
+part reasons_laws
+
 import json { Json }
 import time { Date }
-import ./blur { Danger }
-import ./geometry { max_side, Area, Cell }
+import ./blur { Danger, Knowledge, Lens }
+import ./cuts { share_square, square_around }
+import ./geometry { Area, Cell }
+import ./habitat { one_counted }
 import ./rulings { Judge }
 
 pub type Code =
@@ -19,6 +23,8 @@ pub type Code =
 pub data Reason is Json { code: Code, message: Text }
 
 fn too_few(judge: Judge, code: Code, subject: Str, cells: Int) -> Reason {
+  claim result.code == code
+
   left = cells.with_noun("habitat cell", "habitat cells")
   Reason {
     code,
@@ -28,6 +34,29 @@ fn too_few(judge: Judge, code: Code, subject: Str, cells: Int) -> Reason {
 
 // Returns none if the area is just the grid's square, as far as the region goes.
 pub fn for_coarsening(judge: Judge, cell: Cell, area: Area) -> Reason? {
+  claim (result is none)
+    == (area == square_around(cell, judge.terms.lens.grid).overlap(judge.terms.lens.region))
+
+  // The reason is the first cause that leaves the square too few cells, and the count is its own.
+  claim if result is some(reason) and reason.code is not :shields_neighbor {
+    too_few returned reason
+  }
+
+  claim if result is some(reason) and reason.code is :shields_neighbor {
+    left_in_square(judge, known_before(judge, cell), cell) >= judge.terrain.minimum
+  }
+
+  claim before too_few(_, code, _, cells) {
+    cells < judge.terrain.minimum and match code {
+      :sparse_habitat => cells == habitat_in_square(judge, cell)
+      :grant_border => cells == granted_in_square(judge, cell)
+        and habitat_in_square(judge, cell) >= judge.terrain.minimum
+      :earlier_grants => cells == left_in_square(judge, known_before(judge, cell), cell)
+        and granted_in_square(judge, cell) >= judge.terrain.minimum
+      else => false
+    }
+  }
+
   habitat = judge.terrain.habitat
   (minimum, lens) = (judge.terrain.minimum, judge.terms.lens)
   whole_square = square_around(cell, lens.grid)
@@ -40,11 +69,12 @@ pub fn for_coarsening(judge: Judge, cell: Cell, area: Area) -> Reason? {
   }
 
   in_region = habitat.count(square)
+  prove in_region == granted_in_square(judge, cell)
   if in_region < minimum {
     return too_few(judge, :grant_border, "Its grid square, cut by the grant's border,", in_region)
   }
 
-  known = judge.terrain.blurrer().known_before(judge.granted, lens, cell)
+  known = known_before(judge, cell)
   left = habitat.count_within(known.possible, square)
   if left < minimum {
     return too_few(judge, :earlier_grants, "Its grid square, together with earlier grants,", left)
@@ -56,12 +86,24 @@ pub fn for_coarsening(judge: Judge, cell: Cell, area: Area) -> Reason? {
   }
 }
 
-fn square_around(cell: Cell, grid: Int) -> Area {
-  (west, south) = (cell.x - cell.x % grid, cell.y - cell.y % grid)
-  Area { west, south, east: min(west + grid, max_side), north: min(south + grid, max_side) }
+fn known_before(judge: Judge, cell: Cell) -> Knowledge {
+  judge.terrain.blurrer().known_before(judge.granted, judge.terms.lens, cell)
 }
 
 pub fn for_withholding(judge: Judge, danger: Danger) -> Reason {
+  // `Blurrer.answer` proves that the danger's own count is the true one.
+  claim too_few returned result
+  claim before too_few(_, code, _, cells) {
+    match code {
+      :small_region =>
+        danger is :few_inside(_) and cells == habitat_in_region(judge) < judge.terrain.minimum
+      :earlier_grants =>
+        danger == :few_inside(cells) and habitat_in_region(judge) >= judge.terrain.minimum
+      :telling_absence => danger == :few_outside(cells)
+      else => false
+    }
+  }
+
   in_region = judge.terrain.habitat.count(judge.terms.lens.region)
   match danger {
     :few_inside(_) if in_region < judge.terrain.minimum =>
@@ -89,4 +131,27 @@ pub fn off_habitat() -> Reason {
     code: :off_habitat,
     message: "Its cell isn't habitat on the map, so the count of possible cells wouldn't protect it.",
   }
+}
+
+spec fn habitat_in_region(judge: Judge) -> Int {
+  judge.terrain.habitat.cells_where(cell => judge.terms.lens.region.has(cell))
+}
+
+// The habitat in the cell's square of the grid.
+spec fn habitat_in_square(judge: Judge, cell: Cell) -> Int {
+  judge.terrain.habitat.cells_where(other => share_square(cell, other, judge.terms.lens.grid))
+}
+
+// How much of that is in the region.
+spec fn granted_in_square(judge: Judge, cell: Cell) -> Int {
+  Lens { region, grid } = judge.terms.lens
+  judge.terrain.habitat.cells_where(other => share_square(cell, other, grid) and region.has(other))
+}
+
+// How much of that is still possible.
+spec fn left_in_square(judge: Judge, known: Knowledge, cell: Cell) -> Int {
+  Lens { region, grid } = judge.terms.lens
+  judge.terrain.habitat.cells_where(
+    other => share_square(cell, other, grid) and region.has(other) and known.possible.has(other)
+  )
 }

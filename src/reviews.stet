@@ -54,6 +54,20 @@ fn review_terms(request: Request, name: Str, terms: Terms, wanted: Wanted) -> Re
 }
 
 fn entry_for(judge: Judge, id: Str, sighting: Sighting) -> Entry? {
+  claim (result is none) == (judge.rule_on(sighting) is none)
+
+  // The steward is told what a fetch does, and why if that's anything less than what was granted.
+  claim if result is some(entry) and judge.rule_on(sighting) is some(ruling) {
+    entry.reasons.is_empty() == (entry.outcome is :as_granted) and match ruling {
+      :shown(area) =>
+        entry.outcome is :as_granted | :coarsened and entry.area == judge.terrain.bounds_of(area)
+      :delayed(area, until) => entry.outcome is :delayed
+        and entry.delayed_until == until
+        and entry.area == judge.terrain.bounds_of(area)
+      :withheld(_) | :off_habitat => entry.outcome is :withheld and entry.area is none
+    }
+  }
+
   cell = try judge.covered_cell(sighting)
   var entry = Entry { id, date: sighting.date, outcome: :withheld }
   match try judge.rule_on(sighting) {
