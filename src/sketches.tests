@@ -1,7 +1,9 @@
 // Small maps and areas for tests.
 import random
+import ./degrees { Degrees, Point }
 import ./geometry { Area, Cell, Position }
 import ./habitat { Habitat }
+import ./survey { Recent, Row, Survey }
 
 // A map as it would be drawn, with north at the top and # for habitat.
 pub fn drawn(rows: [Str]) -> Habitat {
@@ -34,4 +36,29 @@ pub fn habitat_cells(habitat: Habitat) -> List<Cell> {
   }
 
   cells.filter(cell => habitat.has(cell))
+}
+
+// A survey of such a map, with its corner at 78 east and 41 north and cells of 0.01 degrees.
+pub fn random_survey(edit rng: random.Rng) -> Survey {
+  habitat = random_habitat(edit rng)
+  rows: List<Row> = List.filled_by(side, from_north => {
+    marks = List.filled_by(side, x => if habitat.has(Cell { x, y: side - 1 - from_north }) {
+      "#"
+    } else {
+      "."
+    })
+
+    marks.join("")
+  })
+
+  minimum_cells = 1 + rng.below(8)
+  recent = Recent { days: 30, minimum_cells: minimum_cells + rng.below(8) }
+  Survey { west: 78, south: 41, cell_degrees: 0.01, minimum_cells, recent, rows }
+}
+
+pub fn middle_of(cell: Cell) -> Point {
+  Point {
+    latitude: Degrees.units(41_005_000 + cell.y * 10_000),
+    longitude: Degrees.units(78_005_000 + cell.x * 10_000),
+  }
 }

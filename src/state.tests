@@ -7,6 +7,9 @@ import ./sketches { area }
 
 const june = Date { year: 2026, month: 6, day: 1 }
 
+// For other modules' tests, which can't build one.
+pub fn empty_state() -> State { State {} }
+
 fn survey() -> Survey { json.decode<Survey>(scenes.survey_file) }
 
 fn sighting(latitude: degrees.Latitude) -> Sighting {
