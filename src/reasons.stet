@@ -82,7 +82,7 @@ pub fn for_coarsening(judge: Judge, cell: Cell, area: Area) -> Reason? {
 
   Reason {
     code: :shields_neighbor,
-    message: "Its grid square shares an area with one nearby that has too few possible cells.",
+    message: "Its grid square shares an area with another that has too few possible cells.",
   }
 }
 
@@ -122,7 +122,7 @@ pub fn for_delay(judge: Judge, until: Date) -> Reason {
   needed = judge.terrain.recent.minimum_cells
   Reason {
     code: :recent_sighting,
-    message: "Until {until} it needs {needed} possible cells, and this grant or an earlier one leaves fewer here or nearby.",
+    message: "Until {until} it needs {needed} possible cells, and this grant or an earlier one leaves fewer, here or elsewhere on the map.",
   }
 }
 

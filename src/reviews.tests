@@ -5,6 +5,7 @@ import ./blur { Lens }
 import ./calendar { Period }
 import ./sketches
 import ./state { Grant }
+import ./survey { Recent, Row, Survey }
 
 const today = Date { year: 2027, month: 3, day: 1 }
 const long_ago = Date { year: 2026, month: 6, day: 1 }
@@ -128,4 +129,37 @@ test "each outcome, reason and count is the one that trying every cell gives" (s
     smallest_group = suspects.map(suspect => alike(suspects, suspect).size).min() else return
     for suspect in suspects { check_recent_entry(judge, suspect.cell, smallest_group) }
   }
+}
+
+// The reason for a sighting on a slope that has a square of 16 cells to itself. The only other
+// habitat is a ledge, 80 cells to the east.
+fn reason_across_plain(ledge: Str, date: Date) -> Text {
+  row: Row = "####" + ".".repeat(80) + ledge
+  recent = Recent { days: 30, minimum_cells: 16 }
+  terrain = Terrain(Survey {
+    west: 78,
+    south: 41,
+    cell_degrees: 0.01,
+    minimum_cells: 5,
+    recent,
+    rows: List.filled(4, row),
+  })
+
+  lens = Lens { region: terrain.habitat.extent(), grid: 4 }
+  terms = Terms {
+    lens,
+    period: Period { first_day: long_ago, last_day: today },
+    expires_at: Moment.epoch(),
+  }
+
+  judge = Judge(state.empty_state(), terrain, "planners", terms, today.start_of_day())
+  entry = entry_for(judge, "a", sighting_at(Cell { x: 0, y: 0 }, date)) else panic("it's covered")
+  entry.reasons.map(reason => reason.message).join(" ")
+}
+
+test "a reason doesn't say that its cause is nearby, since it may be far off" {
+  expect reason_across_plain("#...", long_ago)
+    == "Its grid square shares an area with another that has too few possible cells."
+  expect reason_across_plain("###.", today)
+    == "Until 2027-03-31 it needs 16 possible cells, and this grant or an earlier one leaves fewer, here or elsewhere on the map."
 }
