@@ -1,0 +1,169 @@
+// An organization attacks the running server. There's an old and a recent sighting in every habitat
+// cell, so its replies say what it would have been sent wherever a sighting was. The cells with the
+// same replies as the true one are all that it's left with.
+import json { Json }
+import random
+import time { Date }
+import server/scenarios { TestClient, day, kill, move_clock, start }
+import ./blur { Lens }
+import ./calendar { Period }
+import ./degrees { Bounds, Latitude, Longitude }
+import ./geometry { Area, Cell }
+import ./grants { Proposal }
+import ./main
+import ./scenes { enroll, grant, researcher, steward }
+import ./sketches
+import ./survey { Terrain }
+
+with scenarios
+
+const old_date = Date { year: 2026, month: 6, day: 1 }
+const recent_date = Date { year: 2027, month: 3, day: 1 }  // A scene starts on this day.
+
+data Report is Json { date: Date, latitude: Latitude, longitude: Longitude }
+data Receipt is Json { ids: List<Text> }
+
+// This reads the pages of a fetch, of a review and of the record of disclosures.
+data Item { id: Text = "", sighting: Text = "", grant: Int = 0, outcome: Text = "", area: Bounds? }
+data Page is Json { sightings: List<Item> = [], disclosures: List<Item> = [], next: Text? }
+
+fn all_pages(ask: fn(Str) -> scenarios.Reply) -> List<Item> {
+  var items = List<Item>(), from = ""
+  loop {
+    reply = ask("?limit=60&from={from}")
+    expect reply.status() == 200
+    page = json.decode<Page>(reply.body)
+    items.append(page.sightings + page.disclosures)
+    from = page.next else return items
+  }
+}
+
+// `heard` is all that the organization has been sent about it.
+data Planted { id: Text, cell: Cell, date: Date, heard: Text = "" }
+
+data Granted { lens: Lens, period: Period, ends_on_day: Int }
+
+data Attack {
+  terrain: Terrain,
+  planners: TestClient,
+  planted: List<Planted>,
+  granted: List<Granted> = [],
+  sent: Set<(Text, Int, Bounds?)> = Set(),
+  days_passed: Int = 0,
+}
+
+fn plant(cells: [Cell], date: Date) -> List<Planted> {
+  reports = cells.map(cell => {
+    place = sketches.middle_of(cell)
+    Report { date, latitude: place.latitude, longitude: place.longitude }
+  })
+
+  reply = researcher().post("/sightings", json.object().put("sightings", reports).finish())
+  ids = json.decode<Receipt>(reply.body).ids
+  List.filled_by(cells.size, at => Planted { id: ids[at], cell: cells[at], date })
+}
+
+fn Attack.add_grant(edit self, edit rng: random.Rng) {
+  fresh = Lens { region: sketches.random_area(edit rng), grid: 1 + rng.below(6) }
+  lens = if rng.below(4) == 0 { rng.choice(@granted)?.lens else fresh } else { fresh }
+  period = match rng.below(4) {
+    0 => Period { first_day: old_date, last_day: old_date }
+    1 => Period { first_day: recent_date, last_day: recent_date }
+    else => Period { first_day: old_date, last_day: recent_date }
+  }
+
+  ends_on_day = @days_passed + 1 + rng.below(60)
+  expires_at = recent_date.start_of_day() + day * ends_on_day
+  terms = Proposal { region: @terrain.bounds_of(lens.region), grid: lens.grid, period, expires_at }
+  expect grant("planners", json.encode(terms)).int_at("number") == @granted.size + 1
+  @granted.push(Granted { lens, period, ends_on_day })
+}
+
+fn Attack.revoke(edit self, number: Int) {
+  expect steward().delete("/organizations/planners/grants/{number}").status() == 204
+  @granted[number - 1].ends_on_day = 0
+}
+
+fn Attack.is_recent(self, date: Date) -> Bool { date == recent_date and @days_passed < 30 }
+
+// What the blur gives, if it's told of every grant that this test has made.
+fn Attack.expected(self, granted: Granted, sighting: Planted) -> Bounds? {
+  lenses = Set.of(@granted.map(it => it.lens)).keys()
+  (blurrer, larger) = (@terrain.blurrer(), @terrain.recent.minimum_cells)
+  :shown(area) = blurrer.answer(lenses, granted.lens, sighting.cell) else return none
+  is_delayed = @is_recent(sighting.date)
+    and not blurrer.also_meets(larger, lenses, granted.lens, sighting.cell)
+  if granted.period.has(sighting.date) and not is_delayed { @terrain.bounds_of(area) } else { none }
+}
+
+fn Attack.fetch(edit self, number: Int) {
+  granted = @granted[number - 1]
+  if @days_passed >= granted.ends_on_day {
+    expect @planners.post("/grants/{number}/fetch", "").status() == 403
+    return
+  }
+
+  items = all_pages(query => @planners.post("/grants/{number}/fetch{query}", ""))
+  expected = @planted.filter_map(it => some(Item { id: it.id, area: try @expected(granted, it) }))
+  expect items.sorted_by(it => it.id[..]) == expected.sorted_by(it => it.id[..])
+
+  reviewed =
+    all_pages(query => steward().get("/organizations/planners/grants/{number}/review{query}"))
+  said_shown = reviewed.filter(it => it.outcome == "as_granted" or it.outcome == "coarsened")
+  expect said_shown.map(it => Item { ..it, outcome: "" }) == items
+
+  for item in items {
+    @sent.add((item.id, number, item.area))
+    edit sighting = @planted.first_where(it => it.id == item.id) else panic("it was expected")
+    sighting.heard.add("grant {number} on day {@days_passed}: {json.encode(item.area)}; ")
+  }
+}
+
+// This knows nothing of how the server blurs.
+fn Attack.check_cells_left(self) {
+  var by_sighting = Map<(Date, Text), Int>(), dens = Map<Cell, Text>(), by_den = Map<Text, Int>()
+  for sighting in @planted.filter(it => not it.heard.is_empty()) {
+    by_sighting.increment((sighting.date, sighting.heard))
+    dens.get_or_insert(sighting.cell, "").add("{sighting.date}: {sighting.heard}")
+  }
+
+  for (date, _), cells in by_sighting {
+    expect cells >= if @is_recent(date) { @terrain.recent.minimum_cells } else { @terrain.minimum }
+  }
+
+  // It may also guess that the old sighting and the recent one are at one den.
+  for _, heard in dens { by_den.increment(heard) }
+  expect by_den.all((_, cells) => cells >= @terrain.minimum)
+}
+
+test "an attacker who tries every cell through the routes is left with the minimum" (seed: u64) {
+  set_time_limit(5m)
+  var rng = random.new(seed)
+  chosen = sketches.random_survey(edit rng)
+  terrain = Terrain(chosen)
+  cells = sketches.habitat_cells(terrain.habitat)
+  if cells.is_empty() { return }
+  file = json.encode(chosen)
+  scenarios.run(main.main, settings: scenes.variables, files: [("survey.json", file.bytes)], () => {
+    planted = plant(cells, old_date) + plant(cells, recent_date)
+    var attack = Attack { terrain, planners: enroll("planners"), planted }
+    for round in 1..=5 {
+      attack.add_grant(edit rng)
+      for number in [round, 1 + rng.below(round)] { attack.fetch(number) }
+      attack.check_cells_left()
+
+      if rng.below(3) == 0 { attack.revoke(1 + rng.below(round)) }
+      if rng.below(4) == 0 {
+        kill()
+        start([])
+      }
+
+      days = rng.below(20)
+      move_clock(day * days)
+      attack.days_passed += days
+    }
+
+    ledger = all_pages(query => steward().get("/organizations/planners/disclosures{query}"))
+    expect Set.of(ledger.map(it => (it.sighting, it.grant, it.area))) == attack.sent
+  })
+}
