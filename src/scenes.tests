@@ -25,10 +25,19 @@ pub fn enroll(name: Str) -> TestClient {
   bearing(name, added.text_at("token"))
 }
 
-// Reports a sighting in the middle of a cell. A scene starts on 2027-03-01.
-pub fn report(x: Int, y: Int, date: Str = "2026-06-01") -> Reply {
+// A sighting in the middle of a cell, as JSON.
+pub fn sighting(x: Int, y: Int, date: Str) -> Text {
   place = "\"latitude\":41.{y.zero_pad(2)}5,\"longitude\":78.{x.zero_pad(2)}5"
-  researcher().post("/sightings", "\{\"sightings\":[\{\"date\":\"{date}\",{place}}]}")
+  "\{\"date\":\"{date}\",{place}}"
+}
+
+pub fn report_all(sightings: [Text]) -> Reply {
+  researcher().post("/sightings", "\{\"sightings\":[{sightings.join(",")}]}")
+}
+
+// A scene starts on 2027-03-01.
+pub fn report(x: Int, y: Int, date: Str = "2026-06-01") -> Reply {
+  report_all([sighting(x, y, date)])
 }
 
 // Terms for these columns of the map, from 2026 to 2027, which expire on 2028-01-01.
