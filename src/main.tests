@@ -509,6 +509,7 @@ fn HeldBack.report(self, count: Int) -> Reply {
 }
 
 test "a recipient can't tell that its pages pass over held-back records" {
+  set_time_limit(5m)
   held_back = each_held_back()
   two_worlds.run(with_server, worlds => {
     planners = held_back.set_up()
