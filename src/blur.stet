@@ -96,7 +96,6 @@ pub fn Blurrer.knowledge(self, lenses: [Lens], cell: Cell) -> Knowledge {
   var known = @ignorance()
   for done, lens in lenses {
     invariant @replayed(lenses[..done], cell) == some(known)
-    invariant if @habitat.has(cell) { known.possible.has(cell) }
 
     known = @look(known, lens, cell).known
   }

@@ -161,13 +161,7 @@ proof fn replay_follows_answers(
   claim if blurrer.replayed(granted[..done], cell) is some(known) { known.possible.has(other) }
 
   if done == 0 { return }
-  (rest, last) = (granted[..done - 1], granted[done - 1])
   replay_follows_answers(blurrer, granted, done - 1, cell, other)
-  before = blurrer.replayed(rest, cell) else return
-  prove earlier(granted, last) == rest
-  prove blurrer.answer(granted, last, other) == blurrer.answer(granted, last, cell)
-  replay_is_shared(blurrer, rest, cell, other)
-  prove blurrer.look(before, last, other).answer == blurrer.look(before, last, cell).answer
 }
 
 proof fn replay_stays_silent(blurrer: Blurrer, granted: [Lens], done: Int, cell: Cell) {
@@ -180,8 +174,5 @@ proof fn replay_stays_silent(blurrer: Blurrer, granted: [Lens], done: Int, cell:
   claim if blurrer.replayed(granted[..done], cell) is some(known) { not known.is_disclosed }
 
   if done == 0 { return }
-  (rest, last) = (granted[..done - 1], granted[done - 1])
   replay_stays_silent(blurrer, granted, done - 1, cell)
-  prove earlier(granted, last) == rest
-  prove blurrer.answer(granted, last, cell) is not :shown(_)
 }

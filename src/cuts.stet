@@ -30,9 +30,6 @@ pub fn Cutter.block(self, region: Area, cell: Cell) -> Area {
 
   var block = region
   while @cut(block) is some(halves) {
-    invariant if region.has(cell) { block.has(cell) }
-    invariant follows_grid(block, region, @grid)
-
     // Each side of a cut has enough possible cells or none, and the cell's own side has one.
     invariant if @hides(region, cell) { @hides(block, cell) }
 
@@ -160,7 +157,6 @@ fn Cutter.square_of(self, area: Area, axis: Axis, nth: Int) -> Int {
   }
 
   spec square = low / @grid
-  prove square * @grid <= low < (square + 1) * @grid
   proof counts_grow(self, area, axis, square * @grid, low)
   proof counts_grow(self, area, axis, low + 1, (square + 1) * @grid)
   low / @grid

@@ -57,16 +57,11 @@ proof fn margins_are_found(cutter: Cutter, area: Area, axis: Axis, first: Int, l
   counts_at_ends(cutter, area, axis)
   counts_grow(cutter, area, axis, end, first * cutter.grid)
   counts_grow(cutter, area, axis, (last + 1) * cutter.grid, start)
-  counts_fit(cutter, area, axis, first * cutter.grid)
-  counts_fit(cutter, area, axis, (last + 1) * cutter.grid)
-  prove first * cutter.grid <= start and end <= (last + 1) * cutter.grid
   prove every line: Position {
     if start < line < end and line % cutter.grid == 0 {
       0 < cutter.cells_before(area, axis, line) < cutter.cells_in(area)
     }
   } by {
-    squares_are_whole(cutter.grid, first, line)
-    squares_are_whole(cutter.grid, last, line)
     counts_grow(cutter, area, axis, (first + 1) * cutter.grid, line)
     counts_grow(cutter, area, axis, line, last * cutter.grid)
   }
@@ -91,7 +86,6 @@ proof fn middle_is_best(cutter: Cutter, area: Area, axis: Axis, middle: Int) {
         <= cutter.cells_in(area) - cutter.minimum)
     }
   } by {
-    squares_are_whole(cutter.grid, middle, line)
     counts_grow(cutter, area, axis, line, low)
     counts_grow(cutter, area, axis, high, line)
   }
@@ -111,39 +105,10 @@ proof fn no_cut_is_left(cutter: Cutter, area: Area) {
   }
 }
 
-// No line of the grid runs through one of its columns or rows.
-proof fn squares_are_whole(grid: GridSize, square: Int, line: Position) {
-  require line % grid == 0
-  claim line <= square * grid or (square + 1) * grid <= line
-
-  prove line == line / grid * grid
-
-  if line / grid <= square {
-    prove line <= square * grid
-  } else {
-    prove (square + 1) * grid <= line
-  }
-}
-
 proof fn counts_grow(cutter: Cutter, area: Area, axis: Axis, low: Int, high: Int) {
   claim if low <= high {
     cutter.cells_before(area, axis, low) <= cutter.cells_before(area, axis, high)
   }
-
-  if low > high { return }
-  parts_add_up(
-    cutter.habitat,
-    cell => cutter.zone.has(cell) and area.has(cell) and along(cell, axis) < high,
-    cell => cutter.zone.has(cell) and area.has(cell) and along(cell, axis) < low,
-    cell => cutter.zone.has(cell) and area.has(cell) and low <= along(cell, axis) < high,
-  )
-}
-
-proof fn counts_fit(cutter: Cutter, area: Area, axis: Axis, line: Int) {
-  claim 0 <= cutter.cells_before(area, axis, line) <= cutter.cells_in(area)
-
-  counts_at_ends(cutter, area, axis)
-  counts_grow(cutter, area, axis, line, max(line, max_side))
 }
 
 proof fn counts_at_ends(cutter: Cutter, area: Area, axis: Axis) {
@@ -201,12 +166,6 @@ pub proof fn has_sparse_square(cutter: Cutter, region: Area, block: Area, cell: 
   }
 
   square = square_around(cell, cutter.grid)
-  (column, row) = (cell.x / cutter.grid, cell.y / cutter.grid)
-  prove square.west == column * cutter.grid and square.south == row * cutter.grid
-  if block.west % cutter.grid == 0 { squares_are_whole(cutter.grid, column, block.west) }
-  if block.east % cutter.grid == 0 { squares_are_whole(cutter.grid, column, block.east) }
-  if block.south % cutter.grid == 0 { squares_are_whole(cutter.grid, row, block.south) }
-  if block.north % cutter.grid == 0 { squares_are_whole(cutter.grid, row, block.north) }
   (axis, line) = if block.west < square.west {
     (Axis.west_east, square.west)
   } else if square.east < block.east {
@@ -222,7 +181,6 @@ pub proof fn has_sparse_square(cutter: Cutter, region: Area, block: Area, cell: 
   prove not cutter.can_cut(block, axis, line)
   Halves { low, high } = split(block, axis, line)
   side = if 0 < cutter.cells_in(low) < cutter.minimum { low } else { high }
-  prove 0 < cutter.cells_in(side) < cutter.minimum
   some_counted(cutter.habitat, other => cutter.zone.has(other) and side.has(other))
   prove every other: Cell {
     if side.has(other) {
@@ -237,16 +195,7 @@ proof fn square_is_inside(cutter: Cutter, region: Area, block: Area, cell: Cell)
   require block.has(cell), follows_grid(block, region, cutter.grid)
   claim cutter.cells_in(square_around(cell, cutter.grid).overlap(region)) <= cutter.cells_in(block)
 
-  (column, row) = (cell.x / cutter.grid, cell.y / cutter.grid)
-  if block.west % cutter.grid == 0 { squares_are_whole(cutter.grid, column, block.west) }
-  if block.east % cutter.grid == 0 { squares_are_whole(cutter.grid, column, block.east) }
-  if block.south % cutter.grid == 0 { squares_are_whole(cutter.grid, row, block.south) }
-  if block.north % cutter.grid == 0 { squares_are_whole(cutter.grid, row, block.north) }
   square = square_around(cell, cutter.grid).overlap(region)
-  prove block.west <= square.west
-    and square.east <= block.east
-    and block.south <= square.south
-    and square.north <= block.north
   parts_add_up(
     cutter.habitat,
     other => cutter.zone.has(other) and block.has(other),

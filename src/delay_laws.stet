@@ -101,6 +101,8 @@ proof fn steps_agree(
   }
 
   step_is_shared(first, granted, lens, cell, other)
+
+  // If the second agrees with it on either cell, then it leaves the other one possible too.
   step_is_shared(second, granted, lens, cell, other)
   step_is_shared(second, granted, lens, other, cell)
 }

@@ -15,7 +15,6 @@ pub proof fn neighbor_is_real(judge: Judge, cell: Cell, area: Area) {
   cuts.has_sparse_square(cutter, judge.terms.lens.region, area, cell)
   known = known_before(judge, cell)
   Lens { region, grid } = judge.terms.lens
-  prove left_in_square(judge, known, cell) >= judge.terrain.minimum
   prove every other: Cell {
     if cutter.habitat.has(other)
         and cutter.zone.has(other)

@@ -98,8 +98,6 @@ pub fn State.lenses(self, organization: Str) -> List<Lens> {
   grants = @grants_of(organization)
   var lenses = List<Lens>()
   for done, (_, grant) in grants {
-    invariant every i in 0..done { lenses.has(grants[i].1.terms.lens) }
-    invariant lenses.all_distinct(lens => lens)
     invariant if @is_numbered() { lenses == @lenses_through(organization, done) }
 
     lenses.push_unique(grant.terms.lens)

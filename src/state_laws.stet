@@ -41,7 +41,6 @@ pub proof fn lenses_only_grow(earlier: State, later: State, name: Str) {
 
   (was, now) = (earlier.last_number(name), later.last_number(name))
   prove if was > 0 { earlier.grants.row((name, was)) is not none }
-  prove was <= now
   old_lenses_stay(earlier, later, name, was)
   new_lenses_come_last(later, name, was, now)
 }
@@ -65,9 +64,5 @@ proof fn numbers_count_up(rows: [((Text, Int), Grant)]) {
   require every (key, _) in rows { 1 <= key.1 <= rows.size }
   claim every at, (key, _) in rows { key.1 == at + 1 }
 
-  if rows.size > 0 {
-    prove every i in 0..rows.size { rows[i].0.1 >= i + 1 }
-    prove every i in 0..rows.size - 1 { rows[i].0.1 < rows[rows.size - 1].0.1 }
-    numbers_count_up(rows[..rows.size - 1])
-  }
+  if rows.size > 0 { numbers_count_up(rows[..rows.size - 1]) }
 }

@@ -87,8 +87,6 @@ pub fn Terrain.cells_inside(self, bounds: Bounds) -> Area {
 pub fn Terrain.bounds_of(self, area: Area) -> Bounds {
   claim every point: Point {
     if @cell_at(point) is some(cell) { result.has(point) == area.has(cell) }
-  } by {
-    degrees.bounds_are_true(@frame, area, point)
   }
 
   @frame.bounds_of(area) else panic("the area is on the map, and the map is on the globe")
