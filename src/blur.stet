@@ -67,6 +67,15 @@ pub spec fn Blurrer.is_real(self, danger: Danger, known: Knowledge, region: Area
 // one beside it were held back, a sighting that's known to be in one of them would be exposed by
 // its lateness.
 pub fn Blurrer.also_meets(self, larger: Minimum, granted: [Lens], lens: Lens, cell: Cell) -> Bool {
+  // delay_laws.stet says why that's safe. This says that no other cause delays a record.
+  claim result
+    or @with_minimum(larger).answer(granted, lens, cell) != @answer(granted, lens, cell)
+    or any other: Cell {
+      @habitat.has(other)
+        and @with_minimum(larger).step(granted, lens, cell).known.possible.has(other)
+          != @step(granted, lens, cell).known.possible.has(other)
+    }
+
   usual = @step(granted, lens, cell)
   strict = @with_minimum(larger).step(granted, lens, cell)
   strict.answer == usual.answer and @habitat.is_same_in(strict.known.possible, usual.known.possible)

@@ -5,6 +5,8 @@ import time { Date }
 import server/http { Request }
 import server/verbs { Verbs }
 import ./access { Steward }
+import ./blur { Lens }
+import ./cuts
 import ./degrees { Bounds }
 import ./geometry { Area, Cell }
 import ./grants { Proposal }
@@ -66,6 +68,13 @@ fn entry_for(judge: Judge, id: Str, sighting: Sighting) -> Entry? {
         and entry.area == judge.terrain.bounds_of(area)
       :withheld(_) | :off_habitat => entry.outcome is :withheld and entry.area is none
     }
+  }
+
+  claim if result is some(entry)
+      and judge.rule_on(sighting) is some(:shown(area))
+      and judge.terrain.cell_at(sighting.place) is some(cell) {
+    Lens { region, grid } = judge.terms.lens
+    (entry.outcome is :as_granted) == (area == cuts.square_around(cell, grid).overlap(region))
   }
 
   cell = try judge.covered_cell(sighting)

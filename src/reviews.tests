@@ -1,7 +1,6 @@
 // Compares the steward's review with a slow model of an organization, which knows nothing of zones
 // or cuts. It sees the areas that each cell's sightings would be shown as, and counts cells.
 import random
-import ./blur { Lens }
 import ./calendar { Period }
 import ./sketches
 import ./state { Grant }
