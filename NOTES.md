@@ -11,6 +11,9 @@
    and would change their blurs. So both are fixed once the first grant is made.
 4. **Should organizations that might share their data be counted together?** The spec counts each
    alone, and so do we. Enroll such partners as one organization.
+5. **Should a record be delayed only when showing it at once would be unsafe?** Today it waits
+   whenever the larger minimum would blur it differently, which a small patch of habitat far away
+   can cause. That errs toward the cats, and we kept it.
 
 ## Rules that must always hold
 1. All that an organization is told about a sighting leaves at least the minimum number of habitat
@@ -27,6 +30,8 @@
 ## Other rules
 - A grant counts as known from when it's made, even if it's never fetched.
 - A grant with the region and grid of one of the organization's earlier grants gives the same areas.
+- If several causes leave too few cells, the steward is told the first of the habitat, the border
+  and earlier grants, with the count before the later causes are taken into account.
 - A region shrinks to the whole cells of the map that are inside it. Every grid starts at the map's
   south-west corner.
 - A place on the line between two cells is in the one to the north or east. Degrees have at most six

@@ -84,23 +84,53 @@ possible, under the same condition. Start reading at [src/blur.stet](src/blur.st
 
 ## What's proved, and what's tested
 
-**Proved** of the code that decides what a grant shows, for every map and series of grants, whenever
-it returns:
+The proofs hold for every map and series of grants. They cover the calls that return, and take the
+store library's word for what its tables do. The main ones are in
+[src/promises.stet](src/promises.stet).
+
+**Proved of what a grant shows:**
 - Once a sighting is shown, at least the minimum number of habitat cells would have had just the
-  same answer from every one of the grants, including those that leave it out.
-- No later grant changes the area that an earlier region and grid give, or what they withhold.
-- An area contains the sighting. It's made of whole grid squares, cut only by the region's border.
+  same area, or none, from every one of the organization's stored grants on every day. That includes
+  grants that have ended or that leave it out, and so a delay tells nothing more.
+- While the sighting is recent, the same is true with the larger minimum.
+- No later grant changes the area that a region and grid give, or what they withhold.
+- An area contains the sighting's exact place. It's made of whole grid squares, cut only by the
+  region's border.
 - A sighting is shown only if it's in the grant's region and period.
-- The check that a fetch makes accepts a grant only if it's neither expired nor revoked.
 
-**Checked at every change:** a recorded disclosure and a grant's terms are never altered or removed,
-the survey is fixed after the first grant, and the areas on record for one organization and sighting
-overlap on enough habitat.
+**Proved of what it holds back:**
+- A covered sighting is withheld only if it's off habitat, or if the region's border would leave too
+  few possible cells on one side. A cell stays possible unless an earlier region and grid answer
+  differently for it, whatever that grant's period was.
+- Any line of the grid that crosses a shown area would leave too few possible cells on one side.
+- A record is delayed only until it's no longer recent, and only if blurring with the larger minimum
+  would give another area or leave other cells possible. That can delay one that would be safe.
+- A review's entry has the outcome and area that a fetch would decide on, and a reason unless it's
+  `as_granted`. The code that's chosen for a coarsening or for too few cells names a real cause, and
+  its count is the true one. Putting those into words and into the reply is only tested, as is the
+  reason for a delay.
 
-**Only tested:** that the routes give that code all of an organization's grants, ended ones too, and
-send what it decides; that an area is on record before it's sent, through crashes and races; reading
-the survey; delays, and that they give nothing away; the steward's reasons; who may call what; and
-that a block is cut whenever that's safe.
+**Proved of a fetch:**
+- It decides by the caller's own grant, and counts all of that organization's grants in their order.
+  It refuses a grant that has expired or been revoked, both when it decides and when it records.
+- Each item that it sends is a stored sighting, with the area that it has on record. It records only
+  the areas that it decided on, and only where there was no record yet.
+
+That a record from an earlier fetch is what this one would decide is only tested. So is paging: that
+no sighting is left off, and that `next` says nothing of the records that a page passes over.
+
+**Proved of every route, and checked at every change too:** a recorded disclosure is never altered
+or removed, and nor are a grant's terms or its place in the order. A sighting is never edited, an
+organization is never removed, and the survey is fixed after the first grant.
+
+**Only checked at every change:** the areas on record for one organization and sighting overlap on
+enough habitat, and the limits on sightings and grants below are kept.
+
+**Also only tested:** that a record is on disk before its area is sent, through crashes and races;
+that the server blurs by the saved survey's map, and takes today's date from Kyrgyzstan; who a token
+belongs to, and who may call what; and that no other route tells a recipient anything about a
+sighting. [src/attacks.tests](src/attacks.tests) attacks the running server with a sighting in every
+cell, and [src/reviews.tests](src/reviews.tests) checks the reasons by counting cells one at a time.
 
 **Not covered:** organizations that pool what they know, guesses from sightings in different cells
 or from where cats are likelier to be, and how long a reply takes.
