@@ -325,6 +325,27 @@ test "a fetch that races a revocation is either sent and recorded, or neither" {
   })
 }
 
+test "once a sighting is withdrawn, a fetch that's under way doesn't disclose it" {
+  with_server(() => {
+    planners = enroll("planners")
+    id = report(3, 0).text_at("ids.0")
+    _ = (report(5, 1, "2026-06-02"), grant("planners", proposal(0, 8, 4)))
+    (fetched, was_on_record) = simulate(
+      only: [],
+      () => tasks.all(
+        () => fetch(planners, 1),
+        () => {
+          expect steward().delete("/sightings/{id}").status() == 204
+          ledger().contains(id)
+        },
+      ),
+    )
+
+    expect fetched.contains(id) == was_on_record and ledger().contains(id) == was_on_record
+    expect fetched.int_at("sightings.size") == 1 + Int(was_on_record)
+  })
+}
+
 test "a recent sighting is shown coarsely at once, and finely after 30 days" {
   with_server(() => {
     planners = enroll("planners")
