@@ -211,6 +211,13 @@ pub State is saved_state.Stored {
     kept_disclosures = tx.keeps_rule("a disclosure is never changed or forgotten", all_kept)
     proved require kept_disclosures
 
+    none_withdrawn = disclosures.all_changes(
+      before.disclosures,
+      ((_, sighting, _), _, _) => sightings.has(sighting),
+    )
+    kept_withdrawals = tx.keeps_rule("a withdrawn sighting is never disclosed", none_withdrawn)
+    proved require kept_withdrawals
+
     // blur.stet is proved to do better than this. But the proof is about one release, and this
     // holds even if a later one cuts differently.
     terrain = Terrain.current()

@@ -93,6 +93,13 @@ test "a disclosure is never changed or forgotten" {
   expect not is_allowed(state => disclose(edit state, "planners", 1, area(0, 0, 8, 8)))
 }
 
+test "a withdrawn sighting is never disclosed" {
+  expect not is_allowed(state => {
+    state.sightings.remove("a")
+    disclose(edit state, "planners", 2, area(0, 0, 8, 8))
+  })
+}
+
 test "the areas disclosed to one organization overlap on enough habitat" {
   expect is_allowed(state => disclose(edit state, "planners", 2, area(0, 3, 8, 8)))
   expect not is_allowed(state => disclose(edit state, "planners", 2, area(1, 3, 8, 8)))
