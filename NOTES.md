@@ -38,5 +38,6 @@
   decimal places.
 - Dates are Kyrgyzstan's (UTC+6), and aren't blurred. A period includes its first and last days.
 - A sighting that's off the map or dated in the future is refused.
-- A withdrawn sighting is no longer shown, but what was disclosed of it stays on record.
+- A withdrawn sighting is no longer shown, but what was disclosed of it stays on record. A fetch
+  that's under way leaves it out, so a short or empty page may not be the last.
 - An organization can't be removed or renamed.

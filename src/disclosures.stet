@@ -113,13 +113,14 @@ fn disclose(
   // The grant may have ended since the page was decided.
   claim succeeds == is_live(old state, name, number, now)
 
-  // Each sighting of the page is sent, with the area that's on record for it.
+  // Each sighting of the page that's still stored is sent, with the area that's on record for it.
   claim if succeeds {
+    stored = page.items.filter(shown => (old state).sightings.row(shown.id) is not none)
     result.next == page.next
-      and result.sightings.size == page.items.size
+      and result.sightings.size == stored.size
       and every at, sent in result.sightings {
-        sent.id == page.items[at].id
-          and sent.date == page.items[at].date
+        sent.id == stored[at].id
+          and sent.date == stored[at].date
           and state.disclosures.row((name, sent.id, number)) is some(recorded)
           and sent.area == terrain.bounds_of(recorded.area)
       }
@@ -135,8 +136,11 @@ fn disclose(
   }
 
   _ = live_terms(state, name, number, now)
+
+  // A sighting may have been withdrawn since then, too.
+  remaining = page.items.filter(shown => state.sightings.has(shown.id))
   var sightings = List<Blurred>()
-  for Shown { id, date, area } in page.items {
+  for Shown { id, date, area } in remaining {
     recorded = record(edit state, (name, id, number), Disclosure { area, at: now })
     sightings.push(Blurred { id, date, area: terrain.bounds_of(recorded.area) })
   }
