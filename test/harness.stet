@@ -1,0 +1,101 @@
+// What the scripts share: the built server, on the largest map, and its callers.
+import exec
+import io
+import json { Json }
+import settings
+import web
+
+// The number of cells along the map's side.
+pub const side = 2_000
+
+const steward_token = "a-token-for-the-steward"
+
+// A cell is one unit of these.
+type Degrees = Decimal(2)
+
+pub data Report is Json { date: Text, latitude: Degrees, longitude: Degrees }
+pub data Page is Json { sightings: List<json.Tree> }
+data Enrolled is Json { token: Text }
+data Granted is Json { number: Int }
+
+// The map starts at 0 degrees, and has ridges of habitat with valleys between them.
+pub fn save_survey() {
+  row = ("#".repeat(13) + ".".repeat(7)).repeat(side / 20)
+  survey = json.object()
+    .put("west", 0)
+    .put("south", 0)
+    .put("cell_degrees", Degrees.units(1))
+    .put("minimum_cells", 25)
+    .object("recent", json.object().put("days", 90).put("minimum_cells", 100))
+    .put("rows", List.filled(side, row))
+
+  io.save("survey.json", survey.finish())
+}
+
+// Starts the server, and waits until it says that it's ready.
+pub fn start() -> exec.Child {
+  program = settings.program("PROGRAM") else panic("PROGRAM isn't set")
+  options = exec.Start {
+    output: :pipe,
+    error: :inherit,
+    env: [
+      exec.Variable { name: "SURVEY", value: "survey.json" },
+      exec.Variable { name: "STEWARD_TOKENS", value: "aigul:{steward_token}" },
+    ],
+    overrides: exec.any_environment(),
+  }
+
+  :started(server) = exec.start(program, options) else panic("the server didn't start")
+  if Exec.stream(server, :output)?.next() is none { panic("the server didn't start") }
+  server
+}
+
+pub fn stop(server: exec.Child) {
+  if exec.stop(server, :term, 10s) is not :exited(0) { panic("the server didn't stop cleanly") }
+}
+
+pub fn sighting(x: Int, y: Int, date: Str = "2020-06-01") -> Report {
+  Report { date, latitude: Degrees.units(y), longitude: Degrees.units(x) }
+}
+
+// The steward, and one organization.
+pub type Callers { steward: web.Client, planners: web.Client }
+
+pub fn Callers.enroll() -> Callers {
+  url = settings.url("URL") else panic("URL isn't set")
+  steward = web.Client { site: web.site(url), auth: web.bearer_from_secret(steward_token, url) }
+  token = steward.post_json<Enrolled>("/organizations", `{"name":"planners"}`).token
+  planners = web.Client { site: web.site(url), auth: web.bearer_from_secret(copy token, url) }
+  Callers { steward, planners }
+}
+
+pub fn Callers.report(self, batch: List<Report>) {
+  _ = @steward.post_json<json.Tree>("/sightings", json.object().put("sightings", batch).finish())
+}
+
+// Returns the grant's number.
+pub fn Callers.grant_square(self, west: Int, south: Int, size: Int, grid: Int) -> Int {
+  region = json.object()
+    .put("west", Degrees.units(west))
+    .put("south", Degrees.units(south))
+    .put("east", Degrees.units(west + size))
+    .put("north", Degrees.units(south + size))
+
+  terms = json
+    .object()
+    .object("region", region)
+    .put("grid", grid)
+    .object("period", json.object().put("first_day", "2020-01-01").put("last_day", "9999-12-31"))
+    .put("expires_at", Clock.now() + 1h)
+
+  @steward.post_json<Granted>("/organizations/planners/grants", terms.finish()).number
+}
+
+// Small regions that are scattered about leave the most ragged zone between them.
+pub fn Callers.scatter_grants(self, count: Int) {
+  for n in 0..count { _ = @grant_square(n * 9, n * 733 % 1_960, 40, 7) }
+}
+
+pub fn Callers.fetch(self, number: Int) -> Page {
+  @planners.post_json<Page>("/grants/{number}/fetch?limit=200", "\{}")
+}
