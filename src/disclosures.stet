@@ -11,6 +11,7 @@ import ./calendar
 import ./degrees { Bounds }
 import ./geometry { Area }
 import ./paging { Wanted }
+import ./precedents { Precedents }
 import ./rulings { Judge }
 import ./state { database, Disclosure, State, Terms }
 import ./survey { Terrain }
@@ -92,12 +93,15 @@ fn shown_page(state: State, judge: Judge, wanted: Wanted) -> store.Page<Shown> {
       and if judge.shown_area(sighting) returns area { area == shown.area }
   }
 
+  var precedents = Precedents(judge)
   state.page_of_period(judge.terms.period, wanted, (id, listed) => {
-    if judge.covered_cell(listed) is none { return none }
+    invariant identical(precedents.judge, judge)
+
+    if precedents.shown_area(listed) is none { return none }
 
     // This is the same row, but a proof only knows that if it's read by its id.
     sighting = state.sightings.get(id) else panic("a page's ids are those of stored sightings")
-    some(Shown { id, date: sighting.date, area: try judge.shown_area(sighting) })
+    some(Shown { id, date: sighting.date, area: try precedents.shown_area(sighting) })
   })
 }
 

@@ -75,7 +75,7 @@ pub fn Judge.rule_on(self, sighting: Sighting) -> Ruling? {
   }
 }
 
-pub spec fn Judge.is_recent(self, seen: Date) -> Bool {
+pub fn Judge.is_recent(self, seen: Date) -> Bool {
   @today.day_number() < seen.day_number() + @terrain.recent.days
 }
 
