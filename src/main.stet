@@ -12,11 +12,16 @@ import ./access
 import ./disclosures
 import ./grants
 import ./organizations
+import ./pacing
 import ./promises
 import ./reviews
+import ./rulings
 import ./sightings
 import ./state { database }
 import ./survey { Survey, Terrain }
+
+// A recipient can time its replies, so sightings are only judged for one where that's hidden.
+claim before rulings.Judge.shown_area(_, _) inside pacing.in_steps { true }
 
 fn add_routes(edit router: http.Router<Text>) {
   organizations.add_routes(edit router)

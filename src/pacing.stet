@@ -1,0 +1,26 @@
+// Hides how long some work took. Judging a withheld sighting takes longer than passing over one
+// that's outside the region, so a prompt reply would tell a recipient which side it's on.
+import error
+import tasks
+
+// This is far longer than an ordinary fetch needs.
+const first_step = 250ms
+
+// Does the work, and then waits until the end of the step that it finished in.
+pub fn in_steps<T: Owned, E>(work: fn() -> T fails E) -> T fails E | error.Error {
+  start = Clock.monotonic()
+  done = work()
+  taken = Clock.monotonic() - start
+  if tasks.sleep(step_for(taken) - taken) is not :woke {
+    fail error.unavailable("a reply's wait was cut short")
+  }
+
+  done
+}
+
+// Each step ends twice as late as the one before, so that even slow work has few to choose from.
+fn step_for(taken: Duration) -> Duration {
+  var step = first_step
+  while step < taken { step = step * 2 }
+  step
+}

@@ -1,0 +1,21 @@
+// Time is simulated, so work takes just as long as it sleeps.
+fn time_of_reply(work_time: Duration) -> Duration {
+  start = Clock.monotonic()
+  expect in_steps(() => tasks.sleep(work_time)) is :woke
+  Clock.monotonic() - start
+}
+
+type Milliseconds = Int where 0 <= it <= 250
+
+test "all quick work takes the same time" (work: Milliseconds) {
+  expect time_of_reply(Duration.from_ms(work)) == 250ms
+}
+
+test "slower work only tells which step it ended in" {
+  (work, reply) = each((251ms, 500ms), (500ms, 500ms), (501ms, 1s), (9s, 16s), (30s, 32s))
+  expect time_of_reply(work) == reply
+}
+
+test "a wait that's cut short gives no early answer" {
+  expect tasks.limit_waits(100ms, () => in_steps(() => 1)) fails error.Error { status: 503, .. }
+}
