@@ -10,6 +10,7 @@ import ./access { Recipient, Steward }
 import ./calendar
 import ./degrees { Bounds }
 import ./geometry { Area }
+import ./pacing
 import ./paging { Wanted }
 import ./precedents { Precedents }
 import ./rulings { Judge }
@@ -48,7 +49,10 @@ fn fetch(recipient: Recipient, request: Request, number: Int, wanted: Wanted) ->
 
   // This is the slow part, so it stays out of the write. A grant that's made in between can't
   // change its answers.
-  page = database.read(request, state => decide(state, terrain, name, number, wanted, now))
+  page = pacing.in_steps(() => {
+    database.read(request, state => decide(state, terrain, name, number, wanted, now))
+  })
+
   database.write(request, recipient.caller, (state, tx) => {
     claim before disclose(_, _, _, _, _, at) { at == old tx.now }
     claim before http.json_of<BlurredPage>(_, sent) { last disclose returned sent }

@@ -303,7 +303,11 @@ test "whatever fails, an area that was sent is on record, once" {
   })
 }
 
+// A fetch decides at once, and records after its first step. A steward may act at either moment.
+fn each_moment_of_fetch() -> Duration { each(0s, 225ms) }
+
 test "a fetch that races a revocation is either sent and recorded, or neither" {
+  moment = each_moment_of_fetch()
   with_server(() => {
     planners = enroll("planners")
     _ = (report(3, 0), grant("planners", proposal(0, 8, 4)))
@@ -311,7 +315,10 @@ test "a fetch that races a revocation is either sent and recorded, or neither" {
       only: [],
       () => tasks.all(
         () => fetch(planners, 1),
-        () => steward().delete("/organizations/planners/grants/1"),
+        () => {
+          _ = tasks.sleep(moment)
+          steward().delete("/organizations/planners/grants/1")
+        },
       ),
     )
 
@@ -326,6 +333,7 @@ test "a fetch that races a revocation is either sent and recorded, or neither" {
 }
 
 test "once a sighting is withdrawn, a fetch that's under way doesn't disclose it" {
+  moment = each_moment_of_fetch()
   with_server(() => {
     planners = enroll("planners")
     id = report(3, 0).text_at("ids.0")
@@ -335,6 +343,7 @@ test "once a sighting is withdrawn, a fetch that's under way doesn't disclose it
       () => tasks.all(
         () => fetch(planners, 1),
         () => {
+          _ = tasks.sleep(moment)
           expect steward().delete("/sightings/{id}").status() == 204
           ledger().contains(id)
         },

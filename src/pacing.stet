@@ -1,17 +1,20 @@
 // Hides how long some work took. Judging a withheld sighting takes longer than passing over one
 // that's outside the region, so a prompt reply would tell a recipient which side it's on.
+import clock { Timer }
 import error
-import tasks
 
-// This is far longer than an ordinary fetch needs.
-const first_step = 250ms
+// This is far longer than an ordinary fetch needs. The eighth step then ends at 28.8 s, just within
+// a request's time limit.
+const first_step = 225ms
 
 // Does the work, and then waits until the end of the step that it finished in.
 pub fn in_steps<T: Owned, E>(work: fn() -> T fails E) -> T fails E | error.Error {
   start = Clock.monotonic()
   done = work()
   taken = Clock.monotonic() - start
-  if tasks.sleep(step_for(taken) - taken) is not :woke {
+
+  // `tasks.sleep` isn't exact enough, and lets a fraction of a millisecond of the work show.
+  if Timer.sleep(step_for(taken) - taken) is not :woke {
     fail error.unavailable("a reply's wait was cut short")
   }
 

@@ -1,3 +1,5 @@
+import tasks
+
 // Time is simulated, so work takes just as long as it sleeps.
 fn time_of_reply(work_time: Duration) -> Duration {
   start = Clock.monotonic()
@@ -5,14 +7,14 @@ fn time_of_reply(work_time: Duration) -> Duration {
   Clock.monotonic() - start
 }
 
-type Milliseconds = Int where 0 <= it <= 250
+type Milliseconds = Int where 0 <= it <= 225
 
 test "all quick work takes the same time" (work: Milliseconds) {
-  expect time_of_reply(Duration.from_ms(work)) == 250ms
+  expect time_of_reply(Duration.from_ms(work)) == 225ms
 }
 
 test "slower work only tells which step it ended in" {
-  (work, reply) = each((251ms, 500ms), (500ms, 500ms), (501ms, 1s), (9s, 16s), (30s, 32s))
+  (work, reply) = each((226ms, 450ms), (450ms, 450ms), (451ms, 900ms), (20s, 28.8s))
   expect time_of_reply(work) == reply
 }
 
