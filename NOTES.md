@@ -1,19 +1,29 @@
 # Notes
 
 ## Open questions
-1. **What does a delay achieve, when nothing disclosed is ever forgotten?** We read it as: a recent
+1. **Must the rules hold against a recipient who times the server under load?** Judging a withheld
+   sighting takes longer than passing over one outside the region, which tells where it is. A
+   fetch's wait hides that from one request at a time, unless the work runs past a step. But with
+   200 pairs of a region and a grid, 64 fetches at once still differed by a few milliseconds.
+   Closing that means deciding each record ahead of time and storing it for each grant, which would
+   also end the slow fetches in README.md's limits.
+2. **What does a delay achieve, when nothing disclosed is ever forgotten?** We read it as: a recent
    sighting needs a larger minimum, since the cat may still be there. A record that meets the usual
    minimum but not that one waits until it's no longer recent.
-2. **The rule is about a sighting, but the aim is to hide a den.** A den gives many sightings, on
+3. **The rule is about a sighting, but the aim is to hide a den.** A den gives many sightings, on
    different dates. So all of an organization's grants count against each other, even when their
    periods don't overlap. That withholds more than the rule alone would.
-3. **May the habitat map or the minimum change?** A new map could make old disclosures too narrow,
+4. **May the habitat map or the minimum change?** A new map could make old disclosures too narrow,
    and would change their blurs. So both are fixed once the first grant is made.
-4. **Should organizations that might share their data be counted together?** The spec counts each
+5. **Should organizations that might share their data be counted together?** The spec counts each
    alone, and so do we. Enroll such partners as one organization.
-5. **Should a record be delayed only when showing it at once would be unsafe?** Today it waits
+6. **Should a record be delayed only when showing it at once would be unsafe?** Today it waits
    whenever the larger minimum would blur it differently, which a small patch of habitat far away
-   can cause. That errs toward the cats, and we kept it.
+   can cause. One fine grant, even for a period long past, can delay every recent record of a later
+   grant that shows just the whole map. That errs toward the cats, and we kept it.
+7. **May a region's border cut an area finer than the grid?** Today it does, if the minimum is met:
+   a region one cell wide gives areas one cell wide, whatever its grid. Rule 4 is kept only in that
+   sense. The alternative is to shrink each region to whole squares of its grid.
 
 ## Rules that must always hold
 1. All that an organization is told about a sighting leaves at least the minimum number of habitat
@@ -37,7 +47,10 @@
 - A place on the line between two cells is in the one to the north or east. Degrees have at most six
   decimal places.
 - Dates are Kyrgyzstan's (UTC+6), and aren't blurred. A period includes its first and last days.
-- A sighting that's off the map or dated in the future is refused.
+- A sighting that's off the map or dated in the future is refused. One that a replaced survey leaves
+  off the map stays stored, but no grant or review covers it.
+- A preview doesn't check the limits on grants.
+- A record may be delayed until after its grant expires, and is then never sent under it.
 - A withdrawn sighting is no longer shown, but what was disclosed of it stays on record. A fetch
   that's under way leaves it out, so a short or empty page may not be the last.
 - An organization can't be removed or renamed.

@@ -62,7 +62,10 @@ disk, and put a TLS proxy in front.
 | | `POST /grants/:number/fetch` | Gives each sighting's `id`, `date` and `area`, and records them |
 
 Lists other than those of grants come in pages. Pass `?limit=` (up to 200) and `?from=` the last
-page's `next`.
+page's `next`, until that is null.
+
+A fetch's time could give a place away. So it's answered after 225 ms, or if it needs longer, after
+450 ms, 900 ms and so on.
 
 | Outcome | Reason | Meaning |
 |-|-|-|
@@ -115,13 +118,16 @@ store library's word for what its tables do. The main ones are in
   It refuses a grant that has expired or been revoked, both when it decides and when it records.
 - Each item that it sends is a stored sighting, with the area that it has on record. It records only
   the areas that it decided on, and only where there was no record yet.
+- It does its judging before the wait that hides how long that took.
 
-That a record from an earlier fetch is what this one would decide is only tested. So is paging: that
-no sighting is left off, and that `next` says nothing of the records that a page passes over.
+The wait itself is only tested, as is that a record from an earlier fetch is what this one would
+decide. So is paging: that no sighting is left off, and that `next` says nothing of the records that
+a page passes over.
 
 **Proved of every route, and checked at every change too:** a recorded disclosure is never altered
-or removed, and nor are a grant's terms or its place in the order. A sighting is never edited, an
-organization is never removed, and the survey is fixed after the first grant.
+or removed, and nor are a grant's terms or its place in the order. A sighting is never edited, and
+gets no new disclosure once it's withdrawn. An organization is never removed, and the survey is
+fixed after the first grant.
 
 **Only checked at every change:** the areas on record for one organization and sighting overlap on
 enough habitat, and the limits on sightings and grants below are kept.
@@ -133,13 +139,16 @@ sighting. [src/attacks.tests](src/attacks.tests) attacks the running server with
 cell, and [src/reviews.tests](src/reviews.tests) checks the reasons by counting cells one at a time.
 
 **Not covered:** organizations that pool what they know, guesses from sightings in different cells
-or from where cats are likelier to be, and how long a reply takes.
+or from where cats are likelier to be, and what a recipient can still learn by timing the server
+(question 1 in [NOTES.md](NOTES.md)). Restoring an older backup forgets the grants made since, so
+make them again, in their order, before any other.
 
 ## Limits
 
 A map has up to 2,000 by 2,000 cells, and the service holds 100,000 sightings. An organization has
-up to 1,000 grants, with 200 different pairs of a region and a grid. On a full map and store, a page
-of 200 took 25 ms with 20 such pairs and 0.6 s with 200, in 85 MB.
+up to 1,000 grants, with 200 different pairs of a region and a grid. On a full map and store,
+working out a page of 200 took 25 ms with 20 such pairs and 0.3 to 1.6 s with 200, in 85 MB.
 
-A fetch also works through the held-back records that it passes over. 50,000 delayed records in a
-row took 8 s with 20 pairs. With 200 they ran past the 30 s limit, and the fetch got a 503.
+A fetch also works through the held-back records that it passes over, once for each cell that has
+any. Delayed records in 50,000 different cells in a row took 9 s with 20 pairs. With 200 they ran
+past the 30 s limit, and the fetch got a 503.
