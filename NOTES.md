@@ -1,43 +1,30 @@
 # Notes
 
-## Open questions
-1. **Must the rules hold against a recipient who times the server under load?** Judging a withheld
-   sighting takes longer than passing over one outside the region, which tells where it is. A
-   fetch's wait hides that from one request at a time, unless the work runs past a step. But with
-   200 pairs of a region and a grid, 64 fetches at once still differed by a few milliseconds.
-   Closing that means deciding each record ahead of time and storing it for each grant, which would
-   also end the slow fetches in README.md's limits.
-2. **What does a delay achieve, when nothing disclosed is ever forgotten?** We read it as: a recent
-   sighting needs a larger minimum, since the cat may still be there. A record that meets the usual
-   minimum but not that one waits until it's no longer recent.
-3. **The rule is about a sighting, but the aim is to hide a den.** A den gives many sightings, on
-   different dates. So all of an organization's grants count against each other, even when their
-   periods don't overlap. That withholds more than the rule alone would.
-4. **May the habitat map or the minimum change?** A new map could make old disclosures too narrow,
-   and would change their blurs. So both are fixed once the first grant is made.
-5. **Should organizations that might share their data be counted together?** The spec counts each
-   alone, and so do we. Enroll such partners as one organization.
-6. **Should a record be delayed only when showing it at once would be unsafe?** Today it waits
-   whenever the larger minimum would blur it differently, which a small patch of habitat far away
-   can cause. One fine grant, even for a period long past, can delay every recent record of a later
-   grant that shows just the whole map. That errs toward the cats, and we kept it.
-7. **May a region's border cut an area finer than the grid?** Today it does, if the minimum is met:
-   a region one cell wide gives areas one cell wide, whatever its grid. Rule 4 is kept only in that
-   sense. The alternative is to shrink each region to whole squares of its grid.
-
 ## Rules that must always hold
 1. All that an organization is told about a sighting leaves at least the minimum number of habitat
    cells possible, even if it knows the map and the method, and notices what a grant leaves out.
 2. A grant that has expired or been revoked still counts as known.
 3. Asking the same question again never yields a different blur.
-4. A disclosed area really contains the sighting, and is never finer than the grant's grid.
+4. A disclosed area really contains the sighting, and is made of whole squares of the grant's grid,
+   except that the region's border may cut a square if the minimum is still met.
 5. An organization sees only what its own live grants cover, and never an exact place or a reason.
 6. No area is disclosed before it's on record, and that record is never changed or lost.
 7. The steward is told why for each record that's coarsened, delayed or withheld.
 8. While a sighting is recent, all that an organization has been told about it leaves at least the
    larger minimum possible. A delay ends when it's no longer recent, and itself tells nothing.
+9. Timing the service over and over, singly or with many requests at once, tells an organization no
+   more of where a sighting is than its replies do. Only work that's done once for a sighting and a
+   grant may differ.
+10. A fetch sends just what the steward's review shows that day, and nothing in a page, its `next`
+    included, tells of a record that's held back.
+11. All of an organization's grants count against each other, whatever their periods, since a den
+    gives sightings on many dates.
+12. The map and the minimums are fixed by the first grant.
 
 ## Other rules
+- Each organization is counted alone. Partners that share their data are enrolled as one.
+- A delay is a larger minimum while a sighting is recent. A recent record waits whenever that
+  minimum would blur it differently, even if the cause is far away or in a grant for another period.
 - A grant counts as known from when it's made, even if it's never fetched.
 - A grant with the region and grid of one of the organization's earlier grants gives the same areas.
 - If several causes leave too few cells, the steward is told the first of the habitat, the border

@@ -139,8 +139,8 @@ sighting. [src/attacks.tests](src/attacks.tests) attacks the running server with
 cell, and [src/reviews.tests](src/reviews.tests) checks the reasons by counting cells one at a time.
 
 **Not covered:** organizations that pool what they know, guesses from sightings in different cells
-or from where cats are likelier to be, and what a recipient can still learn by timing the server
-(question 1 in [NOTES.md](NOTES.md)). Restoring an older backup forgets the grants made since, so
+or from where cats are likelier to be, and what a recipient can still learn by timing the server.
+Restoring an older backup forgets the grants made since, so
 make them again, in their order, before any other.
 
 ## Limits

@@ -222,6 +222,17 @@ test "a recipient gets an id, a date and an area for just the sightings that its
   })
 }
 
+test "a region's border may cut a grid square, if the minimum is met" {
+  with_server(() => {
+    planners = enroll("planners")
+    _ = report(1, 1, "2025-06-01")
+    _ = grant("planners", proposal(1, 2, 8).replace("2026-01-01", "2025-01-01"))
+    expect review(1).text_at("sightings.0.outcome") == "as_granted"
+    expect fetch(planners, 1).json_at("sightings.0.area")
+      == `{"west":78.010000,"south":41.000000,"east":78.020000,"north":41.080000}`
+  })
+}
+
 test "a grant that has ended shows nothing, and what it showed stays on record" {
   with_server(() => {
     planners = enroll("planners")
