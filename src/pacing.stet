@@ -9,11 +9,12 @@ const first_step = 225ms
 
 // Does the work, and then waits until the end of the step that it finished in.
 pub fn in_steps<T: Owned, E>(work: fn() -> T fails E) -> T fails E | error.Error {
+  // `tasks.sleep` isn't exact enough, and lets a fraction of a millisecond of the work show.
+  claim if succeeds { last Timer.sleep returned :woke } except [work]
+
   start = Clock.monotonic()
   done = work()
   taken = Clock.monotonic() - start
-
-  // `tasks.sleep` isn't exact enough, and lets a fraction of a millisecond of the work show.
   if Timer.sleep(step_for(taken) - taken) is not :woke {
     fail error.unavailable("a reply's wait was cut short")
   }

@@ -21,3 +21,8 @@ test "slower work only tells which step it ended in" {
 test "a wait that's cut short gives no early answer" {
   expect tasks.limit_waits(100ms, () => in_steps(() => 1)) fails error.Error { status: 503, .. }
 }
+
+test "the exact timer waits out all that the work left of the step" (work: Milliseconds) {
+  _ = time_of_reply(Duration.from_ms(work))
+  expect Timer.sleep.calls.map(call => call.args.time) == [225ms - Duration.from_ms(work)]
+}
