@@ -99,3 +99,5 @@ pub fn Callers.scatter_grants(self, count: Int) {
 pub fn Callers.fetch(self, number: Int) -> Page {
   @planners.post_json<Page>("/grants/{number}/fetch?limit=200", "\{}")
 }
+
+pub fn Callers.check_health(self) { _ = @planners.get("/healthz") }

@@ -1,0 +1,78 @@
+// An organization has two grants that send nothing, one on a den and one beside it. It times the
+// server, to learn which is which.
+import tasks
+import ./harness { Callers, sighting }
+
+pub type Stakeout { callers: Callers, on_den: Int, beside_den: Int }
+
+// The organization is shown the den coarsely. That grant is its first, or else comes after the
+// scattered ones.
+pub fn Stakeout.new(scattered: Int) -> Stakeout {
+  callers = Callers.enroll()
+  callers.report(List.filled(20, sighting(1_001, 1_001, "2025-06-01")))
+  early = if scattered == 0 { some(callers.grant_square(0, 0, harness.side, 20)) } else { none }
+  callers.scatter_grants(scattered)
+  (on_den, beside_den) =
+    (callers.grant_square(1_001, 1_001, 1, 1), callers.grant_square(1_002, 1_001, 1, 1))
+  coarse = early else callers.grant_square(0, 0, harness.side, 20)
+  if callers.fetch(coarse).sightings.size != 20 { panic("the den isn't shown") }
+
+  // A first fetch's time may differ.
+  stakeout = Stakeout { callers, on_den, beside_den }
+  for number in [on_den, beside_den] { _ = stakeout.time_fetch(number) }
+  stakeout
+}
+
+fn Stakeout.time_fetch(self, number: Int) -> Duration {
+  start = Clock.monotonic()
+  if not @callers.fetch(number).sightings.is_empty() { panic("grant {number} shows something") }
+  Clock.monotonic() - start
+}
+
+// The mean time of the checks that fit in the start of a fetch, when it does its work.
+fn Stakeout.time_health_checks(self) -> Duration {
+  start = Clock.monotonic()
+  var checks = 0
+  while Clock.monotonic() - start < 20ms {
+    @callers.check_health()
+    checks += 1
+  }
+
+  (Clock.monotonic() - start) / max(checks, 1)
+}
+
+// In microseconds, and added up over the connections.
+data Times { fetches: Int, health_checks: Int }
+
+fn Stakeout.time_burst(self, number: Int, size: Int) -> Times {
+  (fetches, checks) = tasks.all(
+    () => tasks.map_index(size, _ => @time_fetch(number)),
+    () => tasks.map_index(4, _ => @time_health_checks()),
+  )
+
+  Times { fetches: total(fetches), health_checks: total(checks) }
+}
+
+fn total(times: [Duration]) -> Int { times.sum(time => time.micros()) }
+
+// Sends bursts of each grant's fetches, in a drawn order, and panics if one grant is the slower
+// more often than chance explains.
+pub fn Stakeout.compare(self, tries: Int, burst: Int) {
+  var slower_fetches = 0, slower_checks = 0
+  for _ in 0..tries {
+    var order: List<Int> = [@on_den, @beside_den]
+    if Random.below(2) == 0 { order.reverse() }
+    times = Map.of(order, number => (number, @time_burst(number, burst)))
+    (on, beside) = (times[@on_den], times[@beside_den])
+    slower_fetches += Int(on.fetches > beside.fetches)
+    slower_checks += Int(on.health_checks > beside.health_checks)
+  }
+
+  for (what, slower) in [("fetches", slower_fetches), ("health checks", slower_checks)] {
+    outcome = "With {burst} at once, {what} were slower on the den in {slower} of {tries} tries."
+    Console.print(outcome)
+
+    // This is 4.5 standard deviations, which chance reaches about once in 150,000 runs.
+    if 4 * (2 * slower - tries).pow(2) > 81 * tries { panic("{outcome}") }
+  }
+}
