@@ -9,6 +9,7 @@ import server/http
 import server/rules
 import server/saved_state
 import ./access
+import ./degrees
 import ./disclosures
 import ./grants
 import ./organizations
@@ -22,6 +23,12 @@ import ./survey { Survey, Terrain }
 
 // A recipient can time its replies, so sightings are only judged for one where that's hidden.
 claim before rulings.Judge.shown_area(_, _) inside pacing.in_steps { true }
+
+// A recipient can repeat a request and time it. So none of its requests finds out which cell a
+// sighting is in, which is the first step of any judging.
+claim before degrees.Frame.cell_at(_, _) inside sightings.report, reviews.review, reviews.preview {
+  true
+}
 
 fn add_routes(edit router: http.Router<Text>) {
   organizations.add_routes(edit router)
