@@ -14,7 +14,7 @@ const steward_token = "a-token-for-the-steward"
 type Degrees = Decimal(2)
 
 pub data Report is Json { date: Text, latitude: Degrees, longitude: Degrees }
-pub data Page is Json { sightings: List<json.Tree> }
+pub data Page is Json { sightings: List<json.Tree>, next: Text? }
 data Enrolled is Json { token: Text }
 data Granted is Json { number: Int }
 
