@@ -4,7 +4,7 @@
 //
 // Nothing here depends on a sighting's date, or on other sightings. So many sightings at one den
 // tell no more than one does.
-part blur_laws, delay_laws
+part blur_laws, blur_many, delay_laws
 
 import ./cuts { Cutter, GridSize, Minimum }
 import ./geometry { Area, Cell, Zone }
@@ -77,7 +77,10 @@ pub fn Blurrer.also_meets(self, larger: Minimum, granted: [Lens], lens: Lens, ce
     }
 
   usual = @step(granted, lens, cell)
-  strict = @with_minimum(larger).step(granted, lens, cell)
+  @agree(@with_minimum(larger).step(granted, lens, cell), usual)
+}
+
+fn Blurrer.agree(self, strict: Step, usual: Step) -> Bool {
   strict.answer == usual.answer and @habitat.is_same_in(strict.known.possible, usual.known.possible)
 }
 
@@ -130,10 +133,13 @@ fn Blurrer.look(self, take known: Knowledge, lens: Lens, cell: Cell) -> Step {
     }
   }
 
-  block = @cutter(known, lens).block(lens.region, cell)
+  known.show(@cutter(known, lens).block(lens.region, cell))
+}
+
+fn Knowledge.show(self, block: Area) -> Step {
   Step {
     answer: :shown(block),
-    known: Knowledge { possible: known.possible.within(block), is_disclosed: true },
+    known: Knowledge { possible: @possible.within(block), is_disclosed: true },
   }
 }
 

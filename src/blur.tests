@@ -94,6 +94,20 @@ test "an attacker who tries every cell is left with the minimum" (seed: u64) {
   expect early_suspects.all((_, count) => count >= recent_minimum)
 }
 
+test "cells that are blurred together each get what they'd get alone" (seed: u64) {
+  var rng = random.new(seed)
+  habitat = sketches.random_habitat(edit rng)
+  blurrer = Blurrer { habitat, minimum: 1 + rng.below(8) }
+  (larger, lenses) = (blurrer.minimum + rng.below(8), random_lenses(edit rng))
+  count = rng.below(100)
+  cells =
+    List.filled_by(count, _ => Cell { x: rng.below(sketches.side), y: rng.below(sketches.side) })
+  for lens in lenses {
+    expect blurrer.clearances(larger, lenses, lens, cells)
+      == Map.of(cells, cell => (cell, blurrer.clearance(larger, lenses, lens, cell)))
+  }
+}
+
 // A server works old grants' answers out afresh. If a release changed them, two sightings at one
 // den could get different areas, so don't update this hash once there's real data.
 test "the answers are the ones that earlier releases gave" {

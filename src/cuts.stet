@@ -42,6 +42,20 @@ pub fn Cutter.block(self, region: Area, cell: Cell) -> Area {
   block
 }
 
+pub data Block { area: Area, cells: List<Cell> }
+
+// Sorts cells into their blocks of the region. Each cut is worked out once for all of them.
+pub fn Cutter.blocks(self, region: Area, cells: [Cell]) -> List<Block> {
+  claim every block in result {
+    every cell in block.cells { cells.has(cell) and block.area == @block_of(region, cell) }
+  }
+
+  if cells.is_empty() { return [] }
+  halves = @cut(region) else return [Block { area: region, cells }]
+  @blocks(halves.low, cells.filter(cell => halves.low.has(cell)))
+    + @blocks(halves.high, cells.filter(cell => not halves.low.has(cell)))
+}
+
 // The cell is one of enough possible cells in the area.
 pub spec fn Cutter.hides(self, area: Area, cell: Cell) -> Bool {
   @habitat.has(cell) and @zone.has(cell) and area.has(cell) and @cells_in(area) >= @minimum
