@@ -73,13 +73,17 @@ pub fn Callers.report(self, batch: List<Report>) {
   _ = @steward.post_json<json.Tree>("/sightings", json.object().put("sightings", batch).finish())
 }
 
-// Returns the grant's number.
 pub fn Callers.grant_square(self, west: Int, south: Int, size: Int, grid: Int) -> Int {
+  @grant(west, south, west + size, south + size, grid)
+}
+
+// Returns the grant's number.
+pub fn Callers.grant(self, west: Int, south: Int, east: Int, north: Int, grid: Int) -> Int {
   region = json.object()
     .put("west", Degrees.units(west))
     .put("south", Degrees.units(south))
-    .put("east", Degrees.units(west + size))
-    .put("north", Degrees.units(south + size))
+    .put("east", Degrees.units(east))
+    .put("north", Degrees.units(north))
 
   terms = json
     .object()
