@@ -89,6 +89,36 @@ pub proof fn blurs_are_final(
   )
 }
 
+// A clearance says just what the grant shows, on any day.
+pub proof fn clearances_match_rulings(judge: Judge, sighting: Sighting) {
+  claim if judge.clearance(sighting) returns found and judge.shown_area(sighting) returns shown {
+    if found is some(clearance) and not (clearance.must_wait and judge.is_recent(sighting.date)) {
+      shown == clearance.area
+    } else {
+      shown is none
+    }
+  }
+}
+
+// It would be made the same way again, on any day and whatever has been granted since.
+pub proof fn clearances_are_final(
+  first: Judge,
+  earlier: State,
+  again: Judge,
+  later: State,
+  name: Text,
+  sighting: Sighting,
+) {
+  require earlier.is_numbered(), later.is_numbered(), later.follows(earlier)
+  require first.is_for(earlier, name), again.is_for(later, name)
+  require identical(again.terrain, first.terrain), again.terms == first.terms
+  claim if first.clearance(sighting) returns was and again.clearance(sighting) returns now {
+    now == was
+  }
+
+  state.lenses_only_grow(earlier, later, name)
+}
+
 // The rectangle that's sent, in degrees, has the sighting's exact place, and follows the grid.
 pub proof fn areas_are_true(judge: Judge, sighting: Sighting) {
   claim if judge.shown_area(sighting) is some(area) {

@@ -1,7 +1,7 @@
 // What one grant does with one sighting. Recipients' replies and the steward's review both come
 // from here, so they always agree.
 import time { Date }
-import ./blur { Answer, Danger, Lens }
+import ./blur { Answer, Clearance, Danger, Lens }
 import ./calendar
 import ./geometry { Area, Cell }
 import ./state { Sighting, State, Terms }
@@ -73,6 +73,29 @@ pub fn Judge.rule_on(self, sighting: Sighting) -> Ruling? {
     :withheld(danger) => :withheld(danger)
     :outside => panic("a covered cell is in the region")
   }
+}
+
+// What the grant shows of each sighting, in a form that's true on any day.
+pub fn Judge.clear_all(self, sightings: [Sighting]) -> List<Clearance?> {
+  claim result.size == sightings.size
+  claim every at, together in result {
+    if @clearance(sightings[at]) returns alone { together == alone }
+  }
+
+  cells = sightings.filter_map(sighting => @habitat_cell(sighting))
+  found = @terrain.blurrer().clearances(@terrain.recent.minimum_cells, @granted, @terms.lens, cells)
+  sightings.map(sighting => found.get(try @habitat_cell(sighting)) else panic("it was asked about"))
+}
+
+// The same for one sighting. promises.stet proves that it agrees with `rule_on` from then on.
+pub fn Judge.clearance(self, sighting: Sighting) -> Clearance? {
+  cell = try @habitat_cell(sighting)
+  @terrain.blurrer().clearance(@terrain.recent.minimum_cells, @granted, @terms.lens, cell)
+}
+
+fn Judge.habitat_cell(self, sighting: Sighting) -> Cell? {
+  cell = try @covered_cell(sighting)
+  if @terrain.habitat.has(cell) { cell } else { none }
 }
 
 pub fn Judge.is_recent(self, seen: Date) -> Bool {
