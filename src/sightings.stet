@@ -26,6 +26,7 @@ data Receipt is Json { ids: List<Text> }
 fn report(researcher: Researcher, request: Request, reports: Reports) -> Response {
   terrain = Terrain.current()
   database.write(request, researcher.caller, (state, tx) => {
+    state.last_report += 1
     var ids = List<Text>()
     for at, Report { date, latitude, longitude } in reports.sightings {
       place = Point { latitude, longitude }
@@ -39,7 +40,8 @@ fn report(researcher: Researcher, request: Request, reports: Reports) -> Respons
 
       // Recipients see this id, and gaps in a counter would tell them how much is withheld.
       id = codec.hex(Random.bytes(16))
-      state.sightings.insert(id, Sighting { date, place, reported_by: tx.user_id })
+      sighting = Sighting { date, place, reported_by: tx.user_id, report: state.last_report }
+      state.sightings.insert(id, sighting)
       ids.push(id)
     }
 
@@ -54,7 +56,7 @@ ExactPage is Json { writes_null = true }
 fn list(_: Steward, request: Request, wanted: Wanted) -> ExactPage {
   database.read(request, state => {
     page = state.sightings.all_by(it => it.date).page(wanted.from, wanted.limit, (id, sighting) => {
-      Sighting { date, place, reported_by } = sighting
+      Sighting { date, place, reported_by, .. } = sighting
       Exact { id, date, latitude: place.latitude, longitude: place.longitude, reported_by }
     })
 

@@ -20,7 +20,8 @@ pub type OrganizationName = Text
 
 pub data Organization { token_hash: Text }
 
-pub data Sighting { date: Date, place: Point, reported_by: Text }
+// `report` is the number of the report that it came in, or 0 if it's from before they had numbers.
+pub data Sighting { date: Date, place: Point, reported_by: Text, report: Int = 0 }
 
 // A grant covers the sightings that are dated in its period, and can be used until it expires.
 pub data Terms { lens: Lens, period: Period, expires_at: Moment }
@@ -42,6 +43,8 @@ pub type State {
     store.Table(),
   // By id.
   pub sightings: store.Table<Text, Sighting, store.InMemory, SightingIndexes> = store.Table(),
+  // The number of the latest report of sightings.
+  pub last_report: Int = 0,
   // By organization and number, which counts that organization's grants from 1.
   pub grants: store.Table<(Text, Int), Grant> = store.Table(),
   // By organization, sighting and grant.
@@ -151,7 +154,7 @@ pub State is saved_state.Stored {
   }
 
   fn rules(before: State, after: State, edit tx: Tx) {
-    State { surveys, organizations, sightings, grants, disclosures } = after
+    State { surveys, organizations, sightings, last_report, grants, disclosures } = after
 
     is_fixed = before.grants.size() == 0 or surveys.all_changes(before.surveys, (_, _, _) => false)
     kept_survey = tx.keeps_rule("the survey is fixed by the first grant", is_fixed)
@@ -172,6 +175,15 @@ pub State is saved_state.Stored {
       sightings.size() <= 100_000,
       message: "The service holds at most 100,000 sightings.",
     )
+
+    // Otherwise a grant would take a new sighting for one that it has judged, and never send it.
+    in_new_report = before.last_report <= last_report
+      and sightings.all_changes(before.sightings, (_, _, new) => {
+        if new is some(added) { before.last_report < added.report <= last_report } else { true }
+      })
+
+    kept_reports = tx.keeps_rule("a new sighting is in a new report", in_new_report)
+    proved require kept_reports
 
     // Each blur is worked out from the grants before it, so those have to stay as they were.
     only_added = grants.all_changes(before.grants, ((name, number), was, new) => {

@@ -61,6 +61,17 @@ test "a sighting is never edited" {
   expect not is_allowed(state => state.sightings.put("a", sighting(41.01)))
 }
 
+test "a new sighting is in a new report" {
+  report = each(0, 1, 2)
+  was_allowed = is_allowed(state => {
+    state.last_report = 1
+    state.sightings.insert("b", Sighting { ..sighting(41), report })
+  })
+
+  expect was_allowed == (report == 1)
+  expect not is_allowed(state => state.last_report = -1)
+}
+
 test "grants keep their terms and their order" {
   expect is_allowed(state => state.grants.put(("planners", 1), Grant {
     ..grant(4),
