@@ -1,9 +1,9 @@
 // Which sightings have been judged for one grant. They're judged in the order of a list, and only
 // as far as its fetches need, but a later report may add one anywhere in that order.
-import time { Date }
+import time { DayNumber }
 
 // A sighting's place in a list, which goes by date and then by id.
-pub data Mark { date: Date, id: Text }
+pub data Mark { day: DayNumber, id: Text }
 pub Mark is Ordered
 
 // The sightings of the reports up to this one, as far as a mark. With none, it has them all.

@@ -1,4 +1,8 @@
-fn june(day: Int, id: Str) -> Mark { Mark { date: Date { year: 2026, month: 6, day }, id } }
+import time { Date }
+
+fn june(day: Int, id: Str) -> Mark {
+  Mark { day: Date { year: 2026, month: 6, day }.day_number(), id }
+}
 
 test "a later report isn't judged just because it's early in the list" {
   first = Progress {}.plus(Stretch { last_report: 1, through: june(9, "b") })

@@ -69,6 +69,7 @@ fn withdraw(steward: Steward, request: Request, id: Str) -> Response {
   database.write(request, steward, (state, _) => {
     if not state.sightings.has(id) { fail error.not_found() }
     state.sightings.remove(id)
+    state.clearances.forget(id)
     http.empty(204)
   })
 }

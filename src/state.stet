@@ -7,6 +7,7 @@ import server/saved_state { Tx }
 import server/store
 import ./blur { Lens }
 import ./calendar { Period }
+import ./clearances { Clearances }
 import ./degrees { Point }
 import ./geometry { Area }
 import ./paging { Wanted }
@@ -47,6 +48,7 @@ pub type State {
   pub last_report: Int = 0,
   // By organization and number, which counts that organization's grants from 1.
   pub grants: store.Table<(Text, Int), Grant> = store.Table(),
+  pub clearances: Clearances = Clearances(),
   // By organization, sighting and grant.
   pub disclosures: store.Table<(Text, Text, Int), Disclosure> = store.Table(),
 }
@@ -154,7 +156,8 @@ pub State is saved_state.Stored {
   }
 
   fn rules(before: State, after: State, edit tx: Tx) {
-    State { surveys, organizations, sightings, last_report, grants, disclosures } = after
+    State { surveys, organizations, sightings, last_report, grants, clearances, disclosures } =
+      after
 
     is_fixed = before.grants.size() == 0 or surveys.all_changes(before.surveys, (_, _, _) => false)
     kept_survey = tx.keeps_rule("the survey is fixed by the first grant", is_fixed)
@@ -218,6 +221,17 @@ pub State is saved_state.Stored {
       few_lenses,
       message: "An organization's grants have at most 200 different pairs of a region and a grid.",
     )
+
+    // So that a fetch has none to pass over.
+    all_stored = clearances.areas.all_changes(
+      before.clearances.areas,
+      (key, _, new) => new is none or sightings.has(key.4),
+    )
+      and sightings.all_changes(before.sightings, (id, _, new) => {
+        new is not none or clearances.areas.count_by(it => it.sighting, id) == 0
+      })
+
+    tx.guard_rule("a withdrawn sighting has no clearance", all_stored)
 
     all_kept = disclosures.all_old_rows(before.disclosures, _ => false)
     kept_disclosures = tx.keeps_rule("a disclosure is never changed or forgotten", all_kept)

@@ -2,6 +2,7 @@
 // would notice if a rule were weakened or removed.
 import json
 import settings
+import ./progress { Mark }
 import ./scenes
 import ./sketches { area }
 
@@ -28,12 +29,17 @@ fn disclose(edit state: State, name: Str, number: Int, shown: Area) {
 
 // Whether the rules allow an edit to a State that has one row in each table.
 fn is_allowed(make_edit: fn(edit State)) -> Bool {
+  is_allowed_after(_ => {}, make_edit)
+}
+
+fn is_allowed_after(set_up: fn(edit State), make_edit: fn(edit State)) -> Bool {
   var before = State {}
   before.set_survey(survey())
   before.organizations.insert("planners", Organization { token_hash: "old" })
   before.sightings.insert("a", sighting(41))
   before.grants.insert(("planners", 1), grant(4))
   disclose(edit before, "planners", 1, area(0, 0, 5, 4))
+  set_up(edit before)
   var after = copy before, tx = saved_state.fake_tx("aigul", Moment.epoch())
   make_edit(edit after)
   with settings.Given = settings.give(Terrain(survey())) {
@@ -109,6 +115,24 @@ test "a withdrawn sighting is never disclosed" {
     state.sightings.remove("a")
     disclose(edit state, "planners", 2, area(0, 0, 8, 8))
   })
+}
+
+fn clear(edit state: State, id: Str) {
+  clearance = blur.Clearance { area: area(0, 0, 8, 8), must_wait: each(true, false) }
+  state.clearances.add(("planners", 1), Mark { day: june.day_number(), id }, clearance)
+}
+
+test "a withdrawn sighting has no clearance" {
+  expect is_allowed(state => clear(edit state, "a"))
+  expect not is_allowed(state => clear(edit state, "b"))
+  forgets = each(true, false)
+  expect forgets == is_allowed_after(
+    state => clear(edit state, "a"),
+    state => {
+      state.sightings.remove("a")
+      if forgets { state.clearances.forget("a") }
+    },
+  )
 }
 
 test "the areas disclosed to one organization overlap on enough habitat" {

@@ -1,0 +1,103 @@
+// The saved outcome of judging sightings for each grant. A fetch reads its page from here, and
+// never comes to a record that's held back, so its time doesn't depend on them.
+import time { Date, DayNumber }
+import server/store
+import ./blur { Clearance }
+import ./geometry { Area }
+import ./progress { Mark, Progress, Stretch }
+
+// An organization's name, and the number of one of its grants.
+pub type GrantKey = (Text, Int)
+
+// The grant, whether the sighting has to wait while it's recent, and its date and id. So those that
+// are still waiting lie at the end of a range of their own.
+pub type RowKey = (Text, Int, Bool, DayNumber, Text)
+
+pub type Clearances {
+  // A sighting that a grant withholds or leaves out has no row.
+  pub readonly areas: store.Table<RowKey, Area, store.InMemory, AreaIndexes> = store.Table(),
+  pub readonly progress: store.Table<GrantKey, Progress> = store.Table(),
+}
+
+pub Clearances is store.Tables
+
+pub data AreaIndexes { sighting: store.Index<Text> }
+
+AreaIndexes is store.Indexes<RowKey, Area> {
+  fn add_keys(edit self, key: RowKey, _area: Area) { @sighting.add(key.4) }
+}
+
+pub fn Clearances.new() -> Clearances { Clearances {} }
+
+pub fn Clearances.add(edit self, grant: GrantKey, mark: Mark, clearance: Clearance) {
+  @areas.put((grant.0, grant.1, clearance.must_wait, mark.day, mark.id), clearance.area)
+}
+
+pub fn Clearances.forget(edit self, sighting: Str) {
+  _ = @areas.remove_range_by(it => it.sighting, :exactly(sighting))
+}
+
+pub fn Clearances.progress_of(self, grant: GrantKey) -> Progress {
+  @progress.get(grant) else Progress {}
+}
+
+// The stretch's clearances have to be saved first.
+pub fn Clearances.advance(edit self, grant: GrantKey, take judged: Stretch) {
+  @progress.put(grant, @progress_of(grant).plus(judged))
+}
+
+pub data Due { mark: Mark, area: Area }
+
+// The first few that the grant shows, from `start` on. Those dated after `last_old_day` are recent.
+pub fn Clearances.due(
+  self,
+  grant: GrantKey,
+  last_old_day: DayNumber,
+  start: Mark,
+  count: Size,
+) -> List<Due> {
+  claim every due in result { @is_due(grant, last_old_day, due) }
+
+  prompt = @between(grant, false, start, last_day_of_all, count)
+  var due = prompt + @between(grant, true, start, last_old_day, count)
+  due.sort_by(it => (it.mark.day, it.mark.id[..]))
+  due.truncate(count)
+  due
+}
+
+const last_day_of_all = Date { year: 9999, month: 12, day: 31 }.day_number()
+
+fn Clearances.between(
+  self,
+  grant: GrantKey,
+  must_wait: Bool,
+  start: Mark,
+  last_day: DayNumber,
+  count: Size,
+) -> List<Due> {
+  claim every due in result {
+    @areas.row((grant.0, grant.1, must_wait, due.mark.day, due.mark.id)) == due.area
+      and due.mark.day <= last_day
+  }
+
+  (name, number) = grant
+  rows = @areas.all()
+    .under((name, number, must_wait))
+    .from((name, number, must_wait, start.day, start.id))
+    .through((name, number, must_wait, last_day))
+    .limit(count)
+    .to_list()
+
+  prove every (key, area) in rows { @areas.row(key) == area }
+  prove every (key, _) in rows { key.0 == name and key.1 == number and key.2 == must_wait }
+
+  // A proof doesn't know the order of these keys, and a slip here would send a delayed record.
+  if rows.any(((key, _)) => key.3 > last_day) { panic("the walk ends at the last day") }
+  rows.map((((_, _, _, day, id), area)) => Due { mark: Mark { day, id }, area })
+}
+
+pub spec fn Clearances.is_due(self, grant: GrantKey, last_old_day: DayNumber, due: Due) -> Bool {
+  Mark { day, id } = due.mark
+  @areas.row((grant.0, grant.1, false, day, id)) == due.area
+    or @areas.row((grant.0, grant.1, true, day, id)) == due.area and day <= last_old_day
+}
