@@ -19,6 +19,8 @@ pub type Judge {
 
 // The terms are those of one of the organization's grants, or of one that it might be given next.
 pub fn Judge.new(state: State, terrain: Terrain, name: Str, terms: Terms, now: Moment) -> Judge {
+  from terrain
+
   Judge { terrain, granted: state.lenses(name), terms, today: calendar.date_at(now) }
 }
 
