@@ -11,7 +11,7 @@ import ./degrees { Bounds, Latitude, Longitude }
 import ./geometry { Area, Cell }
 import ./grants { Proposal }
 import ./main
-import ./scenes { enroll, grant, researcher, steward }
+import ./scenes { Item, all_pages, enroll, grant, researcher, steward }
 import ./sketches
 import ./survey { Terrain }
 
@@ -22,21 +22,6 @@ const recent_date = Date { year: 2027, month: 3, day: 1 }  // A scene starts on 
 
 data Report is Json { date: Date, latitude: Latitude, longitude: Longitude }
 data Receipt is Json { ids: List<Text> }
-
-// This reads the pages of a fetch, of a review and of the record of disclosures.
-data Item { id: Text = "", sighting: Text = "", grant: Int = 0, outcome: Text = "", area: Bounds? }
-data Page is Json { sightings: List<Item> = [], disclosures: List<Item> = [], next: Text? }
-
-fn all_pages(ask: fn(Str) -> scenarios.Reply) -> List<Item> {
-  var items = List<Item>(), from = ""
-  loop {
-    reply = ask("?limit=60&from={from}")
-    expect reply.status() == 200
-    page = json.decode<Page>(reply.body)
-    items.append(page.sightings + page.disclosures)
-    from = page.next else return items
-  }
-}
 
 // `heard` is all that the organization has been sent about it.
 data Planted { id: Text, cell: Cell, date: Date, heard: Text = "" }

@@ -45,8 +45,8 @@ pub fn Cutter.block(self, region: Area, cell: Cell) -> Area {
 pub data Block { area: Area, cells: List<Cell> }
 
 // Sorts cells into their blocks of the region. Each cut is worked out once for all of them.
+// allow(deep-input): each cut narrows the region, so the map's size limits the depth.
 pub fn Cutter.blocks(self, region: Area, cells: [Cell]) -> List<Block> {
-  // allow(deep-input): each cut narrows the region, so the map's size limits the depth.
   decreases 2 * max_side + region.east - region.west + region.north - region.south
   claim every block in result {
     every cell in block.cells { cells.has(cell) and block.area == @block_of(region, cell) }

@@ -7,13 +7,14 @@ import server/saved_state
 import server/store
 import server/verbs { Verbs }
 import ./access { Recipient, Steward }
-import ./calendar
+import ./calendar { Period }
+import ./clearances { Due, GrantKey }
+import ./clerk { Order }
 import ./degrees { Bounds }
 import ./geometry { Area }
 import ./pacing
 import ./paging { Wanted }
-import ./precedents { Precedents }
-import ./rulings { Judge }
+import ./progress { Mark }
 import ./state { database, Disclosure, State, Terms }
 import ./survey { Terrain }
 
@@ -31,14 +32,14 @@ BlurredPage is Json { writes_null = true }
 fn fetch(recipient: Recipient, request: Request, number: Int, wanted: Wanted) -> Response {
   // It decides for the caller's own grant, records that decision, and replies with what it
   // recorded.
-  claim before decide(_, _, name, grant, _, at) {
+  claim before decide(_, _, name, grant, _, _, at) {
     name == recipient.organization and grant == number and Clock.now returned at
   }
 
   claim before disclose(_, _, name, grant, page, _) {
     name == recipient.organization
       and grant == number
-      and any decide returned decided { decided == page }
+      and any decide returned decided { decided == some(page) }
   }
 
   claim if succeeds {
@@ -49,9 +50,7 @@ fn fetch(recipient: Recipient, request: Request, number: Int, wanted: Wanted) ->
 
   // This is the slow part, so it stays out of the write. A grant that's made in between can't
   // change its answers.
-  page = pacing.in_steps(() => {
-    database.read(request, state => decide(state, terrain, name, number, wanted, now))
-  })
+  page = pacing.in_steps(() => decide_when_judged(request, terrain, name, number, wanted, now))
 
   database.write(request, recipient.caller, (state, tx) => {
     claim before disclose(_, _, _, _, _, at) { at == old tx.now }
@@ -64,49 +63,89 @@ fn fetch(recipient: Recipient, request: Request, number: Int, wanted: Wanted) ->
   })
 }
 
-// Works out a page of what a grant shows.
-fn decide(
-  state: State,
+// A batch starts at about a page. It grows if that isn't enough, as when many are held back.
+const first_batch = 256
+const largest_batch = 65_536
+
+fn decide_when_judged(
+  request: Request,
   terrain: Terrain,
   name: Text,
   number: Int,
   wanted: Wanted,
   now: Moment,
 ) -> store.Page<Shown> {
-  claim succeeds == is_live(state, name, number, now)
-
-  // The judge is one that promises.stet is about.
-  claim before shown_page(stored, judge, _) {
-    identical(stored, state)
-      and judge.is_for(state, name)
-      and state.grants.row((name, number))?.terms == judge.terms
-      and identical(judge.terrain, terrain)
-      and judge.today == calendar.date_at(now)
+  // It doesn't wait for the reports that come after it, since they might never stop.
+  last_report = database.state().last_report
+  var size = first_batch
+  loop {
+    seen = database.state().clearances.progress_of((name, number))
+    decided = database.read(
+      request,
+      state => decide(state, terrain, name, number, wanted, last_report, now),
+    )
+    if decided is some(page) { return page }
+    clerk.ask(Order { grant: (name, number), seen, size })
+    size = min(size * 4, largest_batch)
   }
-
-  claim if succeeds { shown_page returned result }
-
-  shown_page(state, Judge(state, terrain, name, live_terms(state, name, number, now), now), wanted)
 }
 
-fn shown_page(state: State, judge: Judge, wanted: Wanted) -> store.Page<Shown> {
-  // Each item is a stored sighting, with the area that the judge shows of it.
-  claim every shown in result.items {
-    state.sightings.row(shown.id) is some(sighting)
-      and shown.date == sighting.date
-      and if judge.shown_area(sighting) returns area { area == shown.area }
+// Returns a page of what a grant shows, or none if more sightings have to be judged first.
+fn decide(
+  state: State,
+  terrain: Terrain,
+  name: Text,
+  number: Int,
+  wanted: Wanted,
+  last_report: Int,
+  now: Moment,
+) -> store.Page<Shown>? {
+  claim succeeds == is_live(state, name, number, now)
+
+  // Each item is a stored sighting, with the area that the grant has cleared it for today.
+  claim if succeeds and result is some(page) {
+    every shown in page.items {
+      state.sightings.row(shown.id) is some(sighting)
+        and shown.date == sighting.date
+        and state.clearances.is_due(
+          (name, number),
+          terrain.last_old_day(calendar.date_at(now)),
+          Due { mark: Mark { day: sighting.date.day_number(), id: shown.id }, area: shown.area },
+        )
+    }
   }
 
-  var precedents = Precedents(judge)
-  state.page_of_period(judge.terms.period, wanted, (id, listed) => {
-    invariant identical(precedents.judge, judge)
+  period = live_terms(state, name, number, now).period
+  start = start_of_page(state, period, wanted.from) else return store.Page {}
+  last_old_day = terrain.last_old_day(calendar.date_at(now))
 
-    if precedents.shown_area(listed) is none { return none }
+  // One more than the page holds says whether there's another page.
+  due = state.clearances.due((name, number), last_old_day, start, wanted.limit + 1)
+  beyond = due.get(wanted.limit)?.mark
+  if not state.clearances.progress_of((name, number)).reaches(last_report, beyond) { return none }
+  store.Page {
+    items: due.first_items(wanted.limit).map(it => shown_of(state, it)),
+    next: if beyond is none { none } else { due[wanted.limit - 1].mark.cursor() },
+  }
+}
 
-    // This is the same row, but a proof only knows that if it's read by its id.
-    sighting = state.sightings.get(id) else panic("a page's ids are those of stored sightings")
-    some(Shown { id, date: sighting.date, area: try precedents.shown_area(sighting) })
+// Returns none if no sighting is left.
+fn start_of_page(state: State, period: Period, from: Text) -> Mark? {
+  if from.is_empty() { return Mark { day: period.first_day.day_number(), id: "" } }
+  if Mark.after_cursor(from) is some(start) { return start }
+
+  // It may be the `next` of a review, or of a fetch from an earlier release.
+  page = state.page_of_period(period, Wanted { from, limit: 1 }, (id, sighting) => {
+    some(Mark { day: sighting.date.day_number(), id })
   })
+
+  page.items.first()
+}
+
+fn shown_of(state: State, due: Due) -> Shown {
+  sighting = state.sightings.get(due.mark.id) else panic("a withdrawn sighting has no clearance")
+  if sighting.date.day_number() != due.mark.day { panic("a clearance has its sighting's date") }
+  Shown { id: due.mark.id, date: sighting.date, area: due.area }
 }
 
 // Puts a page's areas on record, and returns the page as it's to be sent.

@@ -6,9 +6,12 @@ import settings
 import system
 import server/config
 import server/http
+import server/mailbox
 import server/rules
 import server/saved_state
 import ./access
+import ./clearances
+import ./clerk
 import ./degrees
 import ./disclosures
 import ./grants
@@ -16,19 +19,26 @@ import ./organizations
 import ./pacing
 import ./promises
 import ./reviews
-import ./rulings
 import ./sightings
 import ./state { database }
 import ./survey { Survey, Terrain }
 
-// A recipient can time its replies, so sightings are only judged for one where that's hidden.
-claim before rulings.Judge.shown_area(_, _) inside pacing.in_steps { true }
-
 // A recipient can repeat a request and time it. So none of its requests finds out which cell a
 // sighting is in, which is the first step of any judging.
-claim before degrees.Frame.cell_at(_, _) inside sightings.report, reviews.review, reviews.preview {
+claim before degrees.Frame.cell_at(_, _) inside sightings.report,
+    reviews.review,
+    reviews.preview,
+    clerk.work {
   true
 }
+
+// It only waits for the clerk, or looks for what it may be sent, where a wait hides the time.
+claim before clerk.ask(_) inside pacing.in_steps { true }
+claim before clearances.Clearances.due(_, _, _, _, _) inside pacing.in_steps { true }
+
+// What a fetch reads was put there by the clerk.
+claim before clearances.Clearances.add(_, _, _, _) inside clerk.judge_batch { true }
+claim before clearances.Clearances.advance(_, _, _) inside clerk.judge_batch { true }
 
 fn add_routes(edit router: http.Router<Text>) {
   organizations.add_routes(edit router)
@@ -36,6 +46,7 @@ fn add_routes(edit router: http.Router<Text>) {
   grants.add_routes(edit router)
   reviews.add_routes(edit router)
   disclosures.add_routes(edit router)
+  clerk.start(edit router)
   router.health("/healthz", () => true)
 }
 
@@ -68,7 +79,7 @@ fn main() {
   http_config.validate(host)
   with saved_state.Store = database.open() {
     chosen = choose_survey(offered_survey)
-    with settings.Given = settings.give(Terrain(chosen)) {
+    with settings.Given = settings.give(Terrain(chosen)), clerk.Desk = mailbox.new() {
       save_survey(chosen)
       cores.each(config.core_count(port), _ => {
         http.serve(

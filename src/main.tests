@@ -3,7 +3,8 @@ import tasks
 import server/access_test { Customer }
 import server/request_search
 import server/scenarios {
-  Reply, TestClient, anonymous, day, kill, move_clock, run_command, start, write_file,
+  Reply, TestClient, anonymous, day, kill, move_clock, run_command, set_disk_fault, start,
+  write_file,
 }
 import server/two_worlds
 import ./scenes { enroll, grant, proposal, report, researcher, steward }
@@ -386,6 +387,93 @@ test "a recent sighting is shown coarsely at once, and finely after 30 days" {
   })
 }
 
+// Each of them is in the cell (1, 1), and has its square of a grid of 3.
+fn check_page(recipient: TestClient, ids: [Text]) {
+  page = fetch(recipient, 1)
+  expect page.int_at("sightings.size") == ids.size and page.json_at("next") == "null"
+  for at, id in ids {
+    expect page.text_at("sightings.{at}.id") == id
+    expect page.json_at("sightings.{at}.area")
+      == `{"west":78.000000,"south":41.000000,"east":78.030000,"north":41.030000}`
+  }
+}
+
+test "a fetch keeps up with the days, with reports and with withdrawals" {
+  with_server(() => {
+    planners = enroll("planners")
+    _ = grant("planners", proposal(0, 16, 3).replace("2026-01-01", "2025-01-01"))
+    older = report(1, 1, "2027-01-30").text_at("ids.0")
+    newer = report(1, 1, "2027-01-31").text_at("ids.0")
+    check_page(planners, [older])
+    move_clock(day)
+    check_page(planners, [older, newer])
+
+    oldest = report(1, 1, "2025-05-01").text_at("ids.0")
+    expect steward().delete("/sightings/{older}").status() == 204
+    check_page(planners, [oldest, newer])
+    kill()
+    start([])
+    check_page(planners, [oldest, newer])
+  })
+}
+
+test "a record is delayed again if the clock is set back, as the review says" {
+  with_server(() => {
+    planners = enroll("planners")
+    _ = grant("planners", proposal(0, 16, 3))
+    check_page(planners, [report(1, 1, "2027-01-30").text_at("ids.0")])
+    move_clock(day * -1)
+    expect review(1).text_at("sightings.0.outcome") == "delayed"
+    check_page(planners, [])
+  })
+}
+
+test "a fetch can go on from the `next` of a review, which is what it used to give" {
+  with_server(() => {
+    planners = enroll("planners")
+    _ = (grant("planners", proposal(0, 16, 3)), report(1, 1, "2026-01-01"), report(9, 0))
+    last = report(1, 1, "2026-12-01").text_at("ids.0")
+    from = steward().get("/organizations/planners/grants/1/review?limit=1").text_at("next")
+    rest = fetch(planners, 1, "?from={from}")
+    expect rest.int_at("sightings.size") == 1 and rest.contains(last)
+    expect fetch(planners, 1, "?from={each("x", ".", "x.y")}").body == fetch(planners, 1).body
+  })
+}
+
+test "fetches that race a report and a withdrawal lose no sighting, whatever fails" {
+  with_server(() => {
+    planners = enroll("planners")
+    _ = grant("planners", proposal(0, 16, 3))
+    kept = report(1, 1, "2026-06-02").text_at("ids.0")
+    mistaken = report(1, 1, "2026-06-03").text_at("ids.0")
+    (replies, _, _) = simulate(
+      () => tasks.all(
+        () => tasks.map_index(2, _ => fetch(planners, 1)),
+        () => report(1, 1, "2026-06-01"),
+        () => steward().delete("/sightings/{mistaken}"),
+      )
+    )
+
+    expect replies.all(reply => reply.end is not :status(200) or reply.contains(kept))
+    stored = steward().get("/sightings")
+    count = stored.int_at("sightings.size")
+    check_page(planners, List.filled_by(count, at => stored.text_at("sightings.{at}.id")))
+  })
+}
+
+test "what was judged while the disk was full is saved once there's room, with no new fetch" {
+  with_server(() => {
+    planners = enroll("planners")
+    _ = grant("planners", proposal(0, 16, 3))
+    id = report(1, 1).text_at("ids.0")
+    set_disk_fault(:full)
+    expect fetch(planners.with_timeout(60s), 1).status() == 503
+    set_disk_fault(:ok)
+    expect scenarios.becomes_true(10s, () => scenarios.stored_rows("clearances.progress").size == 1)
+    check_page(planners, [id])
+  })
+}
+
 test "a new token shuts out the old one, and keeps the organization's grants" {
   with_server(() => {
     leaked = enroll("planners")
@@ -566,5 +654,26 @@ test "many pages' worth of held-back records change no page, and no `next`" {
     before = pages_of(planners, 2)
     for _ in 0..3 { _ = held_back.report(500) }
     expect before.size == 2 and pages_of(planners, 2) == before
+  })
+}
+
+test "pages that take several batches to judge have just what the review shows" {
+  with_server(() => {
+    planners = enroll("planners")
+    _ = grant("planners", proposal(0, 16, 3))
+    dates = ["2026-06-01", "2026-06-02", "2027-03-01"]
+    batch = List.filled_by(500, n => scenes.sighting(n % 16, n % 7, dates[n % 3]))
+
+    // The second report adds to the part of the list that's already been judged.
+    for _ in 0..2 {
+      _ = (scenes.report_all(batch), scenes.report_all(batch))
+      expect fetch(planners, 1, "?limit=1").status() == 200
+    }
+
+    sent = scenes.all_pages(query => fetch(planners, 1, query))
+    reviewed =
+      scenes.all_pages(query => steward().get("/organizations/planners/grants/1/review{query}"))
+    shown = reviewed.filter(it => it.outcome == "as_granted" or it.outcome == "coarsened")
+    expect sent.size > 600 and sent == shown.map(it => scenes.Item { ..it, outcome: "" })
   })
 }

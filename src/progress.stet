@@ -6,6 +6,15 @@ import time { DayNumber }
 pub data Mark { day: DayNumber, id: Text }
 pub Mark is Ordered
 
+// The `next` of a page that ends here.
+pub fn Mark.cursor(self) -> Text { "{@day}.{@id}" }
+
+// A mark that comes just after the cursor's own, since ids all have the same length.
+pub fn Mark.after_cursor(cursor: Str) -> Mark? {
+  (day, id) = cursor.cut('.')
+  Mark { day: try DayNumber.of(try day.to_int()), id: "{try id}." }
+}
+
 // The sightings of the reports up to this one, as far as a mark. With none, it has them all.
 pub data Stretch { last_report: Int, through: Mark? }
 

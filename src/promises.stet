@@ -91,8 +91,11 @@ pub proof fn blurs_are_final(
 
 // A clearance says just what the grant shows, on any day.
 pub proof fn clearances_match_rulings(judge: Judge, sighting: Sighting) {
-  claim if judge.clearance(sighting) returns found and judge.shown_area(sighting) returns shown {
-    if found is some(clearance) and not (clearance.must_wait and judge.is_recent(sighting.date)) {
+  claim if judge.clearance(sighting) returns found
+      and judge.shown_area(sighting) returns shown
+      and judge.terrain.last_old_day(judge.today) returns last_old_day {
+    is_old = sighting.date.day_number() <= last_old_day
+    if found is some(clearance) and (is_old or not clearance.must_wait) {
       shown == clearance.area
     } else {
       shown is none

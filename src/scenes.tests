@@ -1,6 +1,7 @@
 // What the tests of the running server share.
-import json
+import json { Json }
 import server/scenarios { Reply, TestClient, as_user }
+import ./degrees { Bounds }
 
 pub const variables: [Str] = [
   "STEWARD_TOKENS=aigul:a-token-for-the-steward",
@@ -54,4 +55,26 @@ pub fn proposal(west: Int, east: Int, grid: Int) -> Text {
 
 pub fn grant(name: Str, terms: Str) -> Reply {
   steward().post("/organizations/{name}/grants", terms)
+}
+
+// This reads the pages of a fetch, of a review and of the record of disclosures.
+pub data Item {
+  id: Text = "",
+  sighting: Text = "",
+  grant: Int = 0,
+  outcome: Text = "",
+  area: Bounds?,
+}
+
+data Page is Json { sightings: List<Item> = [], disclosures: List<Item> = [], next: Text? }
+
+pub fn all_pages(ask: fn(Str) -> Reply) -> List<Item> {
+  var items = List<Item>(), from = ""
+  loop {
+    reply = ask("?limit=60&from={from}")
+    expect reply.status() == 200
+    page = json.decode<Page>(reply.body)
+    items.append(page.sightings + page.disclosures)
+    from = page.next else return items
+  }
 }

@@ -1,6 +1,7 @@
 // The operator's file, which has the habitat map and the minimums, and what's worked out from it.
 import json { Json }
 import settings
+import time { Date, DayNumber }
 import ./blur { Blurrer }
 import ./cuts { Minimum }
 import ./degrees { Bounds, CellSize, Frame, Latitude, Longitude, Point }
@@ -73,6 +74,9 @@ pub fn Terrain.new(survey: Survey) -> Terrain {
 pub fn Terrain.current() -> Frozen<Terrain> { settings.Given<Terrain>.get() }
 
 pub fn Terrain.blurrer(self) -> Blurrer { Blurrer { habitat: @habitat, minimum: @minimum } }
+
+// The latest day whose sightings are no longer recent.
+pub fn Terrain.last_old_day(self, today: Date) -> DayNumber { today.day_number() - @recent.days }
 
 // Returns none for a point that's off the map.
 pub fn Terrain.cell_at(self, point: Point) -> Cell? {

@@ -37,8 +37,8 @@ fn check(history: History, scattered: Int, area: Str) {
   }
 
   [shown] = page.sightings else panic("the page has {page.sightings.size} sightings")
-  if json.encode(shown.at("area").json()) != area or page.next is not none {
-    panic("the page is wrong")
+  if shown.at("area").json() != area or page.next is not none {
+    panic("the page is wrong: {json.encode(page)}")
   }
 
   harness.stop(server)

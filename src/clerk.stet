@@ -1,0 +1,86 @@
+// The one task that judges sightings for recipients. A fetch asks it for more, and waits.
+//
+// Judging takes a time that depends on where a sighting is, so no recipient may have it done twice.
+// A request can't do that work, since it can be sent many times at once, or be stopped partway.
+import backoff
+import cores
+import error
+import tasks
+import server/http
+import server/mailbox
+import server/rules
+import server/slots
+import ./batches { Case }
+import ./clearances { GrantKey }
+import ./progress { Progress }
+import ./rulings { Judge }
+import ./state { database, State }
+import ./survey { Terrain }
+
+// It's dropped if the grant's progress is no longer what the fetch saw.
+pub data Order { grant: GrantKey, seen: Progress, size: Int }
+
+pub locked port Desk = mailbox.Mailbox<Order, ()>
+
+// This many are judged on one thread and saved in one change.
+const part_size = 2_000
+
+pub fn start(edit router: http.Router<Text>) { router.background(work) }
+
+// Each organization has one order in line at a time, so that none can crowd out the others.
+pub fn ask(order: Order) {
+  slots.run_when_free("clerk {order.grant.0}", () => 1, forever, () => mailbox.call(Desk, order))
+    else fail error.unavailable("the clerk wasn't free in time")
+}
+
+fn work() {
+  while mailbox.receive(Desk) is some((ticket, order)) {
+    stored = database.state()
+    if stored.clearances.progress_of(order.grant) == order.seen {
+      judge_batch(stored, Terrain.current(), order.grant, order.size)
+    }
+
+    Desk.reply(ticket, ())
+  }
+}
+
+fn judge_batch(stored: State, terrain: Terrain, grant: GrantKey, size: Int) {
+  // The judge is one that promises.stet is about.
+  claim before batches.clear(judge, _) {
+    judge.is_for(stored, grant.0)
+      and stored.grants.row(grant)?.terms == judge.terms
+      and identical(judge.terrain, terrain)
+  }
+
+  terms = stored.grants.get(grant)?.terms else panic("a grant is never removed")
+  judge = Judge(stored, terrain, grant.0, terms, Clock.now())
+  var batch = compute(() => batches.next(stored, judge, grant, size))
+
+  // Neighbors share most of their work, so they go in the same part.
+  batch.cases.sort_by_int(case => case.sighting.place.longitude.units)
+  parts = batch.cases.chunks(part_size).list()
+  _ = tasks.map(parts, max_tasks: 4, cases => judge_part(judge, grant, cases))
+  change_in_the_end(state => state.clearances.advance(grant, batch.stretch))
+}
+
+fn judge_part(judge: Judge, grant: GrantKey, cases: [Case]) {
+  claim before batches.save(_, key, saved) {
+    key == grant and any batches.clear returned cleared { cleared == saved }
+  }
+
+  cleared = compute(() => batches.clear(judge, cases))
+  change_in_the_end(state => batches.save(edit state, grant, cleared))
+}
+
+inline fn compute<R: Copy + Owned>(f: pure fn() -> R) -> R {
+  cores.compute(f) else fail error.unavailable("the server is stopping")
+}
+
+// If a change were given up, as on a full disk, each fetch would have its batch judged again.
+inline fn change_in_the_end(make_edit: pure fn(edit State)) {
+  backoff.retry_any_failure(
+    () => database.change(rules.no_caller(), (state, _) => make_edit(edit state)),
+    max_attempts: Int.max_value(),
+    max_delay: 5s,
+  )
+}
