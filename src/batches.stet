@@ -1,11 +1,15 @@
 // Chooses the next sightings to judge for a grant, and saves the outcome.
 import ./blur { Clearance }
 import ./clearances { GrantKey }
-import ./progress { Mark, Stretch }
+import ./progress { Mark, Progress, Stretch }
 import ./rulings { Judge }
 import ./state { Sighting, State }
 
 pub data Case { mark: Mark, sighting: Sighting }
+
+fn Case.new(id: Text, sighting: Sighting) -> Case {
+  Case { mark: Mark { day: sighting.date.day_number(), id }, sighting }
+}
 
 // Once its cases are saved, all of the stretch has been judged.
 pub data Batch { cases: List<Case>, stretch: Stretch }
@@ -19,21 +23,48 @@ pub fn next(state: State, judge: Judge, grant: GrantKey, size: Int) -> Batch {
   }
 
   (done, period) = (state.clearances.progress_of(grant), judge.terms.period)
-  var cases = List<Case>(), through: Mark? = none
-  for row in state.sightings.all_by(it => it.date).from(period.first_day).through(period.last_day) {
-    sighting = row.value()
-    mark = Mark { day: sighting.date.day_number(), id: row.key() }
+  var batch = Batch {
+    cases: [],
+    stretch: Stretch { last_report: state.last_report, through: none },
+  }
 
-    // Nothing looks at a sighting's place again, once it has been judged.
-    if done.reaches(sighting.report, mark) or judge.covered_cell(sighting) is none { continue }
-    cases.push(Case { mark, sighting })
-    if cases.size >= size {
-      through = mark
-      break
+  if latest_few(state, done) is some(cases) {
+    for case in cases {
+      if batch.fills_with(case, judge, done, size) { break }
+    }
+  } else {
+    for row in state.sightings
+        .all_by(it => it.date)
+        .from(period.first_day)
+        .through(period.last_day) {
+      if batch.fills_with(Case(row.key(), row.value()), judge, done, size) { break }
     }
   }
 
-  Batch { cases, stretch: Stretch { last_report: state.last_report, through } }
+  batch
+}
+
+// Adds a case if it needs judging, and returns true if that ends the batch.
+fn Batch.fills_with(edit self, case: Case, judge: Judge, done: Progress, size: Int) -> Bool {
+  // Nothing looks at a sighting's place again, once it has been judged.
+  if done.reaches(case.sighting.report, case.mark) { return false }
+  if judge.covered_cell(case.sighting) is none { return false }
+  @cases.push(case)
+  if @cases.size < size { return false }
+  @stretch.through = case.mark
+  true
+}
+
+const few = 5_000
+
+// What's been reported since all of the list was judged, in its order, if there's little enough.
+// That spares a grant that keeps up from going through the whole store after each report.
+fn latest_few(state: State, done: Progress) -> List<Case>? {
+  latest = state.sightings.all_by(it => it.report).after(try done.complete_through())
+  var cases = latest.limit(few + 1).to_list().map(((id, sighting)) => Case(id, sighting))
+  if cases.size > few { return none }
+  cases.sort_by(case => (case.mark.day, case.mark.id[..]))
+  cases
 }
 
 pub data Cleared { mark: Mark, clearance: Clearance }

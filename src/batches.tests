@@ -36,6 +36,10 @@ test "each covered sighting is judged just once, however reports and batches int
   terms = Terms { lens, period, expires_at: Moment.epoch() }
   stored.grants.insert(grant, Grant { terms })
   judge = Judge(stored, terrain, grant.0, terms, june(30).start_of_day())
+
+  // These are as an earlier release saved them, with no number.
+  stored.last_report = -1
+  report(edit stored, edit rng)
   for round in 1..=12 {
     batch = next(stored, judge, grant, if round == 12 { 1_000 } else { 1 + rng.below(4) })
     if round < 12 and rng.below(2) == 0 { report(edit stored, edit rng) }
@@ -68,4 +72,16 @@ test "a sighting that's withdrawn while it's being judged isn't saved" {
   clearance = Clearance { area: sketches.area(0, 0, 4, 4), must_wait: false }
   save(edit stored, grant, [Cleared { mark: Mark { day: 0, id: "gone" }, clearance }])
   expect stored.clearances.areas.size() == 0
+}
+
+test "a flood of reports after a grant has caught up is all judged too" {
+  var rng = random.new(1), stored = state.empty_state()
+  terrain = Terrain(sketches.random_survey(edit rng))
+  period = Period { first_day: june(1), last_day: june(5) }
+  lens = Lens { region: terrain.habitat.extent(), grid: 4 }
+  terms = Terms { lens, period, expires_at: Moment.epoch() }
+  judge = Judge(stored, terrain, grant.0, terms, june(30).start_of_day())
+  stored.clearances.advance(grant, next(stored, judge, grant, 1).stretch)
+  while stored.sightings.size() <= few + 1 { report(edit stored, edit rng) }
+  expect next(stored, judge, grant, 2 * few).cases.size == stored.sightings.size()
 }

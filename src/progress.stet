@@ -34,6 +34,11 @@ pub fn Progress.reaches(self, report: Int, mark: Mark?) -> Bool {
   @stretches.any(stretch => stretch.reaches(report, mark))
 }
 
+// The latest report by which all of the list has been judged.
+pub fn Progress.complete_through(self) -> Int? {
+  @stretches.first_where(stretch => stretch.through is none)?.last_report
+}
+
 pub fn Progress.plus(self, take added: Stretch) -> Progress {
   // Nothing is forgotten, which would have it judged again, and nothing else is taken as judged.
   claim every report: Int {

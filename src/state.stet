@@ -140,10 +140,13 @@ OrganizationIndexes is store.Indexes<Text, Organization> {
   }
 }
 
-pub data SightingIndexes { date: store.Index<Date> }
+pub data SightingIndexes { date: store.Index<Date>, report: store.Index<Int> }
 
 SightingIndexes is store.Indexes<Text, Sighting> {
-  fn add_keys(edit self, _id: Text, sighting: Sighting) { @date.add(sighting.date) }
+  fn add_keys(edit self, _id: Text, sighting: Sighting) {
+    @date.add(sighting.date)
+    @report.add(sighting.report)
+  }
 }
 
 pub State is saved_state.Stored {
