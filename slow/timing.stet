@@ -1,15 +1,20 @@
 // Times the server for long enough to find a difference of a fraction of a millisecond. It takes
-// about five minutes, and README.md says how to run it.
+// about six minutes, and README.md says how to run it.
 import io
 import /test/harness
 import /test/stakeout { Stakeout }
 
+fn on_new_server<E>(watch: fn() fails E) {
+  server = harness.start()
+  watch()
+  harness.stop(server)
+  io.remove_tree("data")
+}
+
 fn main() {
   harness.save_survey()
-  for (scattered, tries, burst) in [(0, 100, 64), (197, 100, 64), (197, 400, 1)] {
-    server = harness.start()
-    Stakeout(scattered).compare(tries, burst)
-    harness.stop(server)
-    io.remove_tree("data")
-  }
+  on_new_server(() => Stakeout.withheld(scattered: 0).compare(tries: 100, burst: 64))
+  on_new_server(() => Stakeout.withheld(scattered: 197).compare(tries: 100, burst: 64))
+  on_new_server(() => Stakeout.withheld(scattered: 197).compare(tries: 400, burst: 1))
+  on_new_server(() => Stakeout.delayed().compare(tries: 100, burst: 64))
 }

@@ -1,13 +1,14 @@
 // An organization has two grants that send nothing, one on a den and one beside it. It times the
 // server, to learn which is which.
 import tasks
+import time
 import ./harness { Callers, sighting }
 
 pub type Stakeout { callers: Callers, on_den: Int, beside_den: Int }
 
 // The organization is shown the den coarsely. That grant is its first, or else comes after the
-// scattered ones.
-pub fn Stakeout.new(scattered: Int) -> Stakeout {
+// scattered ones. The other two have one cell each, and so are withheld.
+pub fn Stakeout.withheld(scattered: Int) -> Stakeout {
   callers = Callers.enroll()
   callers.report(List.filled(20, sighting(1_001, 1_001, "2025-06-01")))
   early = if scattered == 0 { some(callers.grant_square(0, 0, harness.side, 20)) } else { none }
@@ -16,7 +17,23 @@ pub fn Stakeout.new(scattered: Int) -> Stakeout {
     (callers.grant_square(1_001, 1_001, 1, 1), callers.grant_square(1_002, 1_001, 1, 1))
   coarse = early else callers.grant_square(0, 0, harness.side, 20)
   if callers.fetch(coarse).sightings.size != 20 { panic("the den isn't shown") }
+  Stakeout(callers, on_den, beside_den)
+}
 
+// The two grants are fine ones, and a camera trap at the den has many records that are delayed.
+pub fn Stakeout.delayed() -> Stakeout {
+  callers = Callers.enroll()
+  today = "{time.date(Clock.now())}"
+  for _ in 0..40 {
+    callers.report(List.filled(500, sighting(1_001, 1_001, today)))
+  }
+
+  (on_den, beside_den) =
+    (callers.grant_square(1_000, 1_000, 40, 1), callers.grant_square(1_040, 1_000, 40, 1))
+  Stakeout(callers, on_den, beside_den)
+}
+
+fn Stakeout.new(take callers: Callers, on_den: Int, beside_den: Int) -> Stakeout {
   // A first fetch's time may differ.
   stakeout = Stakeout { callers, on_den, beside_den }
   for number in [on_den, beside_den] { _ = stakeout.time_fetch(number) }
@@ -53,7 +70,7 @@ fn Stakeout.time_burst(self, number: Int, size: Int) -> Times {
   Times { fetches: total(fetches), health_checks: total(checks) }
 }
 
-fn total(times: [Duration]) -> Int { times.sum(time => time.micros()) }
+fn total(times: [Duration]) -> Int { times.sum(taken => taken.micros()) }
 
 // Sends bursts of each grant's fetches, in a drawn order, and panics if one grant is the slower
 // more often than chance explains.
