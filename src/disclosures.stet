@@ -15,7 +15,7 @@ import ./geometry { Area }
 import ./pacing
 import ./paging { Wanted }
 import ./progress { Mark }
-import ./state { database, Disclosure, State, Terms }
+import ./state { database, Disclosure, Sighting, State, Terms }
 import ./survey { Terrain }
 
 pub fn add_routes(edit router: http.Router<Text>) {
@@ -48,8 +48,8 @@ fn fetch(recipient: Recipient, request: Request, number: Int, wanted: Wanted) ->
 
   (name, terrain, now) = (recipient.organization, Terrain.current(), Clock.now())
 
-  // This is the slow part, so it stays out of the write. A grant that's made in between can't
-  // change its answers.
+  // This may be slow, so it stays out of the write. A grant that's made in between can't change
+  // its answers.
   page = pacing.in_steps(() => decide_when_judged(request, terrain, name, number, wanted, now))
 
   database.write(request, recipient.caller, (state, tx) => {
@@ -122,9 +122,13 @@ fn decide(
   // One more than the page holds says whether there's another page.
   due = state.clearances.due((name, number), last_old_day, start, wanted.limit + 1)
   beyond = due.get(wanted.limit)?.mark
-  if not state.clearances.progress_of((name, number)).reaches(last_report, beyond) { return none }
+
+  // If it has come to a later report, it waits for the rest of that one too.
+  needed = max(last_report, due.map(it => sighting_of(state, it).report).max() else last_report)
+  if not state.clearances.progress_of((name, number)).reaches(needed, beyond) { return none }
   store.Page {
-    items: due.first_items(wanted.limit).map(it => shown_of(state, it)),
+    items: due.first_items(wanted.limit)
+      .map(it => Shown { id: it.mark.id, date: sighting_of(state, it).date, area: it.area }),
     next: if beyond is none { none } else { due[wanted.limit - 1].mark.cursor() },
   }
 }
@@ -142,10 +146,10 @@ fn start_of_page(state: State, period: Period, from: Text) -> Mark? {
   page.items.first()
 }
 
-fn shown_of(state: State, due: Due) -> Shown {
+fn sighting_of(state: State, due: Due) -> Sighting {
   sighting = state.sightings.get(due.mark.id) else panic("a withdrawn sighting has no clearance")
   if sighting.date.day_number() != due.mark.day { panic("a clearance has its sighting's date") }
-  Shown { id: due.mark.id, date: sighting.date, area: due.area }
+  sighting
 }
 
 // Puts a page's areas on record, and returns the page as it's to be sent.

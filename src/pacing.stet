@@ -1,5 +1,5 @@
-// Hides how long some work took. Judging a withheld sighting takes longer than passing over one
-// that's outside the region, so a prompt reply would tell a recipient which side it's on.
+// Hides how long some work took. A fetch may wait for a sighting to be judged, which takes longer
+// if it's inside the region, so a prompt reply would tell a recipient which side it's on.
 import clock { Timer }
 import error
 
