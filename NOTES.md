@@ -40,4 +40,5 @@
 - A record may be delayed until after its grant expires, and is then never sent under it.
 - A withdrawn sighting is no longer shown, but what was disclosed of it stays on record. A fetch
   that's under way leaves it out, so a short or empty page may not be the last.
+- While the disk is full, a fetch that needs a sighting to be judged waits, and gets a 503 after 30 s.
 - An organization can't be removed or renamed.

@@ -85,6 +85,23 @@ blocks, *without looking at any sighting*, and only where each side keeps enough
 has none. A sighting is shown as its block. A later grant can only subdivide what earlier ones left
 possible, under the same condition. Start reading at [src/blur.stet](src/blur.stet).
 
+## What the clock tells
+
+Judging a sighting takes a time that depends on where it is. So no request of an organization does
+that. One task, the [clerk](src/clerk.stet), judges each sighting once for a grant, when a fetch
+first needs it, and saves a *clearance*: the area, and whether it has to wait while it's recent. A
+fetch reads only the clearances that are due, and passes over no record that's held back.
+
+These limits are left:
+- **The one judging can be timed.** It comes at a grant's first fetch, at a page that's further on
+  than any before, and at the first fetch after a report. The fetch's wait hides it unless it runs
+  past a step, but other requests may be slower meanwhile. That's one measurement for each sighting
+  and grant, so a busy den or many renewals give more. It can also show that something was reported.
+- **A batch is judged again** if the server stops before it's all saved.
+- **Held-back records are in the same store as the rest.** So they add to its size, which slightly
+  changes the time of a lookup and of the store's upkeep. With 20,000 delayed records under one grant
+  and none under another, 100 tries of 64 fetches at once showed no difference.
+
 ## What's proved, and what's tested
 
 The proofs hold for every map and series of grants. They cover the calls that return, and take the
@@ -116,39 +133,67 @@ store library's word for what its tables do. The main ones are in
 **Proved of a fetch:**
 - It decides by the caller's own grant, and counts all of that organization's grants in their order.
   It refuses a grant that has expired or been revoked, both when it decides and when it records.
-- Each item that it sends is a stored sighting, with the area that it has on record. It records only
-  the areas that it decided on, and only where there was no record yet.
-- It does its judging before the wait that hides how long that took.
+- Each item that it decides on is a stored sighting, with the area of a clearance that's saved for
+  that grant. That a delayed one is due is checked on every call.
+- Each item that it sends has the area that's on record. It records only the areas that it decided
+  on, and only where there was no record yet.
+- It reads the clearances and waits for the clerk before a wait on the exact timer.
 
-The wait itself is only tested, as is that a record from an earlier fetch is what this one would
-decide. So is paging: that no sighting is left off, and that `next` says nothing of the records that
-a page passes over.
+**Proved of the clerk:**
+- Only the clerk, a report and the steward's review or preview find out which cell a sighting is in.
+- Only the clerk saves clearances. Each is the one that the sighting would get if it were judged
+  alone, under that grant and all of the organization's others.
+- A clearance gives the same area, or delay, as the review would on any day, whatever is granted
+  since.
+- A batch has no sighting that the grant's saved progress counts as judged, and adding to that
+  progress forgets none.
+
+No one proof follows a clearance from the clerk through the store to a later fetch. That's only
+tested, as is that a record from an earlier fetch is what this one would decide. So are the length
+of the wait, and that the progress counts just the sightings that were judged. So is paging: that no
+sighting is left off, and that `next` says nothing of the records that are held back.
 
 **Proved of every route, and checked at every change too:** a recorded disclosure is never altered
-or removed, and nor are a grant's terms or its place in the order. A sighting is never edited, and
-gets no new disclosure once it's withdrawn. An organization is never removed, and the survey is
-fixed after the first grant.
+or removed, and nor are a grant's terms or its place in the order. A sighting is never edited, comes
+with a new report's number, and gets no new disclosure once it's withdrawn. An organization is never
+removed, and the survey is fixed after the first grant.
 
 **Only checked at every change:** the areas on record for one organization and sighting overlap on
-enough habitat, and the limits on sightings and grants below are kept.
+enough habitat, a withdrawn sighting has no clearance, and the limits on sightings and grants below
+are kept.
 
 **Also only tested:** that a record is on disk before its area is sent, through crashes and races;
 that the server blurs by the saved survey's map, and takes today's date from Kyrgyzstan; who a token
 belongs to, and who may call what; and that no other route tells a recipient anything about a
 sighting. [src/attacks.tests](src/attacks.tests) attacks the running server with a sighting in every
 cell, and [src/reviews.tests](src/reviews.tests) checks the reasons by counting cells one at a time.
+[test/crowding.stet](test/crowding.stet) times the built server, and a longer run takes six minutes:
+
+    stet build && stet build slow/timing.stet -o tmp/timing
+    (built=$PWD/tmp; cd "$(mktemp -d)" &&
+      PROGRAM=$built/main PORT=8090 URL=http://127.0.0.1:8090 $built/timing 2>log)
 
 **Not covered:** organizations that pool what they know, guesses from sightings in different cells
-or from where cats are likelier to be, and what a recipient can still learn by timing the server.
-Restoring an older backup forgets the grants made since, so
-make them again, in their order, before any other.
+or from where cats are likelier to be, and the limits under "What the clock tells". Restoring an
+older backup forgets the grants made since, so make them again, in their order, before any other.
 
 ## Limits
 
 A map has up to 2,000 by 2,000 cells, and the service holds 100,000 sightings. An organization has
-up to 1,000 grants, with 200 different pairs of a region and a grid. On a full map and store,
-working out a page of 200 took 25 ms with 20 such pairs and 0.3 to 1.6 s with 200, in 85 MB.
+up to 1,000 grants, with 200 different pairs of a region and a grid. On a full map and store, with
+200 pairs and four cores, a page of 200 was answered in the first step, in 90 MB.
 
-A fetch also works through the held-back records that it passes over, once for each cell that has
-any. Delayed records in 50,000 different cells in a row took 9 s with 20 pairs. With 200 they ran
-past the 30 s limit, and the fetch got a 503.
+A fetch waits for the held-back records before the end of its page to be judged, but only once:
+
+| Earlier pairs | Delayed records, in different cells | First fetch | Later ones |
+|-|-|-|-|
+| 199 small regions | 50,000 or 100,000 | 1.8 s | 225 ms |
+| 199 grids of the whole map | 50,000 | 7.2 s | 225 ms |
+| 199 grids of the whole map | 100,000 | 14.4 s | 225 ms |
+
+If that runs past the 30 s limit, the fetch gets a 503, and the next one goes on from where the
+clerk has got to. The clerk works for one grant at a time, and organizations take turns by the batch.
+
+A clearance takes about 300 bytes of memory, and is kept until its sighting is withdrawn, even once
+its grant has ended. Data from before there were clearances opens as it is, but an earlier release
+can't open it afterward.
