@@ -141,6 +141,7 @@ store library's word for what its tables do. The main ones are in
 
 **Proved of the clerk:**
 - Only the clerk, a report and the steward's review or preview find out which cell a sighting is in.
+  That doesn't cover code that would compare a place's degrees for itself.
 - Only the clerk saves clearances. Each is the one that the sighting would get if it were judged
   alone, under that grant and all of the organization's others.
 - A clearance gives the same area, or delay, as the review would on any day, whatever is granted
@@ -194,6 +195,6 @@ A fetch waits for the held-back records before the end of its page to be judged,
 If that runs past the 30 s limit, the fetch gets a 503, and the next one goes on from where the
 clerk has got to. The clerk works for one grant at a time, and organizations take turns by the batch.
 
-A clearance takes about 300 bytes of memory, and is kept until its sighting is withdrawn, even once
+A clearance takes a few hundred bytes of memory, and is kept until its sighting is withdrawn, even once
 its grant has ended. Data from before there were clearances opens as it is, but an earlier release
 can't open it afterward.

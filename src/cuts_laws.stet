@@ -76,6 +76,8 @@ proof fn middle_is_best(cutter: Cutter, area: Area, axis: Axis, middle: Int) {
   (low, high) = (middle * cutter.grid, (middle + 1) * cutter.grid)
   counts_at_ends(cutter, area, axis)
   counts_grow(cutter, area, axis, low, start)
+
+  // Either line may also lie past the area's end.
   counts_grow(cutter, area, axis, end, low)
   counts_grow(cutter, area, axis, high, start)
   counts_grow(cutter, area, axis, end, high)

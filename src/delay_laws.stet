@@ -104,5 +104,5 @@ proof fn steps_agree(
 
   // If the second agrees with it on either cell, then it leaves the other one possible too.
   step_is_shared(second, granted, lens, cell, other)
-  step_is_shared(second, granted, lens, other, cell)
+  step_is_shared(second, granted, lens, other, cell)  // The same, the other way round.
 }

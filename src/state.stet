@@ -103,6 +103,7 @@ pub fn State.lenses(self, organization: Str) -> List<Lens> {
   grants = @grants_of(organization)
   var lenses = List<Lens>()
   for done, (_, grant) in grants {
+    // Grants are numbered from 1, so `done` is the number of the last one so far.
     invariant if @is_numbered() { lenses == @lenses_through(organization, done) }
 
     lenses.push_unique(grant.terms.lens)
