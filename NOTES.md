@@ -1,10 +1,12 @@
 # Notes
 
 ## Rules that must always hold
-1. All that an organization is told about a sighting leaves at least the minimum number of habitat
-   cells possible, even if it knows the map and the method, and notices what a grant leaves out.
+1. All that an organization is told about a sighting, by fetches and warnings, leaves at least the
+   minimum number of habitat cells possible, even if it knows the map and the method, and notices
+   what either leaves out.
 2. A grant that has expired or been revoked still counts as known.
-3. Asking the same question again never yields a different blur.
+3. Asking the same question again never yields a different blur or warning, whatever has been
+   granted since.
 4. A disclosed area really contains the sighting, and is made of whole squares of the grant's grid,
    except that the region's border may cut a square if the minimum is still met.
 5. An organization sees only what its own live grants cover, and never an exact place or a reason.
@@ -15,18 +17,31 @@
 9. Timing the service over and over, singly or with many requests at once, tells an organization no
    more of where a sighting is than its replies do. Only work that's done once for a sighting and a
    grant may differ.
-10. A fetch sends just what the steward's review shows that day, and nothing in a page, its `next`
-    included, tells of a record that's held back.
+10. A fetch or a list of warnings sends just what the steward's review shows that day, and nothing
+    in a page, its `next` included, tells of a record that's held back.
 11. All of an organization's grants count against each other, whatever their periods, since a den
     gives sightings on many dates.
 12. The map and the minimums are fixed by the first grant.
+13. Warnings cost nothing later. Turning them on changes no area that any fetch gives, nor the day
+    on which it's first given.
+14. A warning is only of a recent sighting that's neither withheld nor withdrawn. Its area is the
+    fetch's if that isn't delayed, and otherwise contains the one that a fetch gives later.
+15. A delayed record is warned of under an organization's first region and grid, if the region has
+    the larger minimum. So is one that an earlier region and grid would warn of with an area wholly
+    inside the region, and its warning lies within that area, grown to whole squares of the grid.
 
 ## Other rules
 - Each organization is counted alone. Partners that share their data are enrolled as one.
 - A delay is a larger minimum while a sighting is recent. A recent record waits whenever that
   minimum would blur it differently, even if the cause is far away or in a grant for another period.
 - A grant counts as known from when it's made, even if it's never fetched.
-- A grant with the region and grid of one of the organization's earlier grants gives the same areas.
+- A grant with the region and grid of one of the organization's earlier grants gives the same areas,
+  and the same warnings.
+- Every region and grid counts as having given its warnings, since a renewal could turn them on.
+- A delayed record's warning may be no wider than its later area, as under a grid that's coarser
+  than an earlier warning.
+- A review has `warning_area` only where there's a warning, and never as null. That of a grant that
+  has ended shows the warnings that it would give, as it does the areas.
 - If several causes leave too few cells, the steward is told the first of the habitat, the border
   and earlier grants, with the count before the later causes are taken into account.
 - A region shrinks to the whole cells of the map that are inside it. Every grid starts at the map's
@@ -37,8 +52,10 @@
 - A sighting that's off the map or dated in the future is refused. One that a replaced survey leaves
   off the map stays stored, but no grant or review covers it.
 - A preview doesn't check the limits on grants.
-- A record may be delayed until after its grant expires, and is then never sent under it.
+- A record may be delayed until after its grant expires, and is then never fetched under it. It's
+  still warned of while the grant is live.
 - A withdrawn sighting is no longer shown, but what was disclosed of it stays on record. A fetch
-  that's under way leaves it out, so a short or empty page may not be the last.
-- While the disk is full, a fetch that needs a sighting to be judged waits, and gets a 503 after 30 s.
+  or a list of warnings that's under way leaves it out, so a short or empty page may not be the last.
+- While the disk is full, a fetch or a list of warnings that needs a sighting to be judged waits,
+  and gets a 503 after 30 s.
 - An organization can't be removed or renamed.
