@@ -18,7 +18,13 @@ pub fn add_routes(edit router: http.Router<Text>) {
   router.read("GET /grants", list_own)
 }
 
-pub data Proposal is Json { region: Bounds, grid: GridSize, period: Period, expires_at: Moment }
+pub data Proposal is Json {
+  region: Bounds,
+  grid: GridSize,
+  period: Period,
+  expires_at: Moment,
+  warnings: Bool = false,
+}
 
 pub fn Proposal.terms(self, terrain: Terrain, now: Moment) -> Terms {
   region = terrain.cells_inside(@region)
@@ -30,7 +36,8 @@ pub fn Proposal.terms(self, terrain: Terrain, now: Moment) -> Terms {
     fail error.new(422, "expires_at has passed.", code: "already_expired")
   }
 
-  Terms { lens: Lens { region, grid: @grid }, period: @period, expires_at: @expires_at }
+  lens = Lens { region, grid: @grid }
+  Terms { lens, period: @period, expires_at: @expires_at, has_warnings: @warnings }
 }
 
 data GrantView is Json {
@@ -39,13 +46,22 @@ data GrantView is Json {
   grid: GridSize,
   period: Period,
   expires_at: Moment,
+  warnings: Bool,
   status: GrantStatus,
 }
 
 fn view_of(number: Int, grant: Grant, terrain: Terrain, now: Moment) -> GrantView {
-  Terms { lens, period, expires_at } = grant.terms
+  Terms { lens, period, expires_at, has_warnings } = grant.terms
   region = terrain.bounds_of(lens.region)
-  GrantView { number, region, grid: lens.grid, period, expires_at, status: grant.status(now) }
+  GrantView {
+    number,
+    region,
+    grid: lens.grid,
+    period,
+    expires_at,
+    warnings: has_warnings,
+    status: grant.status(now),
+  }
 }
 
 fn add(steward: Steward, request: Request, name: Str, proposal: Proposal) -> Response {

@@ -25,7 +25,7 @@ pub data Organization { token_hash: Text }
 pub data Sighting { date: Date, place: Point, reported_by: Text, report: Int = 0 }
 
 // A grant covers the sightings that are dated in its period, and can be used until it expires.
-pub data Terms { lens: Lens, period: Period, expires_at: Moment }
+pub data Terms { lens: Lens, period: Period, expires_at: Moment, has_warnings: Bool = false }
 pub data Grant { terms: Terms, is_revoked: Bool = false }
 pub type GrantStatus = live | expired | revoked
 

@@ -148,6 +148,8 @@ test "an organization's lenses are those of all its own grants, in the order of 
     state.grants.insert(("planners", at + 1), Grant { ..grant(grid), is_revoked: at % 2 == 0 })
   }
 
+  warned = Grant { terms: Terms { ..grant(9).terms, has_warnings: true } }
+  state.grants.insert(("planners", 13), warned)
   state.grants.insert(("planners-2", 1), grant(10))
   expect state.lenses("planners").map(lens => lens.grid) == [9, 8, 7, 6, 5, 4, 3, 2, 1]
 }
