@@ -58,6 +58,18 @@ pub fn Cutter.blocks(self, region: Area, cells: [Cell]) -> List<Block> {
     + @blocks(halves.high, cells.filter(cell => not halves.low.has(cell)))
 }
 
+// The last area that both cutters come to, on the way down to their blocks for this cell.
+pub fn Cutter.fork(self, other: Cutter, region: Area, cell: Cell) -> Area {
+  var area = region
+  while @shared_cut(other, area) is some(halves) { area = halves.side_with(cell) }
+  area
+}
+
+fn Cutter.shared_cut(self, other: Cutter, area: Area) -> Halves? {
+  halves = try @cut(area)
+  if other.cut(area) == halves { halves } else { none }
+}
+
 // The cell is one of enough possible cells in the area.
 pub spec fn Cutter.hides(self, area: Area, cell: Cell) -> Bool {
   @habitat.has(cell) and @zone.has(cell) and area.has(cell) and @cells_in(area) >= @minimum
@@ -84,6 +96,16 @@ pub fn square_around(cell: Cell, grid: GridSize) -> Area {
 
   (west, south) = (cell.x - cell.x % grid, cell.y - cell.y % grid)
   Area { west, south, east: min(west + grid, max_side), north: min(south + grid, max_side) }
+}
+
+// The squares of the grid that the area reaches into.
+pub fn grown(area: Area, grid: GridSize) -> Area {
+  Area {
+    west: area.west - area.west % grid,
+    south: area.south - area.south % grid,
+    east: min(area.east.round_up(grid), max_side),
+    north: min(area.north.round_up(grid), max_side),
+  }
 }
 
 // Any line of the grid that crosses the area would leave too few possible cells on one side.

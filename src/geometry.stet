@@ -16,6 +16,10 @@ pub fn Area.has(self, cell: Cell) -> Bool { @west <= cell.x < @east and @south <
 
 pub fn Area.is_empty(self) -> Bool { @west >= @east or @south >= @north }
 
+pub fn Area.is_within(self, outer: Area) -> Bool {
+  outer.west <= @west and outer.south <= @south and @east <= outer.east and @north <= outer.north
+}
+
 pub fn Area.overlap(self, other: Area) -> Area {
   claim every cell: Cell { result.has(cell) == (@has(cell) and other.has(cell)) }
 

@@ -1,0 +1,87 @@
+// Finds the area that a recent sighting is warned of with.
+//
+// Fetches go on as if there were no warnings, so a warning has to stay safe beside whatever they
+// give or leave out, under any later grant. Cutting by the larger minimum alone wouldn't do: its
+// lines may cross the usual blocks, and leave slivers of those once the delay has ended. So a
+// warning only tells two cells apart if the usual minimum and the larger one both do.
+//
+// Careful: the warnings of grants that are already made depend on these choices, so they mustn't
+// change.
+part of blur
+
+// How things stand for a cell once a lens has looked, under each minimum.
+data Outlook {
+  usual: Step,
+  strict: Step,
+  warning: Area? = none,  // what that lens warns of
+  told: Area? = none,     // where all the warnings so far overlap, if there have been any
+}
+
+// The area of a lens's warning for a recent sighting in this cell. Each earlier lens counts as
+// having warned too, since a renewal could turn its warnings on.
+pub fn Blurrer.warning(self, larger: Minimum, granted: [Lens], lens: Lens, cell: Cell) -> Area? {
+  @watch(larger, @outlook(larger, earlier(granted, lens), cell), lens, cell).warning
+}
+
+fn Blurrer.outlook(self, larger: Minimum, lenses: [Lens], cell: Cell) -> Outlook {
+  var outlook = @first_outlook()
+  for lens in lenses { outlook = @watch(larger, outlook, lens, cell) }
+  outlook
+}
+
+fn Blurrer.first_outlook(self) -> Outlook {
+  start = Step { answer: :outside, known: @ignorance() }
+  Outlook { usual: start, strict: start }
+}
+
+// Looks through one more lens.
+fn Blurrer.watch(self, larger: Minimum, before: Outlook, lens: Lens, cell: Cell) -> Outlook {
+  usual = @look(copy before.usual.known, lens, cell)
+  strict = @with_minimum(larger).look(copy before.strict.known, lens, cell)
+  if usual.answer is not :shown(_) or strict.answer is not :shown(_) {
+    return before.next(usual, strict, none)
+  }
+
+  wide = @with_minimum(larger).cutter(before.strict.known, lens)
+  fork = @cutter(before.usual.known, lens).fork(wide, lens.region, cell)
+  @warn(before, usual, strict, @wider_area(before, lens, fork))
+}
+
+// A record that isn't delayed is warned of with its own area, and one that is with the wider one.
+fn Blurrer.warn(
+  self,
+  before: Outlook,
+  take usual: Step,
+  take strict: Step,
+  wider: Area?,
+) -> Outlook {
+  warning = if usual.answer is :shown(area) and @agree(strict, usual) { some(area) } else { wider }
+  before.next(usual, strict, warning)
+}
+
+fn Outlook.next(self, take usual: Step, take strict: Step, warning: Area?) -> Outlook {
+  Outlook { usual, strict, warning, told: narrowest(@told, warning) }
+}
+
+// There are two safe ways to place a delayed record. `fork` is where the cuts for the two minimums
+// part ways.
+fn Blurrer.wider_area(self, before: Outlook, lens: Lens, fork: Area) -> Area? {
+  narrowest(@if_in_step(before, fork), carried_over(before.told, lens))
+}
+
+// Both minimums set the fork apart, but only from the cells that each still had as possible.
+fn Blurrer.if_in_step(self, before: Outlook, fork: Area) -> Area? {
+  (usual, strict) = (before.usual.known.possible, before.strict.known.possible)
+  if @habitat.is_same_in(usual.within(fork), strict.within(fork)) { fork } else { none }
+}
+
+// Repeating the earlier warnings tells nothing new, unless the region's border cuts them.
+fn carried_over(told: Area?, lens: Lens) -> Area? {
+  area = try told
+  if not area.is_within(lens.region) { return none }
+  cuts.grown(area, lens.grid).overlap(lens.region)
+}
+
+fn narrowest(first: Area?, second: Area?) -> Area? {
+  if first is some(one) and second is some(other) { one.overlap(other) } else { first else second }
+}
