@@ -19,6 +19,7 @@ pub type Code =
   | telling_absence
   | off_habitat
   | recent_sighting
+  | no_safe_warning
 
 pub data Reason is Json { code: Code, message: Text }
 
@@ -123,6 +124,14 @@ pub fn for_delay(judge: Judge, until: Date) -> Reason {
   Reason {
     code: :recent_sighting,
     message: "Until {until} it needs {needed} possible cells, and this grant or an earlier one leaves fewer, here or elsewhere on the map.",
+  }
+}
+
+pub fn no_safe_warning(judge: Judge) -> Reason {
+  needed = judge.terrain.recent.minimum_cells
+  Reason {
+    code: :no_safe_warning,
+    message: "No wider area in the region was found that's sure to leave {needed} possible cells, together with other grants.",
   }
 }
 

@@ -29,6 +29,7 @@ data Entry {
   outcome: Outcome,
   area: Bounds? = none,
   delayed_until: Date? = none,
+  warning_area: Bounds?? = none,  // It's left out where there's no warning, and is never null.
   reasons: List<Reason> = [],
 }
 
@@ -89,6 +90,12 @@ fn entry_for(judge: Judge, id: Str, sighting: Sighting) -> Entry? {
     }
     :withheld(danger) => entry.reasons.push(reasons.for_withholding(judge, danger))
     :off_habitat => entry.reasons.push(reasons.off_habitat())
+  }
+
+  if judge.warning_area(sighting) is some(area) {
+    entry.warning_area = some(judge.terrain.bounds_of(area))
+  } else if judge.terms.has_warnings and entry.outcome is :delayed {
+    entry.reasons.push(reasons.no_safe_warning(judge))
   }
 
   entry

@@ -105,6 +105,20 @@ fn check_recent_entry(judge: Judge, cell: Cell, smallest_group: Int) {
   expect entry.reasons.any(it => it.message.starts_with("Until 2027-03-31 it needs {needed} "))
 }
 
+// Turning warnings on only adds a warning's area, or the reason that a delayed record has none.
+fn check_warned_entry(plain: Judge, warning: Judge, sighting: Sighting) {
+  var expected = entry_for(plain, "a", sighting) else return
+  entry = entry_for(warning, "a", sighting) else panic("it's covered")
+  if expected.outcome is :delayed {
+    expected.warning_area = entry.warning_area
+    if entry.warning_area is none { expected.reasons.push(reasons.no_safe_warning(plain)) }
+  } else if sighting.date == today and expected.area is not none {
+    expected.warning_area = some(expected.area)
+  }
+
+  expect entry == expected
+}
+
 test "each outcome, reason and count is the one that trying every cell gives" (seed: u64) {
   var rng = random.new(seed), stored = state.empty_state()
   terrain = Terrain(sketches.random_survey(edit rng))
@@ -127,6 +141,14 @@ test "each outcome, reason and count is the one that trying every cell gives" (s
 
     smallest_group = suspects.map(suspect => alike(suspects, suspect).size).min() else return
     for suspect in suspects { check_recent_entry(judge, suspect.cell, smallest_group) }
+
+    warned = Terms { ..terms, has_warnings: true }
+    warning = Judge(stored, terrain, "planners", warned, today.start_of_day())
+    for suspect in suspects {
+      for date in [long_ago, today] {
+        check_warned_entry(judge, warning, sighting_at(suspect.cell, date))
+      }
+    }
   }
 }
 

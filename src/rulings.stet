@@ -24,9 +24,15 @@ pub fn Judge.new(state: State, terrain: Terrain, name: Str, terms: Terms, now: M
   Judge { terrain, granted: state.lenses(name), terms, today: calendar.date_at(now) }
 }
 
-// All that a recipient learns of a ruling.
+// All that a fetch tells a recipient of a ruling.
 pub fn Judge.shown_area(self, sighting: Sighting) -> Area? {
   if @rule_on(sighting) is some(:shown(area)) { area } else { none }
+}
+
+// What the grant's warnings say of the sighting today.
+pub fn Judge.warning_area(self, sighting: Sighting) -> Area? {
+  if not @terms.has_warnings or not @is_recent(sighting.date) { return none }
+  @warning(try @habitat_cell(sighting))
 }
 
 // Returns the sighting's cell, if the grant's period and region cover it.
@@ -106,6 +112,10 @@ pub fn Judge.is_recent(self, seen: Date) -> Bool {
 
 pub fn Judge.answer(self, cell: Cell) -> Answer {
   @terrain.blurrer().answer(@granted, @terms.lens, cell)
+}
+
+pub fn Judge.warning(self, cell: Cell) -> Area? {
+  @terrain.blurrer().warning(@terrain.recent.minimum_cells, @granted, @terms.lens, cell)
 }
 
 pub fn Judge.meets_larger_minimum(self, cell: Cell) -> Bool {
