@@ -4,7 +4,7 @@
 //
 // Nothing here depends on a sighting's date, or on other sightings. So many sightings at one den
 // tell no more than one does.
-part blur_laws, blur_many, blur_warnings, delay_laws
+part blur_laws, blur_many, blur_warnings, delay_laws, warn_many
 
 import ./cuts { Cutter, GridSize, Minimum }
 import ./geometry { Area, Cell, Zone }

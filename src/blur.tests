@@ -238,6 +238,18 @@ test "each warning that's owed is given, in whole squares around the fetch's are
   }
 }
 
+test "cells that are warned of together each get what they'd get alone" (seed: u64) {
+  var rng = random.new(seed)
+  it = Drawn(edit rng)
+  (blurrer, count) = (it.blurrer(), rng.below(100))
+  cells =
+    List.filled_by(count, _ => Cell { x: rng.below(sketches.side), y: rng.below(sketches.side) })
+  for lens in it.lenses {
+    expect blurrer.warned_clearances(it.larger, it.lenses, lens, cells)
+      == Map.of(cells, cell => (cell, blurrer.warned_clearance(it.larger, it.lenses, lens, cell)))
+  }
+}
+
 // As above, don't update this hash once there's real data.
 test "the warnings are the ones that earlier releases gave" {
   var rng = random.new(2027), warnings = ""

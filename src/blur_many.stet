@@ -2,8 +2,9 @@
 // lens, which is far quicker than going through every lens for each cell.
 part of blur
 
-// What a lens shows of a cell, and whether a recent sighting there has to wait for it.
-pub data Clearance { area: Area, must_wait: Bool }
+// What a lens shows of a cell, and whether a recent sighting there has to wait for it. Under a
+// grant with warnings, it also has the area that such a sighting is warned of with.
+pub data Clearance { area: Area, must_wait: Bool, warning: Area? = none }
 
 // Each cell has none if the lens withholds it or leaves it out.
 pub fn Blurrer.clearances(

@@ -65,6 +65,15 @@ pub fn Cutter.fork(self, other: Cutter, region: Area, cell: Cell) -> Area {
   area
 }
 
+// Sorts cells by their forks.
+// allow(deep-input): each cut narrows the region, so the map's size limits the depth.
+pub fn Cutter.forks(self, other: Cutter, region: Area, cells: [Cell]) -> List<Block> {
+  if cells.is_empty() { return [] }
+  halves = @shared_cut(other, region) else return [Block { area: region, cells }]
+  @forks(other, halves.low, cells.filter(cell => halves.low.has(cell)))
+    + @forks(other, halves.high, cells.filter(cell => not halves.low.has(cell)))
+}
+
 fn Cutter.shared_cut(self, other: Cutter, area: Area) -> Halves? {
   halves = try @cut(area)
   if other.cut(area) == halves { halves } else { none }

@@ -91,14 +91,26 @@ pub fn Judge.clear_all(self, sightings: [Sighting]) -> List<Clearance?> {
   }
 
   cells = sightings.filter_map(sighting => @habitat_cell(sighting))
-  found = @terrain.blurrer().clearances(@terrain.recent.minimum_cells, @granted, @terms.lens, cells)
+  (blurrer, larger) = (@terrain.blurrer(), @terrain.recent.minimum_cells)
+  found = if @terms.has_warnings {
+    blurrer.warned_clearances(larger, @granted, @terms.lens, cells)
+  } else {
+    blurrer.clearances(larger, @granted, @terms.lens, cells)
+  }
+
   sightings.map(sighting => found.get(try @habitat_cell(sighting)) else panic("it was asked about"))
 }
 
-// The same for one sighting. promises.stet proves that it agrees with `rule_on` from then on.
+// The same for one sighting. promises.stet proves that it agrees with `rule_on` and
+// `warning_area` from then on.
 pub fn Judge.clearance(self, sighting: Sighting) -> Clearance? {
   cell = try @habitat_cell(sighting)
-  @terrain.blurrer().clearance(@terrain.recent.minimum_cells, @granted, @terms.lens, cell)
+  (blurrer, larger) = (@terrain.blurrer(), @terrain.recent.minimum_cells)
+  if @terms.has_warnings {
+    blurrer.warned_clearance(larger, @granted, @terms.lens, cell)
+  } else {
+    blurrer.clearance(larger, @granted, @terms.lens, cell)
+  }
 }
 
 fn Judge.habitat_cell(self, sighting: Sighting) -> Cell? {

@@ -23,7 +23,7 @@ test "a clearance gives the ruling of any day, whatever is granted later" (seed:
   for number in 1..=4 {
     lens = Lens { region: sketches.random_area(edit rng), grid: 1 + rng.below(6) }
     period = Period { first_day, last_day: draw_date(edit rng) }
-    terms = Terms { lens, period, expires_at: Moment.epoch() }
+    terms = Terms { lens, period, expires_at: Moment.epoch(), has_warnings: rng.below(2) == 0 }
     stored.grants.insert(("planners", number), Grant { terms })
     judge = Judge(stored, terrain, "planners", terms, draw_date(edit rng).start_of_day())
     cleared.push((terms, judge.clear_all(sightings)))
@@ -34,6 +34,8 @@ test "a clearance gives the ruling of any day, whatever is granted later" (seed:
     for at, sighting in sightings {
       is_held = clearances[at]?.must_wait == true and judge.is_recent(sighting.date)
       expect judge.shown_area(sighting) == if is_held { none } else { clearances[at]?.area }
+      warning = if judge.is_recent(sighting.date) { clearances[at]?.warning } else { none }
+      expect judge.warning_area(sighting) == warning
     }
   }
 }
