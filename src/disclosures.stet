@@ -15,7 +15,7 @@ import ./geometry { Area }
 import ./pacing
 import ./paging { Wanted }
 import ./progress { Mark }
-import ./state { database, Disclosure, Sighting, State, Terms }
+import ./state { database, Disclosure, DisclosureKey, Kind, Sighting, State, Terms }
 import ./survey { Terrain }
 
 pub fn add_routes(edit router: http.Router<Text>) {
@@ -172,16 +172,16 @@ fn disclose(
       and every at, sent in result.sightings {
         sent.id == stored[at].id
           and sent.date == stored[at].date
-          and state.disclosures.row((name, sent.id, number)) is some(recorded)
+          and state.disclosures.row((name, sent.id, number, Kind.fetch.name)) is some(recorded)
           and sent.area == terrain.bounds_of(recorded.area)
       }
   }
 
   // Nothing is recorded but the page's areas.
-  claim every key: (Text, Text, Int) {
+  claim every key: DisclosureKey {
     state.disclosures.row(key) == (old state).disclosures.row(key)
       or (old state).disclosures.row(key) is none and any shown in page.items {
-        key == (name, shown.id, number)
+        key == (name, shown.id, number, Kind.fetch.name)
           and state.disclosures.row(key) == Disclosure { area: shown.area, at: now }
       }
   }
@@ -192,7 +192,7 @@ fn disclose(
   remaining = page.items.filter(shown => state.sightings.has(shown.id))
   var sightings = List<Blurred>()
   for Shown { id, date, area } in remaining {
-    recorded = record(edit state, (name, id, number), Disclosure { area, at: now })
+    recorded = record(edit state, (name, id, number, Kind.fetch.name), Disclosure { area, at: now })
     sightings.push(Blurred { id, date, area: terrain.bounds_of(recorded.area) })
   }
 
@@ -218,13 +218,13 @@ fn live_terms(state: State, name: Text, number: Int, now: Moment) -> Terms {
 }
 
 // Saves a disclosure unless it has been made before, and returns the one that's on record.
-fn record(edit state: State, key: (Text, Text, Int), disclosure: Disclosure) -> Disclosure {
+fn record(edit state: State, key: DisclosureKey, disclosure: Disclosure) -> Disclosure {
   if state.disclosures.get(key) is some(first) { return first }
   state.disclosures.insert(key, disclosure)
   disclosure
 }
 
-data Entry { sighting: Text, grant: Int, area: Bounds, disclosed_at: Moment }
+data Entry { sighting: Text, grant: Int, kind: Text, area: Bounds, disclosed_at: Moment }
 data Ledger { disclosures: List<Entry>, next: Text? }
 Ledger is Json { writes_null = true }
 
@@ -233,10 +233,11 @@ fn list(_: Steward, request: Request, name: Str, wanted: Wanted) -> Ledger {
   database.read(request, state => {
     if not state.organizations.has(name) { fail error.not_found() }
     rows = state.disclosures.all().under(name)
-    page = rows.page(wanted.from, wanted.limit, ((_, sighting, grant), disclosure) => {
+    page = rows.page(wanted.from, wanted.limit, ((_, sighting, grant, kind), disclosure) => {
       Entry {
         sighting,
         grant,
+        kind,
         area: terrain.bounds_of(disclosure.area),
         disclosed_at: disclosure.at,
       }

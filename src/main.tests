@@ -247,6 +247,7 @@ test "a grant that has ended shows nothing, and what it showed stays on record" 
     _ = steward().delete("/sightings/{id}")
     expect ledger().int_at("disclosures.size") == 1
     expect ledger().json_at("disclosures.0.area") == area
+    expect ledger().text_at("disclosures.0.kind") == "fetch"
   })
 }
 

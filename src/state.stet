@@ -36,6 +36,12 @@ pub fn Grant.status(self, now: Moment) -> GrantStatus {
 // An area that was sent to an organization, and when it first was.
 pub data Disclosure { area: Area, at: Moment }
 
+// Which of a grant's lists it was sent in.
+pub type Kind = fetch | warning
+
+// The organization, the sighting, the grant and the name of the kind.
+pub type DisclosureKey = (Text, Text, Int, Text)
+
 pub type State {
   // This has one row. It isn't a plain field, since every change would copy that.
   surveys: store.Table<Int, Survey> = store.Table(),
@@ -49,11 +55,13 @@ pub type State {
   // By organization and number, which counts that organization's grants from 1.
   pub grants: store.Table<(Text, Int), Grant> = store.Table(),
   pub clearances: Clearances = Clearances(),
-  // By organization, sighting and grant.
-  pub disclosures: store.Table<(Text, Text, Int), Disclosure> = store.Table(),
+  pub disclosures: store.Table<DisclosureKey, Disclosure> = store.Table(),
 }
 
-pub State is store.Tables
+pub State is store.Tables { disclosures as store.key_version(2, by: as_fetch) }
+
+// Before there were warnings, a key had no kind.
+fn as_fetch(old: (Text, Text, Int)) -> DisclosureKey? { (old.0, old.1, old.2, Kind.fetch.name) }
 
 pub const database = saved_state.Database<State>.new()
 
@@ -124,10 +132,18 @@ pub fn State.page_of_period<T: Owned>(
 }
 
 // Whether the areas that an organization has been sent for a sighting overlap on enough habitat.
+// Its warnings are only sent while it's recent, so they have to leave the larger minimum.
 fn State.leaves_enough(self, terrain: Terrain, organization: Str, sighting: Str) -> Bool {
-  var common = terrain.habitat.extent()
+  var common = terrain.habitat.extent(), warned: Area? = none
   for row in @disclosures.all().under((organization, sighting)) {
     common = common.overlap(row.value().area)
+    if row.key().3 == Kind.warning.name {
+      warned = row.value().area.overlap(warned else terrain.habitat.extent())
+    }
+  }
+
+  if warned is some(area) and terrain.habitat.count(area) < terrain.recent.minimum_cells {
+    return false
   }
 
   terrain.habitat.count(common) >= terrain.minimum
@@ -243,7 +259,7 @@ pub State is saved_state.Stored {
 
     none_withdrawn = disclosures.all_changes(
       before.disclosures,
-      ((_, sighting, _), _, _) => sightings.has(sighting),
+      ((_, sighting, _, _), _, _) => sightings.has(sighting),
     )
     kept_withdrawals = tx.keeps_rule("a withdrawn sighting is never disclosed", none_withdrawn)
     proved require kept_withdrawals
@@ -253,7 +269,7 @@ pub State is saved_state.Stored {
     terrain = Terrain.current()
     is_hidden = disclosures.all_changes(
       before.disclosures,
-      ((name, sighting, _), _, _) => after.leaves_enough(terrain, name, sighting),
+      ((name, sighting, _, _), _, _) => after.leaves_enough(terrain, name, sighting),
     )
     tx.guard_rule("disclosed areas overlap on enough habitat", is_hidden)
   }

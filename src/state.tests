@@ -23,8 +23,11 @@ fn grant(grid: Int) -> Grant {
   Grant { terms: Terms { lens, period, expires_at: Moment.epoch() } }
 }
 
-fn disclose(edit state: State, name: Str, number: Int, shown: Area) {
-  state.disclosures.put((name, "a", number), Disclosure { area: shown, at: Moment.epoch() })
+fn disclose(edit state: State, name: Str, number: Int, shown: Area, kind: Kind = :fetch) {
+  state.disclosures.put((name, "a", number, kind.name), Disclosure {
+    area: shown,
+    at: Moment.epoch(),
+  })
 }
 
 // Whether the rules allow an edit to a State that has one row in each table.
@@ -106,7 +109,7 @@ test "an organization has at most 200 lenses" {
 }
 
 test "a disclosure is never changed or forgotten" {
-  expect not is_allowed(state => state.disclosures.remove(("planners", "a", 1)))
+  expect not is_allowed(state => state.disclosures.remove(("planners", "a", 1, "fetch")))
   expect not is_allowed(state => disclose(edit state, "planners", 1, area(0, 0, 8, 8)))
 }
 
@@ -140,6 +143,18 @@ test "the areas disclosed to one organization overlap on enough habitat" {
   expect not is_allowed(state => disclose(edit state, "planners", 2, area(1, 3, 8, 8)))
   expect is_allowed(state => disclose(edit state, "students", 1, area(1, 3, 8, 8)))
   expect not is_allowed(state => disclose(edit state, "students", 1, area(12, 0, 16, 8)))
+}
+
+test "the warnings to one organization overlap on the larger minimum" {
+  north = each(3, 4)
+  expect (north == 4) == is_allowed_after(
+    state => disclose(edit state, "planners", 1, area(0, 0, 4, 8), :warning),
+    state => disclose(edit state, "planners", 2, area(0, 0, 8, north), :warning),
+  )
+}
+
+test "a disclosure from before there were warnings is a fetch's" {
+  expect as_fetch(("planners", "a", 1)) == ("planners", "a", 1, "fetch")
 }
 
 test "an organization's lenses are those of all its own grants, in the order of their first use" {
