@@ -1,5 +1,5 @@
-// The saved outcome of judging sightings for each grant. A fetch reads its page from here, and
-// never comes to a record that's held back, so its time doesn't depend on them.
+// The saved outcome of judging sightings for each grant. A fetch or a list of warnings reads its
+// page from here, and never comes to a record that's held back, so its time doesn't depend on them.
 import time { Date, DayNumber }
 import server/store
 import ./blur { Clearance }
@@ -13,9 +13,16 @@ pub type GrantKey = (Text, Int)
 // are still waiting lie at the end of a range of their own.
 pub type RowKey = (Text, Int, Bool, DayNumber, Text)
 
+// The grant, and the sighting's date and id. So the recent ones lie at the end of the grant's
+// range.
+pub type WarningKey = (Text, Int, DayNumber, Text)
+
 pub type Clearances {
   // A sighting that a grant withholds or leaves out has no row.
   pub readonly areas: store.Table<RowKey, Area, store.InMemory, AreaIndexes> = store.Table(),
+  // Nor has one that it wouldn't warn of.
+  pub readonly warnings: store.Table<WarningKey, Area, store.InMemory, WarningIndexes> =
+    store.Table(),
   pub readonly progress: store.Table<GrantKey, Progress> = store.Table(),
 }
 
@@ -27,14 +34,22 @@ AreaIndexes is store.Indexes<RowKey, Area> {
   fn add_keys(edit self, key: RowKey, _area: Area) { @sighting.add(key.4) }
 }
 
+pub data WarningIndexes { sighting: store.Index<Text> }
+
+WarningIndexes is store.Indexes<WarningKey, Area> {
+  fn add_keys(edit self, key: WarningKey, _area: Area) { @sighting.add(key.3) }
+}
+
 pub fn Clearances.new() -> Clearances { Clearances {} }
 
 pub fn Clearances.add(edit self, grant: GrantKey, mark: Mark, clearance: Clearance) {
   @areas.put((grant.0, grant.1, clearance.must_wait, mark.day, mark.id), clearance.area)
+  if clearance.warning is some(area) { @warnings.put((grant.0, grant.1, mark.day, mark.id), area) }
 }
 
 pub fn Clearances.forget(edit self, sighting: Str) {
   _ = @areas.remove_range_by(it => it.sighting, :exactly(sighting))
+  _ = @warnings.remove_range_by(it => it.sighting, :exactly(sighting))
 }
 
 pub fn Clearances.progress_of(self, grant: GrantKey) -> Progress {
@@ -100,4 +115,30 @@ pub spec fn Clearances.is_due(self, grant: GrantKey, last_old_day: DayNumber, du
   Mark { day, id } = due.mark
   @areas.row((grant.0, grant.1, false, day, id)) == due.area
     or @areas.row((grant.0, grant.1, true, day, id)) == due.area and day <= last_old_day
+}
+
+// The first few that the grant warns of, from `start` on.
+pub fn Clearances.warned(
+  self,
+  grant: GrantKey,
+  last_old_day: DayNumber,
+  start: Mark,
+  count: Size,
+) -> List<Due> {
+  claim every due in result { @is_warned(grant, last_old_day, due) }
+
+  (name, number) = grant
+  first = if start.day > last_old_day { start } else { Mark { day: last_old_day + 1, id: "" } }
+  rows =
+    @warnings.all().under(grant).from((name, number, first.day, first.id)).limit(count).to_list()
+
+  prove every (key, area) in rows { @warnings.row(key) == area }
+  prove every (key, _) in rows { key.0 == name and key.1 == number }
+  if rows.any(((key, _)) => key.2 <= last_old_day) { panic("the walk starts at a recent day") }
+  rows.map((((_, _, day, id), area)) => Due { mark: Mark { day, id }, area })
+}
+
+pub spec fn Clearances.is_warned(self, grant: GrantKey, last_old_day: DayNumber, due: Due) -> Bool {
+  @warnings.row((grant.0, grant.1, due.mark.day, due.mark.id)) == due.area
+    and due.mark.day > last_old_day
 }

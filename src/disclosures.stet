@@ -1,7 +1,8 @@
-// The route that gives a recipient its blurred sightings, and the record of what it has given.
+// The routes that give a recipient its blurred sightings and its warnings, and the record of what
+// they have given.
 import error
 import json { Json }
-import time { Date }
+import time { Date, DayNumber }
 import server/http { Request, Response }
 import server/saved_state
 import server/store
@@ -20,6 +21,7 @@ import ./survey { Terrain }
 
 pub fn add_routes(edit router: http.Router<Text>) {
   router.write("POST /grants/:number/fetch", fetch)
+  router.write("POST /grants/:number/warnings", warnings)
   router.read("GET /organizations/:name/disclosures", list)
 }
 
@@ -29,16 +31,34 @@ data Blurred { id: Text, date: Date, area: Bounds }
 data BlurredPage { sightings: List<Blurred>, next: Text? }
 BlurredPage is Json { writes_null = true }
 
+data WarningPage { warnings: List<Blurred>, next: Text? }
+WarningPage is Json { writes_null = true }
+
 fn fetch(recipient: Recipient, request: Request, number: Int, wanted: Wanted) -> Response {
+  send(recipient, request, number, :fetch, wanted)
+}
+
+fn warnings(recipient: Recipient, request: Request, number: Int, wanted: Wanted) -> Response {
+  send(recipient, request, number, :warning, wanted)
+}
+
+fn send(
+  recipient: Recipient,
+  request: Request,
+  number: Int,
+  kind: Kind,
+  wanted: Wanted,
+) -> Response {
   // It decides for the caller's own grant, records that decision, and replies with what it
   // recorded.
-  claim before decide(_, _, name, grant, _, _, at) {
-    name == recipient.organization and grant == number and Clock.now returned at
+  claim before decide(_, _, name, grant, asked, _, _, at) {
+    name == recipient.organization and grant == number and asked == kind and Clock.now returned at
   }
 
-  claim before disclose(_, _, name, grant, page, _) {
+  claim before disclose(_, _, name, grant, asked, page, _) {
     name == recipient.organization
       and grant == number
+      and asked == kind
       and any decide returned decided { decided == some(page) }
   }
 
@@ -50,17 +70,33 @@ fn fetch(recipient: Recipient, request: Request, number: Int, wanted: Wanted) ->
 
   // This may be slow, so it stays out of the write. A grant that's made in between can't change
   // its answers.
-  page = pacing.in_steps(() => decide_when_judged(request, terrain, name, number, wanted, now))
+  page =
+    pacing.in_steps(() => decide_when_judged(request, terrain, name, number, kind, wanted, now))
 
   database.write(request, recipient.caller, (state, tx) => {
-    claim before disclose(_, _, _, _, _, at) { at == old tx.now }
-    claim before http.json_of<BlurredPage>(_, sent) { last disclose returned sent }
-    claim if succeeds {
-      last http.json_of<BlurredPage> returned reply and identical(reply, result)
-    }
+    claim before disclose(_, _, _, _, _, _, at) { at == old tx.now }
+    claim before reply_with(sent, _) { last disclose returned sent }
+    claim if succeeds { last reply_with returned reply and identical(reply, result) }
 
-    http.json_of(200, disclose(edit state, terrain, name, number, page, tx.now))
+    reply_with(disclose(edit state, terrain, name, number, kind, page, tx.now), kind)
   })
+}
+
+fn reply_with(page: BlurredPage, kind: Kind) -> Response {
+  claim before http.json_of<BlurredPage>(_, sent) { sent == page }
+  claim before http.json_of<WarningPage>(_, sent) {
+    sent.warnings == page.sightings and sent.next == page.next
+  }
+
+  claim match kind {
+    :fetch => last http.json_of<BlurredPage> returned reply and identical(reply, result)
+    :warning => last http.json_of<WarningPage> returned reply and identical(reply, result)
+  }
+
+  match kind {
+    :fetch => http.json_of(200, page)
+    :warning => http.json_of(200, WarningPage { warnings: page.sightings, next: page.next })
+  }
 }
 
 // A batch starts at about a page. It grows if that isn't enough, as when many are held back.
@@ -72,6 +108,7 @@ fn decide_when_judged(
   terrain: Terrain,
   name: Text,
   number: Int,
+  kind: Kind,
   wanted: Wanted,
   now: Moment,
 ) -> store.Page<Shown> {
@@ -82,7 +119,7 @@ fn decide_when_judged(
     seen = database.state().clearances.progress_of((name, number))
     decided = database.read(
       request,
-      state => decide(state, terrain, name, number, wanted, last_report, now),
+      state => decide(state, terrain, name, number, kind, wanted, last_report, now),
     )
     if decided is some(page) { return page }
     clerk.ask(Order { grant: (name, number), seen, size })
@@ -90,37 +127,45 @@ fn decide_when_judged(
   }
 }
 
-// Returns a page of what a grant shows, or none if more sightings have to be judged first.
+// Returns a page of what a grant shows or warns of, or none if more sightings have to be judged
+// first.
 fn decide(
   state: State,
   terrain: Terrain,
   name: Text,
   number: Int,
+  kind: Kind,
   wanted: Wanted,
   last_report: Int,
   now: Moment,
 ) -> store.Page<Shown>? {
-  claim succeeds == is_live(state, name, number, now)
+  claim succeeds == may_ask(state, name, number, kind, now)
 
   // Each item is a stored sighting, with the area that the grant has cleared it for today.
   claim if succeeds and result is some(page) {
     every shown in page.items {
       state.sightings.row(shown.id) is some(sighting)
         and shown.date == sighting.date
-        and state.clearances.is_due(
+        and is_cleared(
+          state,
           (name, number),
+          kind,
           terrain.last_old_day(calendar.date_at(now)),
           Due { mark: Mark { day: sighting.date.day_number(), id: shown.id }, area: shown.area },
         )
     }
   }
 
-  period = live_terms(state, name, number, now).period
+  period = live_terms(state, name, number, kind, now).period
   start = start_of_page(state, period, wanted.from) else return store.Page {}
   last_old_day = terrain.last_old_day(calendar.date_at(now))
 
   // One more than the page holds says whether there's another page.
-  due = state.clearances.due((name, number), last_old_day, start, wanted.limit + 1)
+  due = match kind {
+    :fetch => state.clearances.due((name, number), last_old_day, start, wanted.limit + 1)
+    :warning => state.clearances.warned((name, number), last_old_day, start, wanted.limit + 1)
+  }
+
   beyond = due.get(wanted.limit)?.mark
 
   // If it has come to a later report, it waits for the rest of that one too.
@@ -130,6 +175,19 @@ fn decide(
     items: due.first_items(wanted.limit)
       .map(it => Shown { id: it.mark.id, date: sighting_of(state, it).date, area: it.area }),
     next: if beyond is none { none } else { due[wanted.limit - 1].mark.cursor() },
+  }
+}
+
+spec fn is_cleared(
+  state: State,
+  grant: GrantKey,
+  kind: Kind,
+  last_old_day: DayNumber,
+  due: Due,
+) -> Bool {
+  match kind {
+    :fetch => state.clearances.is_due(grant, last_old_day, due)
+    :warning => state.clearances.is_warned(grant, last_old_day, due)
   }
 }
 
@@ -158,11 +216,12 @@ fn disclose(
   terrain: Terrain,
   name: Text,
   number: Int,
+  kind: Kind,
   page: store.Page<Shown>,
   now: Moment,
 ) -> BlurredPage {
   // The grant may have ended since the page was decided.
-  claim succeeds == is_live(old state, name, number, now)
+  claim succeeds == may_ask(old state, name, number, kind, now)
 
   // Each sighting of the page that's still stored is sent, with the area that's on record for it.
   claim if succeeds {
@@ -172,7 +231,7 @@ fn disclose(
       and every at, sent in result.sightings {
         sent.id == stored[at].id
           and sent.date == stored[at].date
-          and state.disclosures.row((name, sent.id, number, Kind.fetch.name)) is some(recorded)
+          and state.disclosures.row((name, sent.id, number, kind.name)) is some(recorded)
           and sent.area == terrain.bounds_of(recorded.area)
       }
   }
@@ -181,37 +240,42 @@ fn disclose(
   claim every key: DisclosureKey {
     state.disclosures.row(key) == (old state).disclosures.row(key)
       or (old state).disclosures.row(key) is none and any shown in page.items {
-        key == (name, shown.id, number, Kind.fetch.name)
+        key == (name, shown.id, number, kind.name)
           and state.disclosures.row(key) == Disclosure { area: shown.area, at: now }
       }
   }
 
-  _ = live_terms(state, name, number, now)
+  _ = live_terms(state, name, number, kind, now)
 
   // A sighting may have been withdrawn since then, too.
   remaining = page.items.filter(shown => state.sightings.has(shown.id))
   var sightings = List<Blurred>()
   for Shown { id, date, area } in remaining {
-    recorded = record(edit state, (name, id, number, Kind.fetch.name), Disclosure { area, at: now })
+    recorded = record(edit state, (name, id, number, kind.name), Disclosure { area, at: now })
     sightings.push(Blurred { id, date, area: terrain.bounds_of(recorded.area) })
   }
 
   BlurredPage { sightings, next: page.next }
 }
 
-spec fn is_live(state: State, name: Text, number: Int, now: Moment) -> Bool {
+spec fn may_ask(state: State, name: Text, number: Int, kind: Kind, now: Moment) -> Bool {
   state.grants.row((name, number)) is some(grant)
     and not grant.is_revoked
     and now < grant.terms.expires_at
+    and (kind is :fetch or grant.terms.has_warnings)
 }
 
-fn live_terms(state: State, name: Text, number: Int, now: Moment) -> Terms {
-  claim succeeds == is_live(state, name, number, now)
+fn live_terms(state: State, name: Text, number: Int, kind: Kind, now: Moment) -> Terms {
+  claim succeeds == may_ask(state, name, number, kind, now)
 
   grant = error.found(state.grants.get((name, number)))
   status = grant.status(now)
   if status is not :live {
     fail error.forbidden("The grant is {status}.", code: "grant_{status}")
+  }
+
+  if kind is :warning and not grant.terms.has_warnings {
+    fail error.forbidden("The grant has no warnings.", code: "no_warnings")
   }
 
   grant.terms

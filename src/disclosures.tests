@@ -34,6 +34,6 @@ test "a fetch that began before a report sends all of that report or none" {
     stored.clearances.advance(grant, Stretch { last_report: 1, through: none })
   }
 
-  page = decide(stored, terrain, grant.0, grant.1, Wanted {}, 0, now)
+  page = decide(stored, terrain, grant.0, grant.1, :fetch, Wanted {}, 0, now)
   expect page?.items.size == if saved == 1 { none } else { some(saved) }
 }

@@ -35,6 +35,7 @@ claim before degrees.Frame.cell_at(_, _) inside sightings.report,
 // It only waits for the clerk, or looks for what it may be sent, where a wait hides the time.
 claim before clerk.ask(_) inside pacing.in_steps { true }
 claim before clearances.Clearances.due(_, _, _, _, _) inside pacing.in_steps { true }
+claim before clearances.Clearances.warned(_, _, _, _, _) inside pacing.in_steps { true }
 
 // What a fetch reads was put there by the clerk.
 claim before clearances.Clearances.add(_, _, _, _) inside clerk.judge_batch { true }

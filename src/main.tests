@@ -488,9 +488,9 @@ test "a new token shuts out the old one, and keeps the organization's grants" {
 
 fn set_up_customer(name: Str) -> Customer {
   recipient = enroll(name)
-  terms = proposal(0, 8, 4)
+  terms = scenes.with_warnings(proposal(0, 8, 4))
   _ = (report(3, 0), steward().post("/organizations/{name}/preview", terms), grant(name, terms))
-  _ = fetch(recipient, 1)
+  _ = (report(3, 0, "2027-03-01"), fetch(recipient, 1), recipient.post("/grants/1/warnings", ""))
   Customer {
     people: [recipient],
     staff: [steward(), researcher()],
@@ -502,8 +502,11 @@ fn set_up_customer(name: Str) -> Customer {
 test "each route keeps organizations apart" {
   set_time_limit(5m)
 
-  // Each set-up reports a sighting, which the other organization's grant rightly shows too.
-  access_test.run(with_server, set_up_customer, [:shared_reply("POST /grants/:number/fetch")])
+  // Each set-up reports sightings, which the other organization's grant rightly shows too.
+  access_test.run(with_server, set_up_customer, [
+    :shared_reply("POST /grants/:number/fetch"),
+    :shared_reply("POST /grants/:number/warnings"),
+  ])
 }
 
 test "no sequence of requests breaks a rule" (seed: request_search.Seed) {

@@ -53,28 +53,39 @@ pub fn proposal(west: Int, east: Int, grid: Int) -> Text {
     """
 }
 
+pub fn with_warnings(terms: Str, value: Str = "true") -> Text {
+  terms.replace(`"grid"`, "\"warnings\": {value}, \"grid\"")
+}
+
 pub fn grant(name: Str, terms: Str) -> Reply {
   steward().post("/organizations/{name}/grants", terms)
 }
 
-// This reads the pages of a fetch, of a review and of the record of disclosures.
+// This reads the pages of a fetch, of warnings, of a review and of the record of disclosures.
 pub data Item {
   id: Text = "",
   sighting: Text = "",
   grant: Int = 0,
+  kind: Text = "",
   outcome: Text = "",
   area: Bounds?,
+  warning_area: Bounds? = none,
 }
 
-data Page is Json { sightings: List<Item> = [], disclosures: List<Item> = [], next: Text? }
+data Page is Json {
+  sightings: List<Item> = [],
+  warnings: List<Item> = [],
+  disclosures: List<Item> = [],
+  next: Text?,
+}
 
-pub fn all_pages(ask: fn(Str) -> Reply) -> List<Item> {
+pub fn all_pages(limit: Int = 60, ask: fn(Str) -> Reply) -> List<Item> {
   var items = List<Item>(), from = ""
   loop {
-    reply = ask("?limit=60&from={from}")
+    reply = ask("?limit={limit}&from={from}")
     expect reply.status() == 200
     page = json.decode<Page>(reply.body)
-    items.append(page.sightings + page.disclosures)
+    items.append(page.sightings + page.warnings + page.disclosures)
     from = page.next else return items
   }
 }

@@ -247,8 +247,14 @@ pub State is saved_state.Stored {
       before.clearances.areas,
       (key, _, new) => new is none or sightings.has(key.4),
     )
+      and clearances.warnings.all_changes(
+        before.clearances.warnings,
+        (key, _, new) => new is none or sightings.has(key.3),
+      )
       and sightings.all_changes(before.sightings, (id, _, new) => {
-        new is not none or clearances.areas.count_by(it => it.sighting, id) == 0
+        new is not none
+          or clearances.areas.count_by(it => it.sighting, id) == 0
+            and clearances.warnings.count_by(it => it.sighting, id) == 0
       })
 
     tx.guard_rule("a withdrawn sighting has no clearance", all_stored)

@@ -121,7 +121,12 @@ test "a withdrawn sighting is never disclosed" {
 }
 
 fn clear(edit state: State, id: Str) {
-  clearance = blur.Clearance { area: area(0, 0, 8, 8), must_wait: each(true, false) }
+  clearance = blur.Clearance {
+    area: area(0, 0, 8, 8),
+    must_wait: each(true, false),
+    warning: each(none, some(area(0, 0, 8, 8))),
+  }
+
   state.clearances.add(("planners", 1), Mark { day: june.day_number(), id }, clearance)
 }
 

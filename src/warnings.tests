@@ -1,7 +1,8 @@
 // Early warnings, on the running server. A scene starts on 2027-03-01.
-import server/scenarios { Reply }
+import json
+import server/scenarios { Reply, TestClient, day, kill, move_clock, start }
 import ./main
-import ./scenes { enroll, grant, report, steward }
+import ./scenes { all_pages, enroll, grant, report, steward }
 
 with scenarios
 
@@ -16,7 +17,7 @@ fn plain_terms(east: Int, north: Int, grid: Int) -> Text {
 }
 
 fn terms(east: Int, north: Int, grid: Int, warnings: Str = "true") -> Text {
-  plain_terms(east, north, grid).replace(`"grid"`, "\"warnings\": {warnings}, \"grid\"")
+  scenes.with_warnings(plain_terms(east, north, grid), warnings)
 }
 
 test "both lists of grants show the option, which is off unless it's asked for" {
@@ -78,11 +79,130 @@ test "a review says nothing of warnings unless the grant has them" {
 
 test "a review and a preview say that a small region has no safe warning" {
   with_server(() => {
-    _ = (enroll("herders"), report(1, 1, today))
+    (herders, _) = (enroll("herders"), report(1, 1, today))
     previewed = steward().post("/organizations/herders/preview", terms(3, 3, 3))
     expect reasons(previewed) == ["recent_sighting", "no_safe_warning"]
     expect not previewed.contains("warning_area")
     _ = grant("herders", terms(3, 3, 3))
-    expect review(1).body == previewed.body
+    expect review(1).body == previewed.body and warnings(herders, 1).body == no_warnings
+  })
+}
+
+fn warnings(recipient: TestClient, number: Int, query: Str = "") -> Reply {
+  recipient.post("/grants/{number}/warnings{query}", "")
+}
+
+fn fetch(recipient: TestClient, number: Int) -> Reply {
+  recipient.post("/grants/{number}/fetch", "")
+}
+
+fn ledger() -> Reply { steward().get("/organizations/herders/disclosures") }
+
+const no_warnings = `{"warnings":[],"next":null}`
+
+// A whole page that has one item.
+fn page_with(list: Str, id: Str, date: Str, area: Str) -> Text {
+  "\{\"{list}\":[\{\"id\":\"{id}\",\"date\":\"{date}\",\"area\":{area}}],\"next\":null}"
+}
+
+test "a delayed sighting is warned of until it can be fetched, and both are on record" {
+  with_server(() => {
+    herders = enroll("herders")
+    _ = grant("herders", terms(6, 3, 3))
+    younger = report(1, 1, "2027-01-31").text_at("ids.0")
+    older = report(1, 1, "2027-01-30").text_at("ids.0")
+    expect warnings(herders, 1).body
+      == page_with("warnings", younger, "2027-01-31", bounds(0, 0, 6, 3))
+    expect fetch(herders, 1).body == page_with("sightings", older, "2027-01-30", bounds(0, 0, 3, 3))
+
+    move_clock(day)
+    expect warnings(herders, 1).body == no_warnings
+    expect fetch(herders, 1).int_at("sightings.size") == 2
+    recorded = all_pages(1, query => steward().get("/organizations/herders/disclosures{query}"))
+    expect recorded.map(it => "{it.sighting} {it.kind} {json.encode(it.area)}").sorted()
+      == [
+        "{younger} warning {bounds(0, 0, 6, 3)}",
+        "{younger} fetch {bounds(0, 0, 3, 3)}",
+        "{older} fetch {bounds(0, 0, 3, 3)}",
+      ].sorted()
+  })
+}
+
+test "a renewal turns warnings on, and later grants carry them over unless a border cuts them" {
+  with_server(() => {
+    herders = enroll("herders")
+    _ = grant("herders", plain_terms(6, 3, 3))
+    id = report(1, 1, today).text_at("ids.0")
+    refused = warnings(herders, 1)
+    expect refused.status() == 403 and refused.text_at("error") == "no_warnings"
+
+    _ = grant("herders", terms(6, 3, 3))
+    for _ in 0..2 {
+      expect warnings(herders, 2).body == page_with("warnings", id, today, bounds(0, 0, 6, 3))
+      kill()
+      start([])
+    }
+
+    for number in [1, 2] {
+      _ = steward().delete("/organizations/herders/grants/{number}")
+      revoked = warnings(herders, number)
+      expect revoked.status() == 403 and revoked.text_at("error") == "grant_revoked"
+    }
+
+    _ = (grant("herders", terms(8, 8, 2)), grant("herders", terms(3, 8, 1)))
+    expect warnings(herders, 3).body == page_with("warnings", id, today, bounds(0, 0, 6, 4))
+    expect warnings(herders, 4).body == no_warnings
+    expect review(4).text_at("sightings.0.outcome") == "delayed"
+    expect reasons(review(4)).last_items(2) == ["recent_sighting", "no_safe_warning"]
+
+    _ = grant("herders", terms(6, 3, 3))
+    expect warnings(herders, 5).body == page_with("warnings", id, today, bounds(0, 0, 6, 3))
+  })
+}
+
+test "warnings are refused as a fetch is, and come even if the grant ends before the delay" {
+  with_server(() => {
+    herders = enroll("herders")
+    _ = (report(1, 1, today), grant("herders", terms(6, 3, 3).replace("2028-01-01", "2027-03-02")))
+    expect warnings(herders, 1).int_at("warnings.size") == 1
+    expect warnings(herders, 1, "?limit=201").status() == 400
+    expect warnings(herders, 2).status() == 404 and warnings(enroll("students"), 1).status() == 404
+    expect warnings(steward(), 1).status() == 403
+    move_clock(day)
+    expect warnings(herders, 1).text_at("error") == "grant_expired"
+  })
+}
+
+test "warnings have prompt and delayed sightings, but none that's withheld or withdrawn" {
+  with_server(() => {
+    herders = enroll("herders")
+    _ = grant("herders", terms(16, 8, 4))
+    ids = [(1, 1), (5, 5), (15, 4), (8, 0)].map(((x, y)) => report(x, y, today).text_at("ids.0"))
+    expect fetch(herders, 1).body == page_with("sightings", ids[0], today, bounds(0, 0, 4, 4))
+    listed = all_pages(query => warnings(herders, 1, query))
+    expect Map.of(listed, it => (copy it.id, json.encode(it.area))) == Map.of_pairs([
+      (copy ids[0], bounds(0, 0, 4, 4)),
+      (copy ids[1], bounds(0, 0, 16, 8)),
+      (copy ids[2], bounds(0, 0, 16, 8)),
+    ])
+
+    _ = steward().delete("/sightings/{ids[1]}")
+    expect all_pages(query => warnings(herders, 1, query)) == listed.filter(it => it.id != ids[1])
+    expect ledger().contains(ids[1])
+  })
+}
+
+test "a sighting in each of 64 cells gives four areas of 16, in pages of any size" {
+  with_server(() => {
+    herders = enroll("herders")
+    _ = grant("herders", terms(8, 8, 1))
+    _ = scenes.report_all(List.filled_by(64, n => scenes.sighting(n % 8, n / 8, today)))
+    expect fetch(herders, 1).int_at("sightings.size") == 0
+    listed = all_pages(7, query => warnings(herders, 1, query))
+    expect listed == all_pages(200, query => warnings(herders, 1, query))
+    var counts = Map<Text, Int>()
+    for item in listed { counts.increment(json.encode(item.area)) }
+    expect counts
+      == Map.of([(0, 0), (0, 4), (4, 0), (4, 4)], ((x, y)) => (bounds(x, y, x + 4, y + 4), 16))
   })
 }
