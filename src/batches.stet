@@ -1,4 +1,5 @@
 // Chooses the next sightings to judge for a grant, and saves the outcome.
+import time { Date, DayNumber }
 import ./blur { Clearance }
 import ./clearances { GrantKey }
 import ./progress { Mark, Progress, Stretch }
@@ -14,28 +15,37 @@ fn Case.new(id: Text, sighting: Sighting) -> Case {
 // Once its cases are saved, all of the stretch has been judged.
 pub data Batch { cases: List<Case>, stretch: Stretch }
 
-// The first few sightings that the grant covers, and that haven't been judged for it.
-pub fn next(state: State, judge: Judge, grant: GrantKey, size: Int) -> Batch {
+// The first few sightings that the grant covers, and that haven't been judged for it. With
+// `needed_since`, it may pass over those that are dated before that day.
+pub fn next(
+  state: State,
+  judge: Judge,
+  grant: GrantKey,
+  size: Int,
+  needed_since: DayNumber? = none,
+) -> Batch {
   claim every case in result.cases {
     state.sightings.row(case.mark.id) == case.sighting
       and case.mark.day == case.sighting.date.day_number()
-      and not state.clearances.progress_of(grant).reaches(case.sighting.report, case.mark)
+      and not state.clearances.progress_of(grant).has_judged(case.sighting.report, case.mark)
   }
 
   (done, period) = (state.clearances.progress_of(grant), judge.terms.period)
+  since = needed_since.map(day => done.start_for(day))
   var batch = Batch {
     cases: [],
-    stretch: Stretch { last_report: state.last_report, through: none },
+    stretch: Stretch { last_report: state.last_report, through: none, since },
   }
 
-  if latest_few(state, done) is some(cases) {
+  if latest_few(state, done, since) is some(cases) {
     for case in cases {
       if batch.fills_with(case, judge, done, size) { break }
     }
   } else {
+    first_day = since.map(day => Date.from_day_number(day)) else period.first_day
     for row in state.sightings
         .all_by(it => it.date)
-        .from(period.first_day)
+        .from(max(first_day, period.first_day))
         .through(period.last_day) {
       if batch.fills_with(Case(row.key(), row.value()), judge, done, size) { break }
     }
@@ -46,8 +56,10 @@ pub fn next(state: State, judge: Judge, grant: GrantKey, size: Int) -> Batch {
 
 // Adds a case if it needs judging, and returns true if that ends the batch.
 fn Batch.fills_with(edit self, case: Case, judge: Judge, done: Progress, size: Int) -> Bool {
+  if not @stretch.starts_by(case.mark.day) { return false }
+
   // Nothing looks at a sighting's place again, once it has been judged.
-  if done.reaches(case.sighting.report, case.mark) { return false }
+  if done.has_judged(case.sighting.report, case.mark) { return false }
   if judge.covered_cell(case.sighting) is none { return false }
   @cases.push(case)
   if @cases.size < size { return false }
@@ -59,8 +71,8 @@ const few = 5_000
 
 // What's been reported since all of the list was judged, in its order, if there's little enough.
 // That spares a grant that keeps up from going through the whole store after each report.
-fn latest_few(state: State, done: Progress) -> List<Case>? {
-  latest = state.sightings.all_by(it => it.report).after(try done.complete_through())
+fn latest_few(state: State, done: Progress, since: DayNumber?) -> List<Case>? {
+  latest = state.sightings.all_by(it => it.report).after(try done.complete_through(since))
   var cases = latest.limit(few + 1).to_list().map(((id, sighting)) => Case(id, sighting))
   if cases.size > few { return none }
   cases.sort_by(case => (case.mark.day, case.mark.id[..]))

@@ -41,7 +41,13 @@ test "each covered sighting is judged just once, however reports and batches int
   stored.last_report = -1
   report(edit stored, edit rng)
   for round in 1..=12 {
-    batch = next(stored, judge, grant, if round == 12 { 1_000 } else { 1 + rng.below(4) })
+    since = if round < 12 and rng.below(2) == 0 {
+      some(june(1 + rng.below(5)).day_number())
+    } else {
+      none
+    }
+
+    batch = next(stored, judge, grant, if round == 12 { 1_000 } else { 1 + rng.below(4) }, since)
     if round < 12 and rng.below(2) == 0 { report(edit stored, edit rng) }
     for case in batch.cases {
       expect not judged.has(case.mark.id)
@@ -54,7 +60,7 @@ test "each covered sighting is judged just once, however reports and batches int
     for (id, sighting) in stored.sightings.all().to_list() {
       if judge.covered_cell(sighting) is none { continue }
       mark = Mark { day: sighting.date.day_number(), id }
-      expect judged.has(id) == done.reaches(sighting.report, mark)
+      expect judged.has(id) == done.has_judged(sighting.report, mark)
     }
   }
 

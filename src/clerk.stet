@@ -6,6 +6,7 @@ import backoff
 import cores
 import error
 import tasks
+import time { DayNumber }
 import server/http
 import server/mailbox
 import server/rules
@@ -17,8 +18,9 @@ import ./rulings { Judge }
 import ./state { database, State }
 import ./survey { Terrain }
 
-// It's dropped if the grant's progress is no longer what the fetch saw.
-pub data Order { grant: GrantKey, seen: Progress, size: Int }
+// It's dropped if the grant's progress is no longer what the fetch saw. `since` is the first day
+// whose sightings are needed, if they aren't all.
+pub data Order { grant: GrantKey, seen: Progress, size: Int, since: DayNumber? }
 
 pub locked port Desk = mailbox.Mailbox<Order, ()>
 
@@ -37,14 +39,14 @@ fn work() {
   while mailbox.receive(Desk) is some((ticket, order)) {
     stored = database.state()
     if stored.clearances.progress_of(order.grant) == order.seen {
-      judge_batch(stored, Terrain.current(), order.grant, order.size)
+      judge_batch(stored, Terrain.current(), order.grant, order.size, order.since)
     }
 
     Desk.reply(ticket, ())
   }
 }
 
-fn judge_batch(stored: State, terrain: Terrain, grant: GrantKey, size: Int) {
+fn judge_batch(stored: State, terrain: Terrain, grant: GrantKey, size: Int, since: DayNumber?) {
   // The judge is one that promises.stet is about.
   claim before batches.clear(judge, _) {
     judge.is_for(stored, grant.0)
@@ -54,7 +56,7 @@ fn judge_batch(stored: State, terrain: Terrain, grant: GrantKey, size: Int) {
 
   terms = stored.grants.get(grant)?.terms else panic("a grant is never removed")
   judge = Judge(stored, terrain, grant.0, terms, Clock.now())
-  var batch = compute(() => batches.next(stored, judge, grant, size))
+  var batch = compute(() => batches.next(stored, judge, grant, size, since))
 
   // Neighbors share most of their work, so they go in the same part.
   batch.cases.sort_by_int(case => case.sighting.place.longitude.units)

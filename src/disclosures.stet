@@ -122,7 +122,7 @@ fn decide_when_judged(
       state => decide(state, terrain, name, number, kind, wanted, last_report, now),
     )
     if decided is some(page) { return page }
-    clerk.ask(Order { grant: (name, number), seen, size })
+    clerk.ask(Order { grant: (name, number), seen, size, since: needed_since(terrain, kind, now) })
     size = min(size * 4, largest_batch)
   }
 }
@@ -170,11 +170,20 @@ fn decide(
 
   // If it has come to a later report, it waits for the rest of that one too.
   needed = max(last_report, due.map(it => sighting_of(state, it).report).max() else last_report)
-  if not state.clearances.progress_of((name, number)).reaches(needed, beyond) { return none }
+  done = state.clearances.progress_of((name, number))
+  if not done.reaches(needed, beyond, needed_since(terrain, kind, now)) { return none }
   store.Page {
     items: due.first_items(wanted.limit)
       .map(it => Shown { id: it.mark.id, date: sighting_of(state, it).date, area: it.area }),
     next: if beyond is none { none } else { due[wanted.limit - 1].mark.cursor() },
+  }
+}
+
+// Warnings don't wait for a grant's older sightings to be judged.
+fn needed_since(terrain: Terrain, kind: Kind, now: Moment) -> DayNumber? {
+  match kind {
+    :fetch => none
+    :warning => terrain.last_old_day(calendar.date_at(now)) + 1
   }
 }
 

@@ -23,3 +23,21 @@ test "a grant that keeps up with the reports has one stretch" {
 
   expect progress.stretches.size == 1 and progress.reaches(100, none)
 }
+
+test "a stretch for warnings says nothing of older sightings" {
+  since = june(5, "").day
+  recent = Progress {}.plus(Stretch { last_report: 1, through: none, since })
+  expect recent.has_judged(1, june(5, "a")) and not recent.has_judged(1, june(4, "z"))
+  expect recent.reaches(1, none, since + each(0, 1)) and not recent.reaches(1, none, since - 1)
+  expect not recent.reaches(1, june(9, "a")) and recent.complete_through(none) is none
+}
+
+test "a grant that asks for warnings every day has one stretch" {
+  var progress = Progress {}
+  for day in 1..=30 {
+    since = progress.start_for(june(day, "").day)
+    progress = progress.plus(Stretch { last_report: day, through: none, since })
+  }
+
+  expect progress.stretches.size == 1 and progress.reaches(30, none, june(30, "").day)
+}

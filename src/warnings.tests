@@ -206,3 +206,15 @@ test "a sighting in each of 64 cells gives four areas of 16, in pages of any siz
       == Map.of([(0, 0), (0, 4), (4, 0), (4, 4)], ((x, y)) => (bounds(x, y, x + 4, y + 4), 16))
   })
 }
+
+test "warnings don't wait for older sightings to be judged, unless the clock is set back" {
+  with_server(() => {
+    herders = enroll("herders")
+    _ = (report(1, 1, "2027-01-30"), report(1, 1, today), grant("herders", terms(6, 3, 3)))
+    expect warnings(herders, 1).int_at("warnings.size") == 1
+    expect scenarios.stored_rows("clearances.areas").size == 1
+    if each(true, false) { expect fetch(herders, 1).int_at("sightings.size") == 1 }
+    move_clock(day * -1)
+    expect warnings(herders, 1).int_at("warnings.size") == 2
+  })
+}
