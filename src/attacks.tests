@@ -26,14 +26,15 @@ data Receipt is Json { ids: List<Text> }
 // `heard` is all that the organization has been sent about it.
 data Planted { id: Text, cell: Cell, date: Date, heard: Text = "" }
 
-data Granted { lens: Lens, period: Period, ends_on_day: Int }
+data Granted { lens: Lens, period: Period, ends_on_day: Int, has_warnings: Bool }
 
 data Attack {
   terrain: Terrain,
   planners: TestClient,
   planted: List<Planted>,
   granted: List<Granted> = [],
-  sent: Set<(Text, Int, Bounds?)> = Set(),
+  sent: Set<(Text, Int, Text, Bounds?)> = Set(),
+  warned: Map<(Text, Lens), Bounds?> = Map(),
   days_passed: Int = 0,
 }
 
@@ -59,9 +60,10 @@ fn Attack.add_grant(edit self, edit rng: random.Rng) {
 
   ends_on_day = @days_passed + 1 + rng.below(60)
   expires_at = recent_date.start_of_day() + day * ends_on_day
-  terms = Proposal { region: @terrain.bounds_of(lens.region), grid: lens.grid, period, expires_at }
+  (region, warnings) = (@terrain.bounds_of(lens.region), rng.below(4) > 0)
+  terms = Proposal { region, grid: lens.grid, period, expires_at, warnings }
   expect grant("planners", json.encode(terms)).int_at("number") == @granted.size + 1
-  @granted.push(Granted { lens, period, ends_on_day })
+  @granted.push(Granted { lens, period, ends_on_day, has_warnings: warnings })
 }
 
 fn Attack.revoke(edit self, number: Int) {
@@ -95,12 +97,36 @@ fn Attack.fetch(edit self, number: Int) {
   reviewed =
     all_pages(query => steward().get("/organizations/planners/grants/{number}/review{query}"))
   said_shown = reviewed.filter(it => it.outcome == "as_granted" or it.outcome == "coarsened")
-  expect said_shown.map(it => Item { ..it, outcome: "" }) == items
+  expect said_shown.map(it => Item { id: it.id, area: it.area }) == items
+  @hear(number, "fetch", items)
+}
 
+fn Attack.ask_for_warnings(edit self, number: Int) {
+  granted = @granted[number - 1]
+  if @days_passed >= granted.ends_on_day or not granted.has_warnings {
+    expect @planners.post("/grants/{number}/warnings", "").status() == 403
+    return
+  }
+
+  items = all_pages(query => @planners.post("/grants/{number}/warnings{query}", ""))
+  reviewed =
+    all_pages(query => steward().get("/organizations/planners/grants/{number}/review{query}"))
+  expect items == reviewed.filter_map(it => some(Item { id: it.id, area: try it.warning_area }))
   for item in items {
-    @sent.add((item.id, number, item.area))
+    expect @planted.any(it => it.id == item.id and @is_recent(it.date))
+
+    // Any grant with the same region and grid has given the same area.
+    expect @warned.get_or_insert((item.id, granted.lens), item.area) == item.area
+  }
+
+  @hear(number, "warning", items)
+}
+
+fn Attack.hear(edit self, number: Int, kind: Str, items: [Item]) {
+  for item in items {
+    @sent.add((item.id, number, kind, item.area))
     edit sighting = @planted.first_where(it => it.id == item.id) else panic("it was expected")
-    sighting.heard.add("grant {number} on day {@days_passed}: {json.encode(item.area)}; ")
+    sighting.heard.add("{kind} of grant {number} on day {@days_passed}: {json.encode(item.area)}; ")
   }
 }
 
@@ -134,7 +160,13 @@ test "an attacker who tries every cell through the routes is left with the minim
     var attack = Attack { terrain, planners: enroll("planners"), planted }
     for round in 1..=5 {
       attack.add_grant(edit rng)
-      for number in [round, 1 + rng.below(round)] { attack.fetch(number) }
+      for number in [round, 1 + rng.below(round)] {
+        warns_first = rng.below(2) == 0
+        if warns_first { attack.ask_for_warnings(number) }
+        attack.fetch(number)
+        if not warns_first { attack.ask_for_warnings(number) }
+      }
+
       attack.check_cells_left()
 
       if rng.below(3) == 0 { attack.revoke(1 + rng.below(round)) }
@@ -149,6 +181,6 @@ test "an attacker who tries every cell through the routes is left with the minim
     }
 
     ledger = all_pages(query => steward().get("/organizations/planners/disclosures{query}"))
-    expect Set.of(ledger.map(it => (it.sighting, it.grant, it.area))) == attack.sent
+    expect Set.of(ledger.map(it => (it.sighting, it.grant, it.kind, it.area))) == attack.sent
   })
 }

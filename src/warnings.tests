@@ -1,6 +1,8 @@
 // Early warnings, on the running server. A scene starts on 2027-03-01.
 import json
-import server/scenarios { Reply, TestClient, day, kill, move_clock, start }
+import tasks
+import server/scenarios { Reply, TestClient, anonymous, day, kill, move_clock, start }
+import server/two_worlds
 import ./main
 import ./scenes { all_pages, enroll, grant, report, steward }
 
@@ -216,5 +218,85 @@ test "warnings don't wait for older sightings to be judged, unless the clock is 
     if each(true, false) { expect fetch(herders, 1).int_at("sightings.size") == 1 }
     move_clock(day * -1)
     expect warnings(herders, 1).int_at("warnings.size") == 2
+  })
+}
+
+test "whatever fails, a warning that was sent is on record, once, beside the fetch's area" {
+  with_server(() => {
+    herders = enroll("herders")
+    _ = (report(1, 1, today), grant("herders", terms(16, 8, 4)))
+    (replies, _) = simulate(
+      () => tasks.all(() => tasks.map_index(2, _ => warnings(herders, 1)), () => fetch(herders, 1))
+    )
+    for reply in replies {
+      if reply.end is :status(200) {
+        expect ledger().contains("warning")
+          and reply.json_at("warnings.0.area") == bounds(0, 0, 4, 4)
+      }
+    }
+
+    expect warnings(herders, 1).status() == 200 and fetch(herders, 1).status() == 200
+    expect ledger().int_at("disclosures.size") == 2
+  })
+}
+
+test "warnings that race a withdrawal or a revocation are sent and recorded, or neither" {
+  (moment, is_revoked) = (each(0s, 225ms), each(true, false))
+  with_server(() => {
+    herders = enroll("herders")
+    id = report(1, 1, today).text_at("ids.0")
+    _ = grant("herders", terms(6, 3, 3))
+    path = if is_revoked { "/organizations/herders/grants/1" } else { "/sightings/{id}" }
+    (warned, was_on_record) = simulate(
+      only: [],
+      () => tasks.all(
+        () => warnings(herders, 1),
+        () => {
+          _ = tasks.sleep(moment)
+          expect steward().delete(path).status() == 204
+          ledger().contains(id)
+        },
+      ),
+    )
+
+    expect warned.contains(id) == was_on_record and ledger().contains(id) == was_on_record
+  })
+}
+
+// The second grid has a line between the two cells, and the third region has just one of them.
+test "a recipient can't tell cells of one warning apart, even once the delay ends" {
+  two_worlds.run(with_server, worlds => {
+    herders = enroll("herders")
+    _ = worlds.secretly_either(
+      steward(),
+      [herders, anonymous()],
+      () => report(0, 0, today),
+      () => report(2, 2, today),
+    )
+    _ = (
+      grant("herders", terms(6, 3, 3)),
+      grant("herders", terms(8, 8, 2)),
+      grant("herders", terms(2, 8, 1)),
+    )
+    for (days, counts) in [(0, [1, 1, 0]), (30, [0, 0, 0])] {
+      move_clock(day * days)
+      expect [1, 2, 3].map(number => warnings(herders, number).int_at("warnings.size")) == counts
+    }
+
+    expect fetch(herders, 1).int_at("sightings.size") == 1
+  })
+}
+
+test "sightings that get no warning change no page of warnings, and no `next`" {
+  with_server(() => {
+    herders = enroll("herders")
+    _ = (report(7, 0, "2027-02-21"), report(7, 0, "2027-02-23"))
+    _ = (grant("herders", terms(16, 8, 4)), grant("herders", terms(13, 8, 4)))
+    ask = ["?limit=1", "?limit=1&from={warnings(herders, 2, "?limit=1").text_at("next")}"]
+    before = ask.map(query => warnings(herders, 2, query).body)
+    (x, y, why) = each((9, 0, "off_habitat"), (5, 5, "no_safe_warning"))
+    _ = scenes.report_all(List.filled_by(500, n => scenes.sighting(x, y, "2027-02-{20 + n % 5}")))
+    expect review(2).contains(why) and before[1].ends_with(`"next":null}`)
+    expect ask.map(query => warnings(herders, 2, query).body) == before
   })
 }
