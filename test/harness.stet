@@ -11,23 +11,26 @@ pub const side = 2_000
 const steward_token = "a-token-for-the-steward"
 
 // A cell is one unit of these.
-type Degrees = Decimal(2)
+pub type Degrees = Decimal(2)
 
 pub data Report is Json { date: Text, latitude: Degrees, longitude: Degrees }
 pub data Page is Json { sightings: List<json.Tree>, next: Text? }
+pub data Warnings is Json { warnings: List<Warning>, next: Text? }
+pub data Warning { id: Text, area: Bounds }
+pub data Bounds { west: Degrees, south: Degrees, east: Degrees, north: Degrees }
 data Enrolled is Json { token: Text }
 data Granted is Json { number: Int }
 
 // The map starts at 0 degrees, and has ridges of habitat with valleys between them.
-pub fn save_survey() {
-  row = ("#".repeat(13) + ".".repeat(7)).repeat(side / 20)
+pub fn save_survey(size: Int = side) {
+  row = ("#".repeat(13) + ".".repeat(7)).repeat(size / 20)
   survey = json.object()
     .put("west", 0)
     .put("south", 0)
     .put("cell_degrees", Degrees.units(1))
     .put("minimum_cells", 25)
     .object("recent", json.object().put("days", 90).put("minimum_cells", 100))
-    .put("rows", List.filled(side, row))
+    .put("rows", List.filled(size, row))
 
   io.save("survey.json", survey.finish())
 }
@@ -73,12 +76,27 @@ pub fn Callers.report(self, batch: List<Report>) {
   _ = @steward.post_json<json.Tree>("/sightings", json.object().put("sightings", batch).finish())
 }
 
-pub fn Callers.grant_square(self, west: Int, south: Int, size: Int, grid: Int) -> Int {
-  @grant(west, south, west + size, south + size, grid)
+pub fn Callers.grant_square(
+  self,
+  west: Int,
+  south: Int,
+  size: Int,
+  grid: Int,
+  warnings: Bool = false,
+) -> Int {
+  @grant(west, south, west + size, south + size, grid, warnings)
 }
 
 // Returns the grant's number.
-pub fn Callers.grant(self, west: Int, south: Int, east: Int, north: Int, grid: Int) -> Int {
+pub fn Callers.grant(
+  self,
+  west: Int,
+  south: Int,
+  east: Int,
+  north: Int,
+  grid: Int,
+  warnings: Bool = false,
+) -> Int {
   region = json.object()
     .put("west", Degrees.units(west))
     .put("south", Degrees.units(south))
@@ -89,6 +107,7 @@ pub fn Callers.grant(self, west: Int, south: Int, east: Int, north: Int, grid: I
     .object()
     .object("region", region)
     .put("grid", grid)
+    .put("warnings", warnings)
     .object("period", json.object().put("first_day", "2020-01-01").put("last_day", "9999-12-31"))
     .put("expires_at", Clock.now() + 1h)
 
@@ -102,6 +121,10 @@ pub fn Callers.scatter_grants(self, count: Int) {
 
 pub fn Callers.fetch(self, number: Int) -> Page {
   @planners.post_json<Page>("/grants/{number}/fetch?limit=200", "\{}")
+}
+
+pub fn Callers.warnings(self, number: Int, from: Str = "") -> Warnings {
+  @planners.post_json<Warnings>("/grants/{number}/warnings?limit=200&from={from}", "\{}")
 }
 
 pub fn Callers.check_health(self) { _ = @planners.get("/healthz") }

@@ -4,7 +4,7 @@ import tasks
 import time
 import ./harness { Callers, sighting }
 
-pub type Stakeout { callers: Callers, on_den: Int, beside_den: Int }
+pub type Stakeout { callers: Callers, on_den: Int, beside_den: Int, asks_for_warnings: Bool }
 
 // The organization is shown the den coarsely. That grant is its first, or else comes after the
 // scattered ones. The other two have one cell each, and so are withheld.
@@ -23,26 +23,51 @@ pub fn Stakeout.withheld(scattered: Int) -> Stakeout {
 // The two grants are fine ones, and a camera trap at the den has many records that are delayed.
 pub fn Stakeout.delayed() -> Stakeout {
   callers = Callers.enroll()
-  today = "{time.date(Clock.now())}"
-  for _ in 0..40 {
-    callers.report(List.filled(500, sighting(1_001, 1_001, today)))
-  }
-
+  fill_trap(callers)
   (on_den, beside_den) =
     (callers.grant_square(1_000, 1_000, 40, 1), callers.grant_square(1_040, 1_000, 40, 1))
   Stakeout(callers, on_den, beside_den)
 }
 
-fn Stakeout.new(take callers: Callers, on_den: Int, beside_den: Int) -> Stakeout {
+// The two grants have warnings, but their regions are too small to give one.
+pub fn Stakeout.unwarned() -> Stakeout {
+  callers = Callers.enroll()
+  fill_trap(callers)
+  (on_den, beside_den) = (
+    callers.grant_square(1_000, 1_000, 7, 1, warnings: true),
+    callers.grant_square(1_020, 1_000, 7, 1, warnings: true),
+  )
+  Stakeout(callers, on_den, beside_den, asks_for_warnings: true)
+}
+
+fn fill_trap(callers: Callers) {
+  today = "{time.date(Clock.now())}"
+  for _ in 0..40 {
+    callers.report(List.filled(500, sighting(1_001, 1_001, today)))
+  }
+}
+
+fn Stakeout.new(
+  take callers: Callers,
+  on_den: Int,
+  beside_den: Int,
+  asks_for_warnings: Bool = false,
+) -> Stakeout {
   // A first fetch's time may differ.
-  stakeout = Stakeout { callers, on_den, beside_den }
+  stakeout = Stakeout { callers, on_den, beside_den, asks_for_warnings }
   for number in [on_den, beside_den] { _ = stakeout.time_fetch(number) }
   stakeout
 }
 
 fn Stakeout.time_fetch(self, number: Int) -> Duration {
   start = Clock.monotonic()
-  if not @callers.fetch(number).sightings.is_empty() { panic("grant {number} shows something") }
+  sent = if @asks_for_warnings {
+    @callers.warnings(number).warnings.size
+  } else {
+    @callers.fetch(number).sightings.size
+  }
+
+  if sent > 0 { panic("grant {number} shows something") }
   Clock.monotonic() - start
 }
 
