@@ -4,11 +4,11 @@
 //
 // Nothing here depends on a sighting's date, or on other sightings. So many sightings at one den
 // tell no more than one does.
-part blur_laws, blur_many, blur_warnings, delay_laws, warn_many
+part blur_laws, blur_many, blur_warnings, delay_laws, warn_many, warning_laws
 
 import ./cuts { Cutter, GridSize, Minimum }
 import ./geometry { Area, Cell, Zone }
-import ./habitat { one_counted, Habitat }
+import ./habitat { none_counted, one_counted, Habitat }
 
 // The terms of a grant that say where, and how finely, it looks.
 pub data Lens { region: Area, grid: GridSize }

@@ -24,8 +24,19 @@ pub fn Blurrer.warning(self, larger: Minimum, granted: [Lens], lens: Lens, cell:
 }
 
 fn Blurrer.outlook(self, larger: Minimum, lenses: [Lens], cell: Cell) -> Outlook {
+  claim @watched(larger, lenses, cell) == some(result)
+  claim @replayed(lenses, cell) == some(result.usual.known)
+  claim @with_minimum(larger).replayed(lenses, cell) == some(result.strict.known)
+
   var outlook = @first_outlook()
-  for lens in lenses { outlook = @watch(larger, outlook, lens, cell) }
+  for done, lens in lenses {
+    invariant @watched(larger, lenses[..done], cell) == some(outlook)
+    invariant @replayed(lenses[..done], cell) == some(outlook.usual.known)
+    invariant @with_minimum(larger).replayed(lenses[..done], cell) == some(outlook.strict.known)
+
+    outlook = @watch(larger, outlook, lens, cell)
+  }
+
   outlook
 }
 

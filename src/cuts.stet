@@ -60,6 +60,8 @@ pub fn Cutter.blocks(self, region: Area, cells: [Cell]) -> List<Block> {
 
 // The last area that both cutters come to, on the way down to their blocks for this cell.
 pub fn Cutter.fork(self, other: Cutter, region: Area, cell: Cell) -> Area {
+  claim result == @fork_of(other, region, cell)
+
   var area = region
   while @shared_cut(other, area) is some(halves) { area = halves.side_with(cell) }
   area
@@ -68,6 +70,13 @@ pub fn Cutter.fork(self, other: Cutter, region: Area, cell: Cell) -> Area {
 // Sorts cells by their forks.
 // allow(deep-input): each cut narrows the region, so the map's size limits the depth.
 pub fn Cutter.forks(self, other: Cutter, region: Area, cells: [Cell]) -> List<Block> {
+  decreases 2 * max_side + region.east - region.west + region.north - region.south
+  claim every fork in result {
+    every cell in fork.cells {
+      cells.has(cell) and fork.area == @fork_of(other, region, cell)
+    }
+  }
+
   if cells.is_empty() { return [] }
   halves = @shared_cut(other, region) else return [Block { area: region, cells }]
   @forks(other, halves.low, cells.filter(cell => halves.low.has(cell)))
@@ -109,6 +118,12 @@ pub fn square_around(cell: Cell, grid: GridSize) -> Area {
 
 // The squares of the grid that the area reaches into.
 pub fn grown(area: Area, grid: GridSize) -> Area {
+  claim area.is_within(result)
+  claim result.west % grid == 0 and area.west - result.west < grid
+  claim result.south % grid == 0 and area.south - result.south < grid
+  claim (result.east % grid == 0 or result.east == max_side) and result.east - area.east < grid
+  claim (result.north % grid == 0 or result.north == max_side) and result.north - area.north < grid
+
   Area {
     west: area.west - area.west % grid,
     south: area.south - area.south % grid,
@@ -258,6 +273,8 @@ pub spec fn Cutter.block_of(self, area: Area, cell: Cell) -> Area {
     if result.has(other) { area.has(other) }
   }
 
+  claim result.is_within(area)
+
   if @cut(area) is some(halves) { @block_of(halves.side_with(cell), cell) } else { area }
 }
 
@@ -269,5 +286,30 @@ pub proof fn block_is_shared(cutter: Cutter, area: Area, cell: Cell, other: Cell
 
   if cutter.cut(area) is some(halves) {
     block_is_shared(cutter, halves.side_with(cell), cell, other)
+  }
+}
+
+pub spec fn Cutter.fork_of(self, other: Cutter, area: Area, cell: Cell) -> Area {
+  decreases 2 * max_side + area.east - area.west + area.north - area.south
+  claim follows_grid(result, area, @grid)
+  claim @block_of(result, cell) == @block_of(area, cell)
+  claim other.block_of(result, cell) == other.block_of(area, cell)
+
+  if @cut(area) is some(halves) and other.cut(area) == halves {
+    @fork_of(other, halves.side_with(cell), cell)
+  } else {
+    area
+  }
+}
+
+// Nor does a fork.
+pub proof fn fork_is_shared(first: Cutter, second: Cutter, area: Area, cell: Cell, other: Cell) {
+  decreases 2 * max_side + area.east - area.west + area.north - area.south
+  claim if first.fork_of(second, area, cell).has(other) {
+    first.fork_of(second, area, other) == first.fork_of(second, area, cell)
+  }
+
+  if first.cut(area) is some(halves) {
+    fork_is_shared(first, second, halves.side_with(cell), cell, other)
   }
 }

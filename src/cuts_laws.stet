@@ -205,3 +205,31 @@ proof fn square_is_inside(cutter: Cutter, region: Area, block: Area, cell: Cell)
     other => cutter.zone.has(other) and block.has(other) and not square.has(other),
   )
 }
+
+// A finest block has no empty margin, so it reaches no further than the squares of the zone.
+pub proof fn finest_is_tight(cutter: Cutter, block: Area, bound: Area) {
+  require cutter.is_finest(block), cutter.cells_in(block) >= cutter.minimum
+  require every cell: Cell { bound.has(cell) or not cutter.zone.has(cell) }
+  claim block.is_within(grown(bound, cutter.grid))
+
+  squares = grown(bound, cutter.grid)
+  some_counted(cutter.habitat, cell => cutter.zone.has(cell) and block.has(cell))
+  margin_can_be_cut(cutter, block, :west_east, squares.west)
+  margin_can_be_cut(cutter, block, :west_east, squares.east)
+  margin_can_be_cut(cutter, block, :south_north, squares.south)
+  margin_can_be_cut(cutter, block, :south_north, squares.north)
+}
+
+proof fn margin_can_be_cut(cutter: Cutter, block: Area, axis: Axis, line: Position) {
+  require cutter.is_finest(block), cutter.cells_in(block) >= cutter.minimum
+  claim if span(block, axis).0 < line < span(block, axis).1 and line % cutter.grid == 0 {
+    (any cell: Cell { cutter.zone.has(cell) and along(cell, axis) < line })
+      and (any cell: Cell { cutter.zone.has(cell) and along(cell, axis) >= line })
+  }
+
+  Halves { low, high } = split(block, axis, line)
+  prove not cutter.can_cut(block, axis, line)
+  halves_add_up(cutter, block, axis, line)
+  some_counted(cutter.habitat, cell => cutter.zone.has(cell) and low.has(cell))
+  some_counted(cutter.habitat, cell => cutter.zone.has(cell) and high.has(cell))
+}

@@ -35,10 +35,26 @@ data WarningPage { warnings: List<Blurred>, next: Text? }
 WarningPage is Json { writes_null = true }
 
 fn fetch(recipient: Recipient, request: Request, number: Int, wanted: Wanted) -> Response {
+  claim before send(by, _, grant, kind, _) {
+    by.organization == recipient.organization and grant == number and kind is :fetch
+  }
+
+  claim if succeeds {
+    any send returned reply { identical(reply, result) }
+  }
+
   send(recipient, request, number, :fetch, wanted)
 }
 
 fn warnings(recipient: Recipient, request: Request, number: Int, wanted: Wanted) -> Response {
+  claim before send(by, _, grant, kind, _) {
+    by.organization == recipient.organization and grant == number and kind is :warning
+  }
+
+  claim if succeeds {
+    any send returned reply { identical(reply, result) }
+  }
+
   send(recipient, request, number, :warning, wanted)
 }
 
@@ -75,7 +91,7 @@ fn send(
 
   database.write(request, recipient.caller, (state, tx) => {
     claim before disclose(_, _, _, _, _, _, at) { at == old tx.now }
-    claim before reply_with(sent, _) { last disclose returned sent }
+    claim before reply_with(sent, asked) { asked == kind and last disclose returned sent }
     claim if succeeds { last reply_with returned reply and identical(reply, result) }
 
     reply_with(disclose(edit state, terrain, name, number, kind, page, tx.now), kind)

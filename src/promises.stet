@@ -7,7 +7,8 @@ import ./rulings { Judge }
 import ./state { Sighting, State, Terms }
 import ./survey { Terrain }
 
-// Once a grant shows a sighting, its hiding place has as many habitat cells as it's owed.
+// Once a grant shows a sighting or warns of it, its hiding place has as many habitat cells as it's
+// owed.
 pub proof fn enough_cells_hide_it(
   judge: Judge,
   stored: State,
@@ -17,11 +18,17 @@ pub proof fn enough_cells_hide_it(
   owed: Minimum,
 ) {
   require judge.is_for(stored, name), is_owed(judge, sighting, owed)
-  require judge.terrain.cell_at(sighting.place) == cell, judge.shown_area(sighting) is not none
+  require judge.terrain.cell_at(sighting.place) == cell
+  require judge.shown_area(sighting) is not none or judge.warning_area(sighting) is not none
   claim habitat_in(judge.terrain, hiding_place(stored, judge.terrain, name, cell, owed)) >= owed
 
   (blurrer, lens) = (judge.terrain.blurrer(), judge.terms.lens)
-  if owed == judge.terrain.minimum {
+  if judge.shown_area(sighting) is none {
+    blur.warned_cells_are_shown(
+      blurrer, judge.terrain.recent.minimum_cells, judge.granted, lens, cell,
+    )
+    blur.enough_stay_possible(blurrer.with_minimum(owed), judge.granted, lens, cell)
+  } else if owed == judge.terrain.minimum {
     blur.enough_stay_possible(blurrer, judge.granted, lens, cell)
   } else {
     blur.more_stay_possible(blurrer, owed, judge.granted, lens, cell)
@@ -56,6 +63,95 @@ pub proof fn hidden_cells_look_alike(
   } else {
     blur.recent_cells_look_alike(blurrer, larger, judge.granted, lens, cell, other)
   }
+}
+
+// It would give the same warning, or none, too. The usual minimum is owed on every day, so a
+// warning takes nothing from the cells that are left once the sighting is no longer recent.
+pub proof fn hidden_cells_warn_alike(
+  judge: Judge,
+  stored: State,
+  name: Text,
+  sighting: Sighting,
+  cell: Cell,
+  owed: Minimum,
+  twin: Sighting,
+  other: Cell,
+) {
+  require judge.is_for(stored, name), is_owed(judge, sighting, owed), twin.date == sighting.date
+  require judge.terrain.cell_at(sighting.place) == cell, judge.terrain.habitat.has(cell)
+  require judge.terrain.cell_at(twin.place) == other, judge.terrain.habitat.has(other)
+  require hiding_place(stored, judge.terrain, name, cell, owed).has(other)
+  require judge.warning(cell) returns _, judge.warning(other) returns _
+  claim judge.warning_area(twin) == judge.warning_area(sighting)
+
+  larger = judge.terrain.recent.minimum_cells
+  blur.warnings_tell_nothing(
+    judge.terrain.blurrer(),
+    larger,
+    judge.granted,
+    judge.terms.lens,
+    cell,
+    other,
+    owed,
+  )
+}
+
+// A grant's option makes no difference to what it shows or delays, or to the day that a delay ends.
+pub proof fn warnings_cost_nothing(plain: Judge, warning: Judge, sighting: Sighting) {
+  require identical(warning.terrain, plain.terrain), warning.granted == plain.granted
+  require warning.terms == Terms { ..plain.terms, has_warnings: true }, warning.today == plain.today
+  claim warning.rule_on(sighting) == plain.rule_on(sighting)
+}
+
+// A warning is the same from any grant with its region and grid, whatever has been granted since,
+// for as long as the sighting is recent.
+pub proof fn warnings_are_final(
+  first: Judge,
+  earlier: State,
+  again: Judge,
+  later: State,
+  name: Text,
+  sighting: Sighting,
+) {
+  require earlier.is_numbered(), later.is_numbered(), later.follows(earlier)
+  require first.is_for(earlier, name), again.is_for(later, name)
+  require identical(again.terrain, first.terrain), again.terms.lens == first.terms.lens
+  require first.warning_area(sighting) is not none
+  claim again.warning_area(sighting)
+    == if again.terms.has_warnings
+        and again.terms.period.has(sighting.date)
+        and again.is_recent(sighting.date) {
+          first.warning_area(sighting)
+        } else {
+          none
+        }
+
+  state.lenses_only_grow(earlier, later, name)
+}
+
+// Only a recent sighting that's shown or delayed is warned of. The area has its exact place and the
+// fetch's area, follows the grid, and is the fetch's own unless that's delayed.
+pub proof fn warnings_are_true(judge: Judge, sighting: Sighting) {
+  claim if judge.warning_area(sighting) is some(area) {
+    judge.terms.has_warnings
+      and judge.is_recent(sighting.date)
+      and (if judge.rule_on(sighting) returns ruling {
+        ruling is some(:shown(block) | :delayed(block, _)) and block.is_within(area)
+      })
+      and cuts.follows_grid(area, judge.terms.lens.region, judge.terms.lens.grid)
+      and if judge.terrain.bounds_of(area) returns bounds { bounds.has(sighting.place) }
+  }
+
+  claim if judge.terms.has_warnings
+      and judge.is_recent(sighting.date)
+      and judge.shown_area(sighting) is some(area) {
+    judge.warning_area(sighting) == area
+  }
+
+  cell = judge.terrain.cell_at(sighting.place) else return
+  if not judge.terrain.habitat.has(cell) { return }
+  larger = judge.terrain.recent.minimum_cells
+  blur.warnings_fit(judge.terrain.blurrer(), larger, judge.granted, judge.terms.lens, cell)
 }
 
 // An area that was shown is shown again, whatever has been granted since, by the same grant or by
@@ -101,6 +197,25 @@ pub proof fn clearances_match_rulings(judge: Judge, sighting: Sighting) {
       shown is none
     }
   }
+}
+
+// It says just what the grant warns of, too.
+pub proof fn clearances_match_warnings(judge: Judge, sighting: Sighting) {
+  claim if judge.clearance(sighting) returns found
+      and judge.warning_area(sighting) returns warned
+      and judge.terrain.last_old_day(judge.today) returns last_old_day {
+    warned == if sighting.date.day_number() > last_old_day { found?.warning } else { none }
+  }
+
+  cell = judge.terrain.cell_at(sighting.place) else return
+  larger = judge.terrain.recent.minimum_cells
+  blur.warned_cells_are_shown(
+    judge.terrain.blurrer(),
+    larger,
+    judge.granted,
+    judge.terms.lens,
+    cell,
+  )
 }
 
 // It would be made the same way again, on any day and whatever has been granted since.

@@ -78,6 +78,18 @@ fn entry_for(judge: Judge, id: Str, sighting: Sighting) -> Entry? {
     (entry.outcome is :as_granted) == (area == cuts.square_around(cell, grid).overlap(region))
   }
 
+  // The steward is told of each warning too, and why a delayed record has none.
+  claim if result is some(entry) {
+    if judge.warning_area(sighting) is some(area) {
+      entry.warning_area == some(some(judge.terrain.bounds_of(area)))
+    } else {
+      entry.warning_area is none
+        and if judge.terms.has_warnings and entry.outcome is :delayed {
+          entry.reasons.last()?.code == :no_safe_warning
+        }
+    }
+  }
+
   cell = try judge.covered_cell(sighting)
   var entry = Entry { id, date: sighting.date, outcome: :withheld }
   match try judge.rule_on(sighting) {

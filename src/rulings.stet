@@ -31,6 +31,18 @@ pub fn Judge.shown_area(self, sighting: Sighting) -> Area? {
 
 // What the grant's warnings say of the sighting today.
 pub fn Judge.warning_area(self, sighting: Sighting) -> Area? {
+  // The warning is the one that warning_laws.stet is about.
+  claim if @terrain.cell_at(sighting.place) is some(cell)
+      and @terrain.habitat.has(cell)
+      and @terms.lens.region.has(cell)
+      and @terms.period.first_day <= sighting.date <= @terms.period.last_day
+      and @terms.has_warnings
+      and @is_recent(sighting.date) {
+    result == @warning(cell)
+  } else {
+    result is none
+  }
+
   if not @terms.has_warnings or not @is_recent(sighting.date) { return none }
   @warning(try @habitat_cell(sighting))
 }

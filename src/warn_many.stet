@@ -10,6 +10,10 @@ pub fn Blurrer.warned_clearances(
   lens: Lens,
   cells: [Cell],
 ) -> Map<Cell, Clearance?> {
+  claim every cell, together in result {
+    if @warned_clearance(larger, granted, lens, cell) returns alone { together == alone }
+  }
+
   var found = Map<Cell, Clearance?>()
   for party in @watch_all(larger, @parties(larger, earlier(granted, lens), cells), lens) {
     made = @clearance_of(party.outlook)
@@ -39,23 +43,73 @@ data Party { outlook: Outlook, cells: List<Cell> }
 
 // Sorts cells by their outlook after these lenses.
 fn Blurrer.parties(self, larger: Minimum, lenses: [Lens], cells: [Cell]) -> List<Party> {
+  claim every party in result {
+    every cell in party.cells {
+      if @watched(larger, lenses, cell) is some(outlook) { outlook == party.outlook }
+    }
+  }
+
   var parties: List<Party> = [Party { outlook: @first_outlook(), cells }]
-  for lens in lenses { parties = @watch_all(larger, parties, lens) }
+  for done, lens in lenses {
+    invariant every party in parties {
+      every cell in party.cells {
+        if @watched(larger, lenses[..done], cell) is some(outlook) { outlook == party.outlook }
+      }
+    }
+
+    parties = @watch_all(larger, parties, lens)
+  }
+
   parties
 }
 
 fn Blurrer.watch_all(self, larger: Minimum, parties: [Party], lens: Lens) -> List<Party> {
+  claim every part in result {
+    every cell in part.cells {
+      any party in parties {
+        party.cells.has(cell)
+          and if @watch(larger, party.outlook, lens, cell) returns outlook {
+            outlook == part.outlook
+          }
+      }
+    }
+  }
+
   var parts = List<Party>()
-  for Party { outlook, cells } in parties {
-    is_safe = @danger(outlook.usual.known, lens.region) is none
-      and @with_minimum(larger).danger(outlook.strict.known, lens.region) is none
-    shown = cells.filter(cell => is_safe and lens.region.has(cell))
-    rest = cells.filter(cell => not (is_safe and lens.region.has(cell)))
-    if not shown.is_empty() { parts.append(@watch_shown(larger, outlook, lens, shown)) }
-    if not rest.is_empty() { parts.append(@watch_rest(larger, outlook, lens, rest)) }
+  for party in parties {
+    parts.append(@watch_together(larger, party.outlook, lens, party.cells))
   }
 
   parts
+}
+
+// Looks through one more lens, at cells that have the same outlook.
+fn Blurrer.watch_together(
+  self,
+  larger: Minimum,
+  before: Outlook,
+  lens: Lens,
+  cells: [Cell],
+) -> List<Party> {
+  claim every part in result {
+    every cell in part.cells {
+      cells.has(cell)
+        and if @watch(larger, before, lens, cell) returns outlook { outlook == part.outlook }
+    }
+  }
+
+  is_safe = @has_no_danger(larger, before, lens)
+  shown = cells.filter(cell => is_safe and lens.region.has(cell))
+  rest = cells.filter(cell => not (is_safe and lens.region.has(cell)))
+  var parts = List<Party>()
+  if not shown.is_empty() { parts.append(@watch_shown(larger, before, lens, shown)) }
+  if not rest.is_empty() { parts.append(@watch_rest(larger, before, lens, rest)) }
+  parts
+}
+
+fn Blurrer.has_no_danger(self, larger: Minimum, before: Outlook, lens: Lens) -> Bool {
+  @danger(before.usual.known, lens.region) is none
+    and @with_minimum(larger).danger(before.strict.known, lens.region) is none
 }
 
 // The lens shows these cells under both minimums. Each cutter goes on from where the two part ways.
@@ -66,6 +120,15 @@ fn Blurrer.watch_shown(
   lens: Lens,
   cells: [Cell],
 ) -> List<Party> {
+  claim every part in result {
+    every cell in part.cells {
+      cells.has(cell)
+        and if @watch(larger, before, lens, cell) returns outlook and outlook.is_shown() {
+          outlook == part.outlook
+        }
+    }
+  }
+
   fine = @cutter(before.usual.known, lens)
   wide = @with_minimum(larger).cutter(before.strict.known, lens)
   var parts = List<Party>()
@@ -91,6 +154,15 @@ fn Blurrer.watch_rest(
   lens: Lens,
   cells: [Cell],
 ) -> List<Party> {
+  claim every part in result {
+    every cell in part.cells {
+      cells.has(cell)
+        and if @watch(larger, before, lens, cell) returns outlook and not outlook.is_shown() {
+          outlook == part.outlook
+        }
+    }
+  }
+
   var parts = List<Party>()
   for strict in @with_minimum(larger).divide(before.strict.known, lens, cells) {
     for usual in @divide(before.usual.known, lens, strict.cells) {
@@ -99,4 +171,8 @@ fn Blurrer.watch_rest(
   }
 
   parts
+}
+
+spec fn Outlook.is_shown(self) -> Bool {
+  @usual.answer is :shown(_) and @strict.answer is :shown(_)
 }
