@@ -214,13 +214,13 @@ pub proof fn finest_is_tight(cutter: Cutter, block: Area, bound: Area) {
 
   squares = grown(bound, cutter.grid)
   some_counted(cutter.habitat, cell => cutter.zone.has(cell) and block.has(cell))
-  margin_can_be_cut(cutter, block, :west_east, squares.west)
-  margin_can_be_cut(cutter, block, :west_east, squares.east)
-  margin_can_be_cut(cutter, block, :south_north, squares.south)
-  margin_can_be_cut(cutter, block, :south_north, squares.north)
+  has_cells_on_both_sides(cutter, block, :west_east, squares.west)
+  has_cells_on_both_sides(cutter, block, :west_east, squares.east)
+  has_cells_on_both_sides(cutter, block, :south_north, squares.south)  // The same for the south,
+  has_cells_on_both_sides(cutter, block, :south_north, squares.north)  // and for the north.
 }
 
-proof fn margin_can_be_cut(cutter: Cutter, block: Area, axis: Axis, line: Position) {
+proof fn has_cells_on_both_sides(cutter: Cutter, block: Area, axis: Axis, line: Position) {
   require cutter.is_finest(block), cutter.cells_in(block) >= cutter.minimum
   claim if span(block, axis).0 < line < span(block, axis).1 and line % cutter.grid == 0 {
     (any cell: Cell { cutter.zone.has(cell) and along(cell, axis) < line })
@@ -228,8 +228,9 @@ proof fn margin_can_be_cut(cutter: Cutter, block: Area, axis: Axis, line: Positi
   }
 
   Halves { low, high } = split(block, axis, line)
-  prove not cutter.can_cut(block, axis, line)
   halves_add_up(cutter, block, axis, line)
   some_counted(cutter.habitat, cell => cutter.zone.has(cell) and low.has(cell))
+
+  // The other side too.
   some_counted(cutter.habitat, cell => cutter.zone.has(cell) and high.has(cell))
 }

@@ -206,16 +206,6 @@ pub proof fn clearances_match_warnings(judge: Judge, sighting: Sighting) {
       and judge.terrain.last_old_day(judge.today) returns last_old_day {
     warned == if sighting.date.day_number() > last_old_day { found?.warning } else { none }
   }
-
-  cell = judge.terrain.cell_at(sighting.place) else return
-  larger = judge.terrain.recent.minimum_cells
-  blur.warned_cells_are_shown(
-    judge.terrain.blurrer(),
-    larger,
-    judge.granted,
-    judge.terms.lens,
-    cell,
-  )
 }
 
 // It would be made the same way again, on any day and whatever has been granted since.

@@ -50,15 +50,7 @@ fn Blurrer.parties(self, larger: Minimum, lenses: [Lens], cells: [Cell]) -> List
   }
 
   var parties: List<Party> = [Party { outlook: @first_outlook(), cells }]
-  for done, lens in lenses {
-    invariant every party in parties {
-      every cell in party.cells {
-        if @watched(larger, lenses[..done], cell) is some(outlook) { outlook == party.outlook }
-      }
-    }
-
-    parties = @watch_all(larger, parties, lens)
-  }
+  for lens in lenses { parties = @watch_all(larger, parties, lens) }
 
   parties
 }

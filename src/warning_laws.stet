@@ -36,7 +36,7 @@ pub proof fn warnings_tell_nothing(
   mine = blurrer.watched(larger, lenses, cell) else return
   theirs = blurrer.watched(larger, lenses, other) else return
   outlooks_are_sound(blurrer, larger, lenses, cell)
-  outlooks_are_sound(blurrer, larger, lenses, other)
+  outlooks_are_sound(blurrer, larger, lenses, other)  // The last step needs it of both cells.
   outlooks_are_linked(blurrer, larger, lenses, cell, other)
   watch_is_shared(blurrer, larger, mine, theirs, lens, cell, other)
 }
@@ -97,7 +97,6 @@ pub proof fn warnings_carry_over(
   lenses = earlier(granted, lens)
   before = blurrer.watched(larger, lenses, cell) else return
   at = earlier(granted, first).size
-  prove lenses[..at + 1][..at] == earlier(granted, first) and lenses[at] == first
   told_only_narrows(blurrer, larger, lenses, at + 1, cell)
   outlooks_are_sound(blurrer, larger, lenses, cell)
   watch_carries_over(blurrer, larger, before, lens, cell, area)
@@ -197,7 +196,7 @@ proof fn outlooks_are_linked(
   mine = blurrer.watched(larger, rest, cell) else return
   theirs = blurrer.watched(larger, rest, other) else return
   outlooks_are_sound(blurrer, larger, rest, cell)
-  outlooks_are_sound(blurrer, larger, rest, other)
+  outlooks_are_sound(blurrer, larger, rest, other)  // The next step needs it of both cells.
   outlooks_are_linked(blurrer, larger, rest, cell, other)
   watch_is_shared(blurrer, larger, mine, theirs, last, cell, other)
 }
