@@ -6,7 +6,8 @@ sees to it that old and new grants together don't pinpoint a den.
 Researchers report exact sightings. A steward gives an organization a *grant*, which names a region,
 a period and a grid size. The organization gets each sighting as a rectangle. If that would leave
 too few habitat cells possible, the record is coarsened, delayed or withheld, and the steward is
-told why.
+told why. A grant may also have *warnings*, which tell of a recent sighting at once, in a wider area
+if its record is delayed.
 
 ## Running it
 
@@ -54,18 +55,19 @@ disk, and put a TLS proxy in front.
 | | `POST /organizations`, `GET /organizations` | Adds an organization and shows its token once, or lists them |
 | | `POST /organizations/:name/token` | Replaces its token |
 | | `POST /organizations/:name/preview` | Reviews a grant without making it. Do this first, since a grant counts as known for good |
-| | `POST /organizations/:name/grants`, `GET …/grants` | Makes a grant, or lists them. `grid` is a square's side, in cells |
+| | `POST /organizations/:name/grants`, `GET …/grants` | Makes a grant, or lists them. `grid` is a square's side, in cells. `"warnings": true`, here or in a preview, turns warnings on |
 | | `DELETE /organizations/:name/grants/:number` | Revokes a grant |
-| | `GET /organizations/:name/grants/:number/review` | Gives each covered sighting's `outcome`, `area` and `reasons` |
-| | `GET /organizations/:name/disclosures` | Lists every area that the organization has been sent |
+| | `GET /organizations/:name/grants/:number/review` | Gives each covered sighting's `outcome`, `area` and `reasons`, and a `warning_area` if it's warned of today |
+| | `GET /organizations/:name/disclosures` | Lists every area that the organization has been sent, with its `kind`: `fetch` or `warning` |
 | Organization | `GET /grants` | Lists its grants |
 | | `POST /grants/:number/fetch` | Gives each sighting's `id`, `date` and `area`, and records them |
+| | `POST /grants/:number/warnings` | The same for warnings of recent sightings. A grant without the option gets 403 `no_warnings` |
 
 Lists other than those of grants come in pages. Pass `?limit=` (up to 200) and `?from=` the last
 page's `next`, until that is null.
 
 A fetch's time could give a place away. So it's answered after 225 ms, or if it needs longer, after
-450 ms, 900 ms and so on.
+450 ms, 900 ms and so on. So is a list of warnings.
 
 | Outcome | Reason | Meaning |
 |-|-|-|
@@ -73,6 +75,7 @@ A fetch's time could give a place away. So it's answered after 225 ms, or if it 
 | `coarsened` | `sparse_habitat`, `grant_border`, `earlier_grants` | That is what leaves its square too few cells |
 | | `shields_neighbor` | It shares an area with such a square |
 | `delayed` | `recent_sighting` | It waits until `delayed_until`, when the usual minimum applies |
+| | `no_safe_warning` | This comes last, if the grant has warnings and there's none for this record |
 | `withheld` | `small_region`, `earlier_grants` | Even the whole region would leave too few cells |
 | | `telling_absence` | A known sighting just beyond the border would be exposed by being left out |
 | | `off_habitat` | The map says that its cell isn't habitat |
@@ -85,12 +88,41 @@ blocks, *without looking at any sighting*, and only where each side keeps enough
 has none. A sighting is shown as its block. A later grant can only subdivide what earlier ones left
 possible, under the same condition. Start reading at [src/blur.stet](src/blur.stet).
 
+## Warnings
+
+A recent sighting that a fetch would send is warned of with the fetch's area. A delayed one gets an
+area around the one that a fetch will give, in either of two ways:
+- **From the cuts.** The region is cut for the usual minimum and for the larger one, for as long as
+  both choose the same line. The warning is the area at which they part ways. That's often a few
+  blocks, but it can be the whole region if they differ at the first cut.
+- **From earlier warnings.** The overlap of those that the organization's earlier regions and grids
+  would give is repeated, grown to whole squares, whether or not those grants had warnings on.
+
+Either way, a warning only tells apart cells that both minimums do. So it's safe now and after the
+delay, and no fetch has to change. See [src/blur_warnings.stet](src/blur_warnings.stet).
+
+**A delayed record gets no warning** if both ways fail:
+- The cuts fail if the larger minimum would withhold the record, because the region's border leaves
+  too few possible cells on one side. They also fail if earlier grants have left different cells
+  possible under the two minimums, in the area at which the cuts part ways. That's usual where an
+  earlier grant delays records.
+- Earlier warnings fail if there were none for its cell, or if the region's border cuts their
+  overlap.
+
+So under an organization's first region and grid, only a region with fewer habitat cells than the
+larger minimum gives none. Take care with such a region, since it can also cost warnings under later
+ones that take it in, even far from it. A preview shows that. A finer grid that comes later seldom
+narrows a delayed record's warning.
+
 ## What the clock tells
 
 Judging a sighting takes a time that depends on where it is. So no request of an organization does
 that. One task, the [clerk](src/clerk.stet), judges each sighting once for a grant, when a fetch
 first needs it, and saves a *clearance*: the area, and whether it has to wait while it's recent. A
 fetch reads only the clearances that are due, and passes over no record that's held back.
+
+Under a grant with warnings, that same judging finds the warning's area too, whichever route first
+needs it. So what's said of a fetch here goes for a list of warnings.
 
 These limits are left:
 - **The one judging can be timed.** It comes at a grant's first fetch, at a page that's further on
@@ -130,11 +162,30 @@ store library's word for what its tables do. The main ones are in
   its count is the true one. Putting those into words and into the reply is only tested, as is the
   reason for a delay.
 
-**Proved of a fetch:**
+**Proved of warnings,** with more in [src/warning_laws.stet](src/warning_laws.stet):
+- Once a sighting is shown or warned of, the cells that stay possible above would have had just the
+  same warning, or none, from every one of the organization's grants too. They number at least the
+  larger minimum while it's recent, and the usual one for good.
+- A grant's option changes no area or delay that it decides on. Other grants count only its region
+  and grid.
+- No later grant changes a warning, and grants with the same region and grid give the same one.
+- Only a recent sighting that's shown or delayed is warned of. The area contains the fetch's, is
+  made of whole squares as that is, and is the same one unless the record is delayed.
+- The first region and grid warn of every recent sighting on habitat, if the region has the larger
+  minimum. A later one warns of each that an earlier one would with an area inside its region, and
+  stays within that area, grown to whole squares.
+- A review's entry has that warning's area. If the grant has warnings, a delayed entry without one
+  ends with `no_safe_warning`.
+
+That the areas are small enough to be of use is only tested.
+
+**Proved of a fetch, and of a list of warnings:**
 - It decides by the caller's own grant, and counts all of that organization's grants in their order.
-  It refuses a grant that has expired or been revoked, both when it decides and when it records.
+  It refuses a grant that has expired or been revoked, both when it decides and when it records,
+  and refuses warnings under a grant without the option.
 - Each item that it decides on is a stored sighting, with the area of a clearance that's saved for
-  that grant. That a delayed one is due is checked on every call.
+  that grant. That a delayed one is due, or that a warned one is recent, is checked on every
+  call.
 - Each item that it sends has the area that's on record. It records only the areas that it decided
   on, and only where there was no record yet.
 - It reads the clearances and waits for the clerk before a wait on the exact timer.
@@ -144,8 +195,8 @@ store library's word for what its tables do. The main ones are in
   That doesn't cover code that would compare a place's degrees for itself.
 - Only the clerk saves clearances. Each is the one that the sighting would get if it were judged
   alone, under that grant and all of the organization's others.
-- A clearance gives the same area, or delay, as the review would on any day, whatever is granted
-  since.
+- A clearance gives the same area, delay and warning as the review would on any day, whatever is
+  granted since.
 - A batch has no sighting that the grant's saved progress counts as judged, and adding to that
   progress forgets none.
 
@@ -160,15 +211,17 @@ with a new report's number, and gets no new disclosure once it's withdrawn. An o
 removed, and the survey is fixed after the first grant.
 
 **Only checked at every change:** the areas on record for one organization and sighting overlap on
-enough habitat, a withdrawn sighting has no clearance, and the limits on sightings and grants below
-are kept.
+enough habitat, and its warnings on the larger minimum. A withdrawn sighting has no clearance, and
+the limits on sightings and grants below are kept.
 
 **Also only tested:** that a record is on disk before its area is sent, through crashes and races;
 that the server blurs by the saved survey's map, and takes today's date from Kyrgyzstan; who a token
 belongs to, and who may call what; and that no other route tells a recipient anything about a
 sighting. [src/attacks.tests](src/attacks.tests) attacks the running server with a sighting in every
 cell, and [src/reviews.tests](src/reviews.tests) checks the reasons by counting cells one at a time.
-[test/crowding.stet](test/crowding.stet) times the built server, and a longer run takes six minutes:
+[test/crowding.stet](test/crowding.stet) times the built server. Run the scripts by `stet test
+--thorough --scripts`, since a development build may miss their deadlines. A longer run takes six
+minutes:
 
     stet build && stet build slow/timing.stet -o tmp/timing
     (built=$PWD/tmp; cd "$(mktemp -d)" &&
@@ -195,6 +248,10 @@ A fetch waits for the held-back records before the end of its page to be judged,
 If that runs past the 30 s limit, the fetch gets a 503, and the next one goes on from where the
 clerk has got to. The clerk works for one grant at a time, and organizations take turns by the batch.
 
+Warnings wait only for recent sightings to be judged. With 200 pairs and 100,000 sightings, old or
+recent, a full first page took from 225 ms to 1.8 s. Recent records that get no warning are waited
+for once, as in the table. A review takes up to about twice as long if its grant has warnings.
+
 A clearance takes a few hundred bytes of memory, and is kept until its sighting is withdrawn, even once
-its grant has ended. Data from before there were clearances opens as it is, but an earlier release
-can't open it afterward.
+its grant has ended. A warning takes as much again. Data from earlier releases opens as it is, but
+they can't open it afterward, and their `next` for a list of disclosures starts again at the top.

@@ -17,4 +17,5 @@ fn main() {
   on_new_server(() => Stakeout.withheld(scattered: 197).compare(tries: 100, burst: 64))
   on_new_server(() => Stakeout.withheld(scattered: 197).compare(tries: 400, burst: 1))
   on_new_server(() => Stakeout.delayed().compare(tries: 100, burst: 64))
+  on_new_server(() => Stakeout.unwarned().compare(tries: 100, burst: 64))
 }
