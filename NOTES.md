@@ -55,7 +55,8 @@
 - A record may be delayed until after its grant expires, and is then never fetched under it. It's
   still warned of while the grant is live.
 - A withdrawn sighting is no longer shown, but what was disclosed of it stays on record. A fetch
-  or a list of warnings that's under way leaves it out, so a short or empty page may not be the last.
+  or a list of warnings that's under way leaves it out, so a short or empty page may not be the
+  last.
 - While the disk is full, a fetch or a list of warnings that needs a sighting to be judged waits,
   and gets a 503 after 30 s.
 - An organization can't be removed or renamed.
