@@ -1,5 +1,10 @@
 # Notes
 
+## Open questions
+- Is it all right that a box also gets some sightings from outside it? The ticket asks for "the
+  sightings in that box", but going by exact places would let a caller shrink a box onto a den,
+  against rule 1. So a box gets each sighting whose *area* overlaps it, as rule 16 says.
+
 ## Rules that must always hold
 1. All that an organization is told about a sighting, by fetches and warnings, leaves at least the
    minimum number of habitat cells possible, even if it knows the map and the method, and notices
@@ -17,8 +22,8 @@
 9. Timing the service over and over, singly or with many requests at once, tells an organization no
    more of where a sighting is than its replies do. Only work that's done once for a sighting and a
    grant may differ.
-10. A fetch or a list of warnings sends just what the steward's review shows that day, and nothing
-    in a page, its `next` included, tells of a record that's held back.
+10. A fetch or a list of warnings sends just what the steward's review shows that day, less what a
+    box leaves out. Nothing in a page, its `next` included, tells of a record that's held back.
 11. All of an organization's grants count against each other, whatever their periods, since a den
     gives sightings on many dates.
 12. The map and the minimums are fixed by the first grant.
@@ -29,6 +34,10 @@
 15. A delayed record is warned of under an organization's first region and grid, if the region has
     the larger minimum. So is one that an earlier region and grid would warn of with an area wholly
     inside the region, and its warning lies within that area, grown to whole squares of the grid.
+16. A list with a box has just those items of the list without it whose areas overlap the box, in
+    the same order and with the same areas. So it never misses a sighting that's in the box, and
+    tells nothing of a place that the area doesn't.
+17. A request puts on record what it sends, and nothing else.
 
 ## Other rules
 - Each organization is counted alone. Partners that share their data are enrolled as one.
@@ -49,6 +58,13 @@
 - A place on the line between two cells is in the one to the north or east. Degrees have at most six
   decimal places.
 - Dates are Kyrgyzstan's (UTC+6), and aren't blurred. A period includes its first and last days.
+- An area that only touches a box's edge or corner doesn't overlap it. Any sliver more does, even
+  one that isn't habitat. A warning goes by its own area, and not by the one that a fetch will give.
+- A box's numbers are plain decimals, such as `78` or `-0.5`. A plus sign, an exponent, a point
+  without a digit on each side and a seventh place, even a zero, are refused.
+- A bad box is refused before the grant is looked at, as a bad `limit` is. A box that misses the
+  region is still refused if the grant would be.
+- A page's `next` shows that another sighting's area overlaps the box, before that one is on record.
 - A sighting that's off the map or dated in the future is refused. One that a replaced survey leaves
   off the map stays stored, but no grant or review covers it.
 - A preview doesn't check the limits on grants.
