@@ -32,6 +32,16 @@ pub fn Frame.cells_inside(self, bounds: Bounds) -> Area {
   }
 }
 
+// The cells that have any part inside the bounds.
+pub fn Frame.cells_touching(self, bounds: Bounds) -> Area {
+  Area {
+    west: (bounds.west - @west).units.floor_div(@cell_size.units).clamp(0, max_side),
+    south: (bounds.south - @south).units.floor_div(@cell_size.units).clamp(0, max_side),
+    east: (bounds.east - @west).units.ceil_div(@cell_size.units).clamp(0, max_side),
+    north: (bounds.north - @south).units.ceil_div(@cell_size.units).clamp(0, max_side),
+  }
+}
+
 // Returns none if the area runs past a pole or the 180th meridian.
 pub fn Frame.bounds_of(self, area: Area) -> Bounds? {
   Bounds {

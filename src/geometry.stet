@@ -31,6 +31,9 @@ pub fn Area.overlap(self, other: Area) -> Area {
   }
 }
 
+// Whether they have a cell in common.
+pub fn Area.meets(self, other: Area) -> Bool { not @overlap(other).is_empty() }
+
 // Returns what lies south, north, west and east of the hole.
 fn Area.around(self, hole: Area) -> List<Area> {
   require not @overlap(hole).is_empty()

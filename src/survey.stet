@@ -88,6 +88,8 @@ pub fn Terrain.cells_inside(self, bounds: Bounds) -> Area {
   @frame.cells_inside(bounds).overlap(@habitat.extent())
 }
 
+pub fn Terrain.cells_touching(self, bounds: Bounds) -> Area { @frame.cells_touching(bounds) }
+
 pub fn Terrain.bounds_of(self, area: Area) -> Bounds {
   claim every point: Point {
     if @cell_at(point) is some(cell) { result.has(point) == area.has(cell) }
