@@ -8,6 +8,7 @@ import server/saved_state
 import server/store
 import server/verbs { Verbs }
 import ./access { Recipient, Steward }
+import ./boxes { Narrowing, SearchBox }
 import ./calendar { Period }
 import ./clearances { Due, GrantKey }
 import ./clerk { Order }
@@ -34,8 +35,14 @@ BlurredPage is Json { writes_null = true }
 data WarningPage { warnings: List<Blurred>, next: Text? }
 WarningPage is Json { writes_null = true }
 
-fn fetch(recipient: Recipient, request: Request, number: Int, wanted: Wanted) -> Response {
-  claim before send(by, _, grant, kind, _) {
+fn fetch(
+  recipient: Recipient,
+  request: Request,
+  number: Int,
+  wanted: Wanted,
+  narrowing: Narrowing,
+) -> Response {
+  claim before send(by, _, grant, kind, _, _) {
     by.organization == recipient.organization and grant == number and kind is :fetch
   }
 
@@ -43,11 +50,17 @@ fn fetch(recipient: Recipient, request: Request, number: Int, wanted: Wanted) ->
     any send returned reply { identical(reply, result) }
   }
 
-  send(recipient, request, number, :fetch, wanted)
+  send(recipient, request, number, :fetch, wanted, narrowing.box)
 }
 
-fn warnings(recipient: Recipient, request: Request, number: Int, wanted: Wanted) -> Response {
-  claim before send(by, _, grant, kind, _) {
+fn warnings(
+  recipient: Recipient,
+  request: Request,
+  number: Int,
+  wanted: Wanted,
+  narrowing: Narrowing,
+) -> Response {
+  claim before send(by, _, grant, kind, _, _) {
     by.organization == recipient.organization and grant == number and kind is :warning
   }
 
@@ -55,7 +68,7 @@ fn warnings(recipient: Recipient, request: Request, number: Int, wanted: Wanted)
     any send returned reply { identical(reply, result) }
   }
 
-  send(recipient, request, number, :warning, wanted)
+  send(recipient, request, number, :warning, wanted, narrowing.box)
 }
 
 fn send(
@@ -64,10 +77,11 @@ fn send(
   number: Int,
   kind: Kind,
   wanted: Wanted,
+  box: SearchBox?,
 ) -> Response {
   // It decides for the caller's own grant, records that decision, and replies with what it
   // recorded.
-  claim before decide(_, _, name, grant, asked, _, _, at) {
+  claim before decide(_, _, name, grant, asked, _, _, _, at) {
     name == recipient.organization and grant == number and asked == kind and Clock.now returned at
   }
 
@@ -86,8 +100,9 @@ fn send(
 
   // This may be slow, so it stays out of the write. A grant that's made in between can't change
   // its answers.
-  page =
-    pacing.in_steps(() => decide_when_judged(request, terrain, name, number, kind, wanted, now))
+  page = pacing.in_steps(
+    () => decide_when_judged(request, terrain, name, number, kind, wanted, box, now)
+  )
 
   database.write(request, recipient.caller, (state, tx) => {
     claim before disclose(_, _, _, _, _, _, at) { at == old tx.now }
@@ -126,6 +141,7 @@ fn decide_when_judged(
   number: Int,
   kind: Kind,
   wanted: Wanted,
+  box: SearchBox?,
   now: Moment,
 ) -> store.Page<Shown> {
   // It doesn't wait for the reports that come after it, since they might never stop.
@@ -135,7 +151,7 @@ fn decide_when_judged(
     seen = database.state().clearances.progress_of((name, number))
     decided = database.read(
       request,
-      state => decide(state, terrain, name, number, kind, wanted, last_report, now),
+      state => decide(state, terrain, name, number, kind, wanted, box, last_report, now),
     )
     if decided is some(page) { return page }
     clerk.ask(Order { grant: (name, number), seen, size, since: needed_since(terrain, kind, now) })
@@ -152,6 +168,7 @@ fn decide(
   number: Int,
   kind: Kind,
   wanted: Wanted,
+  box: SearchBox?,
   last_report: Int,
   now: Moment,
 ) -> store.Page<Shown>? {
@@ -172,14 +189,19 @@ fn decide(
     }
   }
 
-  period = live_terms(state, name, number, kind, now).period
-  start = start_of_page(state, period, wanted.from) else return store.Page {}
+  terms = live_terms(state, name, number, kind, now)
+  in_box = box.map(it => terrain.cells_touching(it.bounds))
+
+  // Every area is inside the region, so there's no need to wait for any to be judged.
+  if in_box is some(cells) and not cells.meets(terms.lens.region) { return store.Page {} }
+  start = start_of_page(state, terms.period, wanted.from) else return store.Page {}
   last_old_day = terrain.last_old_day(calendar.date_at(now))
 
   // One more than the page holds says whether there's another page.
-  due = match kind {
-    :fetch => state.clearances.due((name, number), last_old_day, start, wanted.limit + 1)
-    :warning => state.clearances.warned((name, number), last_old_day, start, wanted.limit + 1)
+  due = if in_box is some(cells) {
+    listed_meeting(state, (name, number), kind, last_old_day, start, wanted.limit + 1, cells)
+  } else {
+    listed(state, (name, number), kind, last_old_day, start, wanted.limit + 1)
   }
 
   beyond = due.get(wanted.limit)?.mark
@@ -193,6 +215,48 @@ fn decide(
       .map(it => Shown { id: it.mark.id, date: sighting_of(state, it).date, area: it.area }),
     next: if beyond is none { none } else { due[wanted.limit - 1].mark.cursor() },
   }
+}
+
+// The first few of a grant's list, from `start` on.
+fn listed(
+  state: State,
+  grant: GrantKey,
+  kind: Kind,
+  last_old_day: DayNumber,
+  start: Mark,
+  count: Size,
+) -> List<Due> {
+  match kind {
+    :fetch => state.clearances.due(grant, last_old_day, start, count)
+    :warning => state.clearances.warned(grant, last_old_day, start, count)
+  }
+}
+
+// A box reads the list in runs that are as long as what the largest page reads. So its time tells
+// no more than paging through that list would, such as how far the clerk has got beyond the page.
+const run_size = 201
+
+// The first few whose areas have any of these cells. It mustn't go by a sighting's own cell, or a
+// caller could shrink a box onto a den.
+fn listed_meeting(
+  state: State,
+  grant: GrantKey,
+  kind: Kind,
+  last_old_day: DayNumber,
+  start: Mark,
+  count: Size,
+  cells: Area,
+) -> List<Due> {
+  var found = List<Due>(), from = start
+  loop {
+    run = listed(state, grant, kind, last_old_day, from, run_size)
+    found.append(run.filter(due => due.area.meets(cells)))
+    if found.size >= count or run.size < run_size { break }
+    from = run[run_size - 1].mark.just_after()
+  }
+
+  found.truncate(count)
+  found
 }
 
 // Warnings don't wait for a grant's older sightings to be judged.

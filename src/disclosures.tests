@@ -34,6 +34,7 @@ test "a fetch that began before a report sends all of that report or none" {
     stored.clearances.advance(grant, Stretch { last_report: 1, through: none })
   }
 
-  page = decide(stored, terrain, grant.0, grant.1, :fetch, Wanted {}, 0, now)
+  box = each(none, SearchBox.read("78.07,41.07,79,42"))
+  page = decide(stored, terrain, grant.0, grant.1, :fetch, Wanted {}, box, 0, now)
   expect page?.items.size == if saved == 1 { none } else { some(saved) }
 }

@@ -491,6 +491,10 @@ fn set_up_customer(name: Str) -> Customer {
   terms = scenes.with_warnings(proposal(0, 8, 4))
   _ = (report(3, 0), steward().post("/organizations/{name}/preview", terms), grant(name, terms))
   _ = (report(3, 0, "2027-03-01"), fetch(recipient, 1), recipient.post("/grants/1/warnings", ""))
+  for route in ["fetch", "warnings"] {
+    _ = recipient.post("/grants/1/{route}?box=78,41,78.04,41.04", "")
+  }
+
   Customer {
     people: [recipient],
     staff: [steward(), researcher()],

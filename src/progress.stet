@@ -10,10 +10,12 @@ pub Mark is Ordered
 // The `next` of a page that ends here.
 pub fn Mark.cursor(self) -> Text { "{@day}.{@id}" }
 
-// A mark that comes just after the cursor's own, since ids all have the same length.
+// No sighting comes between the two, since ids all have the same length.
+pub fn Mark.just_after(self) -> Mark { Mark { day: @day, id: "{@id}." } }
+
 pub fn Mark.after_cursor(cursor: Str) -> Mark? {
   (day, id) = cursor.cut('.')
-  Mark { day: try DayNumber.of(try day.to_int()), id: "{try id}." }
+  Mark { day: try DayNumber.of(try day.to_int()), id: try id }.just_after()
 }
 
 // The sightings of the reports up to this one, as far as a mark. With none, it has them all.
