@@ -6,13 +6,15 @@ import random
 import time { Date }
 import server/scenarios { TestClient, day, kill, move_clock, start }
 import ./blur { Lens }
+import ./boxes { SearchBox }
 import ./calendar { Period }
-import ./degrees { Bounds, Latitude, Longitude }
+import ./degrees { Bounds, Latitude, Longitude, Point }
 import ./geometry { Area, Cell }
 import ./grants { Proposal }
 import ./main
 import ./scenes { Item, all_pages, enroll, grant, researcher, steward }
 import ./sketches
+import ./state { Kind }
 import ./survey { Terrain }
 
 with scenarios
@@ -122,6 +124,32 @@ fn Attack.ask_for_warnings(edit self, number: Int) {
   @hear(number, "warning", items)
 }
 
+// Being sent for a box is one more thing that it has heard of a sighting.
+fn Attack.ask_with_box(edit self, number: Int, kind: Kind, box: SearchBox) {
+  granted = @granted[number - 1]
+  path = "/grants/{number}/{if kind is :fetch { "fetch" } else { "warnings" }}"
+  if @days_passed >= granted.ends_on_day or kind is :warning and not granted.has_warnings {
+    expect @planners.post("{path}?box={box}", "").status() == 403
+    return
+  }
+
+  items = all_pages(20, query => @planners.post("{path}{query}&box={box}", ""))
+  reviewed =
+    all_pages(200, query => steward().get("/organizations/planners/grants/{number}/review{query}"))
+  whole = reviewed.filter_map(it => if kind is :fetch { it.as_fetched() } else { it.as_warned() })
+  expect items == whole.filter(it => it.overlaps(box.bounds))
+
+  // Nothing that's really in the box is missed.
+  for item in whole {
+    sighting = @planted.first_where(it => it.id == item.id) else panic("it was planted")
+    Point { latitude, longitude } = sketches.middle_of(sighting.cell)
+    Bounds { west, south, east, north } = box.bounds
+    if west <= longitude < east and south <= latitude < north { expect items.has(item) }
+  }
+
+  @hear(number, kind.name, items)
+}
+
 fn Attack.hear(edit self, number: Int, kind: Str, items: [Item]) {
   for item in items {
     @sent.add((item.id, number, kind, item.area))
@@ -161,6 +189,11 @@ test "an attacker who tries every cell through the routes is left with the minim
     for round in 1..=5 {
       attack.add_grant(edit rng)
       for number in [round, 1 + rng.below(round)] {
+        for kind in Kind.all {
+          attack.ask_with_box(number, kind, sketches.random_box(edit rng))
+        }
+
+        attack.check_cells_left()
         warns_first = rng.below(2) == 0
         if warns_first { attack.ask_for_warnings(number) }
         attack.fetch(number)

@@ -1,5 +1,7 @@
 // Lists that are narrowed to a box, on the running server. A scene starts on 2027-03-01.
-import server/scenarios { Reply, TestClient }
+import tasks
+import server/scenarios { Reply, TestClient, anonymous, day, move_clock }
+import server/two_worlds
 import ./degrees { Bounds, Degrees }
 import ./main
 import ./scenes { Item, all_pages, enroll, grant, proposal, report, steward, with_warnings }
@@ -172,5 +174,97 @@ test "reviews and previews ignore a box" {
     expect steward().get("{review}?box={box}").body == steward().get(review).body
     previewed = steward().post("/organizations/herders/preview?box={box}", proposal(0, 8, 4))
     expect previewed.int_at("sightings.size") == 3
+  })
+}
+
+// Recent sightings at (5, 5) and (10, 5) are delayed, and a month later they're listed among those
+// that never were. The box has a few of each kind, and leaves out many.
+test "pages that are far apart in a long list have just what the review shows in the box" {
+  set_time_limit(2m)
+  (route, days, limit) =
+    each(("fetch", 0, 3), ("fetch", 30, 3), ("fetch", 30, 200), ("warnings", 0, 60))
+  with_server(() => {
+    herders = enroll("herders")
+    _ = grant("herders", with_warnings(proposal(0, 16, 4)))
+    dates = ["2026-06-01", "2027-02-28", today]
+    for _ in 0..3 {
+      _ = scenes.report_all(List.filled_by(500, n => {
+        (x, y) = (if n < 8 { [(5, 1), (5, 5)] } else { [(1, 5), (10, 5)] })[n % 2]
+        scenes.sighting(x, y, dates[n % 3])
+      }))
+    }
+
+    move_clock(day * days)
+    reviewed =
+      all_pages(200, query => steward().get("/organizations/herders/grants/1/review{query}"))
+    whole =
+      reviewed.filter_map(it => if route == "fetch" { it.as_fetched() } else { it.as_warned() })
+    sent = in_box(herders, route, "78.05,41.03,78.06,41.05", limit)
+    expect sent == whole.filter(it => it.overlaps(bounds(5, 3, 6, 5)))
+    expect sent.size >= 12 and whole.size - sent.size > 402
+    expect ledger().map(it => it.sighting) == sent.map(it => copy it.id).sorted()
+  })
+}
+
+// The list is read in runs of 201.
+test "an item at either end of a run is sent once" {
+  before = each(199..=202)
+  with_server(() => {
+    herders = enroll("herders")
+    _ = scenes.report_all(List.filled(before, scenes.sighting(1, 5, "2026-05-31")))
+    all = three_sightings()
+    expect only_page(ask(herders, "fetch", "?box=78,41,78.08,41.04&limit=2")) == all[..2]
+  })
+}
+
+test "a recipient can't close in on a sighting by shrinking a box" {
+  (route, date) = each(("fetch", "2026-06-01"), ("warnings", today))
+  two_worlds.run(with_server, worlds => {
+    herders = enroll("herders")
+    _ = worlds.secretly_either(
+      steward(),
+      [herders, anonymous()],
+      () => report(0, 0, date),
+      () => report(2, 2, date),
+    )
+    _ = grant("herders", with_warnings(proposal(0, 6, 3)))
+    for box in ["78,41,78.01,41.01", "78.02,41.02,78.03,41.03", "78.004,41.004,78.006,41.006"] {
+      expect in_box(herders, route, box).size == 1
+    }
+
+    // Only the warning's area takes this in, and the one that's delayed mustn't show through.
+    expect in_box(herders, route, "78.03,41,78.06,41.03").size == Int(route == "warnings")
+  })
+}
+
+test "held-back records in a box change no page of it, and no `next`" {
+  (x, y) = each((9, 0), (5, 5))  // One is off habitat, and the other is delayed.
+  with_server(() => {
+    herders = enroll("herders")
+    _ = grant("herders", proposal(0, 16, 4))
+    _ = (report(1, 1, "2027-02-21"), report(1, 1, "2027-02-23"))
+    query = "?box=78,41,78.16,41.08&limit=1"
+    queries = [copy query, "{query}&from={ask(herders, "fetch", query).text_at("next")}"]
+    before = queries.map(it => ask(herders, "fetch", it).body)
+    _ = scenes.report_all(List.filled_by(500, n => scenes.sighting(x, y, "2027-02-{20 + n % 5}")))
+    expect before[1].ends_with(`"next":null}`)
+    expect queries.map(it => ask(herders, "fetch", it).body) == before
+  })
+}
+
+test "whatever fails, boxes that are asked for at once record only what's in them" {
+  with_server(() => {
+    herders = enroll("herders")
+    all = three_sightings()
+    boxes = ["78,41,78.04,41.04", "78,41,78.08,41.04"]
+    replies = simulate(() => tasks.map(boxes, box => ask(herders, "fetch", "?box={box}")))
+    recorded = ledger().map(it => it.sighting)
+    for at, reply in replies {
+      if reply.end is :status(200) {
+        expect only_page(reply) == all[..=at] and all[..=at].all(it => recorded.has(it.id))
+      }
+    }
+
+    expect in_box(herders, "fetch", boxes[1]) == all[..2] and ledger().size == 2
   })
 }

@@ -72,6 +72,22 @@ pub data Item {
   warning_area: Bounds? = none,
 }
 
+// What a recipient should be sent for a review's entry.
+pub fn Item.as_fetched(self) -> Item? {
+  if @outcome != "as_granted" and @outcome != "coarsened" { return none }
+  Item { id: @id, area: @area }
+}
+
+pub fn Item.as_warned(self) -> Item? { Item { id: @id, area: try @warning_area } }
+
+pub fn Item.overlaps(self, box: Bounds) -> Bool {
+  area = @area else panic("an item that's sent has an area")
+  area.west < box.east
+    and box.west < area.east
+    and area.south < box.north
+    and box.south < area.north
+}
+
 data Page is Json {
   sightings: List<Item> = [],
   warnings: List<Item> = [],

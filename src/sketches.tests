@@ -1,6 +1,7 @@
 // Small maps and areas for tests.
 import random
-import ./degrees { Degrees, Point }
+import ./boxes { SearchBox }
+import ./degrees { Bounds, Degrees, Point }
 import ./geometry { Area, Cell, Position }
 import ./habitat { Habitat }
 import ./survey { Recent, Row, Survey }
@@ -61,4 +62,19 @@ pub fn middle_of(cell: Cell) -> Point {
     latitude: Degrees.units(41_005_000 + cell.y * 10_000),
     longitude: Degrees.units(78_005_000 + cell.x * 10_000),
   }
+}
+
+// A box on or near such a map. Each edge is on a cell's edge or its middle, or just beside that.
+pub fn random_box(edit rng: random.Rng) -> SearchBox {
+  (west, east) = random_span(edit rng, 78_000_000)
+  (south, north) = random_span(edit rng, 41_000_000)
+  SearchBox { bounds: Bounds { west, south, east, north } }
+}
+
+fn random_span(edit rng: random.Rng, origin: Int) -> (Degrees, Degrees) {
+  ends = List.filled_by(2, _ => origin + (rng.below(2 * side + 5) - 2) * 5_000 + rng.below(3) - 1)
+  (
+    Degrees.units(min(ends[0], ends[1])),
+    Degrees.units(max(ends[0], ends[1]) + Int(ends[0] == ends[1])),
+  )
 }
