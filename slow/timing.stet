@@ -1,5 +1,5 @@
 // Times the server for long enough to find a difference of a fraction of a millisecond. It takes
-// about six minutes, and README.md says how to run it.
+// about seven minutes, and README.md says how to run it.
 import io
 import /test/harness
 import /test/stakeout { Stakeout }
@@ -17,5 +17,8 @@ fn main() {
   on_new_server(() => Stakeout.withheld(scattered: 197).compare(tries: 100, burst: 64))
   on_new_server(() => Stakeout.withheld(scattered: 197).compare(tries: 400, burst: 1))
   on_new_server(() => Stakeout.delayed().compare(tries: 100, burst: 64))
+
+  // The box has the den, and some of both regions.
+  on_new_server(() => Stakeout.delayed(box: "10,10,10.5,10.1").compare(tries: 100, burst: 64))
   on_new_server(() => Stakeout.unwarned().compare(tries: 100, burst: 64))
 }

@@ -17,19 +17,20 @@ pub data Report is Json { date: Text, latitude: Degrees, longitude: Degrees }
 pub data Page is Json { sightings: List<json.Tree>, next: Text? }
 pub data Warnings is Json { warnings: List<Warning>, next: Text? }
 pub data Warning { id: Text, area: Bounds }
-pub data Bounds { west: Degrees, south: Degrees, east: Degrees, north: Degrees }
+pub data Bounds is Json { west: Degrees, south: Degrees, east: Degrees, north: Degrees }
 data Enrolled is Json { token: Text }
 data Granted is Json { number: Int }
 
-// The map starts at 0 degrees, and has ridges of habitat with valleys between them.
-pub fn save_survey(size: Int = side) {
+// The map has ridges of habitat with valleys between them. The other helpers count cells from 0
+// degrees.
+pub fn save_survey(size: Int = side, west: Int = 0, south: Int = 0, recent_days: Int = 90) {
   row = ("#".repeat(13) + ".".repeat(7)).repeat(size / 20)
   survey = json.object()
-    .put("west", 0)
-    .put("south", 0)
+    .put("west", west)
+    .put("south", south)
     .put("cell_degrees", Degrees.units(1))
     .put("minimum_cells", 25)
-    .object("recent", json.object().put("days", 90).put("minimum_cells", 100))
+    .object("recent", json.object().put("days", recent_days).put("minimum_cells", 100))
     .put("rows", List.filled(size, row))
 
   io.save("survey.json", survey.finish())
@@ -119,12 +120,20 @@ pub fn Callers.scatter_grants(self, count: Int) {
   for n in 0..count { _ = @grant_square(n * 9, n * 733 % 1_960, 40, 7) }
 }
 
-pub fn Callers.fetch(self, number: Int) -> Page {
+pub fn Callers.fetch(self, number: Int, box: Str? = none) -> Page {
+  if box is some(edges) {
+    return @planners.post_json<Page>("/grants/{number}/fetch?limit=200&box={edges}", "\{}")
+  }
+
   @planners.post_json<Page>("/grants/{number}/fetch?limit=200", "\{}")
 }
 
 pub fn Callers.warnings(self, number: Int, from: Str = "") -> Warnings {
   @planners.post_json<Warnings>("/grants/{number}/warnings?limit=200&from={from}", "\{}")
+}
+
+pub fn Callers.warnings_in(self, number: Int, box: Str) -> Warnings {
+  @planners.post_json<Warnings>("/grants/{number}/warnings?limit=200&box={box}", "\{}")
 }
 
 pub fn Callers.check_health(self) { _ = @planners.get("/healthz") }

@@ -4,7 +4,13 @@ import tasks
 import time
 import ./harness { Callers, sighting }
 
-pub type Stakeout { callers: Callers, on_den: Int, beside_den: Int, asks_for_warnings: Bool }
+pub type Stakeout {
+  callers: Callers,
+  on_den: Int,
+  beside_den: Int,
+  asks_for_warnings: Bool,
+  box: Text?,
+}
 
 // The organization is shown the den coarsely. That grant is its first, or else comes after the
 // scattered ones. The other two have one cell each, and so are withheld.
@@ -21,12 +27,12 @@ pub fn Stakeout.withheld(scattered: Int) -> Stakeout {
 }
 
 // The two grants are fine ones, and a camera trap at the den has many records that are delayed.
-pub fn Stakeout.delayed() -> Stakeout {
+pub fn Stakeout.delayed(take box: Text? = none) -> Stakeout {
   callers = Callers.enroll()
   fill_trap(callers)
   (on_den, beside_den) =
     (callers.grant_square(1_000, 1_000, 40, 1), callers.grant_square(1_040, 1_000, 40, 1))
-  Stakeout(callers, on_den, beside_den)
+  Stakeout(callers, on_den, beside_den, box: box)
 }
 
 // The two grants have warnings, but their regions are too small to give one.
@@ -52,9 +58,10 @@ fn Stakeout.new(
   on_den: Int,
   beside_den: Int,
   asks_for_warnings: Bool = false,
+  take box: Text? = none,
 ) -> Stakeout {
   // A first fetch's time may differ.
-  stakeout = Stakeout { callers, on_den, beside_den, asks_for_warnings }
+  stakeout = Stakeout { callers, on_den, beside_den, asks_for_warnings, box }
   for number in [on_den, beside_den] { _ = stakeout.time_fetch(number) }
   stakeout
 }
@@ -64,7 +71,7 @@ fn Stakeout.time_fetch(self, number: Int) -> Duration {
   sent = if @asks_for_warnings {
     @callers.warnings(number).warnings.size
   } else {
-    @callers.fetch(number).sightings.size
+    @callers.fetch(number, @box).sightings.size
   }
 
   if sent > 0 { panic("grant {number} shows something") }
