@@ -56,6 +56,12 @@ pub spec fn Bounds.has(self, point: Point) -> Bool {
   @west <= point.longitude < @east and @south <= point.latitude < @north
 }
 
+// Sharing an edge or a corner isn't enough.
+pub spec fn Bounds.overlaps(self, other: Bounds) -> Bool {
+  max(@west, other.west) < min(@east, other.east)
+    and max(@south, other.south) < min(@north, other.north)
+}
+
 // An area's bounds have just the points whose cells are in it.
 pub proof fn bounds_are_true(frame: Frame, area: Area, point: Point) {
   claim if frame.cell_at(point) is some(cell) and frame.bounds_of(area) is some(bounds) {

@@ -42,8 +42,11 @@ fn fetch(
   wanted: Wanted,
   narrowing: Narrowing,
 ) -> Response {
-  claim before send(by, _, grant, kind, _, _) {
-    by.organization == recipient.organization and grant == number and kind is :fetch
+  claim before send(by, _, grant, kind, _, box) {
+    by.organization == recipient.organization
+      and grant == number
+      and kind is :fetch
+      and box == narrowing.box
   }
 
   claim if succeeds {
@@ -60,8 +63,11 @@ fn warnings(
   wanted: Wanted,
   narrowing: Narrowing,
 ) -> Response {
-  claim before send(by, _, grant, kind, _, _) {
-    by.organization == recipient.organization and grant == number and kind is :warning
+  claim before send(by, _, grant, kind, _, box) {
+    by.organization == recipient.organization
+      and grant == number
+      and kind is :warning
+      and box == narrowing.box
   }
 
   claim if succeeds {
@@ -81,8 +87,12 @@ fn send(
 ) -> Response {
   // It decides for the caller's own grant, records that decision, and replies with what it
   // recorded.
-  claim before decide(_, _, name, grant, asked, _, _, _, at) {
-    name == recipient.organization and grant == number and asked == kind and Clock.now returned at
+  claim before decide(_, _, name, grant, asked, _, within, _, at) {
+    name == recipient.organization
+      and grant == number
+      and asked == kind
+      and within == box
+      and Clock.now returned at
   }
 
   claim before disclose(_, _, name, grant, asked, page, _) {
@@ -189,6 +199,11 @@ fn decide(
     }
   }
 
+  // promises.stet says what this means in degrees.
+  claim if succeeds and result is some(page) and box is some(asked) {
+    every shown in page.items { shown.area.meets(terrain.cells_touching(asked.bounds)) }
+  }
+
   terms = live_terms(state, name, number, kind, now)
   in_box = box.map(it => terrain.cells_touching(it.bounds))
 
@@ -247,6 +262,17 @@ fn listed_meeting(
   count: Size,
   cells: Area,
 ) -> List<Due> {
+  claim every due in result {
+    due.area.meets(cells) and is_cleared(state, grant, kind, last_old_day, due)
+  }
+
+  // It drops nothing else that it reads, unless it has enough.
+  claim result.size == count or every listed returned run {
+    every due in run {
+      if due.area.meets(cells) { result.has(due) }
+    }
+  }
+
   var found = List<Due>(), from = start
   loop {
     run = listed(state, grant, kind, last_old_day, from, run_size)

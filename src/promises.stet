@@ -1,8 +1,9 @@
 // What the service promises about a sighting, in terms of the stored grants and of the areas that a
 // recipient is shown. Nothing calls this. The grants may be live, expired or revoked.
 import ./blur
+import ./boxes { SearchBox }
 import ./cuts { Minimum }
-import ./geometry { Cell, Zone }
+import ./geometry { Area, Cell, Zone }
 import ./rulings { Judge }
 import ./state { Sighting, State, Terms }
 import ./survey { Terrain }
@@ -233,6 +234,32 @@ pub proof fn areas_are_true(judge: Judge, sighting: Sighting) {
     cuts.follows_grid(area, judge.terms.lens.region, judge.terms.lens.grid)
       and if judge.terrain.bounds_of(area) returns bounds { bounds.has(sighting.place) }
   }
+}
+
+// A box takes an area just if the rectangle that's sent overlaps it, which the recipient could have
+// worked out from the list without a box.
+pub proof fn boxes_tell_nothing(terrain: Terrain, box: SearchBox, area: Area) {
+  claim if terrain.bounds_of(area) returns sent {
+    area.meets(terrain.cells_touching(box.bounds)) == sent.overlaps(box.bounds)
+  }
+}
+
+// If a sighting's exact place is in a box, the box takes its area and its warning's, and doesn't
+// count as missing the region.
+pub proof fn boxes_miss_nothing(judge: Judge, sighting: Sighting, box: SearchBox, cells: Area) {
+  require box.bounds.has(sighting.place), cells == judge.terrain.cells_touching(box.bounds)
+  claim if judge.shown_area(sighting) is some(area) {
+    area.meets(cells) and cells.meets(judge.terms.lens.region)
+  }
+
+  claim if judge.warning_area(sighting) is some(area) {
+    area.meets(cells) and cells.meets(judge.terms.lens.region)
+  }
+
+  cell = judge.terrain.cell_at(sighting.place) else return
+  if not judge.terrain.habitat.has(cell) { return }
+  larger = judge.terrain.recent.minimum_cells
+  blur.warnings_fit(judge.terrain.blurrer(), larger, judge.granted, judge.terms.lens, cell)
 }
 
 // The cells that all of the organization's grants together leave possible, under this minimum.
