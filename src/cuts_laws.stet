@@ -215,8 +215,8 @@ pub proof fn finest_is_tight(cutter: Cutter, block: Area, bound: Area) {
   squares = grown(bound, cutter.grid)
   some_counted(cutter.habitat, cell => cutter.zone.has(cell) and block.has(cell))
   has_cells_on_both_sides(cutter, block, :west_east, squares.west)
-  has_cells_on_both_sides(cutter, block, :west_east, squares.east)
-  has_cells_on_both_sides(cutter, block, :south_north, squares.south)  // The same for the south,
+  has_cells_on_both_sides(cutter, block, :west_east, squares.east)     // The same for the east,
+  has_cells_on_both_sides(cutter, block, :south_north, squares.south)  // for the south,
   has_cells_on_both_sides(cutter, block, :south_north, squares.north)  // and for the north.
 }
 
@@ -229,6 +229,8 @@ proof fn has_cells_on_both_sides(cutter: Cutter, block: Area, axis: Axis, line: 
 
   Halves { low, high } = split(block, axis, line)
   halves_add_up(cutter, block, axis, line)
+
+  // A possible cell on this side gives it a count above zero.
   some_counted(cutter.habitat, cell => cutter.zone.has(cell) and low.has(cell))
 
   // The other side too.
