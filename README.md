@@ -28,10 +28,11 @@ Once it says that it's ready:
       "period": {"first_day": "2026-01-01", "last_day": "2026-12-31"},
       "expires_at": "2035-01-01T00:00:00Z"}'
     call $PLANNERS /grants/1/fetch -X POST
+    call $PLANNERS '/grants/1/fetch?box=78.1,41.06,78.125,41.08' -X POST
     call $STEWARD /organizations/planners/grants/1/review
 
-The planners get an area of two grid squares. The review explains: "Its grid square would leave 2
-habitat cells possible, and the minimum is 5."
+The planners get an area of two grid squares, and the same one for the box. The review explains:
+"Its grid square would leave 2 habitat cells possible, and the minimum is 5."
 
 | Setting | Meaning |
 |-|-|
@@ -65,6 +66,12 @@ disk, and put a TLS proxy in front.
 
 Lists other than those of grants come in pages. Pass `?limit=` (up to 200) and `?from=` the last
 page's `next`, until that is null.
+
+To narrow a fetch or its warnings to one pasture, add `?box=west,south,east,north` in degrees, and
+pass the same box with each `from`. The list then has each sighting whose *area* overlaps the box,
+and only those go on record. So it has all that are really in the box, and may have some that are
+outside it. Going by exact places would let a caller shrink a box onto a den. Areas aren't trimmed,
+and one that only shares an edge with the box is left out. A bad box gets 400, with the field `box`.
 
 A fetch's time could give a place away. So it's answered after 225 ms, or if it needs longer, after
 450 ms, 900 ms and so on. So is a list of warnings.
@@ -123,6 +130,9 @@ fetch reads only the clearances that are due, and passes over no record that's h
 
 Under a grant with warnings, that same judging finds the warning's area too, whichever route first
 needs it. So what's said of a fetch here goes for a list of warnings.
+
+A box changes nothing that the clerk does for a sighting. Its request reads the list without the
+box, a full page at a time, and drops the areas that miss it.
 
 These limits are left:
 - **The one judging can be timed.** It comes at a grant's first fetch, at a page that's further on
@@ -190,6 +200,14 @@ That the areas are small enough to be of use is only tested.
   on, and only where there was no record yet.
 - It reads the clearances and waits for the clerk before a wait on the exact timer.
 
+**Proved of a box:**
+- The test that it puts to an area passes just if the rectangle that's sent overlaps the box, in
+  degrees. If a sighting's exact place is in the box, its area and its warning's both pass.
+- Each item that a request decides on has passed that test, for the caller's own box. Of the rows
+  that it reads, it drops none that pass, unless it has enough for the page.
+
+That it reads on through the whole list, and how the box's text is read, are only tested.
+
 **Proved of the clerk:**
 - Only the clerk, a report and the steward's review or preview find out which cell a sighting is in.
   That doesn't cover code that would compare a place's degrees for itself.
@@ -220,7 +238,7 @@ belongs to, and who may call what; and that no other route tells a recipient any
 sighting. [src/attacks.tests](src/attacks.tests) attacks the running server with a sighting in every
 cell, and [src/reviews.tests](src/reviews.tests) checks the reasons by counting cells one at a time.
 [test/crowding.stet](test/crowding.stet) times the built server. Run the scripts by `stet test
---thorough --scripts`, since a development build may miss their deadlines. A longer run takes six
+--thorough --scripts`, since a development build may miss their deadlines. A longer run takes seven
 minutes:
 
     stet build && stet build slow/timing.stet -o tmp/timing
@@ -251,6 +269,10 @@ clerk has got to. The clerk works for one grant at a time, and organizations tak
 Warnings wait only for recent sightings to be judged. With 200 pairs and 100,000 sightings, old or
 recent, a full first page took from 225 ms to 1.8 s. Recent records that get no warning are waited
 for once, as in the table. A review takes up to about twice as long if its grant has warnings.
+
+A box with few sightings has to wait for the whole list to be judged, and again only once. With
+100,000 sightings, that took 0.9 s under a first grant, 3.6 s after 199 small regions and 14.4 s
+after 199 grids of the whole map. Later requests took 225 ms, and 64 at once took 0.4 s.
 
 A clearance takes a few hundred bytes of memory, and is kept until its sighting is withdrawn, even once
 its grant has ended. A warning takes as much again. Data from earlier releases opens as it is, but
