@@ -148,12 +148,19 @@ These limits are left:
 
 The proofs hold for every map and series of grants. They cover the calls that return, and take the
 store library's word for what its tables do. The main ones are in
-[src/promises.stet](src/promises.stet).
+[src/promises.stet](src/promises.stet) and [src/warning_laws.stet](src/warning_laws.stet).
+
+The first three lists are about what's *decided* for a sighting, under the grants as they're stored.
+**That a reply has just what was decided is only tested.** The later lists prove some steps between
+the two, but no proof follows an area or a delay through the store to a fetch.
+
+A habitat cell is *possible* for a sighting if the organization's grants would answer just the same
+had the sighting been there. A grant counts for this whatever its period is.
 
 **Proved of what a grant shows:**
-- Once a sighting is shown, at least the minimum number of habitat cells would have had just the
-  same area, or none, from every one of the organization's stored grants on every day. That includes
-  grants that have ended or that leave it out, and so a delay tells nothing more.
+- Once a sighting is shown, at least the minimum number of habitat cells stay possible, on every day
+  and under all of the organization's grants together. That includes grants that have ended, and
+  those that delay the sighting or leave it out.
 - While the sighting is recent, the same is true with the larger minimum.
 - No later grant changes the area that a region and grid give, or what they withhold.
 - An area contains the sighting's exact place. It's made of whole grid squares, cut only by the
@@ -161,82 +168,83 @@ store library's word for what its tables do. The main ones are in
 - A sighting is shown only if it's in the grant's region and period.
 
 **Proved of what it holds back:**
-- A covered sighting is withheld only if it's off habitat, or if the region's border would leave too
-  few possible cells on one side. A cell stays possible unless an earlier region and grid answer
-  differently for it, whatever that grant's period was.
-- Any line of the grid that crosses a shown area would leave too few possible cells on one side.
-- A record is delayed only until it's no longer recent, and only if blurring with the larger minimum
-  would give another area or leave other cells possible. That can delay one that would be safe.
-- A review's entry has the outcome and area that a fetch would decide on, and a reason unless it's
-  `as_granted`. The code that's chosen for a coarsening or for too few cells names a real cause, and
-  its count is the true one. Putting those into words and into the reply is only tested, as is the
-  reason for a delay.
+- A sighting in the region and period is withheld only if it's off habitat, or if the region's
+  border would leave too few possible cells on one side.
+- An area can't be made smaller: any line of the grid across it would leave too few possible cells
+  on one side.
+- A record is delayed only while it's recent, and only if blurring with the larger minimum would
+  give another area or leave other cells possible. That can delay one that would be safe.
+- A review's entry has the outcome and area that were decided, and a reason unless it's
+  `as_granted`. The reason that's chosen for a coarsening or for too few cells is a real cause, with
+  the true count.
 
-**Proved of warnings,** with more in [src/warning_laws.stet](src/warning_laws.stet):
-- Once a sighting is shown or warned of, the cells that stay possible above would have had just the
-  same warning, or none, from every one of the organization's grants too. They number at least the
-  larger minimum while it's recent, and the usual one for good.
-- A grant's option changes no area or delay that it decides on. Other grants count only its region
-  and grid.
+**Proved of warnings:**
+- Warnings rule out none of the cells that stay possible above. A sighting that's warned of keeps
+  the larger minimum while it's recent, and the usual one for good.
+- Turning warnings on changes no area or delay, under that grant or any other.
 - No later grant changes a warning, and grants with the same region and grid give the same one.
-- Only a recent sighting that's shown or delayed is warned of. The area contains the fetch's, is
-  made of whole squares as that is, and is the same one unless the record is delayed.
-- The first region and grid warn of every recent sighting on habitat, if the region has the larger
-  minimum. A later one warns of each that an earlier one would with an area inside its region, and
-  stays within that area, grown to whole squares.
-- A review's entry has that warning's area. If the grant has warnings, a delayed entry without one
+- Only a recent sighting that's shown or delayed is warned of. The warning's area contains the
+  fetch's, follows the grid as that does, and is the same one unless the record is delayed.
+- An organization's first region and grid warn of every recent sighting that the grant covers on
+  habitat, if the region has the larger minimum.
+- A later region and grid repeat or narrow each earlier warning that's wholly inside the region,
+  grown to whole squares.
+- A review's entry has the warning's area. If the grant has warnings, a delayed entry without one
   ends with `no_safe_warning`.
 
-That the areas are small enough to be of use is only tested.
-
 **Proved of a fetch, and of a list of warnings:**
-- It decides by the caller's own grant, and counts all of that organization's grants in their order.
-  It refuses a grant that has expired or been revoked, both when it decides and when it records,
-  and refuses warnings under a grant without the option.
-- Each item that it decides on is a stored sighting, with the area of a clearance that's saved for
-  that grant. That a delayed one is due, or that a warned one is recent, is checked on every
-  call.
-- Each item that it sends has the area that's on record. It records only the areas that it decided
-  on, and only where there was no record yet.
-- It reads the clearances and waits for the clerk before a wait on the exact timer.
+- It goes by the caller's own grant, and refuses one that has expired or been revoked, even while
+  the request ran. It refuses warnings under a grant that doesn't have them.
+- Each item is a stored sighting, and the area that's sent is the one on record.
+- It records only its own page's areas, as the clerk saved them for that grant, and only where
+  there was no record yet.
+- It finds its page, and waits for the clerk, before the pause that hides its time.
 
 **Proved of a box:**
-- The test that it puts to an area passes just if the rectangle that's sent overlaps the box, in
-  degrees. If a sighting's exact place is in the box, its area and its warning's both pass.
-- Each item that a request decides on has passed that test, for the caller's own box. Of the rows
-  that it reads, it drops none that pass, unless it has enough for the page.
+- Each item's area, as the clerk saved it, overlaps the caller's box.
+- If a sighting's exact place is in the box, its area and its warning's both count as overlapping.
+  The search for a page keeps each such area that it reads, unless the page is full.
 
-That it reads on through the whole list, and how the box's text is read, are only tested.
+That the list then has *every* area that overlaps the box is only tested. So two things rest on
+tests: that a herder misses no sighting, and that shrinking a box can't find a den.
 
 **Proved of the clerk:**
-- Only the clerk, a report and the steward's review or preview find out which cell a sighting is in.
-  That doesn't cover code that would compare a place's degrees for itself.
-- Only the clerk saves clearances. Each is the one that the sighting would get if it were judged
-  alone, under that grant and all of the organization's others.
-- A clearance gives the same area, delay and warning as the review would on any day, whatever is
-  granted since.
-- A batch has no sighting that the grant's saved progress counts as judged, and adding to that
-  progress forgets none.
+- Only the clerk, a report and the steward's review or preview look up a sighting's cell. That
+  doesn't cover code that would compare a place's degrees for itself.
+- Only the clerk saves clearances. It works each one out from the grant and all of the
+  organization's others, in their order.
+- What it works out has the same area, delay and warning as the review would on any day, whatever
+  is granted since.
+- It never picks a sighting that's saved as already judged for that grant.
 
-No one proof follows a clearance from the clerk through the store to a later fetch. That's only
-tested, as is that a record from an earlier fetch is what this one would decide. So are the length
-of the wait, and that the progress counts just the sightings that were judged. So is paging: that no
-sighting is left off, and that `next` says nothing of the records that are held back.
+**Proved of every route, and checked at every change too:**
+- A recorded disclosure is never altered or removed, and nor are a grant's terms or its place in
+  the order.
+- A sighting is never edited, and gets no new disclosure once it's withdrawn.
+- An organization is never removed, and the survey is fixed after the first grant.
 
-**Proved of every route, and checked at every change too:** a recorded disclosure is never altered
-or removed, and nor are a grant's terms or its place in the order. A sighting is never edited, comes
-with a new report's number, and gets no new disclosure once it's withdrawn. An organization is never
-removed, and the survey is fixed after the first grant.
+**Only checked as the server runs:**
+- The areas on record for one organization and sighting overlap on enough habitat, and its warnings
+  on the larger minimum.
+- A record that's saved as delayed isn't sent early, and a warning is of a recent sighting.
+- A withdrawn sighting has no clearance, and the limits on sightings and grants below are kept.
 
-**Only checked at every change:** the areas on record for one organization and sighting overlap on
-enough habitat, and its warnings on the larger minimum. A withdrawn sighting has no clearance, and
-the limits on sightings and grants below are kept.
+**Also only tested:**
+- A grant is saved with the terms that the steward gave, and revoking it marks it as revoked.
+- A review or a preview counts the right organization's grants, and lists every sighting that it
+  should.
+- A delay gets the right reason, and each reason reaches the reply in the right words.
+- Paging leaves no sighting off, and `next` says nothing of the records that are held back.
+- A record is on disk before its area is sent, through crashes and races.
+- The pause has the right length, and the clerk judges each sighting just once for a grant.
+- The server blurs by the saved survey's map, takes today's date from Kyrgyzstan, and reads a box's
+  text correctly.
+- Each token belongs to the right caller, who may use only their own routes, and no other route
+  tells a recipient anything about a sighting.
+- Warnings are small enough to be of use.
 
-**Also only tested:** that a record is on disk before its area is sent, through crashes and races;
-that the server blurs by the saved survey's map, and takes today's date from Kyrgyzstan; who a token
-belongs to, and who may call what; and that no other route tells a recipient anything about a
-sighting. [src/attacks.tests](src/attacks.tests) attacks the running server with a sighting in every
-cell, and [src/reviews.tests](src/reviews.tests) checks the reasons by counting cells one at a time.
+[src/attacks.tests](src/attacks.tests) attacks the running server with a sighting in every cell, and
+[src/reviews.tests](src/reviews.tests) checks the reasons by counting cells one at a time.
 [test/crowding.stet](test/crowding.stet) times the built server. Run the scripts by `stet test
 --thorough --scripts`, since a development build may miss their deadlines. A longer run takes seven
 minutes:
@@ -247,7 +255,9 @@ minutes:
 
 **Not covered:** organizations that pool what they know, guesses from sightings in different cells
 or from where cats are likelier to be, and the limits under "What the clock tells". Restoring an
-older backup forgets the grants made since, so make them again, in their order, before any other.
+older backup forgets the grants made since, and so can a data file that's cut short after a crash.
+A new grant could then pinpoint a den. So keep a list of the grants elsewhere, and make the lost
+ones again, in their order, before any other.
 
 ## Limits
 
