@@ -75,3 +75,72 @@ README.md or NOTES.md names each of these gaps. They're here because each could 
 7. **A very busy den shows in a first fetch's time.** With 50,000 delayed sightings in one cell, an
    empty first fetch took 450 ms under a small grant on it, and 225 ms under one beside it. With
    5,000, and on later fetches, both took 225 ms.
+
+## 2027-01-08, at 642f515
+
+One more bug, again on unusual grants that the limits allow. Nothing found gives a place away. The
+code is as it was at the review above, so its bug and its gaps still stand.
+
+### What was tried
+This looked where that review didn't. Each passed unless it's listed below.
+- In simulated scenes, 30 walks of 70 steps that move the clock up to 400 days either way, among
+  grants, reports, withdrawals, power losses and stops. Fetches and warnings matched the review.
+- A full disk, also simulated. No new area was sent, and requests worked again once there was room.
+
+The rest was on the built server:
+- One organization's warnings while another's sightings are judged, and reviews under load.
+- Boxes from 400 callers at once, over 99,000 warnings. At 800, a fifth were turned away with 504.
+- A ragged map of 1,100 by 420 cells, with 100,000 sightings and 199 drawn districts (1.8 s).
+- 1,000 grants that are each fetched and warned of, and 75,000 idempotency keys.
+- The data behind a link, opened twice, or deleted, emptied or replaced while in use. A survey
+  that's changed after a grant.
+- Cursors of 30,000 bytes, odd numbers and expiry times, and places or tokens in the log.
+
+### Bug: one organization's first fetch takes minutes and a gigabyte, and holds up others' warnings
+**Input.** Take the large map, and make rows 0 to 49 of column 1,999 habitat too. For n from 0 to
+49,999, report a sighting dated yesterday in cell (n mod 100 × 20 + 1, n div 100 × 4 + 1). Give
+organization A these 192 grants, each with a period that covers them:
+1. The whole map, at grid 2,000.
+2. The 100 strips of steps 1 and 2 in the bug above.
+3. Columns 0 to 1,998 over the map's whole height, at each grid from 20 to 109.
+4. The whole map at grid 10, with warnings.
+
+Give organization B one grant, of the whole map at grid 20 with warnings. Fetch A's last grant,
+again after each 503. Meanwhile, keep reporting one sighting of today and asking for B's warnings.
+
+**The right answer** is A's page in seconds, and B's warnings throughout. README.md gives 7.2 s for
+50,000 delayed records after 199 grids, and 90 MB for a full store. That's about what it takes if
+step 3's regions are just one column wider.
+
+**What it did.** A got four 503s, and its page after two and a half minutes. B, whose warnings take
+0.23 s alone, waited up to 28.8 s for each list. With less memory, B got 503s too.
+
+| Step 3 | `STET_MEMORY` | A's first page | Peak memory | B's warnings meanwhile |
+|-|-|-|-|-|
+| As above | 12G | 149 s | 1.1 GB | Up to 28.8 s |
+| As above | 512M | Five 503s, and then I stopped | 400 MB | Four of nine got 503 |
+| Grids 20 to 39 | 4G | 37 s | 1.1 GB | Up to 14.4 s |
+| Grids 20 to 39 | 512M | 124 s | 400 MB | Two of ten got 503 |
+| As above, with column 1,999 | 512M | 7.2 s | 114 MB | Up to 0.9 s |
+
+In the second run, the log says that a background task was stopped by its memory limit.
+
+### For the owner to decide
+README.md or NOTES.md names the first two. The others come from the server library.
+
+1. **An ordinary district can lose most of its warnings to one earlier grant.** On the large map,
+   report a sighting of today in each of the 690 habitat cells of columns 303 to 332 and rows 107
+   to 136. Grant that region at grid 10 with warnings. As a first grant, it warns of all 690. After
+   a grant of the whole map at grid 20, it warns of 130, and the other 560 wait 30 days with no
+   warning. A preview shows this. Should the steward be offered a border that keeps them?
+2. **One fine grant delays recent records under later ones, however coarse.** On the large map, a
+   grant of the whole map at grid 100 sends all of 1,000 sightings of yesterday. After one at grid 5,
+   for 2020 alone and revoked unfetched, it sends none for 30 days, though each square has 6,500
+   habitat cells. Is it enough that warnings can be turned on?
+3. **Expiry and delays trust the machine's clock.** In a scene, an expired grant gave warnings again
+   once the clock was set back. Moving it 30 days on releases delayed records, which can't be undone.
+4. **/healthz gives 200 while nothing can be saved,** as when the disk is full or the data's folder
+   has been deleted. On the simulated full disk, revoking a grant and replacing a token got 507 too.
+   I didn't fill a real one, where the library keeps a reserve for such changes.
+5. **A backup mustn't be restored under a running server.** With the folder swapped for its copy,
+   one more grant got 201, and wasn't there after a restart. No new area was sent meanwhile.
