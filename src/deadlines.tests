@@ -1,5 +1,7 @@
 // Requests that run out of time, on the running server. Judging takes no time in a scene, so a slow
 // disk keeps the clerk busy instead.
+import random
+import tasks
 import server/scenarios { TestClient, set_disk_fault }
 import ./main
 import ./scenes { enroll, grant, proposal, report, with_warnings }
@@ -27,5 +29,37 @@ test "a page that's judged just too late gets 503" {
     expect herders.post("/grants/1/{route}", "").status() == 503
     set_disk_fault(:ok)
     expect herders.post("/grants/1/{route}", "").status() == 200
+  })
+}
+
+// Time may run out in line for the clerk, while it works, or in the pause that follows.
+test "wherever time runs out, the caller is told to try again, and nothing is on record" (
+  seed: u64,
+) {
+  var rng = random.new(seed)
+  disk_time = Duration.from_ms(3_000 + rng.below(15_000))
+  starts = List.filled_by(4, _ => Duration.from_ms(rng.below(20_000)))
+  query = if rng.below(2) == 0 { "" } else { "?box=78,41,79,42" }
+  with_server(() => {
+    names = ["herders", "planners"]
+    recipients = names.map(name => set_up(name))
+    set_disk_fault(:slow(disk_time))
+    replies = tasks.map_index(4, at => {
+      _ = tasks.sleep(starts[at])
+      recipients[at / 2].post("/grants/1/{["fetch", "warnings"][at % 2]}{query}", "")
+    })
+
+    set_disk_fault(:ok)
+    for late in replies.filter(reply => reply.status() != 200) {
+      expect late.status() == 503 and late.text_at("error") == "unavailable"
+      expect late.header("retry-after").to_int() is not none
+    }
+
+    recorded = names.sum(name => {
+      scenes.steward().get("/organizations/{name}/disclosures").int_at("disclosures.size")
+    })
+
+    // Each set-up reported one sighting, and a page has both.
+    expect recorded == 2 * replies.count(reply => reply.status() == 200)
   })
 }
