@@ -73,6 +73,8 @@
 - A withdrawn sighting is no longer shown, but what was disclosed of it stays on record. A fetch
   or a list of warnings that's under way leaves it out, so a short or empty page may not be the
   last.
+- A fetch or a list of warnings that runs out of time waiting for its page gets 503 `unavailable`,
+  with Retry-After, and records nothing. One that's already saving its record waits for the disk.
 - While the disk is full, a fetch or a list of warnings that needs a sighting to be judged waits,
   and gets a 503 after 30 s.
 - An organization can't be removed or renamed.

@@ -31,8 +31,10 @@ pub fn start(edit router: http.Router<Text>) { router.background(work) }
 
 // Each organization has one order in line at a time, so that none can crowd out the others.
 pub fn ask(order: Order) {
-  slots.run_when_free("clerk {order.grant.0}", () => 1, forever, () => mailbox.call(Desk, order))
-    else fail error.unavailable("the clerk wasn't free in time")
+  slots.run_when_free("clerk {order.grant.0}", () => 1, forever, () => {
+    // Judging discloses nothing, so a request that runs out of time can be told to try again.
+    mailbox.call(Desk, order, is_read_only: true)
+  }) else fail error.unavailable("the clerk wasn't free in time")
 }
 
 fn work() {
