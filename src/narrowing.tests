@@ -268,3 +268,29 @@ test "whatever fails, boxes that are asked for at once record only what's in the
     expect in_box(herders, "fetch", boxes[1]) == all[..2] and ledger().size == 2
   })
 }
+
+test "a box's `next` doesn't tell whether a later sighting's area overlaps it" {
+  route = each("fetch", "warnings")
+  with_server(() => {
+    herders = enroll("herders")
+    _ = grant("herders", with_warnings(proposal(0, 8, 4)))
+    both = [
+      Item { id: report(1, 1, "2027-02-28").text_at("ids.0"), area: bounds(0, 0, 4, 4) },
+      Item { id: report(5, 5, today).text_at("ids.0"), area: bounds(4, 4, 8, 8) },
+    ]
+
+    (narrow, wide) = ("?box=78,41,78.04,41.08", "?box=78,41,78.040001,41.08")
+    first = ask(herders, route, "{narrow}&limit=1")
+    expect first.body == ask(herders, route, "{wide}&limit=1").body
+    expect scenes.items_of(first) == both[..1]
+
+    onward = "&limit=1&from={first.text_at("next")}"
+    expect only_page(ask(herders, route, "{narrow}{onward}")).is_empty()
+    expect ledger().map(it => it.sighting) == [both[0].id]
+    second = ask(herders, route, "{wide}{onward}")
+    expect scenes.items_of(second) == both[1..] and ledger().size == 2
+    expect only_page(ask(herders, route, "{wide}&limit=1&from={second.text_at("next")}")).is_empty()
+    expect only_page(ask(herders, route, "{wide}&limit=3")) == both
+    expect only_page(ask(herders, route, "?limit=2")) == both
+  })
+}

@@ -95,13 +95,17 @@ data Page is Json {
   next: Text?,
 }
 
+pub fn items_of(reply: Reply) -> List<Item> {
+  expect reply.status() == 200
+  page = json.decode<Page>(reply.body)
+  page.sightings + page.warnings + page.disclosures
+}
+
 pub fn all_pages(limit: Int = 60, ask: fn(Str) -> Reply) -> List<Item> {
   var items = List<Item>(), from = ""
   loop {
     reply = ask("?limit={limit}&from={from}")
-    expect reply.status() == 200
-    page = json.decode<Page>(reply.body)
-    items.append(page.sightings + page.warnings + page.disclosures)
-    from = page.next else return items
+    items.append(items_of(reply))
+    from = json.decode<Page>(reply.body).next else return items
   }
 }
