@@ -102,6 +102,17 @@ fn send(
       and any decide returned decided { decided == some(page) }
   }
 
+  // A box can be moved until a reply changes, so its `next` may only repeat what's being sent.
+  claim before reply_with(sent, _) {
+    box is none
+      or if sent.sightings.size == wanted.limit {
+        Blurred { id, date, .. } = sent.sightings[wanted.limit - 1]
+        sent.next == Mark { day: date.day_number(), id }.cursor()
+      } else {
+        sent.next is none
+      }
+  }
+
   claim if succeeds {
     any saved_state.Database<State>.write returned reply { identical(reply, result) }
   }

@@ -1,10 +1,12 @@
 // Lists that are narrowed to a box, on the running server. A scene starts on 2027-03-01.
+import random
 import tasks
 import server/scenarios { Reply, TestClient, anonymous, day, move_clock }
 import server/two_worlds
 import ./degrees { Bounds, Degrees }
 import ./main
 import ./scenes { Item, all_pages, enroll, grant, proposal, report, steward, with_warnings }
+import ./sketches
 
 with scenarios
 
@@ -292,5 +294,48 @@ test "a box's `next` doesn't tell whether a later sighting's area overlaps it" {
     expect only_page(ask(herders, route, "{wide}&limit=1&from={second.text_at("next")}")).is_empty()
     expect only_page(ask(herders, route, "{wide}&limit=3")) == both
     expect only_page(ask(herders, route, "?limit=2")) == both
+  })
+}
+
+// If the replies would be the same without a sighting, then they've told nothing of it.
+test "what boxes are sent depends only on the sightings that are on record" (seed: u64) {
+  var rng = random.new(seed)
+  sightings = List.filled_by(12, _ => {
+    scenes.sighting(rng.below(8), rng.below(8), "2027-02-{26 + rng.below(3)}")
+  })
+
+  asked = List.filled_by(3, _ => {
+    (
+      ["fetch", "warnings"][rng.below(2)],
+      "?box={sketches.random_box(edit rng)}&limit={1 + rng.below(2)}",
+    )
+  })
+
+  mistaken = rng.below(6)
+  with_server(() => {
+    herders = enroll("herders")
+    (_, receipt) =
+      (grant("herders", with_warnings(proposal(0, 8, 4))), scenes.report_all(sightings))
+
+    // Some are withdrawn once the pages have been found, and before they're sent.
+    (replies, _) = tasks.all(
+      () => tasks.map(asked, ((route, query)) => ask(herders, route, query)),
+      () => {
+        _ = tasks.sleep(100ms)
+        for n in 0..mistaken {
+          _ = steward().delete("/sightings/{receipt.text_at("ids.{n}")}")
+        }
+      },
+    )
+
+    recorded = ledger().map(it => it.sighting)
+    for n in 0..sightings.size {
+      id = receipt.text_at("ids.{n}")
+      if not recorded.has(id) { _ = steward().delete("/sightings/{id}") }
+    }
+
+    for at, (route, query) in asked {
+      expect replies[at].status() == 200 and ask(herders, route, query).body == replies[at].body
+    }
   })
 }
