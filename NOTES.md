@@ -1,9 +1,9 @@
 # Notes
 
 ## Open questions
-- Is it all right that a box also gets some sightings from outside it? The ticket asks for "the
-  sightings in that box", but going by exact places would let a caller shrink a box onto a den,
-  against rule 1. So a box gets each sighting whose *area* overlaps it, as rule 16 says.
+- An empty page for a box tells that no area overlaps it, and records nothing. An organization that
+  knows of a sighting, as from the `next` of a page without a box, can rule areas out that way. It
+  gets no closer than the area that it would be sent. Should empty boxes go on record too?
 
 ## Rules that must always hold
 1. All that an organization is told about a sighting, by fetches and warnings, leaves at least the
@@ -38,6 +38,8 @@
     the same order and with the same areas. So it never misses a sighting that's in the box, and
     tells nothing of a place that the area doesn't.
 17. A request puts on record what it sends, and nothing else.
+18. With a box, a page has a `next` just if it has `limit` items, whether or not more follow. Its
+    text tells nothing of a sighting that wasn't sent.
 
 ## Other rules
 - Each organization is counted alone. Partners that share their data are enrolled as one.
@@ -64,15 +66,14 @@
   without a digit on each side and a seventh place, even a zero, are refused.
 - A bad box is refused before the grant is looked at, as a bad `limit` is. A box that misses the
   region is still refused if the grant would be.
-- A page's `next` shows that another sighting's area overlaps the box, before that one is on record.
 - A sighting that's off the map or dated in the future is refused. One that a replaced survey leaves
   off the map stays stored, but no grant or review covers it.
 - A preview doesn't check the limits on grants.
 - A record may be delayed until after its grant expires, and is then never fetched under it. It's
   still warned of while the grant is live.
 - A withdrawn sighting is no longer shown, but what was disclosed of it stays on record. A fetch
-  or a list of warnings that's under way leaves it out, so a short or empty page may not be the
-  last.
+  or a list of warnings that's under way leaves it out. Without a box, a short or empty page may
+  then not be the last. With one, the page is found again, which takes another step.
 - A fetch or a list of warnings that runs out of time waiting for its page gets 503 `unavailable`,
   with Retry-After, and records nothing. One that's already saving its record waits for the disk.
 - While the disk is full, a fetch or a list of warnings that needs a sighting to be judged waits,

@@ -72,6 +72,7 @@ pass the same box with each `from`. The list then has each sighting whose *area*
 and only those go on record. So it has all that are really in the box, and may have some that are
 outside it. Going by exact places would let a caller shrink a box onto a den. Areas aren't trimmed,
 and one that only shares an edge with the box is left out. A bad box gets 400, with the field `box`.
+With a box, a full page always has a `next`, so the last page may be empty.
 
 A fetch's time could give a place away. So it's answered after 225 ms, or if it needs longer, after
 450 ms, 900 ms and so on. So is a list of warnings.
@@ -204,6 +205,8 @@ had the sighting been there. A grant counts for this whatever its period is.
 - Each item's area, as the clerk saved it, overlaps the caller's box.
 - If a sighting's exact place is in the box, its area and its warning's both count as overlapping.
   The search for a page keeps each such area that it reads, unless the page is full.
+- A reply has a `next` just if it has `limit` items, and that's made from its last item's date and
+  id.
 
 That the list then has *every* area that overlaps the box is only tested. So two things rest on
 tests: that a herder misses no sighting, and that shrinking a box can't find a den.

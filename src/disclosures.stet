@@ -15,7 +15,7 @@ import ./clerk { Order }
 import ./degrees { Bounds }
 import ./geometry { Area }
 import ./pacing
-import ./paging { Wanted }
+import ./paging { PageSize, Wanted }
 import ./progress { Mark }
 import ./state { database, Disclosure, DisclosureKey, Kind, Sighting, State, Terms }
 import ./survey { Terrain }
@@ -118,20 +118,34 @@ fn send(
   }
 
   (name, terrain, now) = (recipient.organization, Terrain.current(), Clock.now())
+  loop {
+    // This may be slow, so it stays out of the write. A grant that's made in between can't change
+    // its answers.
+    page = pacing.in_steps(
+      () => decide_when_judged(request, terrain, name, number, kind, wanted, box, now)
+    )
 
-  // This may be slow, so it stays out of the write. A grant that's made in between can't change
-  // its answers.
-  page = pacing.in_steps(
-    () => decide_when_judged(request, terrain, name, number, kind, wanted, box, now)
-  )
+    prove if box is not none { continues_if_full(page, wanted.limit) }
+    return database.write(request, recipient.caller, (state, tx) => {
+      claim before disclose(_, _, _, _, _, _, at) { at == old tx.now }
+      claim before reply_with(sent, asked) { asked == kind and last disclose returned sent }
+      claim if succeeds { last reply_with returned reply and identical(reply, result) }
 
-  database.write(request, recipient.caller, (state, tx) => {
-    claim before disclose(_, _, _, _, _, _, at) { at == old tx.now }
-    claim before reply_with(sent, asked) { asked == kind and last disclose returned sent }
-    claim if succeeds { last reply_with returned reply and identical(reply, result) }
+      // A gap in a box's page would tell where a withdrawn sighting was, so it's found again.
+      if box is not none and not page.items.all(shown => state.sightings.has(shown.id)) {
+        tx.rollback()
+        fail error.conflict(code: "page_changed")
+      }
 
-    reply_with(disclose(edit state, terrain, name, number, kind, page, tx.now), kind)
-  })
+      prove if box is not none {
+        page.items.filter(shown => state.sightings.row(shown.id) is not none) == page.items
+      }
+
+      reply_with(disclose(edit state, terrain, name, number, kind, page, tx.now), kind)
+    }) catch error.Error { code: "page_changed", .. } {
+      continue
+    }
+  }
 }
 
 fn reply_with(page: BlurredPage, kind: Kind) -> Response {
@@ -165,6 +179,8 @@ fn decide_when_judged(
   box: SearchBox?,
   now: Moment,
 ) -> store.Page<Shown> {
+  claim if succeeds and box is not none { continues_if_full(result, wanted.limit) }
+
   // It doesn't wait for the reports that come after it, since they might never stop.
   last_report = database.state().last_report
   var size = first_batch
@@ -215,6 +231,10 @@ fn decide(
     every shown in page.items { shown.area.meets(terrain.cells_touching(asked.bounds)) }
   }
 
+  claim if succeeds and result is some(page) and box is not none {
+    continues_if_full(page, wanted.limit)
+  }
+
   terms = live_terms(state, name, number, kind, now)
   in_box = box.map(it => terrain.cells_touching(it.bounds))
 
@@ -223,24 +243,33 @@ fn decide(
   start = start_of_page(state, terms.period, wanted.from) else return store.Page {}
   last_old_day = terrain.last_old_day(calendar.date_at(now))
 
-  // One more than the page holds says whether there's another page.
+  // One more than the page holds says whether there's another page. With a box, that would tell
+  // where a sighting is before it's on record.
+  count = if box is none { wanted.limit + 1 } else { wanted.limit }
   due = if in_box is some(cells) {
-    listed_meeting(state, (name, number), kind, last_old_day, start, wanted.limit + 1, cells)
+    listed_meeting(state, (name, number), kind, last_old_day, start, count, cells)
   } else {
-    listed(state, (name, number), kind, last_old_day, start, wanted.limit + 1)
+    listed(state, (name, number), kind, last_old_day, start, count)
   }
 
-  beyond = due.get(wanted.limit)?.mark
+  // This is none if the list ended first.
+  stop = due.get(count - 1)?.mark
 
   // If it has come to a later report, it waits for the rest of that one too.
   needed = max(last_report, due.map(it => sighting_of(state, it).report).max() else last_report)
   done = state.clearances.progress_of((name, number))
-  if not done.reaches(needed, beyond, needed_since(terrain, kind, now)) { return none }
+  if not done.reaches(needed, stop, needed_since(terrain, kind, now)) { return none }
   store.Page {
     items: due.first_items(wanted.limit)
       .map(it => Shown { id: it.mark.id, date: sighting_of(state, it).date, area: it.area }),
-    next: if beyond is none { none } else { due[wanted.limit - 1].mark.cursor() },
+    next: if stop is none { none } else { due[wanted.limit - 1].mark.cursor() },
   }
+}
+
+spec fn continues_if_full(page: store.Page<Shown>, limit: PageSize) -> Bool {
+  if page.items.size != limit { return page.next is none }
+  Shown { id, date, .. } = page.items[limit - 1]
+  page.next == Mark { day: date.day_number(), id }.cursor()
 }
 
 // The first few of a grant's list, from `start` on.

@@ -52,7 +52,7 @@ fn three_sightings() -> List<Item> {
 // The items of a page that has to be the last.
 fn only_page(reply: Reply) -> List<Item> {
   expect reply.json_at("next") == "null"
-  all_pages(_ => reply)
+  scenes.items_of(reply)
 }
 
 test "a box narrows a fetch, its pages and what goes on record" {
@@ -66,7 +66,9 @@ test "a box narrows a fetch, its pages and what goes on record" {
     first = ask(herders, "fetch", east)
     expect first.int_at("sightings.size") == 1 and first.text_at("sightings.0.id") == all[1].id
     expect ledger().size == 2
-    expect only_page(ask(herders, "fetch", "{east}&from={first.text_at("next")}")) == all[2..]
+    second = ask(herders, "fetch", "{east}&from={first.text_at("next")}")
+    expect scenes.items_of(second) == all[2..]
+    expect only_page(ask(herders, "fetch", "{east}&from={second.text_at("next")}")).is_empty()
     expect only_page(ask(herders, "fetch", "")) == all and ledger().size == 3
 
     expect only_page(ask(herders, "fetch", "?box=77.5,40.5,78.04,41.055555")) == all[..1]
@@ -215,7 +217,8 @@ test "an item at either end of a run is sent once" {
     herders = enroll("herders")
     _ = scenes.report_all(List.filled(before, scenes.sighting(1, 5, "2026-05-31")))
     all = three_sightings()
-    expect only_page(ask(herders, "fetch", "?box=78,41,78.08,41.04&limit=2")) == all[..2]
+    expect only_page(ask(herders, "fetch", "?box=78,41,78.08,41.04&limit=3")) == all[..2]
+    expect in_box(herders, "fetch", "78,41,78.08,41.04", 2) == all[..2]
   })
 }
 
@@ -246,10 +249,14 @@ test "held-back records in a box change no page of it, and no `next`" {
     _ = grant("herders", proposal(0, 16, 4))
     _ = (report(1, 1, "2027-02-21"), report(1, 1, "2027-02-23"))
     query = "?box=78,41,78.16,41.08&limit=1"
-    queries = [copy query, "{query}&from={ask(herders, "fetch", query).text_at("next")}"]
+    var queries: List<Text> = [copy query]
+    for at in 0..2 {
+      queries.push("{query}&from={ask(herders, "fetch", queries[at]).text_at("next")}")
+    }
+
     before = queries.map(it => ask(herders, "fetch", it).body)
     _ = scenes.report_all(List.filled_by(500, n => scenes.sighting(x, y, "2027-02-{20 + n % 5}")))
-    expect before[1].ends_with(`"next":null}`)
+    expect before[2] == `{"sightings":[],"next":null}`
     expect queries.map(it => ask(herders, "fetch", it).body) == before
   })
 }
@@ -337,5 +344,23 @@ test "what boxes are sent depends only on the sightings that are on record" (see
     for at, (route, query) in asked {
       expect replies[at].status() == 200 and ask(herders, route, query).body == replies[at].body
     }
+  })
+}
+
+test "a box's page that's found again is still sent once for its idempotency key" {
+  with_server(() => {
+    herders = enroll("herders").with_header("idempotency-key", "the-same-key-each-time")
+    all = three_sightings()
+    query = "?box=78,41,78.08,41.08&limit=1"
+    (reply, _) = tasks.all(
+      () => ask(herders, "fetch", query),
+      () => {
+        _ = tasks.sleep(100ms)
+        steward().delete("/sightings/{all[0].id}")
+      },
+    )
+
+    expect scenes.items_of(reply) == all[1..2] and not reply.contains(all[0].id)
+    expect ask(herders, "fetch", query).body == reply.body and ledger().size == 1
   })
 }
