@@ -18,6 +18,9 @@ pub data Page is Json { sightings: List<json.Tree>, next: Text? }
 pub data Warnings is Json { warnings: List<Warning>, next: Text? }
 pub data Warning { id: Text, area: Bounds }
 pub data Bounds is Json { west: Degrees, south: Degrees, east: Degrees, north: Degrees }
+pub data Review is Json { sightings: List<Entry>, next: Text? }
+pub data Entry { outcome: Text, area: Bounds? }
+pub data Ledger is Json { disclosures: List<json.Tree>, next: Text? }
 data Enrolled is Json { token: Text }
 data Granted is Json { number: Int }
 
@@ -44,6 +47,7 @@ pub fn start() -> exec.Child {
     error: :inherit,
     env: [
       exec.Variable { name: "SURVEY", value: "survey.json" },
+      exec.Variable { name: "STET_MEMORY", value: "512M" },
       exec.Variable { name: "STEWARD_TOKENS", value: "aigul:{steward_token}" },
     ],
     overrides: exec.any_environment(),
@@ -63,14 +67,15 @@ pub fn sighting(x: Int, y: Int, date: Str = "2020-06-01") -> Report {
 }
 
 // The steward, and one organization.
-pub type Callers { steward: web.Client, planners: web.Client }
+pub type Callers { steward: web.Client, name: Text, recipient: web.Client }
 
-pub fn Callers.enroll() -> Callers {
+pub fn Callers.enroll(name: Str = "planners") -> Callers {
   url = settings.url("URL") else panic("URL isn't set")
   steward = web.Client { site: web.site(url), auth: web.bearer_from_secret(steward_token, url) }
-  token = steward.post_json<Enrolled>("/organizations", `{"name":"planners"}`).token
-  planners = web.Client { site: web.site(url), auth: web.bearer_from_secret(copy token, url) }
-  Callers { steward, planners }
+  token =
+    steward.post_json<Enrolled>("/organizations", json.object().put("name", name).finish()).token
+  recipient = web.Client { site: web.site(url), auth: web.bearer_from_secret(copy token, url) }
+  Callers { steward, name, recipient }
 }
 
 pub fn Callers.report(self, batch: List<Report>) {
@@ -97,6 +102,7 @@ pub fn Callers.grant(
   north: Int,
   grid: Int,
   warnings: Bool = false,
+  lasts: Duration = 1h,
 ) -> Int {
   region = json.object()
     .put("west", Degrees.units(west))
@@ -110,9 +116,21 @@ pub fn Callers.grant(
     .put("grid", grid)
     .put("warnings", warnings)
     .object("period", json.object().put("first_day", "2020-01-01").put("last_day", "9999-12-31"))
-    .put("expires_at", Clock.now() + 1h)
+    .put("expires_at", Clock.now() + lasts)
 
-  @steward.post_json<Granted>("/organizations/planners/grants", terms.finish()).number
+  @steward.post_json<Granted>("/organizations/{@name}/grants", terms.finish()).number
+}
+
+pub fn Callers.revoke(self, number: Int) {
+  _ = @steward.request("/organizations/{@name}/grants/{number}", web.Request { method: "DELETE" })
+}
+
+pub fn Callers.review(self, number: Int, from: Str = "") -> Review {
+  @steward.get_json<Review>("/organizations/{@name}/grants/{number}/review?from={from}")
+}
+
+pub fn Callers.disclosures(self) -> Ledger {
+  @steward.get_json<Ledger>("/organizations/{@name}/disclosures?limit=200")
 }
 
 // Small regions that are scattered about leave the most ragged zone between them.
@@ -122,18 +140,18 @@ pub fn Callers.scatter_grants(self, count: Int) {
 
 pub fn Callers.fetch(self, number: Int, box: Str? = none) -> Page {
   if box is some(edges) {
-    return @planners.post_json<Page>("/grants/{number}/fetch?limit=200&box={edges}", "\{}")
+    return @recipient.post_json<Page>("/grants/{number}/fetch?limit=200&box={edges}", "\{}")
   }
 
-  @planners.post_json<Page>("/grants/{number}/fetch?limit=200", "\{}")
+  @recipient.post_json<Page>("/grants/{number}/fetch?limit=200", "\{}")
 }
 
 pub fn Callers.warnings(self, number: Int, from: Str = "") -> Warnings {
-  @planners.post_json<Warnings>("/grants/{number}/warnings?limit=200&from={from}", "\{}")
+  @recipient.post_json<Warnings>("/grants/{number}/warnings?limit=200&from={from}", "\{}")
 }
 
 pub fn Callers.warnings_in(self, number: Int, box: Str) -> Warnings {
-  @planners.post_json<Warnings>("/grants/{number}/warnings?limit=200&box={box}", "\{}")
+  @recipient.post_json<Warnings>("/grants/{number}/warnings?limit=200&box={box}", "\{}")
 }
 
-pub fn Callers.check_health(self) { _ = @planners.get("/healthz") }
+pub fn Callers.check_health(self) { _ = @recipient.get("/healthz") }
