@@ -40,6 +40,7 @@
 17. A request puts on record what it sends, and nothing else.
 18. With a box, a page has a `next` just if it has `limit` items, whether or not more follow. Its
     text tells nothing of a sighting that wasn't sent.
+19. A grant that has ended keeps nothing in memory for each sighting, other than its disclosures.
 
 ## Other rules
 - Each organization is counted alone. Partners that share their data are enrolled as one.
@@ -78,4 +79,5 @@
   with Retry-After, and records nothing. One that's already saving its record waits for the disk.
 - While the disk is full, a fetch or a list of warnings that needs a sighting to be judged waits,
   and gets a 503 after 30 s.
+- A grant that ends while a request waits for judging gets its 403 without waiting for the rest.
 - An organization can't be removed or renamed.

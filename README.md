@@ -140,7 +140,11 @@ These limits are left:
   than any before, and at the first fetch after a report. The fetch's wait hides it unless it runs
   past a step, but other requests may be slower meanwhile. That's one measurement for each sighting
   and grant, so a busy den or many renewals give more. It can also show that something was reported.
-- **A batch is judged again** if the server stops before it's all saved.
+- **A batch is judged again** if the server stops before it's all saved. So is an expired grant's
+  whole list, if the clock is set back and revives it.
+- **An ended grant's clearances are dropped,** by the [sweeper](src/sweeper.stet). That takes longer
+  the more there are, and can slow other requests as saving them did. It too happens once, and no
+  request of an organization sets it off.
 - **Held-back records are in the same store as the rest.** So they add to its size, which slightly
   changes the time of a lookup and of the store's upkeep. With 20,000 delayed records under one grant
   and none under another, 100 tries of 64 fetches at once showed no difference.
@@ -219,6 +223,7 @@ tests: that a herder misses no sighting, and that shrinking a box can't find a d
 - What it works out has the same area, delay and warning as the review would on any day, whatever
   is granted since.
 - It never picks a sighting that's saved as already judged for that grant.
+- Only the sweeper drops a grant's clearances, and only if the grant has been revoked or has expired.
 
 **Proved of every route, and checked at every change too:**
 - A recorded disclosure is never altered or removed, and nor are a grant's terms or its place in
@@ -239,6 +244,8 @@ tests: that a herder misses no sighting, and that shrinking a box can't find a d
 - A delay gets the right reason, and each reason reaches the reply in the right words.
 - Paging leaves no sighting off, and `next` says nothing of the records that are held back.
 - A record is on disk before its area is sent, through crashes and races.
+- An ended grant's clearances are all dropped, and one that's revived loses no sighting.
+- A request that runs out of time waiting for its page gets 503.
 - The pause has the right length, and the clerk judges each sighting just once for a grant.
 - The server blurs by the saved survey's map, takes today's date from Kyrgyzstan, and reads a box's
   text correctly.
@@ -287,6 +294,20 @@ A box with few sightings has to wait for the whole list to be judged, and again 
 100,000 sightings, that took 0.9 s under a first grant, 3.6 s after 199 small regions and 14.4 s
 after 199 grids of the whole map. Later requests took 225 ms, and 64 at once took 0.4 s.
 
-A clearance takes a few hundred bytes of memory, and is kept until its sighting is withdrawn, even once
-its grant has ended. A warning takes as much again. Data from earlier releases opens as it is, but
-they can't open it afterward, and their `next` for a list of disclosures starts again at the top.
+**Each live grant can take 22 MB of memory on a full store, or 44 MB with warnings,** once its whole
+list has been judged, as one request with a small box does. That's freed within seconds of its end.
+Disclosures stay for good. Nothing more is saved once three quarters of `STET_MEMORY` is in use, so
+512 MB holds about six such grants with warnings, among all organizations. Past that, requests that
+need judging get 503 until a grant ends.
+
+**Expiry and delays trust the machine's clock.** Setting it back revives an expired grant, and
+setting it forward releases delayed records, which can't be undone.
+
+**`/healthz` doesn't show whether data can be saved.** It gives 200 even while the disk or the memory
+is full.
+
+**Stop the server before you restore a backup.** Otherwise it may accept a grant that's missing after
+the next start.
+
+Data from earlier releases opens as it is, but they can't open it afterward. A `next` for a list of
+disclosures from before there were warnings starts again at the top.

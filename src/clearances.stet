@@ -61,6 +61,19 @@ pub fn Clearances.advance(edit self, grant: GrantKey, take judged: Stretch) {
   @progress.put(grant, @progress_of(grant).plus(judged))
 }
 
+pub fn Clearances.has_any_for(self, grant: GrantKey) -> Bool {
+  not @progress_of(grant).stretches.is_empty()
+    or @areas.count_under(grant) + @warnings.count_under(grant) > 0
+}
+
+// Removes up to `limit` of the grant's areas, and as many warnings. Nothing counts as judged for it
+// afterward, since setting the clock back can revive a grant that has expired.
+pub fn Clearances.drop_some(edit self, grant: GrantKey, limit: Int) {
+  @progress.put(grant, Progress { resets: @progress_of(grant).resets + 1 })
+  _ = @areas.remove_range(:under(grant), limit)
+  _ = @warnings.remove_range(:under(grant), limit)
+}
+
 pub data Due { mark: Mark, area: Area }
 
 // The first few that the grant shows, from `start` on. Those dated after `last_old_day` are recent.

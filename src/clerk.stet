@@ -41,39 +41,43 @@ fn work() {
   while mailbox.receive(Desk) is some((ticket, order)) {
     stored = database.state()
     if stored.clearances.progress_of(order.grant) == order.seen {
-      judge_batch(stored, Terrain.current(), order.grant, order.size, order.since)
+      judge_batch(stored, Terrain.current(), order)
     }
 
     Desk.reply(ticket, ())
   }
 }
 
-fn judge_batch(stored: State, terrain: Terrain, grant: GrantKey, size: Int, since: DayNumber?) {
+fn judge_batch(take stored: Frozen<State>, terrain: Terrain, order: Order) {
   // The judge is one that promises.stet is about.
   claim before batches.clear(judge, _) {
-    judge.is_for(stored, grant.0)
-      and stored.grants.row(grant)?.terms == judge.terms
+    judge.is_for(stored, order.grant.0)
+      and stored.grants.row(order.grant)?.terms == judge.terms
       and identical(judge.terrain, terrain)
   }
 
+  Order { grant, size, since, .. } = order
   terms = stored.grants.get(grant)?.terms else panic("a grant is never removed")
   judge = Judge(stored, terrain, grant.0, terms, Clock.now())
   var batch = compute(() => batches.next(stored, judge, grant, size, since))
 
+  // It would keep rows in memory after they're swept, and the saves below may need their room.
+  drop(stored)
+
   // Neighbors share most of their work, so they go in the same part.
   batch.cases.sort_by_int(case => case.sighting.place.longitude.units)
   parts = batch.cases.chunks(part_size).list()
-  _ = tasks.map(parts, max_tasks: 4, cases => judge_part(judge, grant, cases))
-  change_in_the_end(state => state.clearances.advance(grant, batch.stretch))
+  _ = tasks.map(parts, max_tasks: 4, cases => judge_part(judge, order, cases))
+  change_in_the_end(order, state => state.clearances.advance(grant, batch.stretch))
 }
 
-fn judge_part(judge: Judge, grant: GrantKey, cases: [Case]) {
+fn judge_part(judge: Judge, order: Order, cases: [Case]) {
   claim before batches.save(_, key, saved) {
-    key == grant and any batches.clear returned cleared { cleared == saved }
+    key == order.grant and any batches.clear returned cleared { cleared == saved }
   }
 
   cleared = compute(() => batches.clear(judge, cases))
-  change_in_the_end(state => batches.save(edit state, grant, cleared))
+  change_in_the_end(order, state => batches.save(edit state, order.grant, cleared))
 }
 
 inline fn compute<R: Copy + Owned>(f: pure fn() -> R) -> R {
@@ -81,9 +85,12 @@ inline fn compute<R: Copy + Owned>(f: pure fn() -> R) -> R {
 }
 
 // If a change were given up, as on a full disk, each fetch would have its batch judged again.
-inline fn change_in_the_end(make_edit: pure fn(edit State)) {
+inline fn change_in_the_end(order: Order, make_edit: pure fn(edit State)) {
   backoff.retry_any_failure(
-    () => database.change(rules.no_caller(), (state, _) => make_edit(edit state)),
+    () => database.change(rules.no_caller(), (state, _) => {
+      // The grant may have ended, and lost the clearances that this batch builds on.
+      if state.clearances.progress_of(order.grant) == order.seen { make_edit(edit state) }
+    }),
     max_attempts: Int.max_value(),
     max_delay: 5s,
   )

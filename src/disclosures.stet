@@ -191,6 +191,9 @@ fn decide_when_judged(
       state => decide(state, terrain, name, number, kind, wanted, box, last_report, now),
     )
     if decided is some(page) { return page }
+
+    // A grant that has ended meanwhile loses its clearances, and mustn't have them made again.
+    _ = live_terms(database.state(), name, number, kind, Clock.now())
     clerk.ask(Order { grant: (name, number), seen, size, since: needed_since(terrain, kind, now) })
     size = min(size * 4, largest_batch)
   }

@@ -1,7 +1,9 @@
 // Grants that end, on the running server. A scene starts on 2027-03-01.
 import random
 import tasks
-import server/scenarios { TestClient, day, move_clock, power_loss, start, stored_rows, wait }
+import server/scenarios {
+  TestClient, day, move_clock, power_loss, set_disk_fault, start, stored_rows, wait,
+}
 import ./main
 import ./scenes { all_pages, enroll, grant, proposal, report, steward, with_warnings }
 
@@ -67,5 +69,50 @@ test "only live grants keep anything for a sighting, and they lose nothing" (see
       // Each has an area and a warning.
       expect rows_about(id) == 2 * live.size
     }
+  })
+}
+
+test "a grant that expires and is revived while it's being judged or swept loses no sighting" {
+  set_time_limit(2m)
+  (expires_after, revived_after) = (100ms * each(1, 15, 25, 35), 100ms * each(15, 25, 45))
+  with_server(() => {
+    herders = enroll("herders").with_timeout(1m)
+    number = grant_until(2)
+    for _ in 0..2 {
+      _ = scenes.report_all(List.filled(150, scenes.sighting(1, 1, "2026-06-01")))
+    }
+
+    set_disk_fault(:slow(1s))
+    (reply, _) = tasks.all(
+      () => herders.post("/grants/1/fetch?box=78.07,41.07,79,42", ""),
+      () => {
+        _ = tasks.sleep(expires_after)
+        move_clock(day)
+        _ = tasks.sleep(revived_after)
+        move_clock(day * -1)
+      },
+    )
+
+    set_disk_fault(:ok)
+    expect reply.status() == 200 or reply.text_at("error") == "grant_expired"
+    check_lists(herders, number)
+  })
+}
+
+test "whatever fails as a grant is revoked, its clearances go and its record stays" {
+  with_server(() => {
+    herders = enroll("herders")
+    id = report(1, 1, "2027-03-01").text_at("ids.0")
+    check_lists(herders, grant_until(2))
+    kept = ["grants/1/review", "disclosures"].map(path => "/organizations/herders/{path}")
+    before = kept.map(path => steward().get(path).body)
+    simulate(() => {
+      _ = steward().delete("/organizations/herders/grants/1")
+      _ = tasks.sleep(2s)
+    })
+
+    expect steward().delete("/organizations/herders/grants/1").status() == 204
+    expect scenarios.becomes_true(2m, () => rows_about(id) == 0)
+    expect kept.map(path => steward().get(path).body) == before
   })
 }

@@ -22,6 +22,7 @@ import ./reviews
 import ./sightings
 import ./state { database }
 import ./survey { Survey, Terrain }
+import ./sweeper
 
 // A recipient can repeat a request and time it. So none of its requests finds out which cell a
 // sighting is in, which is the first step of any judging.
@@ -41,6 +42,9 @@ claim before clearances.Clearances.warned(_, _, _, _, _) inside pacing.in_steps 
 claim before clearances.Clearances.add(_, _, _, _) inside clerk.judge_batch { true }
 claim before clearances.Clearances.advance(_, _, _) inside clerk.judge_batch { true }
 
+// No request has clearances dropped, which takes longer the more records a grant held back.
+claim before clearances.Clearances.drop_some(_, _, _) inside sweeper.work { true }
+
 fn add_routes(edit router: http.Router<Text>) {
   organizations.add_routes(edit router)
   sightings.add_routes(edit router)
@@ -48,6 +52,7 @@ fn add_routes(edit router: http.Router<Text>) {
   reviews.add_routes(edit router)
   disclosures.add_routes(edit router)
   clerk.start(edit router)
+  sweeper.start(edit router)
   router.health("/healthz", () => true)
 }
 

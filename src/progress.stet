@@ -37,7 +37,8 @@ pub fn Stretch.reaches(self, report: Int, mark: Mark?, since: DayNumber?) -> Boo
   }
 }
 
-pub data Progress { stretches: List<Stretch> = [] }
+// `resets` goes up whenever the grant's clearances are dropped, so that work under way can tell.
+pub data Progress { stretches: List<Stretch> = [], resets: Int = 0 }
 
 // Whether every sighting is judged that came by that report, and is listed no later than the mark.
 // With `since`, those that are dated before that day don't count.
@@ -75,5 +76,5 @@ pub fn Progress.plus(self, take added: Stretch) -> Progress {
   var stretches =
     @stretches.filter(kept => not added.reaches(kept.last_report, kept.through, kept.since))
   stretches.push(added)
-  Progress { stretches }
+  Progress { stretches, resets: @resets }
 }
