@@ -1,8 +1,11 @@
 // What the scripts share: the built server, on the largest map, and its callers.
+import error
 import exec
 import io
 import json { Json }
 import settings
+import tasks
+import time
 import web
 
 // The number of cells along the map's side.
@@ -25,8 +28,14 @@ data Enrolled is Json { token: Text }
 data Granted is Json { number: Int }
 
 // The map has ridges of habitat with valleys between them. The other helpers count cells from 0
-// degrees.
-pub fn save_survey(size: Int = side, west: Int = 0, south: Int = 0, recent_days: Int = 90) {
+// degrees. `ledge` is how many rows of the last column are habitat too, from the south.
+pub fn save_survey(
+  size: Int = side,
+  west: Int = 0,
+  south: Int = 0,
+  recent_days: Int = 90,
+  ledge: Int = 0,
+) {
   row = ("#".repeat(13) + ".".repeat(7)).repeat(size / 20)
   survey = json.object()
     .put("west", west)
@@ -34,7 +43,7 @@ pub fn save_survey(size: Int = side, west: Int = 0, south: Int = 0, recent_days:
     .put("cell_degrees", Degrees.units(1))
     .put("minimum_cells", 25)
     .object("recent", json.object().put("days", recent_days).put("minimum_cells", 100))
-    .put("rows", List.filled(size, row))
+    .put("rows", List.filled(size - ledge, row) + List.filled(ledge, row[..size - 1] + "#"))
 
   io.save("survey.json", survey.finish())
 }
@@ -74,7 +83,8 @@ pub fn Callers.enroll(name: Str = "planners") -> Callers {
   steward = web.Client { site: web.site(url), auth: web.bearer_from_secret(steward_token, url) }
   token =
     steward.post_json<Enrolled>("/organizations", json.object().put("name", name).finish()).token
-  recipient = web.Client { site: web.site(url), auth: web.bearer_from_secret(copy token, url) }
+  auth = web.bearer_from_secret(copy token, url)
+  recipient = web.Client { site: web.site(url), auth, timeout: 1m }
   Callers { steward, name, recipient }
 }
 
@@ -133,9 +143,15 @@ pub fn Callers.disclosures(self) -> Ledger {
   @steward.get_json<Ledger>("/organizations/{@name}/disclosures?limit=200")
 }
 
-// Small regions that are scattered about leave the most ragged zone between them.
+// Small regions that are scattered about leave a ragged zone between them.
 pub fn Callers.scatter_grants(self, count: Int) {
   for n in 0..count { _ = @grant_square(n * 9, n * 733 % 1_960, 40, 7) }
+}
+
+// Strips that cross leave a zone of 2,601 pieces between them.
+pub fn Callers.grant_strips(self) {
+  for n in 0..50 { _ = @grant(40 * n + 3, 0, 40 * n + 5, side, 5) }
+  for n in 0..50 { _ = @grant(0, 40 * n + 3, side, 40 * n + 5, 5) }
 }
 
 pub fn Callers.fetch(self, number: Int, box: Str? = none) -> Page {
@@ -155,3 +171,22 @@ pub fn Callers.warnings_in(self, number: Int, box: Str) -> Warnings {
 }
 
 pub fn Callers.check_health(self) { _ = @recipient.get("/healthz") }
+
+// Keeps reporting a sighting and asking for this organization's warnings, for as long as the work
+// takes, and panics if a list is late.
+pub fn Callers.keep_warned(self, number: Int, work: fn() fails error.Error) {
+  today = "{time.date(Clock.now())}"
+  tasks.cancel_when(
+    work,
+    () => loop {
+      page = {
+        @report([sighting(1, 1, today)])
+        tasks.limit_waits(4s, () => @warnings(number))
+      } catch e {
+        if tasks.is_canceled() { break } else { panic("warnings failed: {e}") }
+      }
+
+      if page.warnings.size != 200 { panic("the list of warnings isn't full") }
+    },
+  )
+}
