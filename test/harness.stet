@@ -3,6 +3,7 @@ import error
 import exec
 import io
 import json { Json }
+import random
 import settings
 import tasks
 import time
@@ -152,6 +153,22 @@ pub fn Callers.scatter_grants(self, count: Int) {
 pub fn Callers.grant_strips(self) {
   for n in 0..50 { _ = @grant(40 * n + 3, 0, 40 * n + 5, side, 5) }
   for n in 0..50 { _ = @grant(0, 40 * n + 3, side, 40 * n + 5, 5) }
+}
+
+// Makes 199 grants. After the strips, many are ones that only the usual minimum allows, if the map
+// has a ledge. Their grids are coarse at first, which leaves a zone ragged for longer.
+pub fn Callers.grant_ragged(self, edit rng: random.Rng) {
+  _ = @grant_square(0, 0, side, side)
+  @grant_strips()
+  coarse = rng.below(98)
+  for n in 0..98 {
+    grid = if n < coarse { side - rng.below(500) } else { 5 + rng.below(200) }
+    _ = match rng.below(4) {
+      0 => @grant_square(rng.below(99) * 20, rng.below(1_980), 7 + rng.below(6), grid)
+      1 => @grant_square(0, 0, side, side - rng.below(500))
+      else => @grant(0, 0, side - 1, side, grid)
+    }
+  }
 }
 
 pub fn Callers.fetch(self, number: Int, box: Str? = none) -> Page {
