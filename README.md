@@ -125,7 +125,7 @@ narrows a delayed record's warning.
 ## What the clock tells
 
 Judging a sighting takes a time that depends on where it is. So no request of an organization does
-that. One task, the [clerk](src/clerk.stet), judges each sighting once for a grant, when a fetch
+that. The [clerk](src/clerk.stet) judges each sighting once for a grant, when a fetch
 first needs it, and saves a *clearance*: the area, and whether it has to wait while it's recent. A
 fetch reads only the clearances that are due, and passes over no record that's held back.
 
@@ -284,7 +284,8 @@ A fetch waits for the held-back records before the end of its page to be judged,
 | 199 grids of the whole map | 100,000 | 14.4 s | 225 ms |
 
 If that runs past the 30 s limit, the fetch gets a 503, and the next one goes on from where the
-clerk has got to. The clerk works for one grant at a time, and organizations take turns by the batch.
+clerk has got to. The clerk works for one of an organization's grants at a time, and for up to 16
+organizations at once. They share the cores, and any others wait for a batch to end.
 
 Warnings wait only for recent sightings to be judged. With 200 pairs and 100,000 sightings, old or
 recent, a full first page took from 225 ms to 1.8 s. Recent records that get no warning are waited

@@ -1,4 +1,4 @@
-// The one task that judges sightings for recipients. A fetch asks it for more, and waits.
+// The background work that judges sightings for recipients. A fetch asks it for more, and waits.
 //
 // Judging takes a time that depends on where a sighting is, so no recipient may have it done twice.
 // A request can't do that work, since it can be sent many times at once, or be stopped partway.
@@ -27,25 +27,45 @@ pub locked port Desk = mailbox.Mailbox<Order, ()>
 // This many are judged on one thread and saved in one change.
 const part_size = 2_000
 
+// This many organizations can each have a batch in hand, and share the threads by the part.
+const max_batches = 16
+
 pub fn start(edit router: http.Router<Text>) { router.background(work) }
 
 // Each organization has one order in line at a time, so that none can crowd out the others.
 pub fn ask(order: Order) {
-  slots.run_when_free("clerk {order.grant.0}", () => 1, forever, () => {
+  one_at_a_time("line {order.grant.0}", () => {
+    // The last order's batch may have outlasted its request.
+    one_at_a_time("batch {order.grant.0}", () => {})
+
     // Judging discloses nothing, so a request that runs out of time can be told to try again.
     mailbox.call(Desk, order, is_read_only: true)
-  }) else fail error.unavailable("the clerk wasn't free in time")
+  })
 }
 
 fn work() {
-  while mailbox.receive(Desk) is some((ticket, order)) {
+  tasks.workers(
+    max_tasks: max_batches,
+    () => if mailbox.receive(Desk) is some(call) { :ok(call) } else { :done },
+    ((ticket, order)) => {
+      fill(order) catch e { Log.line("a batch wasn't finished: {e}") }
+      Desk.reply(ticket, ())
+    },
+  )
+}
+
+fn fill(order: Order) {
+  one_at_a_time("batch {order.grant.0}", () => {
     stored = database.state()
     if stored.clearances.progress_of(order.grant) == order.seen {
       judge_batch(stored, Terrain.current(), order)
     }
+  })
+}
 
-    Desk.reply(ticket, ())
-  }
+inline fn one_at_a_time(key: Str, f: fn() fails error.Error) {
+  slots.run_when_free(key, () => 1, forever, f)
+    else fail error.unavailable("the clerk wasn't free in time")
 }
 
 fn judge_batch(take stored: Frozen<State>, terrain: Terrain, order: Order) {

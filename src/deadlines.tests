@@ -63,3 +63,14 @@ test "wherever time runs out, the caller is told to try again, and nothing is on
     expect recorded == 2 * replies.count(reply => reply.status() == 200)
   })
 }
+
+// Each takes two saves, so one after another they'd take 48 s.
+test "one organization's judging doesn't wait for others' to end" {
+  with_server(() => {
+    recipients = List.filled_by(6, n => set_up("herders-{n}"))
+    set_disk_fault(:slow(4s))
+    replies = tasks.map(recipients, recipient => recipient.post("/grants/1/warnings", ""))
+    set_disk_fault(:ok)
+    expect replies.all(reply => reply.status() == 200)
+  })
+}
