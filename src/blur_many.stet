@@ -19,7 +19,7 @@ pub fn Blurrer.clearances(
   }
 
   strict = @with_minimum(larger).groups(granted, lens, cells)
-  places = places_in(strict)
+  places = places_in(strict, lens.region)
   var found = Map<Cell, Clearance?>()
   for usual in @groups(granted, lens, cells) {
     invariant every done, together in found {
@@ -35,6 +35,11 @@ pub fn Blurrer.clearances(
 
       invariant every place, made in compared {
         0 <= place < strict.size and made == @compare(strict[place].step, usual.step)
+      }
+
+      if not lens.region.has(cell) {
+        found[cell] = none
+        continue
       }
 
       at = places.get(cell) else panic("each cell is in a group")
@@ -63,14 +68,22 @@ fn Blurrer.compare(self, strict: Step, usual: Step) -> Clearance? {
   Clearance { area, must_wait: not @agree(strict, usual) }
 }
 
-data Group { step: Step, cells: List<Cell> }
+data Group {
+  step: Step,
+  cells: List<Cell>,
+  parent: Int = 0,          // the place of the group that they were in before the lens
+  trail: List<Stage> = [],  // the way to their block, if they're shown
+}
 
-fn places_in(groups: [Group]) -> Map<Cell, Int> {
+// Leaves out the cells that are beyond the region.
+fn places_in(groups: [Group], region: Area) -> Map<Cell, Int> {
   claim every cell, at in result { 0 <= at < groups.size and groups[at].cells.has(cell) }
 
   var places = Map<Cell, Int>()
   for at, group in groups {
-    for cell in group.cells { places[cell] = at }
+    for cell in group.cells {
+      if region.has(cell) { places[cell] = at }
+    }
   }
 
   places
@@ -85,7 +98,7 @@ fn Blurrer.groups(self, granted: [Lens], lens: Lens, cells: [Cell]) -> List<Grou
   }
 
   lenses = earlier(granted, lens)
-  var groups: List<Group> = [Group { step: Step { answer: :outside, known: @ignorance() }, cells }]
+  var groups = @one_group(cells)
   for done, before in lenses {
     invariant every group in groups {
       every cell in group.cells {
@@ -99,40 +112,60 @@ fn Blurrer.groups(self, granted: [Lens], lens: Lens, cells: [Cell]) -> List<Grou
   @divide_all(groups, lens)
 }
 
+fn Blurrer.one_group(self, cells: [Cell]) -> List<Group> {
+  [Group { step: Step { answer: :outside, known: @ignorance() }, cells }]
+}
+
 fn Blurrer.divide_all(self, groups: [Group], lens: Lens) -> List<Group> {
   claim every part in result {
-    every cell in part.cells {
-      any group in groups {
-        group.cells.has(cell)
-          and if @look(group.step.known, lens, cell) returns step { step == part.step }
-      }
+    0 <= part.parent < groups.size and every cell in part.cells {
+      groups[part.parent].cells.has(cell)
+        and @leads_to(groups[part.parent].step.known, lens, cell, part)
     }
   }
 
   var parts = List<Group>()
-  for group in groups { parts.append(@divide(group.step.known, lens, group.cells)) }
+  for at, group in groups {
+    parts.append(@divide(group.step.known, lens, group.cells, at))
+  }
+
   parts
 }
 
 // Looks through one more lens, at cells of which the same is known.
-fn Blurrer.divide(self, known: Knowledge, lens: Lens, cells: [Cell]) -> List<Group> {
+fn Blurrer.divide(self, known: Knowledge, lens: Lens, cells: [Cell], parent: Int) -> List<Group> {
   claim every part in result {
-    every cell in part.cells {
-      cells.has(cell) and if @look(known, lens, cell) returns step { step == part.step }
-    }
+    part.parent == parent
+      and every cell in part.cells { cells.has(cell) and @leads_to(known, lens, cell, part) }
   }
 
   if @danger(known, lens.region) is some(danger) {
-    return [Group { step: Step { answer: :withheld(danger), known }, cells }]
+    return [Group { step: Step { answer: :withheld(danger), known }, cells, parent }]
   }
 
   inside = cells.filter(cell => lens.region.has(cell))
-  blocks = @cutter(known, lens).blocks(lens.region, inside)
-  var parts = blocks.map(block => Group { step: known.show(block.area), cells: block.cells })
+  var parts = List<Group>()
+  for block in take @cutter(known, lens).blocks(lens.region, inside) {
+    parts.push(Group {
+      step: known.show(block.area),
+      cells: block.cells,
+      parent,
+      trail: block.trail,
+    })
+  }
+
   outside = cells.filter(cell => not lens.region.has(cell))
   if outside.first() is some(first) {
-    parts.push(Group { step: @look(known, lens, first), cells: outside })
+    parts.push(Group { step: @look(known, lens, first), cells: outside, parent })
   }
 
   parts
+}
+
+// Looking at the cell alone gives the group's step, by way of its trail.
+spec fn Blurrer.leads_to(self, known: Knowledge, lens: Lens, cell: Cell, group: Group) -> Bool {
+  (if @look(known, lens, cell) returns step { step == group.step })
+    and if group.step.answer is :shown(_) {
+      @cutter(known, lens).is_trail(group.trail, lens.region, cell)
+    }
 }

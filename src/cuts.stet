@@ -42,20 +42,49 @@ pub fn Cutter.block(self, region: Area, cell: Cell) -> Area {
   block
 }
 
-pub data Block { area: Area, cells: List<Cell> }
+// An area on the way down to a block, and how many possible cells it has.
+pub data Stage { area: Area, count: Int }
+
+// Its trail starts at the region, and ends at the block itself.
+pub data Block { area: Area, cells: List<Cell>, trail: List<Stage> }
 
 // Sorts cells into their blocks of the region. Each cut is worked out once for all of them.
 // allow(deep-input): each cut narrows the region, so the map's size limits the depth.
 pub fn Cutter.blocks(self, region: Area, cells: [Cell]) -> List<Block> {
   decreases 2 * max_side + region.east - region.west + region.north - region.south
   claim every block in result {
-    every cell in block.cells { cells.has(cell) and block.area == @block_of(region, cell) }
+    every cell in block.cells {
+      cells.has(cell)
+        and block.area == @block_of(region, cell)
+        and @is_trail(block.trail, region, cell)
+    }
   }
 
   if cells.is_empty() { return [] }
-  halves = @cut(region) else return [Block { area: region, cells }]
-  @blocks(halves.low, cells.filter(cell => halves.low.has(cell)))
-    + @blocks(halves.high, cells.filter(cell => not halves.low.has(cell)))
+  stage = Stage { area: region, count: @count(region) }
+  halves = @cut(region) else return [Block { area: region, cells, trail: [stage] }]
+  var blocks = @blocks(halves.low, cells.filter(cell => halves.low.has(cell)))
+  blocks.append(@blocks(halves.high, cells.filter(cell => not halves.low.has(cell))))
+  for edit block in blocks { block.trail.insert(0, stage) }
+  blocks
+}
+
+pub spec fn Cutter.is_trail(self, trail: [Stage], region: Area, cell: Cell) -> Bool {
+  decreases trail.size
+  claim if result {
+    trail.size > 0
+      and trail[trail.size - 1].area == @block_of(region, cell)
+      and every stage in trail { stage.count == @cells_in(stage.area) }
+  }
+
+  trail.size > 0
+    and trail[0].area == region
+    and trail[0].count == @cells_in(region)
+    and if @cut(region) is some(halves) {
+      @is_trail(trail[1..], halves.side_with(cell), cell)
+    } else {
+      trail.size == 1
+    }
 }
 
 // The last area that both cutters come to, on the way down to their blocks for this cell.
@@ -67,20 +96,23 @@ pub fn Cutter.fork(self, other: Cutter, region: Area, cell: Cell) -> Area {
   area
 }
 
-// Sorts cells by their forks.
-// allow(deep-input): each cut narrows the region, so the map's size limits the depth.
-pub fn Cutter.forks(self, other: Cutter, region: Area, cells: [Cell]) -> List<Block> {
-  decreases 2 * max_side + region.east - region.west + region.north - region.south
-  claim every fork in result {
-    every cell in fork.cells {
-      cells.has(cell) and fork.area == @fork_of(other, region, cell)
-    }
+// Where that fork is in the two cutters' trails for a cell, which takes no counting.
+pub fn fork_in(first: [Stage], second: [Stage]) -> Size {
+  claim part_after(first, second, result)
+
+  var at = 0
+  while at + 1 < min(first.size, second.size) and first[at + 1].area == second[at + 1].area {
+    at += 1
   }
 
-  if cells.is_empty() { return [] }
-  halves = @shared_cut(other, region) else return [Block { area: region, cells }]
-  @forks(other, halves.low, cells.filter(cell => halves.low.has(cell)))
-    + @forks(other, halves.high, cells.filter(cell => not halves.low.has(cell)))
+  at
+}
+
+pub spec fn part_after(first: [Stage], second: [Stage], at: Int) -> Bool {
+  shorter = min(first.size, second.size)
+  (at == 0 or 0 < at < shorter)
+    and (every i in 1..=at { first[i].area == second[i].area })
+    and (at + 1 >= shorter or first[at + 1].area != second[at + 1].area)
 }
 
 fn Cutter.shared_cut(self, other: Cutter, area: Area) -> Halves? {
@@ -173,9 +205,9 @@ fn Cutter.cut(self, area: Area) -> Halves? {
     }
 
     first = nearby.square_of(area, axis, 1)
-    if @cut_before(area, axis, first) is some(halves) { return halves }
+    if nearby.cut_before(area, axis, first) is some(halves) { return halves }
     last = nearby.square_of(area, axis, total)
-    if @cut_before(area, axis, last + 1) is some(halves) { return halves }
+    if nearby.cut_before(area, axis, last + 1) is some(halves) { return halves }
     prove if total >= @minimum { @has_no_margin(area, axis) } by {
       margins_are_found(self, area, axis, first, last)
     }
@@ -188,8 +220,8 @@ fn Cutter.cut(self, area: Area) -> Halves? {
     }
 
     middle = nearby.square_of(area, axis, total.ceil_div(2))
-    if @cut_before(area, axis, middle + 1) is some(halves) { return halves }
-    if @cut_before(area, axis, middle) is some(halves) { return halves }
+    if nearby.cut_before(area, axis, middle + 1) is some(halves) { return halves }
+    if nearby.cut_before(area, axis, middle) is some(halves) { return halves }
     prove if total >= @minimum { @has_no_inner_cut(area, axis) } by {
       middle_is_best(self, area, axis, middle)
     }
@@ -311,5 +343,33 @@ pub proof fn fork_is_shared(first: Cutter, second: Cutter, area: Area, cell: Cel
 
   if first.cut(area) is some(halves) {
     fork_is_shared(first, second, halves.side_with(cell), cell, other)
+  }
+}
+
+pub proof fn trails_part_at_fork(
+  first: Cutter,
+  second: Cutter,
+  mine: [Stage],
+  theirs: [Stage],
+  area: Area,
+  cell: Cell,
+  at: Int,
+) {
+  decreases mine.size
+  require first.is_trail(mine, area, cell), second.is_trail(theirs, area, cell)
+  require part_after(mine, theirs, at)
+  claim mine[at].area == first.fork_of(second, area, cell) and theirs[at].area == mine[at].area
+
+  prove if first.cut(area) is some(halves) {
+    mine.size > 1 and mine[1].area == halves.side_with(cell)
+  }
+
+  prove if second.cut(area) is some(halves) {
+    theirs.size > 1 and theirs[1].area == halves.side_with(cell)
+  }
+
+  if at > 0 {
+    prove first.cut(area) == second.cut(area)
+    trails_part_at_fork(first, second, mine[1..], theirs[1..], mine[1].area, cell, at - 1)
   }
 }

@@ -148,7 +148,10 @@ proof fn counts_agree(cutter: Cutter, nearby: Cutter, area: Area) {
     nearby.zone.has(cell) == (cutter.zone.has(cell) and area.has(cell))
   }
 
-  claim nearby.cells_in(area) == cutter.cells_in(area)
+  claim every part: Area {
+    if part.is_within(area) { nearby.cells_in(part) == cutter.cells_in(part) }
+  }
+
   claim every axis: Axis {
     every line: Int {
       nearby.cells_before(area, axis, line) == cutter.cells_before(area, axis, line)

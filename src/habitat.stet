@@ -1,5 +1,5 @@
 // The cells that snow leopards use, and how many of them lie in an area or a zone.
-import ./geometry { layers, Area, Cell, Position, Zone }
+import ./geometry { layers, max_side, Area, Cell, Position, Zone }
 import ./tally
 
 pub type Habitat {
@@ -94,8 +94,35 @@ pub fn Habitat.count_in(self, zone: Zone) -> Int {
   @count_within(zone, @extent())
 }
 
+// Zones with more pieces than this are compared a band of rows at a time.
+const few_pieces = 200
+const band_height = 16
+
 // Whether two zones have the same habitat cells.
 pub fn Habitat.is_same_in(self, first: Zone, second: Zone) -> Bool {
+  claim result == every cell: Cell {
+    if @has(cell) { first.has(cell) == second.has(cell) }
+  }
+
+  if first == second { return true }
+  if min(first.pieces.size, second.pieces.size) <= few_pieces {
+    return @is_same_by_pairs(first, second)
+  }
+
+  for n in 0..max_side / band_height {
+    invariant every cell: Cell {
+      if @has(cell) and cell.y < n * band_height { first.has(cell) == second.has(cell) }
+    }
+
+    band = Area { west: 0, south: n * band_height, east: max_side, north: (n + 1) * band_height }
+    if not @is_same_by_pairs(first.within(band), second.within(band)) { return false }
+  }
+
+  true
+}
+
+// This tries each piece of one zone against each of the other's.
+fn Habitat.is_same_by_pairs(self, first: Zone, second: Zone) -> Bool {
   claim result == every cell: Cell {
     if @has(cell) { first.has(cell) == second.has(cell) }
   }
@@ -173,6 +200,15 @@ pub proof fn one_counted(habitat: Habitat, wanted: Cell, is_wanted: fn(Cell) -> 
     wanted,
     cell => is_marked(habitat.rows, cell) and is_wanted(cell),
   )
+}
+
+pub proof fn same_counted(habitat: Habitat, first: fn(Cell) -> Bool, second: fn(Cell) -> Bool) {
+  claim if every cell: Cell { first(cell) == second(cell) or not habitat.has(cell) } {
+    habitat.cells_where(first) == habitat.cells_where(second)
+  }
+
+  part_is_whole(habitat, first, cell => first(cell) and second(cell))
+  part_is_whole(habitat, second, cell => first(cell) and second(cell))
 }
 
 // A part of a set has as much habitat as the whole just when the rest has none.
