@@ -81,7 +81,12 @@ pub type Callers { steward: web.Client, name: Text, recipient: web.Client }
 
 pub fn Callers.enroll(name: Str = "planners") -> Callers {
   url = settings.url("URL") else panic("URL isn't set")
-  steward = web.Client { site: web.site(url), auth: web.bearer_from_secret(steward_token, url) }
+  steward = web.Client {
+    site: web.site(url),
+    auth: web.bearer_from_secret(steward_token, url),
+    timeout: 10s,
+  }
+
   token =
     steward.post_json<Enrolled>("/organizations", json.object().put("name", name).finish()).token
   auth = web.bearer_from_secret(copy token, url)
@@ -115,21 +120,33 @@ pub fn Callers.grant(
   warnings: Bool = false,
   lasts: Duration = 1h,
 ) -> Int {
-  region = json.object()
-    .put("west", Degrees.units(west))
-    .put("south", Degrees.units(south))
-    .put("east", Degrees.units(east))
-    .put("north", Degrees.units(north))
+  terms = proposal(cells(west, south, east, north), grid, warnings, lasts)
+  @steward.post_json<Granted>("/organizations/{@name}/grants", terms).number
+}
 
-  terms = json
-    .object()
-    .object("region", region)
+// Previews the whole map, with warnings.
+pub fn Callers.preview(self, grid: Int, from: Str = "") -> Review {
+  terms = proposal(cells(0, 0, side, side), grid, true, 1h)
+  @steward.post_json<Review>("/organizations/{@name}/preview?from={from}", terms)
+}
+
+pub fn cells(west: Int, south: Int, east: Int, north: Int) -> Bounds {
+  Bounds {
+    west: Degrees.units(west),
+    south: Degrees.units(south),
+    east: Degrees.units(east),
+    north: Degrees.units(north),
+  }
+}
+
+fn proposal(region: Bounds, grid: Int, warnings: Bool, lasts: Duration) -> Text {
+  json.object()
+    .put("region", region)
     .put("grid", grid)
     .put("warnings", warnings)
     .object("period", json.object().put("first_day", "2020-01-01").put("last_day", "9999-12-31"))
     .put("expires_at", Clock.now() + lasts)
-
-  @steward.post_json<Granted>("/organizations/{@name}/grants", terms.finish()).number
+    .finish()
 }
 
 pub fn Callers.revoke(self, number: Int) {
