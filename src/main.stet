@@ -10,6 +10,7 @@ import server/mailbox
 import server/rules
 import server/saved_state
 import ./access
+import ./blur
 import ./clearances
 import ./clerk
 import ./degrees
@@ -44,6 +45,10 @@ claim before clearances.Clearances.advance(_, _, _) inside clerk.judge_batch { t
 
 // No request has clearances dropped, which takes longer the more records a grant held back.
 claim before clearances.Clearances.drop_some(_, _, _) inside sweeper.work { true }
+
+// Taking one cell alone through ragged grants can take seconds, so the server always takes many.
+claim before blur.Blurrer.knowledge(_, _, _) { false }
+claim before blur.Blurrer.warning(_, _, _, _, _) { false }
 
 fn add_routes(edit router: http.Router<Text>) {
   organizations.add_routes(edit router)

@@ -1,6 +1,7 @@
 // Checks that each page of a preview or a review comes within the 10 s that the steward waits,
 // after grants that leave a ragged zone.
 import io
+import random
 import time
 import ./harness { Callers, Review, side, sighting }
 
@@ -35,10 +36,22 @@ fn check_coarse_grids(callers: Callers, date: Str, last_grid: Int) {
   check_pages(last_grid, from => callers.review(number, from))
 }
 
+fn check_drawn_grants(callers: Callers, date: Str, seed: Int) {
+  var rng = random.new(u64(seed))
+  callers.report(List.filled_by(100, _ => sighting(rng.below(side), rng.below(side), date)))
+  callers.grant_ragged(edit rng)
+  if callers.preview(1 + rng.below(20)).sightings.size != 100 { panic("the page isn't full") }
+}
+
 fn main() {
   yesterday = "{time.date(Clock.now() - 24h)}"
   harness.save_survey(recent_days: 30)
   for last_grid in [1_919, 1_998] {
     on_new_server(callers => check_coarse_grids(callers, yesterday, last_grid))
+  }
+
+  harness.save_survey(recent_days: 30, ledge: 50)
+  for seed in 1..=4 {
+    on_new_server(callers => check_drawn_grants(callers, yesterday, seed))
   }
 }
