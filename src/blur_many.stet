@@ -68,6 +68,40 @@ fn Blurrer.compare(self, strict: Step, usual: Step) -> Clearance? {
   Clearance { area, must_wait: not @agree(strict, usual) }
 }
 
+// A lens's answer, and how many cells the earlier ones left possible in that square of its grid.
+pub data Inspection { answer: Answer, left_in_square: Int }
+
+pub fn Blurrer.inspect(self, granted: [Lens], lens: Lens, cells: [Cell]) -> Map<Cell, Inspection> {
+  claim every cell, found in result {
+    (if @answer(granted, lens, cell) returns alone { found.answer == alone })
+      and @leaves_in_square(granted, lens, cell, found.left_in_square)
+  }
+
+  var inspections = Map<Cell, Inspection>()
+  before = @groups_after(earlier(granted, lens), cells)
+  for group in @divide_all(before, lens) {
+    for cell in group.cells {
+      square = cuts.square_around(cell, lens.grid).overlap(lens.region)
+      left_in_square = @habitat.count_within(before[group.parent].step.known.possible, square)
+      inspections[cell] = Inspection { answer: group.step.answer, left_in_square }
+    }
+  }
+
+  inspections
+}
+
+pub spec fn Blurrer.leaves_in_square(
+  self,
+  granted: [Lens],
+  lens: Lens,
+  cell: Cell,
+  left: Int,
+) -> Bool {
+  if @known_before(granted, lens, cell) returns known {
+    left == @cutter(known, lens).cells_in(cuts.square_around(cell, lens.grid).overlap(lens.region))
+  }
+}
+
 data Group {
   step: Step,
   cells: List<Cell>,
@@ -97,7 +131,17 @@ fn Blurrer.groups(self, granted: [Lens], lens: Lens, cells: [Cell]) -> List<Grou
     }
   }
 
-  lenses = earlier(granted, lens)
+  @divide_all(@groups_after(earlier(granted, lens), cells), lens)
+}
+
+// Sorts cells by what's known after these lenses.
+fn Blurrer.groups_after(self, lenses: [Lens], cells: [Cell]) -> List<Group> {
+  claim every group in result {
+    every cell in group.cells {
+      if @replayed(lenses, cell) is some(known) { known == group.step.known }
+    }
+  }
+
   var groups = @one_group(cells)
   for done, before in lenses {
     invariant every group in groups {
@@ -109,7 +153,7 @@ fn Blurrer.groups(self, granted: [Lens], lens: Lens, cells: [Cell]) -> List<Grou
     groups = @divide_all(groups, before)
   }
 
-  @divide_all(groups, lens)
+  groups
 }
 
 fn Blurrer.one_group(self, cells: [Cell]) -> List<Group> {

@@ -33,8 +33,10 @@ fn too_few(judge: Judge, code: Code, subject: Str, cells: Int) -> Reason {
   }
 }
 
-// Returns none if the area is just the grid's square, as far as the region goes.
-pub fn for_coarsening(judge: Judge, cell: Cell, area: Area) -> Reason? {
+// Returns none if the area is just the grid's square, as far as the region goes. `left` is how many
+// of that square's cells the earlier grants left possible.
+pub fn for_coarsening(judge: Judge, cell: Cell, area: Area, left: Int) -> Reason? {
+  proved require judge.leaves_in_square(cell, left)
   claim (result is none)
     == (area == square_around(cell, judge.terms.lens.grid).overlap(judge.terms.lens.region))
 
@@ -75,8 +77,6 @@ pub fn for_coarsening(judge: Judge, cell: Cell, area: Area) -> Reason? {
     return too_few(judge, :grant_border, "Its grid square, cut by the grant's border,", in_region)
   }
 
-  known = known_before(judge, cell)
-  left = habitat.count_within(known.possible, square)
   if left < minimum {
     return too_few(judge, :earlier_grants, "Its grid square, together with earlier grants,", left)
   }

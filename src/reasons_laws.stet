@@ -2,9 +2,10 @@
 part of reasons
 
 // Another square of the same area has some possible cells, but too few.
-pub proof fn neighbor_is_real(judge: Judge, cell: Cell, area: Area) {
+pub proof fn neighbor_is_real(judge: Judge, cell: Cell, area: Area, left: Int) {
   require judge.terrain.habitat.has(cell), judge.answer(cell) == :shown(area)
-  require for_coarsening(judge, cell, area)?.code == :shields_neighbor
+  require judge.leaves_in_square(cell, left)
+  require for_coarsening(judge, cell, area, left)?.code == :shields_neighbor
   claim any other: Cell {
     area.has(other)
       and not share_square(cell, other, judge.terms.lens.grid)

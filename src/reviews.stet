@@ -8,11 +8,11 @@ import ./access { Steward }
 import ./blur { Lens }
 import ./cuts
 import ./degrees { Bounds }
-import ./geometry { Area, Cell }
+import ./geometry { Area }
 import ./grants { Proposal }
 import ./paging { Wanted }
 import ./reasons { Reason }
-import ./rulings { Judge }
+import ./rulings { Finding, Judge }
 import ./state { database, Sighting, Terms }
 import ./survey { Terrain }
 
@@ -51,51 +51,55 @@ fn review_terms(request: Request, name: Str, terms: Terms, wanted: Wanted) -> Re
   (terrain, now) = (Terrain.current(), Clock.now())
   database.read(request, state => {
     judge = Judge(state, terrain, name, terms, now)
-    page = state.page_of_period(terms.period, wanted, (id, seen) => entry_for(judge, id, seen))
-    Review { sightings: page.items, next: page.next }
+    page = state.page_of_period(terms.period, wanted, (id, seen) => {
+      if judge.covered_cell(seen) is none { none } else { some((copy id, copy seen)) }
+    })
+
+    Review { sightings: entries_for(judge, page.items), next: page.next }
   })
 }
 
-fn entry_for(judge: Judge, id: Str, sighting: Sighting) -> Entry? {
-  claim (result is none) == (judge.rule_on(sighting) is none)
+// The sightings come with their ids, and the grant covers them all.
+fn entries_for(judge: Judge, covered: [(Text, Sighting)]) -> List<Entry> {
+  claim result.size == covered.size
+
+  findings = judge.find_all(covered.map(((_, sighting)) => sighting))
+  List.filled_by(covered.size, at => entry_for(judge, covered[at].0, covered[at].1, findings[at]))
+}
+
+fn entry_for(judge: Judge, id: Str, sighting: Sighting, finding: Finding) -> Entry {
+  proved require judge.finds(sighting, finding)
 
   // The steward is told what a fetch does, and why if that's anything less than what was granted.
-  claim if result is some(entry) and judge.rule_on(sighting) is some(ruling) {
-    entry.reasons.is_empty() == (entry.outcome is :as_granted) and match ruling {
-      :shown(area) =>
-        entry.outcome is :as_granted | :coarsened and entry.area == judge.terrain.bounds_of(area)
-      :delayed(area, until) => entry.outcome is :delayed
-        and entry.delayed_until == until
-        and entry.area == judge.terrain.bounds_of(area)
-      :withheld(_) | :off_habitat => entry.outcome is :withheld and entry.area is none
-    }
+  claim result.reasons.is_empty() == (result.outcome is :as_granted) and match finding.ruling {
+    :shown(area) =>
+      result.outcome is :as_granted | :coarsened and result.area == judge.terrain.bounds_of(area)
+    :delayed(area, until) => result.outcome is :delayed
+      and result.delayed_until == until
+      and result.area == judge.terrain.bounds_of(area)
+    :withheld(_) | :off_habitat => result.outcome is :withheld and result.area is none
   }
 
-  claim if result is some(entry)
-      and judge.rule_on(sighting) is some(:shown(area))
-      and judge.terrain.cell_at(sighting.place) is some(cell) {
+  claim if finding.ruling is :shown(area) and judge.terrain.cell_at(sighting.place) is some(cell) {
     Lens { region, grid } = judge.terms.lens
-    (entry.outcome is :as_granted) == (area == cuts.square_around(cell, grid).overlap(region))
+    (result.outcome is :as_granted) == (area == cuts.square_around(cell, grid).overlap(region))
   }
 
   // The steward is told of each warning too, and why a delayed record has none.
-  claim if result is some(entry) {
-    if judge.warning_area(sighting) is some(area) {
-      entry.warning_area == some(some(judge.terrain.bounds_of(area)))
-    } else {
-      entry.warning_area is none
-        and if judge.terms.has_warnings and entry.outcome is :delayed {
-          entry.reasons.last()?.code == :no_safe_warning
-        }
-    }
+  claim if finding.warning is some(area) {
+    result.warning_area == some(some(judge.terrain.bounds_of(area)))
+  } else {
+    result.warning_area is none
+      and if judge.terms.has_warnings and result.outcome is :delayed {
+        result.reasons.last()?.code == :no_safe_warning
+      }
   }
 
-  cell = try judge.covered_cell(sighting)
   var entry = Entry { id, date: sighting.date, outcome: :withheld }
-  match try judge.rule_on(sighting) {
-    :shown(area) => entry.show(judge, cell, area)
+  match finding.ruling {
+    :shown(area) => entry.show(judge, finding, area)
     :delayed(area, until) => {
-      entry.show(judge, cell, area)
+      entry.show(judge, finding, area)
       entry.outcome = :delayed
       entry.delayed_until = until
       entry.reasons.push(reasons.for_delay(judge, until))
@@ -104,7 +108,7 @@ fn entry_for(judge: Judge, id: Str, sighting: Sighting) -> Entry? {
     :off_habitat => entry.reasons.push(reasons.off_habitat())
   }
 
-  if judge.warning_area(sighting) is some(area) {
+  if finding.warning is some(area) {
     entry.warning_area = some(judge.terrain.bounds_of(area))
   } else if judge.terms.has_warnings and entry.outcome is :delayed {
     entry.reasons.push(reasons.no_safe_warning(judge))
@@ -113,10 +117,12 @@ fn entry_for(judge: Judge, id: Str, sighting: Sighting) -> Entry? {
   entry
 }
 
-fn Entry.show(edit self, judge: Judge, cell: Cell, area: Area) {
+fn Entry.show(edit self, judge: Judge, finding: Finding, area: Area) {
+  proved require judge.leaves_in_square(finding.cell, finding.left_in_square)
+
   @area = judge.terrain.bounds_of(area)
   @outcome = :as_granted
-  if reasons.for_coarsening(judge, cell, area) is some(reason) {
+  if reasons.for_coarsening(judge, finding.cell, area, finding.left_in_square) is some(reason) {
     @outcome = :coarsened
     @reasons.push(reason)
   }

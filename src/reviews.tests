@@ -2,6 +2,7 @@
 // or cuts. It sees the areas that each cell's sightings would be shown as, and counts cells.
 import random
 import ./calendar { Period }
+import ./geometry { Cell }
 import ./sketches
 import ./state { Grant }
 import ./survey { Recent, Row, Survey }
@@ -11,6 +12,12 @@ const long_ago = Date { year: 2026, month: 6, day: 1 }
 
 fn sighting_at(cell: Cell, date: Date) -> Sighting {
   Sighting { date, place: sketches.middle_of(cell), reported_by: "bakyt" }
+}
+
+// Returns none if the grant doesn't cover the sighting.
+fn entry_of(judge: Judge, sighting: Sighting) -> Entry? {
+  _ = try judge.covered_cell(sighting)
+  entries_for(judge, [("a", sighting)]).first()
 }
 
 // A habitat cell, and what each grant so far has shown of an old sighting there.
@@ -64,7 +71,7 @@ fn Model.why_coarsened(self, suspect: Suspect, area: Area) -> (reasons.Code, Tex
 
 fn check_old_entry(model: Model, judge: Judge, suspect: Suspect) {
   sighting = sighting_at(suspect.cell, long_ago)
-  found = entry_for(judge, "a", sighting)
+  found = entry_of(judge, sighting)
   expect (found is not none) == model.lens.region.has(suspect.cell)
   entry = found else return
   area = judge.shown_area(sighting)
@@ -87,9 +94,9 @@ fn check_old_entry(model: Model, judge: Judge, suspect: Suspect) {
 // A recent sighting gets an old one's entry, unless it's delayed. For that, the grants have to have
 // set apart some group of cells that's under the larger minimum.
 fn check_recent_entry(judge: Judge, cell: Cell, smallest_group: Int) {
-  entry = entry_for(judge, "a", sighting_at(cell, today)) else return
+  entry = entry_of(judge, sighting_at(cell, today)) else return
   as_old = Entry {
-    ..entry_for(judge, "a", sighting_at(cell, long_ago)) else panic("it's covered"),
+    ..entry_of(judge, sighting_at(cell, long_ago)) else panic("it's covered"),
     date: today,
   }
 
@@ -107,8 +114,8 @@ fn check_recent_entry(judge: Judge, cell: Cell, smallest_group: Int) {
 
 // Turning warnings on only adds a warning's area, or the reason that a delayed record has none.
 fn check_warned_entry(plain: Judge, warning: Judge, sighting: Sighting) {
-  var expected = entry_for(plain, "a", sighting) else return
-  entry = entry_for(warning, "a", sighting) else panic("it's covered")
+  var expected = entry_of(plain, sighting) else return
+  entry = entry_of(warning, sighting) else panic("it's covered")
   if expected.outcome is :delayed {
     expected.warning_area = entry.warning_area
     if entry.warning_area is none { expected.reasons.push(reasons.no_safe_warning(plain)) }
@@ -149,6 +156,12 @@ test "each outcome, reason and count is the one that trying every cell gives" (s
         check_warned_entry(judge, warning, sighting_at(suspect.cell, date))
       }
     }
+
+    // A whole page has the entries that each would get alone.
+    page = suspects
+      .filter(it => lens.region.has(it.cell))
+      .map(it => (copy "a", sighting_at(it.cell, today)))
+    expect entries_for(warning, page) == page.filter_map(((_, seen)) => entry_of(warning, seen))
   }
 }
 
@@ -174,7 +187,7 @@ fn reason_across_plain(ledge: Str, date: Date) -> Text {
   }
 
   judge = Judge(state.empty_state(), terrain, "planners", terms, today.start_of_day())
-  entry = entry_for(judge, "a", sighting_at(Cell { x: 0, y: 0 }, date)) else panic("it's covered")
+  entry = entry_of(judge, sighting_at(Cell { x: 0, y: 0 }, date)) else panic("it's covered")
   entry.reasons.map(reason => reason.message).join(" ")
 }
 

@@ -1,7 +1,7 @@
 // What one grant does with one sighting. Recipients' replies and the steward's review both come
 // from here, so they always agree.
 import time { Date }
-import ./blur { Answer, Clearance, Danger, Lens }
+import ./blur { Answer, Clearance, Danger, Inspection, Lens }
 import ./calendar
 import ./geometry { Area, Cell }
 import ./state { Sighting, State, Terms }
@@ -84,15 +84,74 @@ pub fn Judge.rule_on(self, sighting: Sighting) -> Ruling? {
 
   // The cuts only count habitat, so nothing would keep grants from closing in on another cell.
   if not @terrain.habitat.has(cell) { return :off_habitat }
-  match @answer(cell) {
-    :shown(area) => if @wait(sighting.date, cell) is some(until) {
-      :delayed(area, until)
-    } else {
-      :shown(area)
+  @ruling(@answer(cell), sighting.date, () => not @meets_larger_minimum(cell))
+}
+
+// `must_wait` says whether the area is held back while the sighting is recent.
+inline fn Judge.ruling(self, answer: Answer, seen: Date, must_wait: fn() -> Bool) -> Ruling {
+  match answer {
+    :shown(area) => {
+      until =
+        seen.plus_days(@terrain.recent.days) else panic("a sighting isn't dated in the far future")
+      if @today < until and must_wait() { :delayed(area, until) } else { :shown(area) }
     }
     :withheld(danger) => :withheld(danger)
     :outside => panic("a covered cell is in the region")
   }
+}
+
+// All that a review needs to know of a sighting. `left_in_square` is as in an Inspection.
+pub data Finding { cell: Cell, ruling: Ruling, warning: Area?, left_in_square: Int }
+
+// Judges the sightings together. The grant has to cover them all.
+pub fn Judge.find_all(self, sightings: [Sighting]) -> List<Finding> {
+  claim result.size == sightings.size
+  claim every at, finding in result { @finds(sightings[at], finding) }
+
+  cells = sightings.map(sighting => @covered_cell(sighting) else panic("the grant covers it"))
+  inspections = @terrain.blurrer().inspect(@granted, @terms.lens, cells)
+  clearances = @clear_all(sightings)
+  List.filled_by(sightings.size, at => {
+    inspection = inspections.get(cells[at]) else panic("it was asked about")
+    @finding(sightings[at], cells[at], inspection, clearances[at])
+  })
+}
+
+fn Judge.finding(
+  self,
+  sighting: Sighting,
+  cell: Cell,
+  inspection: Inspection,
+  clearance: Clearance?,
+) -> Finding {
+  proved require @covered_cell(sighting) == cell, @leaves_in_square(cell, inspection.left_in_square)
+  proved require if @answer(cell) returns alone { alone == inspection.answer }
+  proved require if @clearance(sighting) returns alone { alone == clearance }
+  claim @finds(sighting, result)
+
+  ruling = if @terrain.habitat.has(cell) {
+    @ruling(inspection.answer, sighting.date, () => clearance?.must_wait == true)
+  } else {
+    Ruling.off_habitat
+  }
+
+  warning = if @is_recent(sighting.date) { clearance?.warning } else { none }
+  Finding { cell, ruling, warning, left_in_square: inspection.left_in_square }
+}
+
+// It's what judging the sighting alone would find.
+pub spec fn Judge.finds(self, sighting: Sighting, finding: Finding) -> Bool {
+  @covered_cell(sighting) == finding.cell
+    and @leaves_in_square(finding.cell, finding.left_in_square)
+    and if @clearance(sighting) returns _
+        and @rule_on(sighting) returns ruling
+        and @warning_area(sighting) returns warning {
+          ruling == finding.ruling and warning == finding.warning
+        }
+}
+
+pub spec fn Judge.leaves_in_square(self, cell: Cell, left: Int) -> Bool {
+  @terrain.blurrer().leaves_in_square(@granted, @terms.lens, cell, left)
 }
 
 // What the grant shows of each sighting, in a form that's true on any day.
@@ -144,13 +203,6 @@ pub fn Judge.warning(self, cell: Cell) -> Area? {
 
 pub fn Judge.meets_larger_minimum(self, cell: Cell) -> Bool {
   @terrain.blurrer().also_meets(@terrain.recent.minimum_cells, @granted, @terms.lens, cell)
-}
-
-// Returns the date on which a sighting stops being recent, if it can't be shown before then.
-fn Judge.wait(self, seen: Date, cell: Cell) -> Date? {
-  until =
-    seen.plus_days(@terrain.recent.days) else panic("a sighting isn't dated in the far future")
-  if @today >= until or @meets_larger_minimum(cell) { none } else { until }
 }
 
 // It judges by one of the organization's stored grants, and counts all of them.

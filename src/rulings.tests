@@ -37,5 +37,9 @@ test "a clearance gives the ruling of any day, whatever is granted later" (seed:
       warning = if judge.is_recent(sighting.date) { clearances[at]?.warning } else { none }
       expect judge.warning_area(sighting) == warning
     }
+
+    covered = sightings.filter(sighting => judge.covered_cell(sighting) is not none)
+    expect judge.find_all(covered).map(it => (some(it.ruling), it.warning))
+      == covered.map(it => (judge.rule_on(it), judge.warning_area(it)))
   }
 }
