@@ -1,25 +1,11 @@
 // Draws ragged grants for several organizations, which all fetch for the first time at once.
-// Another has to get its warnings throughout. It takes about two minutes, and README.md says how to
-// run it.
-import error
+// Another has to get its warnings throughout. It needs all four cores for most of a minute, and
+// README.md says how to run it.
 import io
 import random
 import tasks
 import time
 import /test/harness { Callers, side, sighting }
-
-// They share the cores, so one may run out of time. That has to be a 503.
-fn fetch_all(callers: Callers, number: Int) {
-  for _ in 0..4 {
-    _ = callers.fetch(number, "19.99,19.99,20,20") catch error.Error { status: 503, .. } {
-      continue
-    }
-
-    return
-  }
-
-  panic("a first fetch took two minutes")
-}
 
 fn main() {
   harness.save_survey(recent_days: 30, ledge: 50)
@@ -39,7 +25,10 @@ fn main() {
     })
 
     herders.keep_warned(herders.grant_square(0, 0, side, 20, warnings: true), () => {
-      _ = tasks.map(others, ((callers, number)) => fetch_all(callers, number))
+      _ = tasks.map(
+        others,
+        ((callers, number)) => callers.fetch_in_the_end(number, "19.99,19.99,20,20"),
+      )
     })
 
     harness.stop(server)

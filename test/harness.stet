@@ -196,6 +196,15 @@ pub fn Callers.fetch(self, number: Int, box: Str? = none) -> Page {
   @recipient.post_json<Page>("/grants/{number}/fetch?limit=200", "\{}")
 }
 
+// Tries again after a 503, and fails on any other error.
+pub fn Callers.fetch_in_the_end(self, number: Int, box: Str? = none) -> Page {
+  for _ in 0..4 {
+    return @fetch(number, box) catch error.Error { status: 503, .. } { continue }
+  }
+
+  panic("a first fetch took two minutes")
+}
+
 pub fn Callers.warnings(self, number: Int, from: Str = "") -> Warnings {
   @recipient.post_json<Warnings>("/grants/{number}/warnings?limit=200&from={from}", "\{}")
 }
