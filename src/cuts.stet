@@ -239,6 +239,13 @@ fn Cutter.square_of(self, area: Area, axis: Axis, nth: Int) -> Int {
   (start, end) = span(area, axis)
   var low = start, high = end
   proof counts_at_ends(self, area, axis)
+
+  // Most zones are one small piece of a large area.
+  if @zone.pieces is [piece] and piece.is_within(area) and 1 <= nth <= @count(area) {
+    (low, high) = span(piece, axis)
+    proof piece_has_them_all(self, area, axis, piece)
+  }
+
   while high - low > 1 {
     invariant if 1 <= nth <= @cells_in(area) {
       start <= low < high <= end

@@ -123,6 +123,21 @@ proof fn counts_at_ends(cutter: Cutter, area: Area, axis: Axis) {
   )
 }
 
+proof fn piece_has_them_all(cutter: Cutter, area: Area, axis: Axis, piece: Area) {
+  require cutter.zone.pieces == [piece]
+  claim cutter.cells_before(area, axis, span(piece, axis).0) == 0
+  claim cutter.cells_before(area, axis, span(piece, axis).1) == cutter.cells_in(area)
+  claim if cutter.cells_in(area) > 0 { span(piece, axis).0 < span(piece, axis).1 }
+
+  (start, end) = span(piece, axis)
+  prove every cell: Cell { cutter.zone.has(cell) == piece.has(cell) }
+  none_counted(
+    cutter.habitat,
+    cell => cutter.zone.has(cell) and area.has(cell) and along(cell, axis) < start,
+  )
+  counts_grow(cutter, area, axis, end, start)
+}
+
 proof fn halves_add_up(cutter: Cutter, area: Area, axis: Axis, line: Position) {
   claim if span(area, axis).0 <= line <= span(area, axis).1 {
     cutter.cells_in(split(area, axis, line).low) == cutter.cells_before(area, axis, line)
