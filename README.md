@@ -210,7 +210,7 @@ had the sighting been there. A grant counts for this whatever its period is.
 - If a sighting's exact place is in the box, its area and its warning's both count as overlapping.
   The search for a page keeps each such area that it reads, unless the page is full.
 - A reply has a `next` just if it has `limit` items, and that's made from its last item's date and
-  id.
+  id alone.
 
 That the list then has *every* area that overlaps the box is only tested. So two things rest on
 tests: that a herder misses no sighting, and that shrinking a box can't find a den.
@@ -223,7 +223,8 @@ tests: that a herder misses no sighting, and that shrinking a box can't find a d
 - What it works out has the same area, delay and warning as the review would on any day, whatever
   is granted since.
 - It never picks a sighting that's saved as already judged for that grant.
-- Only the sweeper drops a grant's clearances, and only if the grant has been revoked or has expired.
+- Only the sweeper drops a grant's clearances, and only once the grant has been revoked or has
+  expired. A withdrawal drops its own sighting's.
 
 **Proved of every route, and checked at every change too:**
 - A recorded disclosure is never altered or removed, and nor are a grant's terms or its place in
@@ -245,6 +246,7 @@ tests: that a herder misses no sighting, and that shrinking a box can't find a d
 - Paging leaves no sighting off, and `next` says nothing of the records that are held back.
 - A record is on disk before its area is sent, through crashes and races.
 - An ended grant's clearances are all dropped, and one that's revived loses no sighting.
+- One organization's judging doesn't hold up another's, and the times and memory under "Limits".
 - A request that runs out of time waiting for its page gets 503.
 - The pause has the right length, and the clerk judges each sighting just once for a grant.
 - The server blurs by the saved survey's map, takes today's date from Kyrgyzstan, and reads a box's
@@ -256,18 +258,19 @@ tests: that a herder misses no sighting, and that shrinking a box can't find a d
 [src/attacks.tests](src/attacks.tests) attacks the running server with a sighting in every cell, and
 [src/reviews.tests](src/reviews.tests) checks the reasons by counting cells one at a time.
 [test/crowding.stet](test/crowding.stet) times the built server. Run the scripts by `stet test
---thorough --scripts`, since a development build may miss their deadlines. A longer run takes seven
-minutes:
+--thorough --scripts`, since a development build may miss their deadlines. The scripts in slow/ need
+the machine to themselves. Run `timing` (seven minutes), `renewals` (three), `neighbors` or
+`timeouts` (one each) like this:
 
     stet build && stet build slow/timing.stet -o tmp/timing
     (built=$PWD/tmp; cd "$(mktemp -d)" &&
       PROGRAM=$built/main PORT=8090 URL=http://127.0.0.1:8090 $built/timing 2>log)
 
-**Not covered:** organizations that pool what they know, guesses from sightings in different cells
-or from where cats are likelier to be, and the limits under "What the clock tells". Restoring an
-older backup forgets the grants made since, and so can a data file that's cut short after a crash.
-A new grant could then pinpoint a den. So keep a list of the grants elsewhere, and make the lost
-ones again, in their order, before any other.
+**Not covered:** a record of what an empty page rules out (see NOTES.md), organizations that pool
+what they know, guesses from sightings in different cells or from where cats are likelier to be, and
+the limits under "What the clock tells". Restoring an older backup forgets the grants made since,
+and so can a data file that's cut short after a crash. A new grant could then pinpoint a den. So
+keep a list of the grants elsewhere, and make the lost ones again, in their order, before any other.
 
 ## Limits
 
@@ -289,11 +292,16 @@ organizations at once. They share the cores, and any others wait for a batch to 
 
 Warnings wait only for recent sightings to be judged. With 200 pairs and 100,000 sightings, old or
 recent, a full first page took from 225 ms to 1.8 s. Recent records that get no warning are waited
-for once, as in the table. A review takes up to about twice as long if its grant has warnings.
+for once, as in the table.
+
+Crossing strips are the most ragged grants that were tried. After 100 of them and 91 other pairs, a
+first fetch past 50,000 delayed records took up to 7.2 s, and another organization's warnings took
+about 0.25 s meanwhile. After 140 strips and 59 grids, a preview's page of 200 took half a second.
 
 A box with few sightings has to wait for the whole list to be judged, and again only once. With
 100,000 sightings, that took 0.9 s under a first grant, 3.6 s after 199 small regions and 14.4 s
-after 199 grids of the whole map. Later requests took 225 ms, and 64 at once took 0.4 s.
+after 199 grids of the whole map. Later requests took 225 ms, and 64 at once took 0.4 s. The server
+runs 512 requests at once. Past that it may cancel some, with 504, before their time is up.
 
 **Each live grant can take 22 MB of memory on a full store, or 44 MB with warnings,** once its whole
 list has been judged, as one request with a small box does. That's freed within seconds of its end.
