@@ -146,8 +146,8 @@ These limits are left:
   the more there are, and can slow other requests as saving them did. It too happens once, and no
   request of an organization sets it off.
 - **Held-back records are in the same store as the rest.** So they add to its size, which slightly
-  changes the time of a lookup and of the store's upkeep. With 20,000 delayed records under one grant
-  and none under another, 100 tries of 64 fetches at once showed no difference.
+  changes the time of a lookup and of the store's upkeep. With 20,000 delayed records under one
+  grant and none under another, 100 tries of 64 fetches at once showed no difference.
 
 ## What's proved, and what's tested
 
@@ -312,11 +312,11 @@ need judging get 503 until a grant ends.
 **Expiry and delays trust the machine's clock.** Setting it back revives an expired grant, and
 setting it forward releases delayed records, which can't be undone.
 
-**`/healthz` doesn't show whether data can be saved.** It gives 200 even while the disk or the memory
-is full.
+**`/healthz` doesn't show whether data can be saved.** It gives 200 even while the disk or the
+memory is full.
 
-**Stop the server before you restore a backup.** Otherwise it may accept a grant that's missing after
-the next start.
+**Stop the server before you restore a backup.** Otherwise it may accept a grant that's missing
+after the next start.
 
 Data from earlier releases opens as it is, but they can't open it afterward. A `next` for a list of
 disclosures from before there were warnings starts again at the top.
