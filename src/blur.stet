@@ -8,7 +8,7 @@ part blur_laws, blur_many, blur_warnings, delay_laws, warn_many, warning_laws
 
 import ./cuts { Cutter, GridSize, Minimum, Stage }
 import ./geometry { Area, Cell, Zone }
-import ./habitat { none_counted, one_counted, same_counted, Habitat }
+import ./habitat { none_counted, one_counted, Habitat }
 
 // The terms of a grant that say where, and how finely, it looks.
 pub data Lens { region: Area, grid: GridSize }

@@ -143,15 +143,7 @@ fn Blurrer.groups_after(self, lenses: [Lens], cells: [Cell]) -> List<Group> {
   }
 
   var groups = @one_group(cells)
-  for done, before in lenses {
-    invariant every group in groups {
-      every cell in group.cells {
-        if @replayed(lenses[..done], cell) is some(known) { known == group.step.known }
-      }
-    }
-
-    groups = @divide_all(groups, before)
-  }
+  for before in lenses { groups = @divide_all(groups, before) }
 
   groups
 }

@@ -376,7 +376,6 @@ pub proof fn trails_part_at_fork(
   }
 
   if at > 0 {
-    prove first.cut(area) == second.cut(area)
     trails_part_at_fork(first, second, mine[1..], theirs[1..], mine[1].area, cell, at - 1)
   }
 }

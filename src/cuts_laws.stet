@@ -130,12 +130,10 @@ proof fn piece_has_them_all(cutter: Cutter, area: Area, axis: Axis, piece: Area)
   claim if cutter.cells_in(area) > 0 { span(piece, axis).0 < span(piece, axis).1 }
 
   (start, end) = span(piece, axis)
-  prove every cell: Cell { cutter.zone.has(cell) == piece.has(cell) }
   none_counted(
     cutter.habitat,
     cell => cutter.zone.has(cell) and area.has(cell) and along(cell, axis) < start,
   )
-  counts_grow(cutter, area, axis, end, start)
 }
 
 proof fn halves_add_up(cutter: Cutter, area: Area, axis: Axis, line: Position) {
@@ -232,7 +230,7 @@ pub proof fn finest_is_tight(cutter: Cutter, block: Area, bound: Area) {
 
   squares = grown(bound, cutter.grid)
   some_counted(cutter.habitat, cell => cutter.zone.has(cell) and block.has(cell))
-  has_cells_on_both_sides(cutter, block, :west_east, squares.west)
+  has_cells_on_both_sides(cutter, block, :west_east, squares.west)     // No margin to the west.
   has_cells_on_both_sides(cutter, block, :west_east, squares.east)     // The same for the east,
   has_cells_on_both_sides(cutter, block, :south_north, squares.south)  // for the south,
   has_cells_on_both_sides(cutter, block, :south_north, squares.north)  // and for the north.

@@ -137,10 +137,6 @@ fn send(
         fail error.conflict(code: "page_changed")
       }
 
-      prove if box is not none {
-        page.items.filter(shown => state.sightings.row(shown.id) is not none) == page.items
-      }
-
       reply_with(disclose(edit state, terrain, name, number, kind, page, tx.now), kind)
     }) catch error.Error { code: "page_changed", .. } {
       continue

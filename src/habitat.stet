@@ -202,15 +202,6 @@ pub proof fn one_counted(habitat: Habitat, wanted: Cell, is_wanted: fn(Cell) -> 
   )
 }
 
-pub proof fn same_counted(habitat: Habitat, first: fn(Cell) -> Bool, second: fn(Cell) -> Bool) {
-  claim if every cell: Cell { first(cell) == second(cell) or not habitat.has(cell) } {
-    habitat.cells_where(first) == habitat.cells_where(second)
-  }
-
-  part_is_whole(habitat, first, cell => first(cell) and second(cell))
-  part_is_whole(habitat, second, cell => first(cell) and second(cell))
-}
-
 // A part of a set has as much habitat as the whole just when the rest has none.
 proof fn part_is_whole(habitat: Habitat, whole: fn(Cell) -> Bool, part: fn(Cell) -> Bool) {
   require every cell: Cell { whole(cell) or not part(cell) }

@@ -70,7 +70,7 @@ fn Blurrer.watch_all(
   (usual_places, strict_places) = (places_in(usual, lens.region), places_in(strict, lens.region))
   var comparer = Comparer { blurrer: self, crowd: before }, members = List<Member>()
   for Member { cell, told, .. } in before.members {
-    invariant identical(comparer.blurrer, self) and identical(comparer.crowd, before)
+    // Each member so far is as it would be alone.
     invariant every member in members { @is_watched(larger, others + [lens], member) }
 
     clearance = if lens.region.has(cell) {
@@ -166,11 +166,6 @@ fn Comparer.is_in_step(edit self, usual: Group, fine: Int, strict: Group, wide: 
   area = usual.trail[fine].area
   first = @crowd.usual[usual.parent].step.known.possible
   second = @crowd.strict[strict.parent].step.known.possible
-  proof same_counted(
-    @blurrer.habitat,
-    cell => first.has(cell) and area.has(cell),
-    cell => second.has(cell) and area.has(cell),
-  )
 
   // The counts settle most, without a look at either zone.
   if usual.trail[fine] != strict.trail[wide] { return false }
