@@ -266,8 +266,7 @@ the machine to themselves. Run `timing` (seven minutes), `renewals` (three), `ne
     (built=$PWD/tmp; cd "$(mktemp -d)" &&
       PROGRAM=$built/main PORT=8090 URL=http://127.0.0.1:8090 $built/timing 2>log)
 
-**Not covered:** a record of what an empty page rules out (see NOTES.md), organizations that pool
-what they know, guesses from sightings in different cells or from where cats are likelier to be, and
+**Not covered:** organizations that pool what they know (enroll them as one), guesses from sightings in different cells or from where cats are likelier to be, and
 the limits under "What the clock tells". Restoring an older backup forgets the grants made since,
 and so can a data file that's cut short after a crash. A new grant could then pinpoint a den. So
 keep a list of the grants elsewhere, and make the lost ones again, in their order, before any other.
@@ -308,6 +307,10 @@ list has been judged, as one request with a small box does. That's freed within 
 Disclosures stay for good. Nothing more is saved once three quarters of `STET_MEMORY` is in use, so
 512 MB holds about six such grants with warnings, among all organizations. Past that, requests that
 need judging get 503 until a grant ends.
+
+**An empty page for a box records nothing,** though it tells that no area overlaps the box. An
+organization that knows of a sighting can rule areas out that way. It gets no closer than the area
+that it would be sent, but the disclosures then understate what it knows.
 
 **Expiry and delays trust the machine's clock.** Setting it back revives an expired grant, and
 setting it forward releases delayed records, which can't be undone.
