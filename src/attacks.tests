@@ -10,11 +10,11 @@ import ./boxes { SearchBox }
 import ./calendar { Period }
 import ./degrees { Bounds, Latitude, Longitude, Point }
 import ./geometry { Area, Cell }
-import ./grants { Proposal }
-import ./main
-import ./scenes { Item, all_pages, enroll, grant, researcher, steward }
+import ./scenes {
+  Item, Proposal, Route, all_pages, ask, enroll, fetch, grant, on_record, promised, researcher,
+  revoke, warnings, with_survey,
+}
 import ./sketches
-import ./state { Kind }
 import ./survey { Terrain }
 
 with scenarios
@@ -62,14 +62,21 @@ fn Attack.add_grant(edit self, edit rng: random.Rng) {
 
   ends_on_day = @days_passed + 1 + rng.below(60)
   expires_at = recent_date.start_of_day() + day * ends_on_day
-  (region, warnings) = (@terrain.bounds_of(lens.region), rng.below(4) > 0)
-  terms = Proposal { region, grid: lens.grid, period, expires_at, warnings }
-  expect grant("planners", json.encode(terms)).int_at("number") == @granted.size + 1
-  @granted.push(Granted { lens, period, ends_on_day, has_warnings: warnings })
+  has_warnings = rng.below(4) > 0
+  terms = Proposal {
+    region: @terrain.bounds_of(lens.region),
+    grid: lens.grid,
+    period: scenes.Period { first_day: "{period.first_day}", last_day: "{period.last_day}" },
+    expires_at: "{expires_at}",
+    warnings: some(json.Tree.bool(has_warnings)),
+  }
+
+  expect grant("planners", terms).int_at("number") == @granted.size + 1
+  @granted.push(Granted { lens, period, ends_on_day, has_warnings })
 }
 
 fn Attack.revoke(edit self, number: Int) {
-  expect steward().delete("/organizations/planners/grants/{number}").status() == 204
+  expect revoke("planners", number).status() == 204
   @granted[number - 1].ends_on_day = 0
 }
 
@@ -88,32 +95,26 @@ fn Attack.expected(self, granted: Granted, sighting: Planted) -> Bounds? {
 fn Attack.fetch(edit self, number: Int) {
   granted = @granted[number - 1]
   if @days_passed >= granted.ends_on_day {
-    expect @planners.post("/grants/{number}/fetch", "").status() == 403
+    expect fetch(@planners, number).status() == 403
     return
   }
 
-  items = all_pages(query => @planners.post("/grants/{number}/fetch{query}", ""))
+  items = all_pages(query => fetch(@planners, number, query))
   expected = @planted.filter_map(it => some(Item { id: it.id, area: try @expected(granted, it) }))
   expect items.sorted_by(it => it.id[..]) == expected.sorted_by(it => it.id[..])
-
-  reviewed =
-    all_pages(query => steward().get("/organizations/planners/grants/{number}/review{query}"))
-  said_shown = reviewed.filter(it => it.outcome == "as_granted" or it.outcome == "coarsened")
-  expect said_shown.map(it => Item { id: it.id, area: it.area }) == items
-  @hear(number, "fetch", items)
+  expect items == promised("planners", :fetch, number)
+  @hear(number, :fetch, items)
 }
 
 fn Attack.ask_for_warnings(edit self, number: Int) {
   granted = @granted[number - 1]
   if @days_passed >= granted.ends_on_day or not granted.has_warnings {
-    expect @planners.post("/grants/{number}/warnings", "").status() == 403
+    expect warnings(@planners, number).status() == 403
     return
   }
 
-  items = all_pages(query => @planners.post("/grants/{number}/warnings{query}", ""))
-  reviewed =
-    all_pages(query => steward().get("/organizations/planners/grants/{number}/review{query}"))
-  expect items == reviewed.filter_map(it => some(Item { id: it.id, area: try it.warning_area }))
+  items = all_pages(query => warnings(@planners, number, query))
+  expect items == promised("planners", :warnings, number)
   for item in items {
     expect @planted.any(it => it.id == item.id and @is_recent(it.date))
 
@@ -121,22 +122,19 @@ fn Attack.ask_for_warnings(edit self, number: Int) {
     expect @warned.get_or_insert((item.id, granted.lens), item.area) == item.area
   }
 
-  @hear(number, "warning", items)
+  @hear(number, :warnings, items)
 }
 
 // Being sent for a box is one more thing that it has heard of a sighting.
-fn Attack.ask_with_box(edit self, number: Int, kind: Kind, box: SearchBox) {
+fn Attack.ask_with_box(edit self, number: Int, route: Route, box: SearchBox) {
   granted = @granted[number - 1]
-  path = "/grants/{number}/{if kind is :fetch { "fetch" } else { "warnings" }}"
-  if @days_passed >= granted.ends_on_day or kind is :warning and not granted.has_warnings {
-    expect @planners.post("{path}?box={box}", "").status() == 403
+  if @days_passed >= granted.ends_on_day or route is :warnings and not granted.has_warnings {
+    expect ask(@planners, route, number, "?box={box}").status() == 403
     return
   }
 
-  items = all_pages(20, query => @planners.post("{path}{query}&box={box}", ""))
-  reviewed =
-    all_pages(200, query => steward().get("/organizations/planners/grants/{number}/review{query}"))
-  whole = reviewed.filter_map(it => if kind is :fetch { it.as_fetched() } else { it.as_warned() })
+  items = all_pages(20, query => ask(@planners, route, number, "{query}&box={box}"))
+  whole = promised("planners", route, number, limit: 200)
   expect items == whole.filter(it => it.overlaps(box.bounds))
 
   // Nothing that's really in the box is missed.
@@ -147,10 +145,11 @@ fn Attack.ask_with_box(edit self, number: Int, kind: Kind, box: SearchBox) {
     if west <= longitude < east and south <= latitude < north { expect items.has(item) }
   }
 
-  @hear(number, kind.name, items)
+  @hear(number, route, items)
 }
 
-fn Attack.hear(edit self, number: Int, kind: Str, items: [Item]) {
+fn Attack.hear(edit self, number: Int, route: Route, items: [Item]) {
+  kind = if route is :fetch { "fetch" } else { "warning" }
   for item in items {
     @sent.add((item.id, number, kind, item.area))
     edit sighting = @planted.first_where(it => it.id == item.id) else panic("it was expected")
@@ -182,15 +181,14 @@ test "an attacker who tries every cell through the routes is left with the minim
   terrain = Terrain(chosen)
   cells = sketches.habitat_cells(terrain.habitat)
   if cells.is_empty() { return }
-  file = json.encode(chosen)
-  scenarios.run(main.main, settings: scenes.variables, files: [("survey.json", file.bytes)], () => {
+  with_survey(json.encode(chosen), () => {
     planted = plant(cells, old_date) + plant(cells, recent_date)
     var attack = Attack { terrain, planners: enroll("planners"), planted }
     for round in 1..=5 {
       attack.add_grant(edit rng)
       for number in [round, 1 + rng.below(round)] {
-        for kind in Kind.all {
-          attack.ask_with_box(number, kind, sketches.random_box(edit rng))
+        for route in Route.all {
+          attack.ask_with_box(number, route, sketches.random_box(edit rng))
         }
 
         attack.check_cells_left()
@@ -213,7 +211,7 @@ test "an attacker who tries every cell through the routes is left with the minim
       attack.days_passed += days
     }
 
-    ledger = all_pages(query => steward().get("/organizations/planners/disclosures{query}"))
-    expect Set.of(ledger.map(it => (it.sighting, it.grant, it.kind, it.area))) == attack.sent
+    recorded = on_record("planners")
+    expect Set.of(recorded.map(it => (it.sighting, it.grant, it.kind, it.area))) == attack.sent
   })
 }

@@ -3,32 +3,28 @@
 import random
 import tasks
 import server/scenarios { TestClient, set_disk_fault }
-import ./main
-import ./scenes { enroll, grant, proposal, report, with_warnings }
+import ./scenes {
+  Route, ask, enroll, grant, ledger, proposal, report, today, warnings, with_server,
+}
 
 with scenarios
-
-fn with_server(scene: fn()) {
-  files = [("survey.json", scenes.survey_file)]
-  scenarios.run(main.main, settings: scenes.variables, files: files, scene)
-}
 
 // Returns an organization with a grant that has yet to judge a sighting of today.
 fn set_up(name: Str) -> TestClient {
   recipient = enroll(name).with_timeout(5m)
-  _ = (grant(name, with_warnings(proposal(0, 8, 4))), report(1, 1, "2027-03-01"))
+  _ = (grant(name, proposal(0, 8, 4, warnings: true)), report(1, 1, today))
   recipient
 }
 
 // The clerk saves twice, so it ends between the last step and the time limit.
 test "a page that's judged just too late gets 503" {
-  route = each("fetch", "warnings")
+  route = each(Route.all)
   with_server(() => {
     herders = set_up("herders")
     set_disk_fault(:slow(14.7s))
-    expect herders.post("/grants/1/{route}", "").status() == 503
+    expect ask(herders, route, 1).status() == 503
     set_disk_fault(:ok)
-    expect herders.post("/grants/1/{route}", "").status() == 200
+    expect ask(herders, route, 1).status() == 200
   })
 }
 
@@ -46,7 +42,7 @@ test "wherever time runs out, the caller is told to try again, and nothing is on
     set_disk_fault(:slow(disk_time))
     replies = tasks.map_index(4, at => {
       _ = tasks.sleep(starts[at])
-      recipients[at / 2].post("/grants/1/{["fetch", "warnings"][at % 2]}{query}", "")
+      ask(recipients[at / 2], Route.all[at % 2], 1, query)
     })
 
     set_disk_fault(:ok)
@@ -55,9 +51,7 @@ test "wherever time runs out, the caller is told to try again, and nothing is on
       expect late.header("retry-after").to_int() is not none
     }
 
-    recorded = names.sum(name => {
-      scenes.steward().get("/organizations/{name}/disclosures").int_at("disclosures.size")
-    })
+    recorded = names.sum(name => ledger(name).int_at("disclosures.size"))
 
     // Each set-up reported one sighting, and a page has both.
     expect recorded == 2 * replies.count(reply => reply.status() == 200)
@@ -69,7 +63,7 @@ test "one organization's judging doesn't wait for others' to end" {
   with_server(() => {
     recipients = List.filled_by(6, n => set_up("herders-{n}"))
     set_disk_fault(:slow(4s))
-    replies = tasks.map(recipients, recipient => recipient.post("/grants/1/warnings", ""))
+    replies = tasks.map(recipients, recipient => warnings(recipient, 1))
     set_disk_fault(:ok)
     expect replies.all(reply => reply.status() == 200)
   })

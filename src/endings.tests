@@ -1,22 +1,19 @@
-// Grants that end, on the running server. A scene starts on 2027-03-01.
+// Grants that end, on the running server.
 import random
 import tasks
 import server/scenarios {
   TestClient, day, move_clock, power_loss, set_disk_fault, start, stored_rows, wait,
 }
-import ./main
-import ./scenes { all_pages, enroll, grant, proposal, report, steward, with_warnings }
+import ./scenes {
+  Route, all_pages, ask, enroll, fetch, grant, ledger, promised, proposal, report, review, revoke,
+  today, with_server,
+}
 
 with scenarios
 
-fn with_server(scene: fn()) {
-  files = [("survey.json", scenes.survey_file)]
-  scenarios.run(main.main, settings: scenes.variables, files: files, scene)
-}
-
 fn grant_until(day_of_march: Int) -> Int {
-  terms = proposal(0, 8, 3).replace("2028-01-01", "2027-03-{day_of_march.zero_pad(2)}")
-  grant("herders", with_warnings(terms)).int_at("number")
+  terms = proposal(0, 8, 3, warnings: true, expires_on: "2027-03-{day_of_march.zero_pad(2)}")
+  grant("herders", terms).int_at("number")
 }
 
 fn is_live(herders: TestClient, number: Int) -> Bool {
@@ -24,12 +21,10 @@ fn is_live(herders: TestClient, number: Int) -> Bool {
 }
 
 fn check_lists(herders: TestClient, number: Int) {
-  reviewed =
-    all_pages(query => steward().get("/organizations/herders/grants/{number}/review{query}"))
-  expect all_pages(query => herders.post("/grants/{number}/fetch{query}", ""))
-    == reviewed.filter_map(it => it.as_fetched())
-  expect all_pages(query => herders.post("/grants/{number}/warnings{query}", ""))
-    == reviewed.filter_map(it => it.as_warned())
+  for route in Route.all {
+    expected = promised("herders", route, number)
+    expect all_pages(query => ask(herders, route, number, query)) == expected
+  }
 }
 
 // How many rows of any table are about the sighting, apart from itself and its disclosures.
@@ -44,19 +39,17 @@ test "only live grants keep anything for a sighting, and they lose nothing" (see
   var rng = random.new(seed)
   with_server(() => {
     herders = enroll("herders")
-    (id, _) = (report(1, 1, "2027-03-01").text_at("ids.0"), report(5, 5))
-    var today = 1
+    (id, _) = (report(1, 1, today).text_at("ids.0"), report(5, 5))
+    var day_of_march = 1
     for count in 1..=6 {
-      check_lists(herders, grant_until(today + 1 + rng.below(5)))
+      check_lists(herders, grant_until(day_of_march + 1 + rng.below(5)))
       chosen = 1 + rng.below(count)
-      if rng.below(3) == 0 {
-        _ = steward().delete("/organizations/herders/grants/{chosen}")
-      }
+      if rng.below(3) == 0 { _ = revoke("herders", chosen) }
 
       // Setting the clock back revives a grant that has expired.
       later = 1 + rng.below(8)
-      move_clock(day * (later - today))
-      today = later
+      move_clock(day * (later - day_of_march))
+      day_of_march = later
       if rng.below(3) == 0 {
         power_loss()
         start([])
@@ -84,7 +77,7 @@ test "a grant that expires and is revived while it's being judged or swept loses
 
     set_disk_fault(:slow(1s))
     (reply, _) = tasks.all(
-      () => herders.post("/grants/1/fetch?box=78.07,41.07,79,42", ""),
+      () => fetch(herders, 1, "?box=78.07,41.07,79,42"),
       () => {
         _ = tasks.sleep(expires_after)
         move_clock(day)
@@ -102,17 +95,16 @@ test "a grant that expires and is revived while it's being judged or swept loses
 test "whatever fails as a grant is revoked, its clearances go and its record stays" {
   with_server(() => {
     herders = enroll("herders")
-    id = report(1, 1, "2027-03-01").text_at("ids.0")
+    id = report(1, 1, today).text_at("ids.0")
     check_lists(herders, grant_until(2))
-    kept = ["grants/1/review", "disclosures"].map(path => "/organizations/herders/{path}")
-    before = kept.map(path => steward().get(path).body)
+    (reviewed, recorded) = (review("herders", 1), ledger("herders"))
     simulate(() => {
-      _ = steward().delete("/organizations/herders/grants/1")
+      _ = revoke("herders", 1)
       _ = tasks.sleep(2s)
     })
 
-    expect steward().delete("/organizations/herders/grants/1").status() == 204
+    expect revoke("herders", 1).status() == 204
     expect scenarios.becomes_true(2m, () => rows_about(id) == 0)
-    expect kept.map(path => steward().get(path).body) == before
+    expect review("herders", 1).body == reviewed.body and ledger("herders").body == recorded.body
   })
 }

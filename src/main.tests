@@ -1,4 +1,5 @@
 // These tests run the real server on a simulated network, disk and clock.
+import json
 import tasks
 import server/access_test { Customer }
 import server/request_search
@@ -7,18 +8,12 @@ import server/scenarios {
   write_file,
 }
 import server/two_worlds
-import ./scenes { enroll, grant, proposal, report, researcher, steward }
+import ./scenes {
+  Proposal, Route, all_pages, ask, enroll, fetch, grant, ledger, preview, promised, proposal,
+  report, researcher, review, revoke, steward, today, warnings, with_server, withdraw,
+}
 
 with scenarios
-
-fn with_server(scene: fn()) {
-  scenarios.run(
-    main,
-    settings: scenes.variables,
-    files: [("survey.json", scenes.survey_file)],
-    scene,
-  )
-}
 
 test "an organization's name stays taken after a crash" {
   with_server(() => {
@@ -56,7 +51,7 @@ test "a steward reads and withdraws what a researcher reports" {
       expect other.delete("/sightings/{id}").status() == 403
     }
 
-    expect steward().delete("/sightings/{id}").status() == 204
+    expect withdraw(id).status() == 204
     expect steward().get("/sightings").int_at("sightings.size") == 0
   })
 }
@@ -94,7 +89,7 @@ test "an organization lists its own grants, even once they've ended" {
       expect grant("planners", proposal(0, 8, 4)).int_at("number") == number
     }
 
-    expect steward().delete("/organizations/planners/grants/1").status() == 204
+    expect revoke("planners", 1).status() == 204
     expect planners.get("/grants").text_at("grants.0.status") == "revoked"
     expect planners.get("/grants").text_at("grants.1.status") == "live"
     move_clock(day * 306)
@@ -108,12 +103,14 @@ test "a grant needs an organization, a region, a grid, a period and time to run"
   with_server(() => {
     terms = proposal(0, 8, 4)
     expect grant("planners", terms).status() == 404
-    expect enroll("planners").post("/organizations/planners/grants", terms).status() == 403
+    expect enroll("planners").post("/organizations/planners/grants", json.encode(terms)).status()
+      == 403
     expect grant("planners", proposal(8, 0, 4)).text_at("error") == "empty_region"
     expect grant("planners", proposal(16, 20, 4)).text_at("error") == "empty_region"
     expect grant("planners", proposal(0, 8, 0)).status() == 400
-    expect grant("planners", terms.replace("2027-12-31", "2025-12-31")).status() == 400
-    expect grant("planners", terms.replace("2028", "2027")).text_at("error") == "already_expired"
+    expect grant("planners", proposal(0, 8, 4, last_day: "2025-12-31")).status() == 400
+    expired = proposal(0, 8, 4, expires_on: "2027-01-01")
+    expect grant("planners", expired).text_at("error") == "already_expired"
   })
 }
 
@@ -145,17 +142,13 @@ test "a survey is refused if it leaves the globe, or asks less for a recent sigh
   })
 }
 
-fn review(number: Int) -> Reply {
-  steward().get("/organizations/planners/grants/{number}/review")
-}
-
 // Makes the grants to a new organization, and sums up what the last does with a new sighting.
-fn verdict(x: Int, y: Int, proposals: [Text]) -> Text {
+fn verdict(x: Int, y: Int, proposals: [Proposal]) -> Text {
   id = report(x, y).text_at("ids.0")
   _ = enroll(id)
   for terms in proposals { expect grant(id, terms).status() == 201 }
-  reviewed = steward().get("/organizations/{id}/grants/{proposals.size}/review")
-  expect steward().delete("/sightings/{id}").status() == 204
+  reviewed = review(id, proposals.size)
+  expect withdraw(id).status() == 204
   outcome = reviewed.text_at("sightings.0.outcome")
   if reviewed.int_at("sightings.0.reasons.size") == 0 { return outcome }
   "{outcome}: {reviewed.text_at("sightings.0.reasons.0.code")}"
@@ -178,36 +171,26 @@ test "the steward is told why a record is coarsened or withheld" {
 test "a grant that has expired or been revoked still counts, but another organization's doesn't" {
   with_server(() => {
     _ = (enroll("planners"), enroll("students"), report(3, 0))
-    _ = grant("planners", proposal(0, 8, 4).replace("2028-01-01", "2027-03-02"))
-    if each(true, false) {
-      move_clock(day)
-    } else {
-      _ = steward().delete("/organizations/planners/grants/1")
-    }
+    _ = grant("planners", proposal(0, 8, 4, expires_on: "2027-03-02"))
+    if each(true, false) { move_clock(day) } else { _ = revoke("planners", 1) }
 
     for name in ["planners", "students"] { _ = grant(name, proposal(3, 8, 8)) }
-    expect review(2).text_at("sightings.0.reasons.0.message")
+    expect review("planners", 2).text_at("sightings.0.reasons.0.message")
       == "The whole region, together with earlier grants, would leave 4 habitat cells possible, and the minimum is 5."
-    expect steward().get("/organizations/students/grants/1/review").contains("as_granted")
+    expect review("students", 1).contains("as_granted")
   })
 }
 
 test "a preview shows what a grant would do, and doesn't count as one" {
   with_server(() => {
     _ = (enroll("planners"), report(3, 0), report(12, 7), report(3, 0, "2025-12-31"))
-    expect steward().post("/organizations/planners/preview", proposal(0, 8, 4)).status() == 200
-    previewed = steward().post("/organizations/planners/preview", proposal(0, 8, 3))
+    expect preview("planners", proposal(0, 8, 4)).status() == 200
+    previewed = preview("planners", proposal(0, 8, 3))
     expect previewed.int_at("sightings.size") == 1 and previewed.contains("as_granted")
     _ = grant("planners", proposal(0, 8, 3))
-    expect review(1).body == previewed.body
+    expect review("planners", 1).body == previewed.body
   })
 }
-
-fn fetch(recipient: TestClient, number: Int, query: Str = "") -> Reply {
-  recipient.post("/grants/{number}/fetch{query}", "")
-}
-
-fn ledger() -> Reply { steward().get("/organizations/planners/disclosures") }
 
 test "a recipient gets an id, a date and an area for just the sightings that its grant shows" {
   with_server(() => {
@@ -227,8 +210,8 @@ test "a region's border may cut a grid square, if the minimum is met" {
   with_server(() => {
     planners = enroll("planners")
     _ = report(1, 1, "2025-06-01")
-    _ = grant("planners", proposal(1, 2, 8).replace("2026-01-01", "2025-01-01"))
-    expect review(1).text_at("sightings.0.outcome") == "as_granted"
+    _ = grant("planners", proposal(1, 2, 8, first_day: "2025-01-01"))
+    expect review("planners", 1).text_at("sightings.0.outcome") == "as_granted"
     expect fetch(planners, 1).json_at("sightings.0.area")
       == `{"west":78.010000,"south":41.000000,"east":78.020000,"north":41.080000}`
   })
@@ -240,14 +223,14 @@ test "a grant that has ended shows nothing, and what it showed stays on record" 
     id = report(5, 1).text_at("ids.0")
     for _ in 0..2 { _ = grant("planners", proposal(0, 8, 4)) }
     area = fetch(planners, 1).json_at("sightings.0.area")
-    _ = steward().delete("/organizations/planners/grants/1")
+    _ = revoke("planners", 1)
     expect fetch(planners, 1).text_at("error") == "grant_revoked"
     move_clock(day * 306)
     expect fetch(planners, 2).text_at("error") == "grant_expired"
-    _ = steward().delete("/sightings/{id}")
-    expect ledger().int_at("disclosures.size") == 1
-    expect ledger().json_at("disclosures.0.area") == area
-    expect ledger().text_at("disclosures.0.kind") == "fetch"
+    _ = withdraw(id)
+    expect ledger("planners").int_at("disclosures.size") == 1
+    expect ledger("planners").json_at("disclosures.0.area") == area
+    expect ledger("planners").text_at("disclosures.0.kind") == "fetch"
   })
 }
 
@@ -269,8 +252,8 @@ test "sightings at one den can't be crossed through grants for different periods
   with_server(() => {
     planners = enroll("planners")
     _ = (report(3, 0, "2026-12-31"), report(3, 0, "2027-01-01"))
-    _ = grant("planners", proposal(0, 8, 4).replace("2027-12-31", "2026-12-31"))
-    _ = grant("planners", proposal(3, 8, 8).replace("2026-01-01", "2027-01-01"))
+    _ = grant("planners", proposal(0, 8, 4, last_day: "2026-12-31"))
+    _ = grant("planners", proposal(3, 8, 8, first_day: "2027-01-01"))
     expect fetch(planners, 1).int_at("sightings.size") == 1
     expect fetch(planners, 2).int_at("sightings.size") == 0
   })
@@ -297,7 +280,7 @@ test "of two grants that would cross, only one shows the sighting, though both c
       fetch(planners, grant("planners", crossing[i]).int_at("number")).int_at("sightings.size")
     }))
 
-    expect counts.sum() == 1 and ledger().int_at("disclosures.size") == 1
+    expect counts.sum() == 1 and ledger("planners").int_at("disclosures.size") == 1
   })
 }
 
@@ -308,11 +291,11 @@ test "whatever fails, an area that was sent is on record, once" {
     replies = simulate(() => tasks.map_index(2, _ => fetch(planners, 1)))
     for reply in replies {
       if reply.end is :status(200) {
-        expect ledger().json_at("disclosures.0.area") == reply.json_at("sightings.0.area")
+        expect ledger("planners").json_at("disclosures.0.area") == reply.json_at("sightings.0.area")
       }
     }
 
-    expect fetch(planners, 1).status() == 200 and ledger().int_at("disclosures.size") == 1
+    expect fetch(planners, 1).status() == 200 and ledger("planners").int_at("disclosures.size") == 1
   })
 }
 
@@ -330,17 +313,17 @@ test "a fetch that races a revocation is either sent and recorded, or neither" {
         () => fetch(planners, 1),
         () => {
           _ = tasks.sleep(moment)
-          steward().delete("/organizations/planners/grants/1")
+          revoke("planners", 1)
         },
       ),
     )
 
     expect revoked.status() == 204
     if fetched.status() == 200 {
-      expect ledger().json_at("disclosures.0.area") == fetched.json_at("sightings.0.area")
+      expect ledger("planners").json_at("disclosures.0.area") == fetched.json_at("sightings.0.area")
     } else {
       expect fetched.text_at("error") == "grant_revoked"
-        and ledger().int_at("disclosures.size") == 0
+        and ledger("planners").int_at("disclosures.size") == 0
     }
   })
 }
@@ -357,13 +340,14 @@ test "once a sighting is withdrawn, a fetch that's under way doesn't disclose it
         () => fetch(planners, 1),
         () => {
           _ = tasks.sleep(moment)
-          expect steward().delete("/sightings/{id}").status() == 204
-          ledger().contains(id)
+          expect withdraw(id).status() == 204
+          ledger("planners").contains(id)
         },
       ),
     )
 
-    expect fetched.contains(id) == was_on_record and ledger().contains(id) == was_on_record
+    expect fetched.contains(id) == was_on_record
+      and ledger("planners").contains(id) == was_on_record
     expect fetched.int_at("sightings.size") == 1 + Int(was_on_record)
   })
 }
@@ -371,14 +355,14 @@ test "once a sighting is withdrawn, a fetch that's under way doesn't disclose it
 test "a recent sighting is shown coarsely at once, and finely after 30 days" {
   with_server(() => {
     planners = enroll("planners")
-    _ = report(0, 0, "2027-03-01")
+    _ = report(0, 0, today)
     _ = (grant("planners", proposal(0, 6, 8)), grant("planners", proposal(0, 6, 3)))
     coarse = fetch(planners, 1)
     expect coarse.int_at("sightings.size") == 1
-    expect review(2).text_at("sightings.0.outcome") == "delayed"
-    expect review(2).text_at("sightings.0.delayed_until") == "2027-03-31"
-    expect review(2).text_at("sightings.0.reasons.0.code") == "recent_sighting"
-    promised = review(2).json_at("sightings.0.area")
+    expect review("planners", 2).text_at("sightings.0.outcome") == "delayed"
+    expect review("planners", 2).text_at("sightings.0.delayed_until") == "2027-03-31"
+    expect review("planners", 2).text_at("sightings.0.reasons.0.code") == "recent_sighting"
+    promised = review("planners", 2).json_at("sightings.0.area")
 
     move_clock(day * 29)
     expect fetch(planners, 2).int_at("sightings.size") == 0
@@ -402,7 +386,7 @@ fn check_page(recipient: TestClient, ids: [Text]) {
 test "a fetch keeps up with the days, with reports and with withdrawals" {
   with_server(() => {
     planners = enroll("planners")
-    _ = grant("planners", proposal(0, 16, 3).replace("2026-01-01", "2025-01-01"))
+    _ = grant("planners", proposal(0, 16, 3, first_day: "2025-01-01"))
     older = report(1, 1, "2027-01-30").text_at("ids.0")
     newer = report(1, 1, "2027-01-31").text_at("ids.0")
     check_page(planners, [older])
@@ -410,7 +394,7 @@ test "a fetch keeps up with the days, with reports and with withdrawals" {
     check_page(planners, [older, newer])
 
     oldest = report(1, 1, "2025-05-01").text_at("ids.0")
-    expect steward().delete("/sightings/{older}").status() == 204
+    expect withdraw(older).status() == 204
     check_page(planners, [oldest, newer])
     kill()
     start([])
@@ -424,7 +408,7 @@ test "a record is delayed again if the clock is set back, as the review says" {
     _ = grant("planners", proposal(0, 16, 3))
     check_page(planners, [report(1, 1, "2027-01-30").text_at("ids.0")])
     move_clock(day * -1)
-    expect review(1).text_at("sightings.0.outcome") == "delayed"
+    expect review("planners", 1).text_at("sightings.0.outcome") == "delayed"
     check_page(planners, [])
   })
 }
@@ -434,7 +418,7 @@ test "a fetch can go on from the `next` of a review, which is what it used to gi
     planners = enroll("planners")
     _ = (grant("planners", proposal(0, 16, 3)), report(1, 1, "2026-01-01"), report(9, 0))
     last = report(1, 1, "2026-12-01").text_at("ids.0")
-    from = steward().get("/organizations/planners/grants/1/review?limit=1").text_at("next")
+    from = review("planners", 1, "?limit=1").text_at("next")
     rest = fetch(planners, 1, "?from={from}")
     expect rest.int_at("sightings.size") == 1 and rest.contains(last)
     expect fetch(planners, 1, "?from={each("x", ".", "x.y")}").body == fetch(planners, 1).body
@@ -451,7 +435,7 @@ test "fetches that race a report and a withdrawal lose no sighting, whatever fai
       () => tasks.all(
         () => tasks.map_index(2, _ => fetch(planners, 1)),
         () => report(1, 1, "2026-06-01"),
-        () => steward().delete("/sightings/{mistaken}"),
+        () => withdraw(mistaken),
       )
     )
 
@@ -488,12 +472,10 @@ test "a new token shuts out the old one, and keeps the organization's grants" {
 
 fn set_up_customer(name: Str) -> Customer {
   recipient = enroll(name)
-  terms = scenes.with_warnings(proposal(0, 8, 4))
-  _ = (report(3, 0), steward().post("/organizations/{name}/preview", terms), grant(name, terms))
-  _ = (report(3, 0, "2027-03-01"), fetch(recipient, 1), recipient.post("/grants/1/warnings", ""))
-  for route in ["fetch", "warnings"] {
-    _ = recipient.post("/grants/1/{route}?box=78,41,78.04,41.04", "")
-  }
+  terms = proposal(0, 8, 4, warnings: true)
+  _ = (report(3, 0), preview(name, terms), grant(name, terms))
+  _ = (report(3, 0, today), fetch(recipient, 1), warnings(recipient, 1))
+  for route in Route.all { _ = ask(recipient, route, 1, "?box=78,41,78.04,41.04") }
 
   Customer {
     people: [recipient],
@@ -572,7 +554,7 @@ test "a recipient can't tell two cells apart by grants that cross, even once one
     )
     _ = grant("planners", proposal(0, 8, 4))
     expect count_shown(planners, 1) == 1
-    _ = steward().delete("/organizations/planners/grants/1")
+    _ = revoke("planners", 1)
     for terms in [proposal(0, 8, 3), proposal(3, 8, 8), proposal(0, 3, 8)] {
       _ = grant("planners", terms)
     }
@@ -588,8 +570,8 @@ test "a recipient can't tell which side of a cut a recent sighting is on, by its
     _ = worlds.secretly_either(
       steward(),
       [planners, anonymous()],
-      () => report(0, 0, "2027-03-01"),
-      () => report(7, 0, "2027-03-01"),
+      () => report(0, 0, today),
+      () => report(7, 0, today),
     )
 
     _ = (grant("planners", proposal(0, 8, 8)), grant("planners", proposal(0, 8, 7)))
@@ -606,8 +588,8 @@ test "a recipient learns no more from the day that a delay ends" {
     _ = worlds.secretly_either(
       steward(),
       [planners, anonymous()],
-      () => report(0, 0, "2027-03-01"),
-      () => report(2, 2, "2027-03-01"),
+      () => report(0, 0, today),
+      () => report(2, 2, today),
     )
 
     _ = grant("planners", proposal(0, 6, 3))
@@ -619,7 +601,7 @@ test "a recipient learns no more from the day that a delay ends" {
 }
 
 // A cell whose sightings a grant holds back for this reason, if it comes after the earlier grant.
-data HeldBack { x: Int, y: Int, earlier: Text, why: Text }
+data HeldBack { x: Int, y: Int, earlier: Proposal, why: Text }
 
 fn each_held_back() -> HeldBack {
   each(
@@ -641,7 +623,7 @@ fn HeldBack.set_up(self) -> TestClient {
 fn HeldBack.report(self, count: Int) -> Reply {
   reply =
     scenes.report_all(List.filled_by(count, n => scenes.sighting(@x, @y, "2027-02-{20 + n % 5}")))
-  expect review(2).contains(@why)
+  expect review("planners", 2).contains(@why)
   reply
 }
 
@@ -669,7 +651,7 @@ test "pages that take several batches to judge have just what the review shows" 
   with_server(() => {
     planners = enroll("planners")
     _ = grant("planners", proposal(0, 16, 3))
-    dates = ["2026-06-01", "2026-06-02", "2027-03-01"]
+    dates = ["2026-06-01", "2026-06-02", today]
     batch = List.filled_by(500, n => scenes.sighting(n % 16, n % 7, dates[n % 3]))
 
     // The second report adds to the part of the list that's already been judged.
@@ -678,10 +660,7 @@ test "pages that take several batches to judge have just what the review shows" 
       expect fetch(planners, 1, "?limit=1").status() == 200
     }
 
-    sent = scenes.all_pages(query => fetch(planners, 1, query))
-    reviewed =
-      scenes.all_pages(query => steward().get("/organizations/planners/grants/1/review{query}"))
-    shown = reviewed.filter(it => it.outcome == "as_granted" or it.outcome == "coarsened")
-    expect sent.size > 600 and sent == shown.map(it => scenes.Item { ..it, outcome: "" })
+    sent = all_pages(query => fetch(planners, 1, query))
+    expect sent.size > 600 and sent == promised("planners", :fetch, 1)
   })
 }

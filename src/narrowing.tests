@@ -1,42 +1,18 @@
-// Lists that are narrowed to a box, on the running server. A scene starts on 2027-03-01.
+// Lists that are narrowed to a box, on the running server.
 import random
 import tasks
 import server/scenarios { Reply, TestClient, anonymous, day, move_clock }
 import server/two_worlds
-import ./degrees { Bounds, Degrees }
-import ./main
-import ./scenes { Item, all_pages, enroll, grant, proposal, report, steward, with_warnings }
+import ./scenes {
+  Item, Route, all_pages, ask, bounds, enroll, fetch, grant, on_record, preview, promised, proposal,
+  report, review, revoke, steward, today, warnings, with_server, withdraw,
+}
 import ./sketches
 
 with scenarios
 
-fn with_server(scene: fn()) {
-  files = [("survey.json", scenes.survey_file)]
-  scenarios.run(main.main, settings: scenes.variables, files: files, scene)
-}
-
-const today = "2027-03-01"
-
-// An area as it's sent, from its edges in cells.
-fn bounds(west: Int, south: Int, east: Int, north: Int) -> Bounds {
-  (x, y) = (
-    [west, east].map(n => Degrees.units(78_000_000 + n * 10_000)),
-    [south, north].map(n => Degrees.units(41_000_000 + n * 10_000)),
-  )
-
-  Bounds { west: x[0], south: y[0], east: x[1], north: y[1] }
-}
-
-fn ask(recipient: TestClient, route: Str, query: Str) -> Reply {
-  recipient.post("/grants/1/{route}{query}", "")
-}
-
-fn in_box(recipient: TestClient, route: Str, box: Str, limit: Int = 60) -> List<Item> {
-  all_pages(limit, query => ask(recipient, route, "{query}&box={box}"))
-}
-
-fn ledger() -> List<Item> {
-  all_pages(query => steward().get("/organizations/herders/disclosures{query}"))
+fn in_box(recipient: TestClient, route: Route, box: Str, limit: Int = 60) -> List<Item> {
+  all_pages(limit, query => ask(recipient, route, 1, "{query}&box={box}"))
 }
 
 // Grants four squares, and returns the items of a sighting in each of three of them.
@@ -59,21 +35,21 @@ test "a box narrows a fetch, its pages and what goes on record" {
   with_server(() => {
     herders = enroll("herders")
     all = three_sightings()
-    expect only_page(ask(herders, "fetch", "?box=78.00,41.00,78.04,41.04")) == all[..1]
-    expect ledger().map(it => it.sighting) == [all[0].id]
+    expect only_page(fetch(herders, 1, "?box=78.00,41.00,78.04,41.04")) == all[..1]
+    expect on_record("herders").map(it => it.sighting) == [all[0].id]
 
     east = "?box=78.04,41,78.08,41.08&limit=1"
-    first = ask(herders, "fetch", east)
+    first = fetch(herders, 1, east)
     expect first.int_at("sightings.size") == 1 and first.text_at("sightings.0.id") == all[1].id
-    expect ledger().size == 2
-    second = ask(herders, "fetch", "{east}&from={first.text_at("next")}")
+    expect on_record("herders").size == 2
+    second = fetch(herders, 1, "{east}&from={first.text_at("next")}")
     expect scenes.items_of(second) == all[2..]
-    expect only_page(ask(herders, "fetch", "{east}&from={second.text_at("next")}")).is_empty()
-    expect only_page(ask(herders, "fetch", "")) == all and ledger().size == 3
+    expect only_page(fetch(herders, 1, "{east}&from={second.text_at("next")}")).is_empty()
+    expect only_page(fetch(herders, 1)) == all and on_record("herders").size == 3
 
-    expect only_page(ask(herders, "fetch", "?box=77.5,40.5,78.04,41.055555")) == all[..1]
-    expect ask(herders, "fetch", "?box=-180,-90,180,90").body == ask(herders, "fetch", "").body
-    expect ask(herders, "fetch", "?box=79,42,80,43").body == `{"sightings":[],"next":null}`
+    expect only_page(fetch(herders, 1, "?box=77.5,40.5,78.04,41.055555")) == all[..1]
+    expect fetch(herders, 1, "?box=-180,-90,180,90").body == fetch(herders, 1).body
+    expect fetch(herders, 1, "?box=79,42,80,43").body == `{"sightings":[],"next":null}`
   })
 }
 
@@ -90,7 +66,7 @@ test "a box gets each whole area that it overlaps, and none that it only touches
       ("78.08,41,79,42", all[..0]),
       ("77,40,78,42", all[..0]),
     ] {
-      expect in_box(herders, "fetch", box) == expected
+      expect in_box(herders, :fetch, box) == expected
     }
   })
 }
@@ -99,14 +75,14 @@ test "a box that misses the region waits for nothing to be judged" {
   with_server(() => {
     herders = enroll("herders")
     _ = three_sightings()
-    expect in_box(herders, "fetch", "78.08,41,78.16,41.08").is_empty()
+    expect in_box(herders, :fetch, "78.08,41,78.16,41.08").is_empty()
     expect scenarios.stored_rows("clearances.areas").is_empty()
   })
 }
 
 // Returns the ids of a sighting of today in each of the grant's 64 cells, row by row.
 fn fill_with_recent() -> List<Text> {
-  _ = grant("herders", with_warnings(proposal(0, 8, 1)))
+  _ = grant("herders", proposal(0, 8, 1, warnings: true))
   receipt = scenes.report_all(List.filled_by(64, n => scenes.sighting(n % 8, n / 8, today)))
   List.filled_by(64, n => receipt.text_at("ids.{n}"))
 }
@@ -119,7 +95,7 @@ test "a box narrows warnings, and `limit` counts what's sent" {
     ids = fill_with_recent()
     var sizes = List<Int>()
     warned = all_pages(7, query => {
-      reply = ask(herders, "warnings", "{query}&box={southern_half}")
+      reply = warnings(herders, 1, "{query}&box={southern_half}")
       sizes.push(reply.int_at("warnings.size"))
       reply
     })
@@ -130,14 +106,14 @@ test "a box narrows warnings, and `limit` counts what's sent" {
     })
 
     expect sizes == [7, 7, 7, 7, 4] and warned == expected.sorted_by(it => it.id[..])
-    expect in_box(herders, "fetch", southern_half).is_empty()
-    expect ledger()
+    expect in_box(herders, :fetch, southern_half).is_empty()
+    expect on_record("herders")
       == warned.map(it => Item { sighting: it.id, grant: 1, kind: "warning", area: it.area })
   })
 }
 
 test "a bad box is refused and records nothing, and a good one gets the grant's refusals" {
-  route = each("fetch", "warnings")
+  route = each(Route.all)
   with_server(() => {
     herders = enroll("herders")
     _ = (fill_with_recent(), report(1, 1))
@@ -152,21 +128,21 @@ test "a bad box is refused and records nothing, and a good one gets the grant's 
       "{southern_half}&box=79,42,80,43",
       "%ff",
     ] {
-      refused = ask(herders, route, "?box={box}")
+      refused = ask(herders, route, 1, "?box={box}")
       expect refused.status() == 400 and refused.text_at("error") == "bad_request"
       expect refused.text_at("field") == "box"
     }
 
-    expect ask(herders, route, "?box").text_at("field") == "box"
-    expect ask(herders, route, "?box={southern_half}&limit=0").text_at("field") == "limit"
-    _ = steward().delete("/organizations/herders/grants/1")
+    expect ask(herders, route, 1, "?box").text_at("field") == "box"
+    expect ask(herders, route, 1, "?box={southern_half}&limit=0").text_at("field") == "limit"
+    _ = revoke("herders", 1)
     for box in [southern_half, "79,42,80,43"] {
-      revoked = ask(herders, route, "?box={box}")
+      revoked = ask(herders, route, 1, "?box={box}")
       expect revoked.status() == 403 and revoked.text_at("error") == "grant_revoked"
-      expect herders.post("/grants/2/{route}?box={box}", "").status() == 404
+      expect ask(herders, route, 2, "?box={box}").status() == 404
     }
 
-    expect ledger().is_empty()
+    expect on_record("herders").is_empty()
   })
 }
 
@@ -174,9 +150,8 @@ test "reviews and previews ignore a box" {
   box = each("", "79,42,80,43")
   with_server(() => {
     _ = (enroll("herders"), three_sightings())
-    review = "/organizations/herders/grants/1/review"
-    expect steward().get("{review}?box={box}").body == steward().get(review).body
-    previewed = steward().post("/organizations/herders/preview?box={box}", proposal(0, 8, 4))
+    expect review("herders", 1, "?box={box}").body == review("herders", 1).body
+    previewed = preview("herders", proposal(0, 8, 4), "?box={box}")
     expect previewed.int_at("sightings.size") == 3
   })
 }
@@ -186,10 +161,10 @@ test "reviews and previews ignore a box" {
 test "pages that are far apart in a long list have just what the review shows in the box" {
   set_time_limit(2m)
   (route, days, limit) =
-    each(("fetch", 0, 3), ("fetch", 30, 3), ("fetch", 30, 200), ("warnings", 0, 60))
+    each((Route.fetch, 0, 3), (Route.fetch, 30, 3), (Route.fetch, 30, 200), (Route.warnings, 0, 60))
   with_server(() => {
     herders = enroll("herders")
-    _ = grant("herders", with_warnings(proposal(0, 16, 4)))
+    _ = grant("herders", proposal(0, 16, 4, warnings: true))
     dates = ["2026-06-01", "2027-02-28", today]
     for _ in 0..3 {
       _ = scenes.report_all(List.filled_by(500, n => {
@@ -199,14 +174,11 @@ test "pages that are far apart in a long list have just what the review shows in
     }
 
     move_clock(day * days)
-    reviewed =
-      all_pages(200, query => steward().get("/organizations/herders/grants/1/review{query}"))
-    whole =
-      reviewed.filter_map(it => if route == "fetch" { it.as_fetched() } else { it.as_warned() })
+    whole = promised("herders", route, 1, limit: 200)
     sent = in_box(herders, route, "78.05,41.03,78.06,41.05", limit)
     expect sent == whole.filter(it => it.overlaps(bounds(5, 3, 6, 5)))
     expect sent.size >= 12 and whole.size - sent.size > 402
-    expect ledger().map(it => it.sighting) == sent.map(it => copy it.id).sorted()
+    expect on_record("herders").map(it => it.sighting) == sent.map(it => copy it.id).sorted()
   })
 }
 
@@ -217,13 +189,13 @@ test "an item at either end of a run is sent once" {
     herders = enroll("herders")
     _ = scenes.report_all(List.filled(before, scenes.sighting(1, 5, "2026-05-31")))
     all = three_sightings()
-    expect only_page(ask(herders, "fetch", "?box=78,41,78.08,41.04&limit=3")) == all[..2]
-    expect in_box(herders, "fetch", "78,41,78.08,41.04", 2) == all[..2]
+    expect only_page(fetch(herders, 1, "?box=78,41,78.08,41.04&limit=3")) == all[..2]
+    expect in_box(herders, :fetch, "78,41,78.08,41.04", 2) == all[..2]
   })
 }
 
 test "a recipient can't close in on a sighting by shrinking a box" {
-  (route, date) = each(("fetch", "2026-06-01"), ("warnings", today))
+  (route, date) = each((Route.fetch, "2026-06-01"), (Route.warnings, today))
   two_worlds.run(with_server, worlds => {
     herders = enroll("herders")
     _ = worlds.secretly_either(
@@ -232,13 +204,13 @@ test "a recipient can't close in on a sighting by shrinking a box" {
       () => report(0, 0, date),
       () => report(2, 2, date),
     )
-    _ = grant("herders", with_warnings(proposal(0, 6, 3)))
+    _ = grant("herders", proposal(0, 6, 3, warnings: true))
     for box in ["78,41,78.01,41.01", "78.02,41.02,78.03,41.03", "78.004,41.004,78.006,41.006"] {
       expect in_box(herders, route, box).size == 1
     }
 
     // Only the warning's area takes this in, and the one that's delayed mustn't show through.
-    expect in_box(herders, route, "78.03,41,78.06,41.03").size == Int(route == "warnings")
+    expect in_box(herders, route, "78.03,41,78.06,41.03").size == Int(route is :warnings)
   })
 }
 
@@ -251,13 +223,13 @@ test "held-back records in a box change no page of it, and no `next`" {
     query = "?box=78,41,78.16,41.08&limit=1"
     var queries: List<Text> = [copy query]
     for at in 0..2 {
-      queries.push("{query}&from={ask(herders, "fetch", queries[at]).text_at("next")}")
+      queries.push("{query}&from={fetch(herders, 1, queries[at]).text_at("next")}")
     }
 
-    before = queries.map(it => ask(herders, "fetch", it).body)
+    before = queries.map(it => fetch(herders, 1, it).body)
     _ = scenes.report_all(List.filled_by(500, n => scenes.sighting(x, y, "2027-02-{20 + n % 5}")))
     expect before[2] == `{"sightings":[],"next":null}`
-    expect queries.map(it => ask(herders, "fetch", it).body) == before
+    expect queries.map(it => fetch(herders, 1, it).body) == before
   })
 }
 
@@ -266,41 +238,42 @@ test "whatever fails, boxes that are asked for at once record only what's in the
     herders = enroll("herders")
     all = three_sightings()
     boxes = ["78,41,78.04,41.04", "78,41,78.08,41.04"]
-    replies = simulate(() => tasks.map(boxes, box => ask(herders, "fetch", "?box={box}")))
-    recorded = ledger().map(it => it.sighting)
+    replies = simulate(() => tasks.map(boxes, box => fetch(herders, 1, "?box={box}")))
+    recorded = on_record("herders").map(it => it.sighting)
     for at, reply in replies {
       if reply.end is :status(200) {
         expect only_page(reply) == all[..=at] and all[..=at].all(it => recorded.has(it.id))
       }
     }
 
-    expect in_box(herders, "fetch", boxes[1]) == all[..2] and ledger().size == 2
+    expect in_box(herders, :fetch, boxes[1]) == all[..2] and on_record("herders").size == 2
   })
 }
 
 test "a box's `next` doesn't tell whether a later sighting's area overlaps it" {
-  route = each("fetch", "warnings")
+  route = each(Route.all)
   with_server(() => {
     herders = enroll("herders")
-    _ = grant("herders", with_warnings(proposal(0, 8, 4)))
+    _ = grant("herders", proposal(0, 8, 4, warnings: true))
     both = [
       Item { id: report(1, 1, "2027-02-28").text_at("ids.0"), area: bounds(0, 0, 4, 4) },
       Item { id: report(5, 5, today).text_at("ids.0"), area: bounds(4, 4, 8, 8) },
     ]
 
     (narrow, wide) = ("?box=78,41,78.04,41.08", "?box=78,41,78.040001,41.08")
-    first = ask(herders, route, "{narrow}&limit=1")
-    expect first.body == ask(herders, route, "{wide}&limit=1").body
+    first = ask(herders, route, 1, "{narrow}&limit=1")
+    expect first.body == ask(herders, route, 1, "{wide}&limit=1").body
     expect scenes.items_of(first) == both[..1]
 
     onward = "&limit=1&from={first.text_at("next")}"
-    expect only_page(ask(herders, route, "{narrow}{onward}")).is_empty()
-    expect ledger().map(it => it.sighting) == [both[0].id]
-    second = ask(herders, route, "{wide}{onward}")
-    expect scenes.items_of(second) == both[1..] and ledger().size == 2
-    expect only_page(ask(herders, route, "{wide}&limit=1&from={second.text_at("next")}")).is_empty()
-    expect only_page(ask(herders, route, "{wide}&limit=3")) == both
-    expect only_page(ask(herders, route, "?limit=2")) == both
+    expect only_page(ask(herders, route, 1, "{narrow}{onward}")).is_empty()
+    expect on_record("herders").map(it => it.sighting) == [both[0].id]
+    second = ask(herders, route, 1, "{wide}{onward}")
+    expect scenes.items_of(second) == both[1..] and on_record("herders").size == 2
+    expect only_page(ask(herders, route, 1, "{wide}&limit=1&from={second.text_at("next")}"))
+      .is_empty()
+    expect only_page(ask(herders, route, 1, "{wide}&limit=3")) == both
+    expect only_page(ask(herders, route, 1, "?limit=2")) == both
   })
 }
 
@@ -312,37 +285,32 @@ test "what boxes are sent depends only on the sightings that are on record" (see
   })
 
   asked = List.filled_by(3, _ => {
-    (
-      ["fetch", "warnings"][rng.below(2)],
-      "?box={sketches.random_box(edit rng)}&limit={1 + rng.below(2)}",
-    )
+    (Route.all[rng.below(2)], "?box={sketches.random_box(edit rng)}&limit={1 + rng.below(2)}")
   })
 
   mistaken = rng.below(6)
   with_server(() => {
     herders = enroll("herders")
     (_, receipt) =
-      (grant("herders", with_warnings(proposal(0, 8, 4))), scenes.report_all(sightings))
+      (grant("herders", proposal(0, 8, 4, warnings: true)), scenes.report_all(sightings))
 
     // Some are withdrawn once the pages have been found, and before they're sent.
     (replies, _) = tasks.all(
-      () => tasks.map(asked, ((route, query)) => ask(herders, route, query)),
+      () => tasks.map(asked, ((route, query)) => ask(herders, route, 1, query)),
       () => {
         _ = tasks.sleep(100ms)
-        for n in 0..mistaken {
-          _ = steward().delete("/sightings/{receipt.text_at("ids.{n}")}")
-        }
+        for n in 0..mistaken { _ = withdraw(receipt.text_at("ids.{n}")) }
       },
     )
 
-    recorded = ledger().map(it => it.sighting)
+    recorded = on_record("herders").map(it => it.sighting)
     for n in 0..sightings.size {
       id = receipt.text_at("ids.{n}")
-      if not recorded.has(id) { _ = steward().delete("/sightings/{id}") }
+      if not recorded.has(id) { _ = withdraw(id) }
     }
 
     for at, (route, query) in asked {
-      expect replies[at].status() == 200 and ask(herders, route, query).body == replies[at].body
+      expect replies[at].status() == 200 and ask(herders, route, 1, query).body == replies[at].body
     }
   })
 }
@@ -353,14 +321,14 @@ test "a box's page that's found again is still sent once for its idempotency key
     all = three_sightings()
     query = "?box=78,41,78.08,41.08&limit=1"
     (reply, _) = tasks.all(
-      () => ask(herders, "fetch", query),
+      () => fetch(herders, 1, query),
       () => {
         _ = tasks.sleep(100ms)
-        steward().delete("/sightings/{all[0].id}")
+        withdraw(all[0].id)
       },
     )
 
     expect scenes.items_of(reply) == all[1..2] and not reply.contains(all[0].id)
-    expect ask(herders, "fetch", query).body == reply.body and ledger().size == 1
+    expect fetch(herders, 1, query).body == reply.body and on_record("herders").size == 1
   })
 }

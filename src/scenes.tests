@@ -1,16 +1,27 @@
-// What the tests of the running server share.
+// What the tests of the running server share. They run the real `main` on a simulated network, disk
+// and clock.
 import json { Json }
 import server/scenarios { Reply, TestClient, as_user }
-import ./degrees { Bounds }
+import ./degrees { Bounds, Degrees }
+import ./main
 
-pub const variables: [Str] = [
-  "STEWARD_TOKENS=aigul:a-token-for-the-steward",
-  "RESEARCHER_TOKENS=bakyt:a-token-for-the-researcher", "SURVEY=survey.json",
-]
+// A scene starts on this day.
+pub const today = "2027-03-01"
 
 // Its cells are 0.01 degrees, from 78 east and 41 north, and at least 5 have to stay possible.
 // For 30 days, 16 do.
 pub const survey_file: [u8] = embed "../examples/survey.json"
+
+const variables: [Str] = [
+  "STEWARD_TOKENS=aigul:a-token-for-the-steward",
+  "RESEARCHER_TOKENS=bakyt:a-token-for-the-researcher", "SURVEY=survey.json",
+]
+
+pub fn with_server(scene: fn()) { with_survey(survey_file, scene) }
+
+pub fn with_survey(file: [u8], scene: fn()) {
+  scenarios.run(main.main, settings: variables, files: [("survey.json", file)], scene)
+}
 
 pub fn bearing(name: Str, token: Str) -> TestClient {
   as_user(name).with_header("authorization", "Bearer {token}")
@@ -36,29 +47,94 @@ pub fn report_all(sightings: [Text]) -> Reply {
   researcher().post("/sightings", "\{\"sightings\":[{sightings.join(",")}]}")
 }
 
-// A scene starts on 2027-03-01.
 pub fn report(x: Int, y: Int, date: Str = "2026-06-01") -> Reply {
   report_all([sighting(x, y, date)])
 }
 
-// Terms for these columns of the map, from 2026 to 2027, which expire on 2028-01-01.
-pub fn proposal(west: Int, east: Int, grid: Int) -> Text {
-  """
-    \{
-      "region": \{"west": 78.{west.zero_pad(2)}, "south": 41, "east": 78.{east.zero_pad(2)}, "north": 41.08},
-      "grid": {grid},
-      "period": \{"first_day": "2026-01-01", "last_day": "2027-12-31"},
-      "expires_at": "2028-01-01T00:00:00Z"
-    }
-    """
+pub fn withdraw(id: Str) -> Reply { steward().delete("/sightings/{id}") }
+
+// An area in degrees, from its edges in cells.
+pub fn bounds(west: Int, south: Int, east: Int, north: Int) -> Bounds {
+  (x, y) = (
+    [west, east].map(n => Degrees.units(78_000_000 + n * 10_000)),
+    [south, north].map(n => Degrees.units(41_000_000 + n * 10_000)),
+  )
+
+  Bounds { west: x[0], south: y[0], east: x[1], north: y[1] }
 }
 
-pub fn with_warnings(terms: Str, value: Str = "true") -> Text {
-  terms.replace(`"grid"`, "\"warnings\": {value}, \"grid\"")
+// An area as it has to appear in a reply.
+pub fn written(area: Bounds) -> Text {
+  Bounds { west, south, east, north } = area
+  "\{\"west\":{west},\"south\":{south},\"east\":{east},\"north\":{north}}"
 }
 
-pub fn grant(name: Str, terms: Str) -> Reply {
-  steward().post("/organizations/{name}/grants", terms)
+// The body of a grant or a preview. Its types are loose, so that a test can send what's refused.
+pub data Proposal is Json {
+  region: Bounds,
+  grid: Int,
+  period: Period,
+  expires_at: Text,
+  warnings: json.Tree?,
+}
+
+pub data Period { first_day: Text, last_day: Text }
+
+// Terms for the map's columns from `west` up to `east`, and its rows up to `north`. The grant
+// expires as `expires_on` begins in UTC.
+pub fn proposal(
+  west: Int,
+  east: Int,
+  grid: Int,
+  north: Int = 8,
+  warnings: Bool = false,
+  first_day: Str = "2026-01-01",
+  last_day: Str = "2027-12-31",
+  expires_on: Str = "2028-01-01",
+) -> Proposal {
+  Proposal {
+    region: bounds(west, 0, east, north),
+    grid,
+    period: Period { first_day, last_day },
+    expires_at: "{expires_on}T00:00:00Z",
+    warnings: if warnings { some(json.Tree.bool(true)) } else { none },
+  }
+}
+
+pub fn grant(name: Str, terms: Proposal) -> Reply {
+  steward().post("/organizations/{name}/grants", json.encode(terms))
+}
+
+pub fn revoke(name: Str, number: Int) -> Reply {
+  steward().delete("/organizations/{name}/grants/{number}")
+}
+
+// Here and below, a query starts with its `?`.
+pub fn preview(name: Str, terms: Proposal, query: Str = "") -> Reply {
+  steward().post("/organizations/{name}/preview{query}", json.encode(terms))
+}
+
+pub fn review(name: Str, number: Int, query: Str = "") -> Reply {
+  steward().get("/organizations/{name}/grants/{number}/review{query}")
+}
+
+pub fn ledger(name: Str, query: Str = "") -> Reply {
+  steward().get("/organizations/{name}/disclosures{query}")
+}
+
+// The two routes that send an organization areas.
+pub type Route = fetch | warnings
+
+pub fn ask(recipient: TestClient, route: Route, number: Int, query: Str = "") -> Reply {
+  recipient.post("/grants/{number}/{route}{query}", "")
+}
+
+pub fn fetch(recipient: TestClient, number: Int, query: Str = "") -> Reply {
+  ask(recipient, :fetch, number, query)
+}
+
+pub fn warnings(recipient: TestClient, number: Int, query: Str = "") -> Reply {
+  ask(recipient, :warnings, number, query)
 }
 
 // This reads the pages of a fetch, of warnings, of a review and of the record of disclosures.
@@ -72,13 +148,14 @@ pub data Item {
   warning_area: Bounds? = none,
 }
 
-// What a recipient should be sent for a review's entry.
-pub fn Item.as_fetched(self) -> Item? {
-  if @outcome != "as_granted" and @outcome != "coarsened" { return none }
-  Item { id: @id, area: @area }
+// What the route should send a recipient for a review's entry.
+fn Item.as_sent(self, route: Route) -> Item? {
+  match route {
+    :fetch if @outcome == "as_granted" or @outcome == "coarsened" => Item { id: @id, area: @area }
+    :fetch => none
+    :warnings => Item { id: @id, area: try @warning_area }
+  }
 }
-
-pub fn Item.as_warned(self) -> Item? { Item { id: @id, area: try @warning_area } }
 
 pub fn Item.overlaps(self, box: Bounds) -> Bool {
   area = @area else panic("an item that's sent has an area")
@@ -101,11 +178,20 @@ pub fn items_of(reply: Reply) -> List<Item> {
   page.sightings + page.warnings + page.disclosures
 }
 
-pub fn all_pages(limit: Int = 60, ask: fn(Str) -> Reply) -> List<Item> {
+pub fn all_pages(limit: Int = 60, page_for: fn(Str) -> Reply) -> List<Item> {
   var items = List<Item>(), from = ""
   loop {
-    reply = ask("?limit={limit}&from={from}")
+    reply = page_for("?limit={limit}&from={from}")
     items.append(items_of(reply))
     from = json.decode<Page>(reply.body).next else return items
   }
+}
+
+// The whole list that the route should send, going by the steward's review.
+pub fn promised(name: Str, route: Route, number: Int, limit: Int = 60) -> List<Item> {
+  all_pages(limit, query => review(name, number, query)).filter_map(it => it.as_sent(route))
+}
+
+pub fn on_record(name: Str, limit: Int = 60) -> List<Item> {
+  all_pages(limit, query => ledger(name, query))
 }
