@@ -4,6 +4,7 @@ import json { Json }
 import server/scenarios { Reply, TestClient, as_user }
 import ./degrees { Bounds, Degrees }
 import ./main
+import ./survey { Survey }
 
 // A scene starts on this day.
 pub const today = "2027-03-01"
@@ -11,6 +12,8 @@ pub const today = "2027-03-01"
 // Its cells are 0.01 degrees, from 78 east and 41 north, and at least 5 have to stay possible.
 // For 30 days, 16 do.
 pub const survey_file: [u8] = embed "../examples/survey.json"
+
+pub fn example_survey() -> Survey { json.decode<Survey>(survey_file) }
 
 const variables: [Str] = [
   "STEWARD_TOKENS=aigul:a-token-for-the-steward",
@@ -194,4 +197,15 @@ pub fn promised(name: Str, route: Route, number: Int, limit: Int = 60) -> List<I
 
 pub fn on_record(name: Str, limit: Int = 60) -> List<Item> {
   all_pages(limit, query => ledger(name, query))
+}
+
+// Expects grant 1 to send just these sightings, each as the south-western square of a grid of 3.
+pub fn check_corner_page(recipient: TestClient, ids: [Text]) {
+  page = fetch(recipient, 1)
+  expect page.int_at("sightings.size") == ids.size and page.json_at("next") == "null"
+  for at, id in ids {
+    expect page.text_at("sightings.{at}.id") == id
+    expect page.json_at("sightings.{at}.area")
+      == `{"west":78.000000,"south":41.000000,"east":78.030000,"north":41.030000}`
+  }
 }
