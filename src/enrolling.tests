@@ -31,3 +31,13 @@ test "a new token shuts out the old one, and keeps the organization's grants" {
     expect steward().get("/organizations").json_at("organizations") == `["planners"]`
   })
 }
+
+test "organizations are listed by name, in pages" {
+  with_server(() => {
+    for name in ["a", "c", "b"] { _ = enroll(name) }
+    first = steward().get("/organizations?limit=2")
+    expect first.json_at("organizations") == `["a","b"]`
+    expect steward().get("/organizations?limit=2&from={first.text_at("next")}").body
+      == `{"organizations":["c"],"next":null}`
+  })
+}

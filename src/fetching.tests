@@ -1,8 +1,9 @@
 // What a fetch sends and records, on the running server.
-import server/scenarios { day, kill, move_clock, start }
+import time
+import server/scenarios { day, kill, move_clock, start, wait }
 import ./scenes {
-  check_corner_page, enroll, fetch, grant, ledger, proposal, report, researcher, review, revoke,
-  steward, today, with_server, withdraw,
+  Item, bounds, check_corner_page, enroll, fetch, grant, items_of, ledger, proposal, report,
+  researcher, review, revoke, steward, today, with_server, withdraw,
 }
 
 with scenarios
@@ -46,6 +47,28 @@ test "a grant that has ended shows nothing, and what it showed stays on record" 
     expect ledger("planners").int_at("disclosures.size") == 1
     expect ledger("planners").json_at("disclosures.0.area") == area
     expect ledger("planners").text_at("disclosures.0.kind") == "fetch"
+  })
+}
+
+test "an area goes on record once for each grant, when it's first sent, and outlasts its sighting" {
+  with_server(() => {
+    planners = enroll("planners")
+    id = report(1, 1).text_at("ids.0")
+    _ = (grant("planners", proposal(0, 8, 4)), fetch(planners, 1))
+    first = ledger("planners")
+    wait(2s)
+    expect fetch(planners, 1).status() == 200 and ledger("planners").body == first.body
+
+    _ = (grant("planners", proposal(0, 8, 4)), fetch(planners, 2))
+    both = ledger("planners")
+    entry = Item { sighting: id, grant: 1, kind: "fetch", area: bounds(0, 0, 4, 4) }
+    expect items_of(both) == [entry, Item { ..entry, grant: 2 }]
+    expect both.json_at("disclosures.0") == first.json_at("disclosures.0")
+    moments = [0, 1].map(at => time.parse(both.text_at("disclosures.{at}.disclosed_at")))
+    expect moments is [some(earlier), some(later)] and earlier < later
+
+    expect withdraw(id).status() == 204 and withdraw(id).status() == 404
+    expect ledger("planners").body == both.body
   })
 }
 

@@ -4,8 +4,8 @@ import server/access_test { Customer }
 import server/request_search
 import server/scenarios { anonymous, kill, run_command, start, write_file }
 import ./scenes {
-  Route, ask, enroll, example_survey, fetch, grant, preview, proposal, report, researcher, steward,
-  today, warnings, with_server,
+  Item, Route, ask, bounds, enroll, example_survey, fetch, grant, items_of, preview, proposal,
+  report, researcher, review, steward, today, warnings, with_server, written,
 }
 
 with scenarios
@@ -29,6 +29,24 @@ test "the survey can be replaced until the first grant" {
     write_file("survey.json", scenes.survey_file)
     refused = run_command("")
     expect refused.exit_code == 2 and refused.stderr.contains("grants were made under")
+  })
+}
+
+test "a sighting that a smaller survey leaves off the map stays stored, but no grant covers it" {
+  western = Survey { ..example_survey(), rows: List.filled(8, "########") }
+  with_server(() => {
+    planners = enroll("planners")
+    (id, _) = (report(1, 1).text_at("ids.0"), report(12, 7))
+    write_file("survey.json", json.encode(western))
+    start([])
+    expect steward().get("/sightings").int_at("sightings.size") == 2
+    expect grant("planners", proposal(0, 16, 4)).json_at("region") == written(bounds(0, 0, 8, 8))
+
+    shown = Item { id, area: bounds(0, 0, 4, 4) }
+    expect items_of(review("planners", 1)) == [Item { ..shown, outcome: "as_granted" }]
+    expect items_of(fetch(planners, 1)) == [shown]
+    refused = report(12, 7)
+    expect refused.status() == 422 and refused.text_at("error") == "off_map"
   })
 }
 

@@ -1,13 +1,17 @@
 // Lists that are narrowed to a box, on the running server.
+import json
 import random
 import tasks
 import server/scenarios { Reply, TestClient, anonymous, day, move_clock }
 import server/two_worlds
+import ./degrees { Bounds }
 import ./scenes {
-  Item, Route, all_pages, ask, bounds, enroll, fetch, grant, on_record, preview, promised, proposal,
-  report, review, revoke, steward, today, warnings, with_server, withdraw,
+  Item, Proposal, Route, all_pages, ask, bounds, enroll, example_survey, fetch, grant, items_of,
+  on_record, preview, promised, proposal, report, review, revoke, sighting_at, steward, today,
+  warnings, with_server, with_survey, withdraw,
 }
 import ./sketches
+import ./survey { Survey }
 
 with scenarios
 
@@ -28,7 +32,7 @@ fn three_sightings() -> List<Item> {
 // The items of a page that has to be the last.
 fn only_page(reply: Reply) -> List<Item> {
   expect reply.json_at("next") == "null"
-  scenes.items_of(reply)
+  items_of(reply)
 }
 
 test "a box narrows a fetch, its pages and what goes on record" {
@@ -43,7 +47,7 @@ test "a box narrows a fetch, its pages and what goes on record" {
     expect first.int_at("sightings.size") == 1 and first.text_at("sightings.0.id") == all[1].id
     expect on_record("herders").size == 2
     second = fetch(herders, 1, "{east}&from={first.text_at("next")}")
-    expect scenes.items_of(second) == all[2..]
+    expect items_of(second) == all[2..]
     expect only_page(fetch(herders, 1, "{east}&from={second.text_at("next")}")).is_empty()
     expect only_page(fetch(herders, 1)) == all and on_record("herders").size == 3
 
@@ -143,6 +147,31 @@ test "a bad box is refused and records nothing, and a good one gets the grant's 
     }
 
     expect on_record("herders").is_empty()
+  })
+}
+
+test "a bad box is refused before a grant that has ended, and that before one without warnings" {
+  with_server(() => {
+    herders = enroll("herders")
+    _ = (grant("herders", proposal(0, 8, 4)), revoke("herders", 1))
+    revoked = warnings(herders, 1)
+    expect revoked.status() == 403 and revoked.text_at("error") == "grant_revoked"
+
+    refused = ask(herders, each(Route.all), each(1, 9), "?box=x")
+    expect refused.status() == 400 and refused.text_at("field") == "box"
+  })
+}
+
+test "a box works west and south of zero degrees" {
+  with_survey(json.encode(Survey { ..example_survey(), west: -0.08, south: -0.04 }), () => {
+    herders = enroll("herders")
+    region = Bounds { west: -0.08, south: -0.04, east: 0, north: 0.04 }
+    _ = grant("herders", Proposal { ..proposal(0, 8, 4), region })
+    id = scenes.report_all([sighting_at("-0.000001", "-0.000001", "2026-06-01")]).text_at("ids.0")
+
+    expect in_box(herders, :fetch, "0,0,0.01,0.01").is_empty() and on_record("herders").is_empty()
+    expect in_box(herders, :fetch, "-0.04,-0.04,-0.039999,-0.039999")
+      == [Item { id, area: Bounds { west: -0.04, south: -0.04, east: 0, north: 0 } }]
   })
 }
 
@@ -263,13 +292,13 @@ test "a box's `next` doesn't tell whether a later sighting's area overlaps it" {
     (narrow, wide) = ("?box=78,41,78.04,41.08", "?box=78,41,78.040001,41.08")
     first = ask(herders, route, 1, "{narrow}&limit=1")
     expect first.body == ask(herders, route, 1, "{wide}&limit=1").body
-    expect scenes.items_of(first) == both[..1]
+    expect items_of(first) == both[..1]
 
     onward = "&limit=1&from={first.text_at("next")}"
     expect only_page(ask(herders, route, 1, "{narrow}{onward}")).is_empty()
     expect on_record("herders").map(it => it.sighting) == [both[0].id]
     second = ask(herders, route, 1, "{wide}{onward}")
-    expect scenes.items_of(second) == both[1..] and on_record("herders").size == 2
+    expect items_of(second) == both[1..] and on_record("herders").size == 2
     expect only_page(ask(herders, route, 1, "{wide}&limit=1&from={second.text_at("next")}"))
       .is_empty()
     expect only_page(ask(herders, route, 1, "{wide}&limit=3")) == both
@@ -328,7 +357,7 @@ test "a box's page that's found again is still sent once for its idempotency key
       },
     )
 
-    expect scenes.items_of(reply) == all[1..2] and not reply.contains(all[0].id)
+    expect items_of(reply) == all[1..2] and not reply.contains(all[0].id)
     expect fetch(herders, 1, query).body == reply.body and on_record("herders").size == 1
   })
 }

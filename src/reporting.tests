@@ -1,6 +1,6 @@
 // Exact sightings, on the running server.
 import server/scenarios { move_clock }
-import ./scenes { enroll, report, researcher, steward, with_server, withdraw }
+import ./scenes { all_pages, enroll, report, researcher, steward, with_server, withdraw }
 
 with scenarios
 
@@ -43,5 +43,24 @@ test "a date can be reported once it has begun in Kyrgyzstan" {
     expect report(1, 2, "2027-03-02").text_at("error") == "future_date"
     move_clock(1h)
     expect report(1, 2, "2027-03-02").status() == 201
+  })
+}
+
+test "a steward reports 1 to 500 sightings at a time, and lists them in pages" {
+  with_server(() => {
+    for (count, status) in [(0, 400), (501, 400), (500, 201)] {
+      batch = List.filled(count, scenes.sighting(1, 1, "2026-06-01"))
+      expect scenes.report_all(batch, by: steward()).status() == status
+    }
+
+    var sizes = List<Int>()
+    listed = all_pages(200, query => {
+      page = steward().get("/sightings{query}")
+      sizes.push(page.int_at("sightings.size"))
+      page
+    })
+
+    expect sizes == [200, 200, 100] and Set.of(listed.map(it => copy it.id)).size == 500
+    expect listed.all(it => it.reported_by == "aigul")
   })
 }

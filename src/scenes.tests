@@ -40,14 +40,18 @@ pub fn enroll(name: Str) -> TestClient {
   bearing(name, added.text_at("token"))
 }
 
-// A sighting in the middle of a cell, as JSON.
-pub fn sighting(x: Int, y: Int, date: Str) -> Text {
-  place = "\"latitude\":41.{y.zero_pad(2)}5,\"longitude\":78.{x.zero_pad(2)}5"
-  "\{\"date\":\"{date}\",{place}}"
+// A sighting, as JSON.
+pub fn sighting_at(longitude: Str, latitude: Str, date: Str) -> Text {
+  "\{\"date\":\"{date}\",\"latitude\":{latitude},\"longitude\":{longitude}}"
 }
 
-pub fn report_all(sightings: [Text]) -> Reply {
-  researcher().post("/sightings", "\{\"sightings\":[{sightings.join(",")}]}")
+// One in the middle of a cell.
+pub fn sighting(x: Int, y: Int, date: Str) -> Text {
+  sighting_at("78.{x.zero_pad(2)}5", "41.{y.zero_pad(2)}5", date)
+}
+
+pub fn report_all(sightings: [Text], by: TestClient = researcher()) -> Reply {
+  by.post("/sightings", "\{\"sightings\":[{sightings.join(",")}]}")
 }
 
 pub fn report(x: Int, y: Int, date: Str = "2026-06-01") -> Reply {
@@ -140,13 +144,14 @@ pub fn warnings(recipient: TestClient, number: Int, query: Str = "") -> Reply {
   ask(recipient, :warnings, number, query)
 }
 
-// This reads the pages of a fetch, of warnings, of a review and of the record of disclosures.
+// An item of any list of sightings, warnings or disclosures.
 pub data Item {
   id: Text = "",
   sighting: Text = "",
   grant: Int = 0,
   kind: Text = "",
   outcome: Text = "",
+  reported_by: Text = "",
   area: Bounds?,
   warning_area: Bounds? = none,
 }

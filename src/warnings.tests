@@ -5,9 +5,11 @@ import server/scenarios { Reply, TestClient, anonymous, day, kill, move_clock, s
 import server/two_worlds
 import ./degrees { Bounds }
 import ./scenes {
-  Item, Proposal, all_pages, bounds, enroll, fetch, grant, ledger, on_record, preview, proposal,
-  report, review, revoke, steward, today, warnings, with_server, withdraw, written,
+  Item, Proposal, all_pages, bounds, enroll, example_survey, fetch, grant, ledger, on_record,
+  preview, proposal, report, review, revoke, steward, today, warnings, with_server, with_survey,
+  withdraw, written,
 }
+import ./survey { Recent, Survey }
 
 with scenarios
 
@@ -275,5 +277,19 @@ test "sightings that get no warning change no page of warnings, and no `next`" {
     _ = scenes.report_all(List.filled_by(500, n => scenes.sighting(x, y, "2027-02-{20 + n % 5}")))
     expect review("herders", 2).contains(why) and before[1].ends_with(`"next":null}`)
     expect queries.map(query => warnings(herders, 2, query).body) == before
+  })
+}
+
+test "where no day is recent, a sighting of today is fetched at once, and never warned of" {
+  recent = Recent { ..example_survey().recent, days: 0 }
+  with_survey(json.encode(Survey { ..example_survey(), recent }), () => {
+    herders = enroll("herders")
+    _ = grant("herders", proposal(0, 6, 3, north: 3, warnings: true))
+    id = report(1, 1, today).text_at("ids.0")
+    expect fetch(herders, 1).body == page_with("sightings", id, today, bounds(0, 0, 3, 3))
+    expect warnings(herders, 1).body == no_warnings
+    reviewed = review("herders", 1)
+    expect reviewed.text_at("sightings.0.outcome") == "as_granted"
+    expect not reviewed.contains("warning_area")
   })
 }
