@@ -1,7 +1,8 @@
 // Chooses the next sightings to judge for a grant, and saves the outcome.
 import time { Date, DayNumber }
 import ./blur { Clearance }
-import ./clearances { GrantKey }
+import ./clearances
+import ./keys { GrantKey }
 import ./progress { Mark, Progress, Stretch }
 import ./rulings { Judge }
 import ./state { Sighting, State }

@@ -35,7 +35,7 @@ test "each covered sighting is judged just once, however reports and batches int
   period = Period { first_day: june(2), last_day: june(4) }
   terms = Terms { lens, period, expires_at: Moment.epoch() }
   stored.grants.insert(grant, Grant { terms })
-  judge = Judge(stored, terrain, grant.0, terms, june(30).start_of_day())
+  judge = Judge(stored, terrain, "planners", terms, june(30).start_of_day())
 
   // These are as an earlier release saved them, with no number.
   stored.last_report = -1
@@ -86,7 +86,7 @@ test "a flood of reports after a grant has caught up is all judged too" {
   period = Period { first_day: june(1), last_day: june(5) }
   lens = Lens { region: terrain.habitat.extent(), grid: 4 }
   terms = Terms { lens, period, expires_at: Moment.epoch() }
-  judge = Judge(stored, terrain, grant.0, terms, june(30).start_of_day())
+  judge = Judge(stored, terrain, "planners", terms, june(30).start_of_day())
   stored.clearances.advance(grant, next(stored, judge, grant, 1).stretch)
   while stored.sightings.size() <= few + 1 { report(edit stored, edit rng) }
   expect next(stored, judge, grant, 2 * few).cases.size == stored.sightings.size()

@@ -4,22 +4,12 @@ import time { Date, DayNumber }
 import server/store
 import ./blur { Clearance }
 import ./geometry { Area }
+import ./keys { AreaKey, GrantKey, WarningKey }
 import ./progress { Mark, Progress, Stretch }
-
-// An organization's name, and the number of one of its grants.
-pub type GrantKey = (Text, Int)
-
-// The grant, whether the sighting has to wait while it's recent, and its date and id. So those that
-// are still waiting lie at the end of a range of their own.
-pub type RowKey = (Text, Int, Bool, DayNumber, Text)
-
-// The grant, and the sighting's date and id. So the recent ones lie at the end of the grant's
-// range.
-pub type WarningKey = (Text, Int, DayNumber, Text)
 
 pub type Clearances {
   // A sighting that a grant withholds or leaves out has no row.
-  pub readonly areas: store.Table<RowKey, Area, store.InMemory, AreaIndexes> = store.Table(),
+  pub readonly areas: store.Table<AreaKey, Area, store.InMemory, AreaIndexes> = store.Table(),
   // Nor has one that it wouldn't warn of.
   pub readonly warnings: store.Table<WarningKey, Area, store.InMemory, WarningIndexes> =
     store.Table(),
@@ -30,21 +20,28 @@ pub Clearances is store.Tables
 
 pub data AreaIndexes { sighting: store.Index<Text> }
 
-AreaIndexes is store.Indexes<RowKey, Area> {
-  fn add_keys(edit self, key: RowKey, _area: Area) { @sighting.add(key.4) }
+AreaIndexes is store.Indexes<AreaKey, Area> {
+  fn add_keys(edit self, key: AreaKey, _area: Area) {
+    (_, _, _, _, id) = key
+    @sighting.add(id)
+  }
 }
 
 pub data WarningIndexes { sighting: store.Index<Text> }
 
 WarningIndexes is store.Indexes<WarningKey, Area> {
-  fn add_keys(edit self, key: WarningKey, _area: Area) { @sighting.add(key.3) }
+  fn add_keys(edit self, key: WarningKey, _area: Area) {
+    (_, _, _, id) = key
+    @sighting.add(id)
+  }
 }
 
 pub fn Clearances.new() -> Clearances { Clearances {} }
 
 pub fn Clearances.add(edit self, grant: GrantKey, mark: Mark, clearance: Clearance) {
-  @areas.put((grant.0, grant.1, clearance.must_wait, mark.day, mark.id), clearance.area)
-  if clearance.warning is some(area) { @warnings.put((grant.0, grant.1, mark.day, mark.id), area) }
+  (name, number) = grant
+  @areas.put((name, number, clearance.must_wait, mark.day, mark.id), clearance.area)
+  if clearance.warning is some(area) { @warnings.put((name, number, mark.day, mark.id), area) }
 }
 
 pub fn Clearances.forget(edit self, sighting: Str) {
@@ -104,7 +101,8 @@ fn Clearances.between(
   count: Size,
 ) -> List<Due> {
   claim every due in result {
-    @areas.row((grant.0, grant.1, must_wait, due.mark.day, due.mark.id)) == due.area
+    (name, number) = grant
+    @areas.row((name, number, must_wait, due.mark.day, due.mark.id)) == due.area
       and due.mark.day <= last_day
   }
 
@@ -117,17 +115,22 @@ fn Clearances.between(
     .to_list()
 
   prove every (key, area) in rows { @areas.row(key) == area }
-  prove every (key, _) in rows { key.0 == name and key.1 == number and key.2 == must_wait }
+  prove every ((owner, numbered, waits, _, _), _) in rows {
+    owner == name and numbered == number and waits == must_wait
+  }
+
+  due = rows.map((((_, _, _, day, id), area)) => Due { mark: Mark { day, id }, area })
 
   // A proof doesn't know the order of these keys, and a slip here would send a delayed record.
-  if rows.any(((key, _)) => key.3 > last_day) { panic("the walk ends at the last day") }
-  rows.map((((_, _, _, day, id), area)) => Due { mark: Mark { day, id }, area })
+  if due.any(it => it.mark.day > last_day) { panic("the walk ends at the last day") }
+  due
 }
 
 pub spec fn Clearances.is_due(self, grant: GrantKey, last_old_day: DayNumber, due: Due) -> Bool {
+  (name, number) = grant
   Mark { day, id } = due.mark
-  @areas.row((grant.0, grant.1, false, day, id)) == due.area
-    or @areas.row((grant.0, grant.1, true, day, id)) == due.area and day <= last_old_day
+  @areas.row((name, number, false, day, id)) == due.area
+    or @areas.row((name, number, true, day, id)) == due.area and day <= last_old_day
 }
 
 // The first few that the grant warns of, from `start` on.
@@ -146,12 +149,14 @@ pub fn Clearances.warned(
     @warnings.all().under(grant).from((name, number, first.day, first.id)).limit(count).to_list()
 
   prove every (key, area) in rows { @warnings.row(key) == area }
-  prove every (key, _) in rows { key.0 == name and key.1 == number }
-  if rows.any(((key, _)) => key.2 <= last_old_day) { panic("the walk starts at a recent day") }
-  rows.map((((_, _, day, id), area)) => Due { mark: Mark { day, id }, area })
+  prove every ((owner, numbered, _, _), _) in rows { owner == name and numbered == number }
+  due = rows.map((((_, _, day, id), area)) => Due { mark: Mark { day, id }, area })
+  if due.any(it => it.mark.day <= last_old_day) { panic("the walk starts at a recent day") }
+  due
 }
 
 pub spec fn Clearances.is_warned(self, grant: GrantKey, last_old_day: DayNumber, due: Due) -> Bool {
-  @warnings.row((grant.0, grant.1, due.mark.day, due.mark.id)) == due.area
-    and due.mark.day > last_old_day
+  (name, number) = grant
+  Mark { day, id } = due.mark
+  @warnings.row((name, number, day, id)) == due.area and day > last_old_day
 }

@@ -12,7 +12,7 @@ import server/mailbox
 import server/rules
 import server/slots
 import ./batches { Case }
-import ./clearances { GrantKey }
+import ./keys { organization_of, GrantKey }
 import ./progress { Progress }
 import ./rulings { Judge }
 import ./state { database, State }
@@ -34,9 +34,10 @@ pub fn start(edit router: http.Router<Text>) { router.background(work) }
 
 // Each organization has one order in line at a time, so that none can crowd out the others.
 pub fn ask(order: Order) {
-  one_at_a_time("line {order.grant.0}", () => {
+  organization = organization_of(order.grant)
+  one_at_a_time("line {organization}", () => {
     // The last order's batch may have outlasted its request.
-    one_at_a_time("batch {order.grant.0}", () => {})
+    one_at_a_time("batch {organization}", () => {})
 
     // Judging discloses nothing, so a request that runs out of time can be told to try again.
     mailbox.call(Desk, order, is_read_only: true)
@@ -55,7 +56,7 @@ fn work() {
 }
 
 fn fill(order: Order) {
-  one_at_a_time("batch {order.grant.0}", () => {
+  one_at_a_time("batch {organization_of(order.grant)}", () => {
     stored = database.state()
     if stored.clearances.progress_of(order.grant) == order.seen {
       judge_batch(stored, Terrain.current(), order)
@@ -71,14 +72,14 @@ inline fn one_at_a_time(key: Str, f: fn() fails error.Error) {
 fn judge_batch(take stored: Frozen<State>, terrain: Terrain, order: Order) {
   // The judge is one that promises.stet is about.
   claim before batches.clear(judge, _) {
-    judge.is_for(stored, order.grant.0)
+    judge.is_for(stored, organization_of(order.grant))
       and stored.grants.row(order.grant)?.terms == judge.terms
       and identical(judge.terrain, terrain)
   }
 
   Order { grant, size, since, .. } = order
   terms = stored.grants.get(grant)?.terms else panic("a grant is never removed")
-  judge = Judge(stored, terrain, grant.0, terms, Clock.now())
+  judge = Judge(stored, terrain, organization_of(grant), terms, Clock.now())
   var batch = compute(() => batches.next(stored, judge, grant, size, since))
 
   // It would keep rows in memory after they're swept, and the saves below may need their room.

@@ -10,14 +10,15 @@ import server/verbs { Verbs }
 import ./access { Recipient, Steward }
 import ./boxes { Narrowing, SearchBox }
 import ./calendar { Period }
-import ./clearances { Due, GrantKey }
+import ./clearances { Due }
 import ./clerk { Order }
 import ./degrees { Bounds }
 import ./geometry { Area }
+import ./keys { DisclosureKey, GrantKey }
 import ./pacing
 import ./paging { PageSize, Wanted }
 import ./progress { Mark }
-import ./state { database, Disclosure, DisclosureKey, Kind, Sighting, State, Terms }
+import ./state { database, Disclosure, Kind, Sighting, State, Terms }
 import ./survey { Terrain }
 
 pub fn add_routes(edit router: http.Router<Text>) {

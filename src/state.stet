@@ -10,6 +10,7 @@ import ./calendar { Period }
 import ./clearances { Clearances }
 import ./degrees { Point }
 import ./geometry { Area }
+import ./keys { organization_of, DisclosureKey, GrantKey }
 import ./paging { Wanted }
 import ./survey { Survey, Terrain }
 
@@ -39,9 +40,6 @@ pub data Disclosure { area: Area, at: Moment }
 // Which of a grant's lists it was sent in.
 pub type Kind = fetch | warning
 
-// The organization, the sighting, the grant and the name of the kind.
-pub type DisclosureKey = (Text, Text, Int, Text)
-
 pub type State {
   // This has one row. It isn't a plain field, since every change would copy that.
   surveys: store.Table<Int, Survey> = store.Table(),
@@ -52,8 +50,7 @@ pub type State {
   pub sightings: store.Table<Text, Sighting, store.InMemory, SightingIndexes> = store.Table(),
   // The number of the latest report of sightings.
   pub last_report: Int = 0,
-  // By organization and number, which counts that organization's grants from 1.
-  pub grants: store.Table<(Text, Int), Grant> = store.Table(),
+  pub grants: store.Table<GrantKey, Grant> = store.Table(),
   pub clearances: Clearances = Clearances(),
   pub disclosures: store.Table<DisclosureKey, Disclosure> = store.Table(),
 }
@@ -61,7 +58,10 @@ pub type State {
 pub State is store.Tables { disclosures as store.key_version(2, by: as_fetch) }
 
 // Before there were warnings, a key had no kind.
-fn as_fetch(old: (Text, Text, Int)) -> DisclosureKey? { (old.0, old.1, old.2, Kind.fetch.name) }
+fn as_fetch(old: (Text, Text, Int)) -> DisclosureKey? {
+  (organization, sighting, number) = old
+  (organization, sighting, number, Kind.fetch.name)
+}
 
 pub const database = saved_state.Database<State>.new()
 
@@ -70,25 +70,31 @@ pub fn State.survey(self) -> Survey? { @surveys.get(0) }
 pub fn State.set_survey(edit self, take survey: Survey) { @surveys.put(0, survey) }
 
 // All of an organization's grants, with their keys, from the oldest.
-pub fn State.grants_of(self, organization: Str) -> List<((Text, Int), Grant)> {
+pub fn State.grants_of(self, organization: Str) -> List<(GrantKey, Grant)> {
   claim result.size == @last_number(organization)
-  claim every (key, grant) in result { key.0 == organization and @grants.row(key) == grant }
+  claim every (key, grant) in result {
+    organization_of(key) == organization and @grants.row(key) == grant
+  }
+
   claim every number: Int {
     if @grants.row((organization, number)) is some(grant) {
-      any row in result { row.1 == grant }
+      any (_, listed) in result { listed == grant }
     }
   }
 
   claim if @is_numbered() {
-    every at, (key, _) in result { key.1 == at + 1 }
+    every at, ((_, number), _) in result { number == at + 1 }
   }
 
   rows = @grants.all().under(organization).to_list()
-  prove every (key, grant) in rows { key.0 == organization and @grants.row(key) == grant }
+  prove every (key, grant) in rows {
+    organization_of(key) == organization and @grants.row(key) == grant
+  }
+
   prove rows.size == @last_number(organization)
-  prove every (key, _) in rows { @grants.row((organization, key.1)) is not none }
+  prove every ((_, number), _) in rows { @grants.row((organization, number)) is not none }
   prove if @is_numbered() {
-    every at, (key, _) in rows { key.1 == at + 1 }
+    every at, ((_, number), _) in rows { number == at + 1 }
   } by {
     numbers_count_up(rows)
   }
@@ -137,7 +143,8 @@ fn State.leaves_enough(self, terrain: Terrain, organization: Str, sighting: Str)
   var common = terrain.habitat.extent(), warned: Area? = none
   for row in @disclosures.all().under((organization, sighting)) {
     common = common.overlap(row.value().area)
-    if row.key().3 == Kind.warning.name {
+    (_, _, _, kind) = row.key()
+    if kind == Kind.warning.name {
       warned = row.value().area.overlap(warned else terrain.habitat.extent())
     }
   }
@@ -245,11 +252,11 @@ pub State is saved_state.Stored {
     // So that a fetch has none to pass over.
     all_stored = clearances.areas.all_changes(
       before.clearances.areas,
-      (key, _, new) => new is none or sightings.has(key.4),
+      ((_, _, _, _, id), _, new) => new is none or sightings.has(id),
     )
       and clearances.warnings.all_changes(
         before.clearances.warnings,
-        (key, _, new) => new is none or sightings.has(key.3),
+        ((_, _, _, id), _, new) => new is none or sightings.has(id),
       )
       and sightings.all_changes(before.sightings, (id, _, new) => {
         new is not none

@@ -59,10 +59,15 @@ proof fn new_lenses_come_last(state: State, name: Str, first: Int, last: Int) {
   if first < last { new_lenses_come_last(state, name, first, last - 1) }
 }
 
-proof fn numbers_count_up(rows: [((Text, Int), Grant)]) {
-  require every i in 1..rows.size { rows[i - 1].0.1 < rows[i].0.1 }
-  require every (key, _) in rows { 1 <= key.1 <= rows.size }
-  claim every at, (key, _) in rows { key.1 == at + 1 }
+proof fn numbers_count_up(rows: [(GrantKey, Grant)]) {
+  require every i in 1..rows.size {
+    ((_, earlier), _) = rows[i - 1]
+    ((_, later), _) = rows[i]
+    earlier < later
+  }
+
+  require every ((_, number), _) in rows { 1 <= number <= rows.size }
+  claim every at, ((_, number), _) in rows { number == at + 1 }
 
   if rows.size > 0 { numbers_count_up(rows[..rows.size - 1]) }
 }

@@ -4,7 +4,8 @@ import cores
 import tasks
 import server/http
 import server/rules
-import ./clearances { GrantKey }
+import ./clearances
+import ./keys { GrantKey }
 import ./state { database, State }
 
 const interval = 1s
