@@ -1,5 +1,5 @@
-// The stored data, and the rules that every change to it follows.
-part state_laws
+// The stored data. state_rules.stet has the rules that every change to it follows.
+part state_laws, state_rules
 
 import error
 import time { Date }
@@ -137,25 +137,6 @@ pub fn State.page_of_period<T: Owned>(
   dated.page(wanted.from, wanted.limit, to_item)
 }
 
-// Whether the areas that an organization has been sent for a sighting overlap on enough habitat.
-// Its warnings are only sent while it's recent, so they have to leave the larger minimum.
-fn State.leaves_enough(self, terrain: Terrain, organization: Str, sighting: Str) -> Bool {
-  var common = terrain.habitat.extent(), warned: Area? = none
-  for row in @disclosures.all().under((organization, sighting)) {
-    common = common.overlap(row.value().area)
-    (_, _, _, kind) = row.key()
-    if kind == Kind.warning.name {
-      warned = row.value().area.overlap(warned else terrain.habitat.extent())
-    }
-  }
-
-  if warned is some(area) and terrain.habitat.count(area) < terrain.recent.minimum_cells {
-    return false
-  }
-
-  terrain.habitat.count(common) >= terrain.minimum
-}
-
 pub data OrganizationIndexes { token_hash: store.Index<Text> }
 
 OrganizationIndexes is store.Indexes<Text, Organization> {
@@ -170,120 +151,5 @@ SightingIndexes is store.Indexes<Text, Sighting> {
   fn add_keys(edit self, _id: Text, sighting: Sighting) {
     @date.add(sighting.date)
     @report.add(sighting.report)
-  }
-}
-
-pub State is saved_state.Stored {
-  // A token may be replaced while a request that used it is still running.
-  fn check_caller(self, user: saved_state.AppUser, _now: Moment) {
-    hash = user.key_hash else return
-    if @organizations.find(it => it.token_hash, hash) is none {
-      fail error.new(401, code: "token_replaced")
-    }
-  }
-
-  fn rules(before: State, after: State, edit tx: Tx) {
-    State { surveys, organizations, sightings, last_report, grants, clearances, disclosures } =
-      after
-
-    is_fixed = before.grants.size() == 0 or surveys.all_changes(before.surveys, (_, _, _) => false)
-    kept_survey = tx.keeps_rule("the survey is fixed by the first grant", is_fixed)
-    proved require kept_survey
-
-    // Otherwise it could be added again, with no record of what it knows.
-    none_removed = organizations.all_changes(before.organizations, (_, _, new) => new is not none)
-    kept_organizations = tx.keeps_rule("an organization is never removed", none_removed)
-    proved require kept_organizations
-
-    // Two places under one id would give a recipient two areas to intersect.
-    none_edited =
-      sightings.all_changes(before.sightings, (_, was, new) => was is none or new is none)
-    kept_sightings = tx.keeps_rule("a sighting is never edited", none_edited)
-    proved require kept_sightings
-    tx.guard_rule(
-      "sightings are limited",
-      sightings.size() <= 100_000,
-      message: "The service holds at most 100,000 sightings.",
-    )
-
-    // Otherwise a grant would take a new sighting for one that it has judged, and never send it.
-    in_new_report = before.last_report <= last_report
-      and sightings.all_changes(before.sightings, (_, _, new) => {
-        if new is some(added) { before.last_report < added.report <= last_report } else { true }
-      })
-
-    kept_reports = tx.keeps_rule("a new sighting is in a new report", in_new_report)
-    proved require kept_reports
-
-    // Each blur is worked out from the grants before it, so those have to stay as they were.
-    only_added = grants.all_changes(before.grants, ((name, number), was, new) => {
-      match (was, new) {
-        (some(earlier), some(later)) => later.terms == earlier.terms
-        (none, _) => before.grants.count_under(name) < number <= grants.count_under(name)
-        (_, none) => false
-      }
-    })
-
-    kept_grants = tx.keeps_rule("grants keep their terms and their order", only_added)
-    proved require kept_grants
-
-    // This is what `lenses_only_grow` needs. Only a test of the rules skips proofs.
-    if not tx.skips_proof {
-      proved require if before.is_numbered() { after.is_numbered() and after.follows(before) }
-    }
-
-    few_grants =
-      grants.all_changes(before.grants, ((name, _), _, _) => grants.count_under(name) <= 1_000)
-    tx.guard_rule(
-      "grants are limited",
-      few_grants,
-      message: "An organization has at most 1,000 grants.",
-    )
-
-    // The time to blur a sighting can grow with the square of this.
-    few_lenses =
-      grants.all_changes(before.grants, ((name, _), _, _) => after.lenses(name).size <= 200)
-    tx.guard_rule(
-      "lenses are limited",
-      few_lenses,
-      message: "An organization's grants have at most 200 different pairs of a region and a grid.",
-    )
-
-    // So that a fetch has none to pass over.
-    all_stored = clearances.areas.all_changes(
-      before.clearances.areas,
-      ((_, _, _, _, id), _, new) => new is none or sightings.has(id),
-    )
-      and clearances.warnings.all_changes(
-        before.clearances.warnings,
-        ((_, _, _, id), _, new) => new is none or sightings.has(id),
-      )
-      and sightings.all_changes(before.sightings, (id, _, new) => {
-        new is not none
-          or clearances.areas.count_by(it => it.sighting, id) == 0
-            and clearances.warnings.count_by(it => it.sighting, id) == 0
-      })
-
-    tx.guard_rule("a withdrawn sighting has no clearance", all_stored)
-
-    all_kept = disclosures.all_old_rows(before.disclosures, _ => false)
-    kept_disclosures = tx.keeps_rule("a disclosure is never changed or forgotten", all_kept)
-    proved require kept_disclosures
-
-    none_withdrawn = disclosures.all_changes(
-      before.disclosures,
-      ((_, sighting, _, _), _, _) => sightings.has(sighting),
-    )
-    kept_withdrawals = tx.keeps_rule("a withdrawn sighting is never disclosed", none_withdrawn)
-    proved require kept_withdrawals
-
-    // blur.stet is proved to do better than this. But the proof is about one release, and this
-    // holds even if a later one cuts differently.
-    terrain = Terrain.current()
-    is_hidden = disclosures.all_changes(
-      before.disclosures,
-      ((name, sighting, _, _), _, _) => after.leaves_enough(terrain, name, sighting),
-    )
-    tx.guard_rule("disclosed areas overlap on enough habitat", is_hidden)
   }
 }
