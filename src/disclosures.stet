@@ -14,6 +14,7 @@ import ./clearances { Due }
 import ./clerk { Order }
 import ./degrees { Bounds }
 import ./geometry { Area }
+import ./inquiries { Inquiry }
 import ./keys { DisclosureKey, GrantKey }
 import ./pacing
 import ./paging { PageSize, Wanted }
@@ -27,7 +28,7 @@ pub fn add_routes(edit router: http.Router<Text>) {
   router.read("GET /organizations/:name/disclosures", list)
 }
 
-data Shown { id: Text, date: Date, area: Area }
+data Listed { id: Text, date: Date, area: Area }
 
 data Blurred { id: Text, date: Date, area: Bounds }
 data BlurredPage { sightings: List<Blurred>, next: Text? }
@@ -43,18 +44,19 @@ fn fetch(
   wanted: Wanted,
   narrowing: Narrowing,
 ) -> Response {
-  claim before send(by, _, grant, kind, _, box) {
+  claim before send(by, _, inquiry) {
     by.organization == recipient.organization
-      and grant == number
-      and kind is :fetch
-      and box == narrowing.box
+      and inquiry.grant == (recipient.organization, number)
+      and inquiry.kind is :fetch
+      and inquiry.box == narrowing.box
   }
 
   claim if succeeds {
     any send returned reply { identical(reply, result) }
   }
 
-  send(recipient, request, number, :fetch, wanted, narrowing.box)
+  grant = (recipient.organization, number)
+  send(recipient, request, Inquiry { grant, kind: :fetch, wanted, box: narrowing.box })
 }
 
 fn warnings(
@@ -64,50 +66,33 @@ fn warnings(
   wanted: Wanted,
   narrowing: Narrowing,
 ) -> Response {
-  claim before send(by, _, grant, kind, _, box) {
+  claim before send(by, _, inquiry) {
     by.organization == recipient.organization
-      and grant == number
-      and kind is :warning
-      and box == narrowing.box
+      and inquiry.grant == (recipient.organization, number)
+      and inquiry.kind is :warning
+      and inquiry.box == narrowing.box
   }
 
   claim if succeeds {
     any send returned reply { identical(reply, result) }
   }
 
-  send(recipient, request, number, :warning, wanted, narrowing.box)
+  grant = (recipient.organization, number)
+  send(recipient, request, Inquiry { grant, kind: :warning, wanted, box: narrowing.box })
 }
 
-fn send(
-  recipient: Recipient,
-  request: Request,
-  number: Int,
-  kind: Kind,
-  wanted: Wanted,
-  box: SearchBox?,
-) -> Response {
-  // It decides for the caller's own grant, records that decision, and replies with what it
-  // recorded.
-  claim before decide(_, _, name, grant, asked, _, within, _, at) {
-    name == recipient.organization
-      and grant == number
-      and asked == kind
-      and within == box
-      and Clock.now returned at
-  }
-
-  claim before disclose(_, _, name, grant, asked, page, _) {
-    name == recipient.organization
-      and grant == number
-      and asked == kind
-      and any decide returned decided { decided == some(page) }
+fn send(recipient: Recipient, request: Request, inquiry: Inquiry) -> Response {
+  // It finds the page that was asked for, records that page, and replies with what it recorded.
+  claim before find_page(_, _, asked, _, at) { asked == inquiry and Clock.now returned at }
+  claim before disclose(_, _, asked, page, _) {
+    asked == inquiry and any find_page returned found { found == some(page) }
   }
 
   // A box can be moved until a reply changes, so its `next` may only repeat what's being sent.
   claim before reply_with(sent, _) {
-    box is none
-      or if sent.sightings.size == wanted.limit {
-        Blurred { id, date, .. } = sent.sightings[wanted.limit - 1]
+    inquiry.box is none
+      or if sent.sightings.size == inquiry.wanted.limit {
+        Blurred { id, date, .. } = sent.sightings[inquiry.wanted.limit - 1]
         sent.next == Mark { day: date.day_number(), id }.cursor()
       } else {
         sent.next is none
@@ -118,27 +103,25 @@ fn send(
     any saved_state.Database<State>.write returned reply { identical(reply, result) }
   }
 
-  (name, terrain, now) = (recipient.organization, Terrain.current(), Clock.now())
+  (terrain, now) = (Terrain.current(), Clock.now())
   loop {
     // This may be slow, so it stays out of the write. A grant that's made in between can't change
     // its answers.
-    page = pacing.in_steps(
-      () => decide_when_judged(request, terrain, name, number, kind, wanted, box, now)
-    )
+    page = pacing.in_steps(() => find_when_judged(request, terrain, inquiry, now))
 
-    prove if box is not none { continues_if_full(page, wanted.limit) }
+    prove if inquiry.box is not none { continues_if_full(page, inquiry.wanted.limit) }
     return database.write(request, recipient.caller, (state, tx) => {
-      claim before disclose(_, _, _, _, _, _, at) { at == old tx.now }
-      claim before reply_with(sent, asked) { asked == kind and last disclose returned sent }
+      claim before disclose(_, _, _, _, at) { at == old tx.now }
+      claim before reply_with(sent, asked) { asked == inquiry.kind and last disclose returned sent }
       claim if succeeds { last reply_with returned reply and identical(reply, result) }
 
       // A gap in a box's page would tell where a withdrawn sighting was, so it's found again.
-      if box is not none and not page.items.all(shown => state.sightings.has(shown.id)) {
+      if inquiry.box is not none and not page.items.all(item => state.sightings.has(item.id)) {
         tx.rollback()
         fail error.conflict(code: "page_changed")
       }
 
-      reply_with(disclose(edit state, terrain, name, number, kind, page, tx.now), kind)
+      reply_with(disclose(edit state, terrain, inquiry, page, tx.now), inquiry.kind)
     }) catch error.Error { code: "page_changed", .. } {
       continue
     }
@@ -166,90 +149,85 @@ fn reply_with(page: BlurredPage, kind: Kind) -> Response {
 const first_batch = 256
 const largest_batch = 65_536
 
-fn decide_when_judged(
+fn find_when_judged(
   request: Request,
   terrain: Terrain,
-  name: Text,
-  number: Int,
-  kind: Kind,
-  wanted: Wanted,
-  box: SearchBox?,
+  inquiry: Inquiry,
   now: Moment,
-) -> store.Page<Shown> {
-  claim if succeeds and box is not none { continues_if_full(result, wanted.limit) }
+) -> store.Page<Listed> {
+  claim if succeeds and inquiry.box is not none { continues_if_full(result, inquiry.wanted.limit) }
 
   // It doesn't wait for the reports that come after it, since they might never stop.
   last_report = database.state().last_report
   var size = first_batch
   loop {
-    seen = database.state().clearances.progress_of((name, number))
-    decided = database.read(
-      request,
-      state => decide(state, terrain, name, number, kind, wanted, box, last_report, now),
-    )
-    if decided is some(page) { return page }
+    seen = database.state().clearances.progress_of(inquiry.grant)
+    found = database.read(request, state => find_page(state, terrain, inquiry, last_report, now))
+    if found is some(page) { return page }
 
     // A grant that has ended meanwhile loses its clearances, and mustn't have them made again.
-    _ = live_terms(database.state(), name, number, kind, Clock.now())
-    clerk.ask(Order { grant: (name, number), seen, size, since: needed_since(terrain, kind, now) })
+    _ = inquiry.live_terms(database.state(), Clock.now())
+    clerk.ask(Order {
+      grant: inquiry.grant,
+      seen,
+      size,
+      since: needed_since(terrain, inquiry.kind, now),
+    })
+
     size = min(size * 4, largest_batch)
   }
 }
 
 // Returns a page of what a grant shows or warns of, or none if more sightings have to be judged
 // first.
-fn decide(
+fn find_page(
   state: State,
   terrain: Terrain,
-  name: Text,
-  number: Int,
-  kind: Kind,
-  wanted: Wanted,
-  box: SearchBox?,
+  inquiry: Inquiry,
   last_report: Int,
   now: Moment,
-) -> store.Page<Shown>? {
-  claim succeeds == may_ask(state, name, number, kind, now)
+) -> store.Page<Listed>? {
+  claim succeeds == inquiry.is_allowed(state, now)
 
   // Each item is a stored sighting, with the area that the grant has cleared it for today.
   claim if succeeds and result is some(page) {
-    every shown in page.items {
-      state.sightings.row(shown.id) is some(sighting)
-        and shown.date == sighting.date
+    every item in page.items {
+      state.sightings.row(item.id) is some(sighting)
+        and item.date == sighting.date
         and is_cleared(
           state,
-          (name, number),
-          kind,
+          inquiry.grant,
+          inquiry.kind,
           terrain.last_old_day(calendar.date_at(now)),
-          Due { mark: Mark { day: sighting.date.day_number(), id: shown.id }, area: shown.area },
+          Due { mark: Mark { day: sighting.date.day_number(), id: item.id }, area: item.area },
         )
     }
   }
 
   // promises.stet says what this means in degrees.
-  claim if succeeds and result is some(page) and box is some(asked) {
-    every shown in page.items { shown.area.meets(terrain.cells_touching(asked.bounds)) }
+  claim if succeeds and result is some(page) and inquiry.box is some(asked) {
+    every item in page.items { item.area.meets(terrain.cells_touching(asked.bounds)) }
   }
 
-  claim if succeeds and result is some(page) and box is not none {
-    continues_if_full(page, wanted.limit)
+  claim if succeeds and result is some(page) and inquiry.box is not none {
+    continues_if_full(page, inquiry.wanted.limit)
   }
 
-  terms = live_terms(state, name, number, kind, now)
-  in_box = box.map(it => terrain.cells_touching(it.bounds))
+  terms = inquiry.live_terms(state, now)
+  in_box = inquiry.box.map(it => terrain.cells_touching(it.bounds))
 
   // Every area is inside the region, so there's no need to wait for any to be judged.
   if in_box is some(cells) and not cells.meets(terms.lens.region) { return store.Page {} }
-  start = start_of_page(state, terms.period, wanted.from) else return store.Page {}
+  start = start_of_page(state, terms.period, inquiry.wanted.from) else return store.Page {}
   last_old_day = terrain.last_old_day(calendar.date_at(now))
 
   // One more than the page holds says whether there's another page. With a box, that would tell
   // where a sighting is before it's on record.
-  count = if box is none { wanted.limit + 1 } else { wanted.limit }
+  count = if inquiry.box is none { inquiry.wanted.limit + 1 } else { inquiry.wanted.limit }
   due = if in_box is some(cells) {
-    listed_meeting(state, (name, number), kind, last_old_day, start, count, cells)
+    listed_meeting(state, inquiry.grant, inquiry.kind, last_old_day, start, count, cells)
   } else {
-    listed(state, (name, number), kind, last_old_day, start, count)
+    listed(state, inquiry.grant, inquiry.kind, last_old_day, start, count)
   }
 
   // This is none if the list ended first.
@@ -257,18 +235,18 @@ fn decide(
 
   // If it has come to a later report, it waits for the rest of that one too.
   needed = max(last_report, due.map(it => sighting_of(state, it).report).max() else last_report)
-  done = state.clearances.progress_of((name, number))
-  if not done.reaches(needed, stop, needed_since(terrain, kind, now)) { return none }
+  done = state.clearances.progress_of(inquiry.grant)
+  if not done.reaches(needed, stop, needed_since(terrain, inquiry.kind, now)) { return none }
   store.Page {
-    items: due.first_items(wanted.limit)
-      .map(it => Shown { id: it.mark.id, date: sighting_of(state, it).date, area: it.area }),
-    next: if stop is none { none } else { due[wanted.limit - 1].mark.cursor() },
+    items: due.first_items(inquiry.wanted.limit)
+      .map(it => Listed { id: it.mark.id, date: sighting_of(state, it).date, area: it.area }),
+    next: if stop is none { none } else { due[inquiry.wanted.limit - 1].mark.cursor() },
   }
 }
 
-spec fn continues_if_full(page: store.Page<Shown>, limit: PageSize) -> Bool {
+spec fn continues_if_full(page: store.Page<Listed>, limit: PageSize) -> Bool {
   if page.items.size != limit { return page.next is none }
-  Shown { id, date, .. } = page.items[limit - 1]
+  Listed { id, date, .. } = page.items[limit - 1]
   page.next == Mark { day: date.day_number(), id }.cursor()
 }
 
@@ -369,71 +347,50 @@ fn sighting_of(state: State, due: Due) -> Sighting {
 fn disclose(
   edit state: State,
   terrain: Terrain,
-  name: Text,
-  number: Int,
-  kind: Kind,
-  page: store.Page<Shown>,
+  inquiry: Inquiry,
+  page: store.Page<Listed>,
   now: Moment,
 ) -> BlurredPage {
-  // The grant may have ended since the page was decided.
-  claim succeeds == may_ask(old state, name, number, kind, now)
+  // The grant may have ended since the page was found.
+  claim succeeds == inquiry.is_allowed(old state, now)
 
   // Each sighting of the page that's still stored is sent, with the area that's on record for it.
   claim if succeeds {
-    stored = page.items.filter(shown => (old state).sightings.row(shown.id) is not none)
+    (name, number) = inquiry.grant
+    stored = page.items.filter(item => (old state).sightings.row(item.id) is not none)
     result.next == page.next
       and result.sightings.size == stored.size
       and every at, sent in result.sightings {
         sent.id == stored[at].id
           and sent.date == stored[at].date
-          and state.disclosures.row((name, sent.id, number, kind.name)) is some(recorded)
+          and state.disclosures.row((name, sent.id, number, inquiry.kind.name)) is some(recorded)
           and sent.area == terrain.bounds_of(recorded.area)
       }
   }
 
   // Nothing is recorded but the page's areas.
   claim every key: DisclosureKey {
+    (name, number) = inquiry.grant
     state.disclosures.row(key) == (old state).disclosures.row(key)
-      or (old state).disclosures.row(key) is none and any shown in page.items {
-        key == (name, shown.id, number, kind.name)
-          and state.disclosures.row(key) == Disclosure { area: shown.area, at: now }
+      or (old state).disclosures.row(key) is none and any item in page.items {
+        key == (name, item.id, number, inquiry.kind.name)
+          and state.disclosures.row(key) == Disclosure { area: item.area, at: now }
       }
   }
 
-  _ = live_terms(state, name, number, kind, now)
+  _ = inquiry.live_terms(state, now)
+  (name, number) = inquiry.grant
 
   // A sighting may have been withdrawn since then, too.
-  remaining = page.items.filter(shown => state.sightings.has(shown.id))
+  remaining = page.items.filter(item => state.sightings.has(item.id))
   var sightings = List<Blurred>()
-  for Shown { id, date, area } in remaining {
-    recorded = record(edit state, (name, id, number, kind.name), Disclosure { area, at: now })
+  for Listed { id, date, area } in remaining {
+    recorded =
+      record(edit state, (name, id, number, inquiry.kind.name), Disclosure { area, at: now })
     sightings.push(Blurred { id, date, area: terrain.bounds_of(recorded.area) })
   }
 
   BlurredPage { sightings, next: page.next }
-}
-
-spec fn may_ask(state: State, name: Text, number: Int, kind: Kind, now: Moment) -> Bool {
-  state.grants.row((name, number)) is some(grant)
-    and not grant.is_revoked
-    and now < grant.terms.expires_at
-    and (kind is :fetch or grant.terms.has_warnings)
-}
-
-fn live_terms(state: State, name: Text, number: Int, kind: Kind, now: Moment) -> Terms {
-  claim succeeds == may_ask(state, name, number, kind, now)
-
-  grant = error.found(state.grants.get((name, number)))
-  status = grant.status(now)
-  if status is not :live {
-    fail error.forbidden("The grant is {status}.", code: "grant_{status}")
-  }
-
-  if kind is :warning and not grant.terms.has_warnings {
-    fail error.forbidden("The grant has no warnings.", code: "no_warnings")
-  }
-
-  grant.terms
 }
 
 // Saves a disclosure unless it has been made before, and returns the one that's on record.

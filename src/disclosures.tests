@@ -35,6 +35,7 @@ test "a fetch that began before a report sends all of that report or none" {
   }
 
   box = each(none, SearchBox.read("78.07,41.07,79,42"))
-  page = decide(stored, terrain, grant.0, grant.1, :fetch, Wanted {}, box, 0, now)
+  inquiry = Inquiry { grant, kind: :fetch, wanted: Wanted {}, box }
+  page = find_page(stored, terrain, inquiry, 0, now)
   expect page?.items.size == if saved == 1 { none } else { some(saved) }
 }
