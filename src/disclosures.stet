@@ -9,14 +9,14 @@ import server/store
 import server/verbs { Verbs }
 import ./access { Recipient, Steward }
 import ./boxes { Narrowing, SearchBox }
-import ./calendar { Period }
 import ./clearances { Due }
 import ./clerk { Order }
 import ./degrees { Bounds }
-import ./geometry { Area }
 import ./inquiries { Inquiry }
 import ./keys { DisclosureKey, GrantKey }
+import ./listings { Listing }
 import ./pacing
+import ./page_search { continues_if_full, find_page, Listed }
 import ./paging { PageSize, Wanted }
 import ./progress { Mark }
 import ./state { database, Disclosure, Kind, Sighting, State, Terms }
@@ -27,8 +27,6 @@ pub fn add_routes(edit router: http.Router<Text>) {
   router.write("POST /grants/:number/warnings", warnings)
   router.read("GET /organizations/:name/disclosures", list)
 }
-
-data Listed { id: Text, date: Date, area: Area }
 
 data Blurred { id: Text, date: Date, area: Bounds }
 data BlurredPage { sightings: List<Blurred>, next: Text? }
@@ -167,180 +165,11 @@ fn find_when_judged(
 
     // A grant that has ended meanwhile loses its clearances, and mustn't have them made again.
     _ = inquiry.live_terms(database.state(), Clock.now())
-    clerk.ask(Order {
-      grant: inquiry.grant,
-      seen,
-      size,
-      since: needed_since(terrain, inquiry.kind, now),
-    })
+    since = Listing(inquiry, terrain, now).needed_since()
+    clerk.ask(Order { grant: inquiry.grant, seen, size, since })
 
     size = min(size * 4, largest_batch)
   }
-}
-
-// Returns a page of what a grant shows or warns of, or none if more sightings have to be judged
-// first.
-fn find_page(
-  state: State,
-  terrain: Terrain,
-  inquiry: Inquiry,
-  last_report: Int,
-  now: Moment,
-) -> store.Page<Listed>? {
-  claim succeeds == inquiry.is_allowed(state, now)
-
-  // Each item is a stored sighting, with the area that the grant has cleared it for today.
-  claim if succeeds and result is some(page) {
-    every item in page.items {
-      state.sightings.row(item.id) is some(sighting)
-        and item.date == sighting.date
-        and is_cleared(
-          state,
-          inquiry.grant,
-          inquiry.kind,
-          terrain.last_old_day(calendar.date_at(now)),
-          Due { mark: Mark { day: sighting.date.day_number(), id: item.id }, area: item.area },
-        )
-    }
-  }
-
-  // promises.stet says what this means in degrees.
-  claim if succeeds and result is some(page) and inquiry.box is some(asked) {
-    every item in page.items { item.area.meets(terrain.cells_touching(asked.bounds)) }
-  }
-
-  claim if succeeds and result is some(page) and inquiry.box is not none {
-    continues_if_full(page, inquiry.wanted.limit)
-  }
-
-  terms = inquiry.live_terms(state, now)
-  in_box = inquiry.box.map(it => terrain.cells_touching(it.bounds))
-
-  // Every area is inside the region, so there's no need to wait for any to be judged.
-  if in_box is some(cells) and not cells.meets(terms.lens.region) { return store.Page {} }
-  start = start_of_page(state, terms.period, inquiry.wanted.from) else return store.Page {}
-  last_old_day = terrain.last_old_day(calendar.date_at(now))
-
-  // One more than the page holds says whether there's another page. With a box, that would tell
-  // where a sighting is before it's on record.
-  count = if inquiry.box is none { inquiry.wanted.limit + 1 } else { inquiry.wanted.limit }
-  due = if in_box is some(cells) {
-    listed_meeting(state, inquiry.grant, inquiry.kind, last_old_day, start, count, cells)
-  } else {
-    listed(state, inquiry.grant, inquiry.kind, last_old_day, start, count)
-  }
-
-  // This is none if the list ended first.
-  stop = due.get(count - 1)?.mark
-
-  // If it has come to a later report, it waits for the rest of that one too.
-  needed = max(last_report, due.map(it => sighting_of(state, it).report).max() else last_report)
-  done = state.clearances.progress_of(inquiry.grant)
-  if not done.reaches(needed, stop, needed_since(terrain, inquiry.kind, now)) { return none }
-  store.Page {
-    items: due.first_items(inquiry.wanted.limit)
-      .map(it => Listed { id: it.mark.id, date: sighting_of(state, it).date, area: it.area }),
-    next: if stop is none { none } else { due[inquiry.wanted.limit - 1].mark.cursor() },
-  }
-}
-
-spec fn continues_if_full(page: store.Page<Listed>, limit: PageSize) -> Bool {
-  if page.items.size != limit { return page.next is none }
-  Listed { id, date, .. } = page.items[limit - 1]
-  page.next == Mark { day: date.day_number(), id }.cursor()
-}
-
-// The first few of a grant's list, from `start` on.
-fn listed(
-  state: State,
-  grant: GrantKey,
-  kind: Kind,
-  last_old_day: DayNumber,
-  start: Mark,
-  count: Size,
-) -> List<Due> {
-  match kind {
-    :fetch => state.clearances.due(grant, last_old_day, start, count)
-    :warning => state.clearances.warned(grant, last_old_day, start, count)
-  }
-}
-
-// A box reads the list in runs that are as long as what the largest page reads. So its time tells
-// no more than paging through that list would, such as how far the clerk has got beyond the page.
-const run_size = 201
-
-// The first few whose areas have any of these cells. It mustn't go by a sighting's own cell, or a
-// caller could shrink a box onto a den.
-fn listed_meeting(
-  state: State,
-  grant: GrantKey,
-  kind: Kind,
-  last_old_day: DayNumber,
-  start: Mark,
-  count: Size,
-  cells: Area,
-) -> List<Due> {
-  claim every due in result {
-    due.area.meets(cells) and is_cleared(state, grant, kind, last_old_day, due)
-  }
-
-  // It drops nothing else that it reads, unless it has enough.
-  claim result.size == count or every listed returned run {
-    every due in run {
-      if due.area.meets(cells) { result.has(due) }
-    }
-  }
-
-  var found = List<Due>(), from = start
-  loop {
-    run = listed(state, grant, kind, last_old_day, from, run_size)
-    found.append(run.filter(due => due.area.meets(cells)))
-    if found.size >= count or run.size < run_size { break }
-    from = run[run_size - 1].mark.just_after()
-  }
-
-  found.truncate(count)
-  found
-}
-
-// Warnings don't wait for a grant's older sightings to be judged.
-fn needed_since(terrain: Terrain, kind: Kind, now: Moment) -> DayNumber? {
-  match kind {
-    :fetch => none
-    :warning => terrain.last_old_day(calendar.date_at(now)) + 1
-  }
-}
-
-spec fn is_cleared(
-  state: State,
-  grant: GrantKey,
-  kind: Kind,
-  last_old_day: DayNumber,
-  due: Due,
-) -> Bool {
-  match kind {
-    :fetch => state.clearances.is_due(grant, last_old_day, due)
-    :warning => state.clearances.is_warned(grant, last_old_day, due)
-  }
-}
-
-// Returns none if no sighting is left.
-fn start_of_page(state: State, period: Period, from: Text) -> Mark? {
-  if from.is_empty() { return Mark { day: period.first_day.day_number(), id: "" } }
-  if Mark.after_cursor(from) is some(start) { return start }
-
-  // It may be the `next` of a review, or of a fetch from an earlier release.
-  page = state.page_of_period(period, Wanted { from, limit: 1 }, (id, sighting) => {
-    some(Mark { day: sighting.date.day_number(), id })
-  })
-
-  page.items.first()
-}
-
-fn sighting_of(state: State, due: Due) -> Sighting {
-  sighting = state.sightings.get(due.mark.id) else panic("a withdrawn sighting has no clearance")
-  if sighting.date.day_number() != due.mark.day { panic("a clearance has its sighting's date") }
-  sighting
 }
 
 // Puts a page's areas on record, and returns the page as it's to be sent.

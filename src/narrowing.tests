@@ -211,7 +211,7 @@ test "pages that are far apart in a long list have just what the review shows in
   })
 }
 
-// The list is read in runs of 201.
+// The list is read in runs of 201, as box_search.stet says.
 test "an item at either end of a run is sent once" {
   before = each(199..=202)
   with_server(() => {

@@ -1,9 +1,11 @@
 import json
 import ./blur { Clearance, Lens }
+import ./boxes { SearchBox }
+import ./keys { GrantKey }
 import ./progress { Stretch }
 import ./scenes
 import ./sketches { area }
-import ./state { Grant }
+import ./state { Grant, Terms }
 import ./survey { Survey }
 
 const june = Date { year: 2026, month: 6, day: 1 }
