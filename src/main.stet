@@ -15,6 +15,7 @@ import ./clearances
 import ./clerk
 import ./degrees
 import ./disclosures
+import ./fetches
 import ./grants
 import ./organizations
 import ./pacing
@@ -55,6 +56,7 @@ fn add_routes(edit router: http.Router<Text>) {
   sightings.add_routes(edit router)
   grants.add_routes(edit router)
   reviews.add_routes(edit router)
+  fetches.add_routes(edit router)
   disclosures.add_routes(edit router)
   clerk.start(edit router)
   sweeper.start(edit router)
