@@ -1,8 +1,8 @@
 // The routes that give a recipient its blurred sightings and its warnings.
-import error
 import json { Json }
 import server/http { Request, Response }
 import server/saved_state
+import server/store
 import server/verbs { Verbs }
 import ./access { Recipient }
 import ./boxes { Narrowing }
@@ -84,7 +84,8 @@ fn send(recipient: Recipient, request: Request, inquiry: Inquiry) -> Response {
   }
 
   claim if succeeds {
-    any saved_state.Database<State>.write returned reply { identical(reply, result) }
+    result.status != gone
+      and any saved_state.Database<State>.write returned reply { identical(reply, result) }
   }
 
   (terrain, now) = (Terrain.current(), Clock.now())
@@ -92,24 +93,44 @@ fn send(recipient: Recipient, request: Request, inquiry: Inquiry) -> Response {
     // This may be slow, so it stays out of the write. A grant that's made in between can't change
     // its answers.
     page = pacing.in_steps(() => waiting.find_when_judged(request, terrain, inquiry, now))
-
     prove if inquiry.box is not none { continues_if_full(page, inquiry.wanted.limit) }
-    return database.write(request, recipient.caller, (state, tx) => {
-      claim before disclose(_, _, _, _, at) { at == old tx.now }
-      claim before reply_with(sent, asked) { asked == inquiry.kind and last disclose returned sent }
-      claim if succeeds { last reply_with returned reply and identical(reply, result) }
-
-      // A gap in a box's page would tell where a withdrawn sighting was, so it's found again.
-      if inquiry.box is not none and not page.items.all(item => state.sightings.has(item.id)) {
-        tx.rollback()
-        fail error.conflict(code: "page_changed")
-      }
-
-      reply_with(disclose(edit state, terrain, inquiry, page, tx.now), inquiry.kind)
-    }) catch error.Error { code: "page_changed", .. } {
-      continue
-    }
+    if try_to_send(recipient, request, inquiry, page) is some(reply) { return reply }
   }
+}
+
+// The store only lets a request write again if it has refused the first write, so this is the
+// status of that refusal. No caller is sent it.
+const gone = 410
+
+// Records a page and returns its reply, or none if the page has to be found again.
+fn try_to_send(
+  recipient: Recipient,
+  request: Request,
+  inquiry: Inquiry,
+  page: store.Page<Listed>,
+) -> Response? {
+  terrain = Terrain.current()
+  written = database.write(request, recipient.caller, (state, tx) => {
+    claim before disclose(_, _, _, _, at) { at == old tx.now }
+    claim before reply_with(sent, kind) { kind == inquiry.kind and last disclose returned sent }
+    claim if succeeds and result.status != gone {
+      last reply_with returned reply and identical(reply, result)
+    }
+
+    if must_be_found_again(state, inquiry, page) {
+      tx.rollback()
+      return http.empty(gone)
+    }
+
+    reply_with(disclose(edit state, terrain, inquiry, page, tx.now), inquiry.kind)
+  })
+
+  if written.status == gone { none } else { written }
+}
+
+// A withdrawal leaves a gap in a page. With a box, that would tell where the sighting was.
+fn must_be_found_again(state: State, inquiry: Inquiry, page: store.Page<Listed>) -> Bool {
+  inquiry.box is not none and not page.items.all(item => state.sightings.has(item.id))
 }
 
 data WarningPage { warnings: List<Blurred>, next: Text? }
