@@ -107,7 +107,7 @@ area around the one that a fetch will give, in either of two ways:
   would give is repeated, grown to whole squares, whether or not those grants had warnings on.
 
 Either way, a warning only tells apart cells that both minimums do. So it's safe now and after the
-delay, and no fetch has to change. See [src/blur_warnings.stet](src/blur_warnings.stet).
+delay, and no fetch has to change. See [src/warning_model.stet](src/warning_model.stet).
 
 **A delayed record gets no warning** if both ways fail:
 - The cuts fail if the larger minimum would withhold the record, because the region's border leaves

@@ -4,7 +4,13 @@
 //
 // Nothing here depends on a sighting's date, or on other sightings. So many sightings at one den
 // tell no more than one does.
-part blur_laws, blur_many, blur_warnings, delay_laws, warn_many, warning_laws
+//
+// The blur is written twice, and this file has the terms and small rules that both versions use.
+// - blur_model.stet and warning_model.stet take one cell at a time. They're the plainest account of
+//   the blur, and the laws are proved of them, but the server never runs them.
+// - blur_many.stet and warn_many.stet take many cells at once. The server runs those, and they're
+//   proved to give what the model does.
+part blur_laws, blur_many, blur_model, delay_laws, warn_many, warning_laws, warning_model
 
 import ./cuts { Cutter, GridSize, Minimum, Stage }
 import ./geometry { Area, Cell, Zone }
@@ -26,29 +32,14 @@ pub data Knowledge {
   is_disclosed: Bool,  // whether any answer has shown an area
 }
 
+// One more lens's answer, and what's known after it.
 data Step { answer: Answer, known: Knowledge }
 
+// What a lens shows of a cell, and whether a recent sighting there has to wait for it. Under a
+// grant with warnings, it also has the area that such a sighting is warned of with.
+pub data Clearance { area: Area, must_wait: Bool, warning: Area? = none }
+
 pub data Blurrer { habitat: read Habitat, minimum: Minimum }
-
-// What a lens shows of a cell. `granted` has the lenses of all the organization's grants, from the
-// oldest. Only those before the lens's first use count, so a renewed grant repeats its answers.
-pub fn Blurrer.answer(self, granted: [Lens], lens: Lens, cell: Cell) -> Answer {
-  claim if result is :shown(area) {
-    area.has(cell) and cuts.follows_grid(area, lens.region, lens.grid)
-  }
-
-  // Nothing is coarsened or left out without cause.
-  claim if result is :shown(area) and @habitat.has(cell) {
-    @cutter(@known_before(granted, lens, cell), lens).is_finest(area)
-  }
-
-  claim if result is :outside { not lens.region.has(cell) }
-  claim if result is :withheld(danger) {
-    @is_real(danger, @known_before(granted, lens, cell), lens.region)
-  }
-
-  @step(granted, lens, cell).answer
-}
 
 // The danger's count is the true one, and it's too small.
 pub spec fn Blurrer.is_real(self, danger: Danger, known: Knowledge, region: Area) -> Bool {
@@ -61,25 +52,7 @@ pub spec fn Blurrer.is_real(self, danger: Danger, known: Knowledge, region: Area
   }
 }
 
-// Whether a larger minimum would give the same answer, and leave the same cells possible.
-//
-// It isn't enough to count the cells that are left. If one block were shown at once and a small
-// one beside it were held back, a sighting that's known to be in one of them would be exposed by
-// its lateness.
-pub fn Blurrer.also_meets(self, larger: Minimum, granted: [Lens], lens: Lens, cell: Cell) -> Bool {
-  // delay_laws.stet says why that's safe. This says that no other cause delays a record.
-  claim result
-    or @with_minimum(larger).answer(granted, lens, cell) != @answer(granted, lens, cell)
-    or any other: Cell {
-      @habitat.has(other)
-        and @with_minimum(larger).step(granted, lens, cell).known.possible.has(other)
-          != @step(granted, lens, cell).known.possible.has(other)
-    }
-
-  usual = @step(granted, lens, cell)
-  @agree(@with_minimum(larger).step(granted, lens, cell), usual)
-}
-
+// Whether the two minimums give the same answer, and leave the same cells possible.
 fn Blurrer.agree(self, strict: Step, usual: Step) -> Bool {
   strict.answer == usual.answer and @habitat.is_same_in(strict.known.possible, usual.known.possible)
 }
@@ -88,52 +61,14 @@ pub fn Blurrer.with_minimum(self, minimum: Minimum) -> Blurrer {
   Blurrer { habitat: @habitat, minimum }
 }
 
-fn Blurrer.step(self, granted: [Lens], lens: Lens, cell: Cell) -> Step {
-  @look(@known_before(granted, lens, cell), lens, cell)
-}
-
-pub fn Blurrer.known_before(self, granted: [Lens], lens: Lens, cell: Cell) -> Knowledge {
-  @knowledge(earlier(granted, lens), cell)
-}
-
+// `granted` has the lenses of all the organization's grants, from the oldest. Only those before the
+// lens's first use count, so a renewed grant repeats its answers.
 fn earlier(granted: [Lens], lens: Lens) -> [Lens] {
   granted[..granted.find(lens) else granted.size]
 }
 
-// What's known after looking through each of these lenses in turn.
-pub fn Blurrer.knowledge(self, lenses: [Lens], cell: Cell) -> Knowledge {
-  claim @replayed(lenses, cell) == some(result)
-  claim if @habitat.has(cell) { result.possible.has(cell) }
-
-  var known = @ignorance()
-  for done, lens in lenses {
-    invariant @replayed(lenses[..done], cell) == some(known)
-
-    known = @look(known, lens, cell).known
-  }
-
-  known
-}
-
 fn Blurrer.ignorance(self) -> Knowledge {
   Knowledge { possible: Zone(@habitat.extent()), is_disclosed: false }
-}
-
-// One more lens's answer, and what's known after it.
-fn Blurrer.look(self, take known: Knowledge, lens: Lens, cell: Cell) -> Step {
-  // This is the same for every possible cell, so withholding tells nothing.
-  if @danger(known, lens.region) is some(danger) {
-    return Step { answer: :withheld(danger), known }
-  }
-
-  if not lens.region.has(cell) {
-    return Step {
-      answer: :outside,
-      known: Knowledge { ..known, possible: known.possible.without(lens.region) },
-    }
-  }
-
-  known.show(@cutter(known, lens).block(lens.region, cell))
 }
 
 fn Knowledge.show(self, block: Area) -> Step {
@@ -141,6 +76,10 @@ fn Knowledge.show(self, block: Area) -> Step {
     answer: :shown(block),
     known: Knowledge { possible: @possible.within(block), is_disclosed: true },
   }
+}
+
+fn Knowledge.leave_out(self, region: Area) -> Step {
+  Step { answer: :outside, known: Knowledge { ..self, possible: @possible.without(region) } }
 }
 
 // Says why the region's border can't be allowed to divide the possible cells, if it can't.
@@ -158,4 +97,15 @@ fn Blurrer.danger(self, known: Knowledge, region: Area) -> Danger? {
 
 pub fn Blurrer.cutter(self, known: Knowledge, lens: Lens) -> Cutter {
   Cutter { habitat: @habitat, zone: known.possible, grid: lens.grid, minimum: @minimum }
+}
+
+// Repeating the earlier warnings tells nothing new, unless the region's border cuts them.
+fn carried_over(told: Area?, lens: Lens) -> Area? {
+  area = try told
+  if not area.is_within(lens.region) { return none }
+  cuts.grown(area, lens.grid).overlap(lens.region)
+}
+
+fn narrowest(first: Area?, second: Area?) -> Area? {
+  if first is some(one) and second is some(other) { one.overlap(other) } else { first else second }
 }

@@ -1,10 +1,7 @@
-// Blurs many cells together. Those that have had the same answers so far share the work of the next
-// lens, which is far quicker than going through every lens for each cell.
+// The blur that the server runs, for many cells together. Those that have had the same answers so
+// far share the work of the next lens, which is far quicker than going through every lens for each
+// cell. The claims say that each cell gets what blur_model.stet gives it alone.
 part of blur
-
-// What a lens shows of a cell, and whether a recent sighting there has to wait for it. Under a
-// grant with warnings, it also has the area that such a sighting is warned of with.
-pub data Clearance { area: Area, must_wait: Bool, warning: Area? = none }
 
 // Each cell has none if the lens withholds it or leaves it out.
 pub fn Blurrer.clearances(
@@ -51,18 +48,6 @@ pub fn Blurrer.clearances(
   found
 }
 
-// The same for one cell. It's what `clearances` is proved and tested against.
-pub fn Blurrer.clearance(
-  self,
-  larger: Minimum,
-  granted: [Lens],
-  lens: Lens,
-  cell: Cell,
-) -> Clearance? {
-  must_wait = not @also_meets(larger, granted, lens, cell)
-  if @answer(granted, lens, cell) is :shown(area) { Clearance { area, must_wait } } else { none }
-}
-
 fn Blurrer.compare(self, strict: Step, usual: Step) -> Clearance? {
   :shown(area) = usual.answer else return none
   Clearance { area, must_wait: not @agree(strict, usual) }
@@ -88,18 +73,6 @@ pub fn Blurrer.inspect(self, granted: [Lens], lens: Lens, cells: [Cell]) -> Map<
   }
 
   inspections
-}
-
-pub spec fn Blurrer.leaves_in_square(
-  self,
-  granted: [Lens],
-  lens: Lens,
-  cell: Cell,
-  left: Int,
-) -> Bool {
-  if @known_before(granted, lens, cell) returns known {
-    left == @cutter(known, lens).cells_in(cuts.square_around(cell, lens.grid).overlap(lens.region))
-  }
 }
 
 data Group {
@@ -191,8 +164,8 @@ fn Blurrer.divide(self, known: Knowledge, lens: Lens, cells: [Cell], parent: Int
   }
 
   outside = cells.filter(cell => not lens.region.has(cell))
-  if outside.first() is some(first) {
-    parts.push(Group { step: @look(known, lens, first), cells: outside, parent })
+  if not outside.is_empty() {
+    parts.push(Group { step: known.leave_out(lens.region), cells: outside, parent })
   }
 
   parts

@@ -3,7 +3,7 @@
 // The cuts never depend on where a sighting is. Growing a square around the sighting until it's
 // large enough would be simpler, but would give the place away: a recipient who knows the method
 // can tell that a grown area came from the sparse square in it.
-part cuts_laws
+part cuts_laws, cuts_model
 
 import ./geometry { max_side, Area, Cell, Position, Zone }
 import ./habitat { none_counted, one_counted, parts_add_up, some_counted, Habitat }
@@ -19,28 +19,6 @@ pub data Cutter { habitat: read Habitat, zone: Zone, grid: GridSize, minimum: Mi
 type Axis = west_east | south_north
 
 data Halves { low: Area, high: Area }
-
-// Returns the block of the region that has this cell.
-pub fn Cutter.block(self, region: Area, cell: Cell) -> Area {
-  claim if region.has(cell) { result.has(cell) }
-  claim if @hides(region, cell) { @hides(result, cell) }
-  claim follows_grid(result, region, @grid)
-  claim if @hides(region, cell) { @is_finest(result) }
-  claim result == @block_of(region, cell)
-
-  var block = region
-  while @cut(block) is some(halves) {
-    // Each side of a cut has enough possible cells or none, and the cell's own side has one.
-    invariant if @hides(region, cell) { @hides(block, cell) }
-
-    block = halves.side_with(cell)
-    prove if @hides(region, cell) { @cells_in(block) > 0 } by {
-      one_counted(@habitat, cell, other => @zone.has(other) and block.has(other))
-    }
-  }
-
-  block
-}
 
 // An area on the way down to a block, and how many possible cells it has.
 pub data Stage { area: Area, count: Int }
@@ -87,16 +65,7 @@ pub spec fn Cutter.is_trail(self, trail: [Stage], region: Area, cell: Cell) -> B
     }
 }
 
-// The last area that both cutters come to, on the way down to their blocks for this cell.
-pub fn Cutter.fork(self, other: Cutter, region: Area, cell: Cell) -> Area {
-  claim result == @fork_of(other, region, cell)
-
-  var area = region
-  while @shared_cut(other, area) is some(halves) { area = halves.side_with(cell) }
-  area
-}
-
-// Where that fork is in the two cutters' trails for a cell, which takes no counting.
+// The place of the last area that two cutters' trails for a cell share, which takes no counting.
 pub fn fork_in(first: [Stage], second: [Stage]) -> Size {
   claim part_after(first, second, result)
 
@@ -113,11 +82,6 @@ pub spec fn part_after(first: [Stage], second: [Stage], at: Int) -> Bool {
   (at == 0 or 0 < at < shorter)
     and (every i in 1..=at { first[i].area == second[i].area })
     and (at + 1 >= shorter or first[at + 1].area != second[at + 1].area)
-}
-
-fn Cutter.shared_cut(self, other: Cutter, area: Area) -> Halves? {
-  halves = try @cut(area)
-  if other.cut(area) == halves { halves } else { none }
 }
 
 // The cell is one of enough possible cells in the area.

@@ -47,8 +47,9 @@ claim before clearances.Clearances.advance(_, _, _) inside clerk.judge_batch { t
 // No request has clearances dropped, which takes longer the more records a grant held back.
 claim before clearances.Clearances.drop_some(_, _, _) inside sweeper.work { true }
 
-// Taking one cell alone through ragged grants can take seconds, so the server always takes many.
+// The server never runs the models, which can take seconds over one cell under ragged grants.
 claim before blur.Blurrer.knowledge(_, _, _) { false }
+claim before blur.Blurrer.look(_, _, _, _) { false }
 claim before blur.Blurrer.warning(_, _, _, _, _) { false }
 
 fn add_routes(edit router: http.Router<Text>) {

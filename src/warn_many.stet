@@ -1,6 +1,8 @@
-// Finds many cells' clearances and warnings together. Each minimum keeps its own groups, as in
-// blur_many.stet. One may leave a ragged zone whole while the other cuts it into thousands of
-// blocks, and that zone mustn't be copied or counted for each of them.
+// The warnings that the server works out, for many cells together. The claims say that each cell
+// gets what warning_model.stet gives it alone, and that file explains the method.
+//
+// Each minimum keeps its own groups, as in blur_many.stet. One may leave a ragged zone whole while
+// the other cuts it into thousands of blocks, and that zone mustn't be copied or counted for each.
 part of blur
 
 // The same as `clearances`, for a grant that has warnings.
@@ -34,18 +36,6 @@ pub fn Blurrer.warned_clearances(
   }
 
   found
-}
-
-// The same for one cell. It's what `warned_clearances` is proved and tested against.
-pub fn Blurrer.warned_clearance(
-  self,
-  larger: Minimum,
-  granted: [Lens],
-  lens: Lens,
-  cell: Cell,
-) -> Clearance? {
-  warning = @warning(larger, granted, lens, cell)
-  Clearance { ..try @clearance(larger, granted, lens, cell), warning }
 }
 
 // `clearance` is the latest lens's, and `told` is as in an Outlook.

@@ -1,4 +1,5 @@
-// Finds the area that a recent sighting is warned of with.
+// The model of warnings, which finds the area that a recent sighting in one cell is warned of with.
+// The server never runs it. Proofs and tests compare warn_many.stet with it, so keep them separate.
 //
 // Fetches go on as if there were no warnings, so a warning has to stay safe beside whatever they
 // give or leave out, under any later grant. Cutting by the larger minimum alone wouldn't do: its
@@ -21,6 +22,18 @@ data Outlook {
 // having warned too, since a renewal could turn its warnings on.
 pub fn Blurrer.warning(self, larger: Minimum, granted: [Lens], lens: Lens, cell: Cell) -> Area? {
   @watch(larger, @outlook(larger, earlier(granted, lens), cell), lens, cell).warning
+}
+
+// What `warned_clearances` gives for one cell.
+pub fn Blurrer.warned_clearance(
+  self,
+  larger: Minimum,
+  granted: [Lens],
+  lens: Lens,
+  cell: Cell,
+) -> Clearance? {
+  warning = @warning(larger, granted, lens, cell)
+  Clearance { ..try @clearance(larger, granted, lens, cell), warning }
 }
 
 fn Blurrer.outlook(self, larger: Minimum, lenses: [Lens], cell: Cell) -> Outlook {
@@ -53,8 +66,8 @@ fn Blurrer.watch(self, larger: Minimum, before: Outlook, lens: Lens, cell: Cell)
     return before.next(usual, strict, none)
   }
 
-  wide = @with_minimum(larger).cutter(before.strict.known, lens)
-  fork = @cutter(before.usual.known, lens).fork(wide, lens.region, cell)
+  strict_cutter = @with_minimum(larger).cutter(before.strict.known, lens)
+  fork = @cutter(before.usual.known, lens).fork(strict_cutter, lens.region, cell)
   @warn(before, usual, strict, @wider_area(before, lens, fork))
 }
 
@@ -84,15 +97,4 @@ fn Blurrer.wider_area(self, before: Outlook, lens: Lens, fork: Area) -> Area? {
 fn Blurrer.if_in_step(self, before: Outlook, fork: Area) -> Area? {
   (usual, strict) = (before.usual.known.possible, before.strict.known.possible)
   if @habitat.is_same_in(usual.within(fork), strict.within(fork)) { fork } else { none }
-}
-
-// Repeating the earlier warnings tells nothing new, unless the region's border cuts them.
-fn carried_over(told: Area?, lens: Lens) -> Area? {
-  area = try told
-  if not area.is_within(lens.region) { return none }
-  cuts.grown(area, lens.grid).overlap(lens.region)
-}
-
-fn narrowest(first: Area?, second: Area?) -> Area? {
-  if first is some(one) and second is some(other) { one.overlap(other) } else { first else second }
 }
