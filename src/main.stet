@@ -21,6 +21,7 @@ import ./organizations
 import ./pacing
 import ./promises
 import ./reviews
+import ./rulings
 import ./sightings
 import ./state { database }
 import ./survey { Survey, Terrain }
@@ -48,6 +49,7 @@ claim before clearances.Clearances.advance(_, _, _) inside clerk.judge_batch { t
 claim before clearances.Clearances.drop_some(_, _, _) inside sweeper.work { true }
 
 // The server never runs the models, which can take seconds over one cell under ragged grants.
+claim before rulings.Judge.rule_on(_, _) { false }
 claim before blur.Blurrer.knowledge(_, _, _) { false }
 claim before blur.Blurrer.look(_, _, _, _) { false }
 claim before blur.Blurrer.warning(_, _, _, _, _) { false }

@@ -1,5 +1,6 @@
 // What the service promises about a sighting, in terms of the stored grants and of the areas that a
-// recipient is shown. Nothing calls this. The grants may be live, expired or revoked.
+// recipient is shown by rulings_model.stet. Nothing calls this. The grants may be live, expired or
+// revoked.
 import ./blur
 import ./boxes { SearchBox }
 import ./cuts { Minimum }

@@ -87,10 +87,6 @@ pub fn for_coarsening(judge: Judge, cell: Cell, area: Area, left: Int) -> Reason
   }
 }
 
-fn known_before(judge: Judge, cell: Cell) -> Knowledge {
-  judge.terrain.blurrer().known_before(judge.granted, judge.terms.lens, cell)
-}
-
 pub fn for_withholding(judge: Judge, danger: Danger) -> Reason {
   // `Blurrer.answer` proves that the danger's own count is the true one.
   claim too_few returned result
@@ -140,6 +136,11 @@ pub fn off_habitat() -> Reason {
     code: :off_habitat,
     message: "Its cell isn't habitat on the map, so the count of possible cells wouldn't protect it.",
   }
+}
+
+// Only claims call this, since it runs the model.
+fn known_before(judge: Judge, cell: Cell) -> Knowledge {
+  judge.terrain.blurrer().known_before(judge.granted, judge.terms.lens, cell)
 }
 
 spec fn habitat_in_region(judge: Judge) -> Int {

@@ -1,5 +1,8 @@
-// What one grant does with one sighting. Recipients' replies and the steward's review both come
-// from here, so they always agree.
+// What one grant does with sightings, as the server works it out. The clerk calls `clear_all` and a
+// review calls `find_all`. Their claims say that each sighting gets what rulings_model.stet gives
+// it alone, so recipients' replies and the steward's review agree.
+part rulings_model
+
 import time { Date }
 import ./blur { Answer, Clearance, Danger, Inspection, Lens }
 import ./calendar
@@ -24,67 +27,10 @@ pub fn Judge.new(state: State, terrain: Terrain, name: Str, terms: Terms, now: M
   Judge { terrain, granted: state.lenses(name), terms, today: calendar.date_at(now) }
 }
 
-// All that a fetch tells a recipient of a ruling.
-pub fn Judge.shown_area(self, sighting: Sighting) -> Area? {
-  if @rule_on(sighting) is some(:shown(area)) { area } else { none }
-}
-
-// What the grant's warnings say of the sighting today.
-pub fn Judge.warning_area(self, sighting: Sighting) -> Area? {
-  // The warning is the one that warning_laws.stet is about.
-  claim if @terrain.cell_at(sighting.place) is some(cell)
-      and @terrain.habitat.has(cell)
-      and @terms.lens.region.has(cell)
-      and @terms.period.first_day <= sighting.date <= @terms.period.last_day
-      and @terms.has_warnings
-      and @is_recent(sighting.date) {
-    result == @warning(cell)
-  } else {
-    result is none
-  }
-
-  if not @terms.has_warnings or not @is_recent(sighting.date) { return none }
-  @warning(try @habitat_cell(sighting))
-}
-
 // Returns the sighting's cell, if the grant's period and region cover it.
 pub fn Judge.covered_cell(self, sighting: Sighting) -> Cell? {
   cell = try @terrain.cell_at(sighting.place)
   if @terms.period.has(sighting.date) and @terms.lens.region.has(cell) { cell } else { none }
-}
-
-// Returns none if the grant doesn't cover the sighting.
-pub fn Judge.rule_on(self, sighting: Sighting) -> Ruling? {
-  claim (result is not none)
-    == (@terrain.cell_at(sighting.place) is some(cell)
-      and @terms.lens.region.has(cell)
-      and @terms.period.first_day <= sighting.date <= @terms.period.last_day)
-
-  // The ruling is the answer that blur_laws.stet is about.
-  claim if result is some(ruling) and @terrain.cell_at(sighting.place) is some(cell) {
-    (ruling is :off_habitat) == not @terrain.habitat.has(cell) and match ruling {
-      :shown(area) | :delayed(area, _) => @answer(cell) == :shown(area)
-      :withheld(danger) => @answer(cell) == :withheld(danger)
-      :off_habitat => true
-    }
-  }
-
-  // An area is held back just while the sighting is recent and the larger minimum isn't met.
-  claim if result is some(:shown(_) | :delayed(_, _))
-      and @terrain.cell_at(sighting.place) is some(cell) {
-    (result is some(:delayed(_, _)))
-      == (@is_recent(sighting.date) and not @meets_larger_minimum(cell))
-  }
-
-  claim if result is some(:delayed(_, until)) {
-    until.day_number() == sighting.date.day_number() + @terrain.recent.days
-  }
-
-  cell = try @covered_cell(sighting)
-
-  // The cuts only count habitat, so nothing would keep grants from closing in on another cell.
-  if not @terrain.habitat.has(cell) { return :off_habitat }
-  @ruling(@answer(cell), sighting.date, () => not @meets_larger_minimum(cell))
 }
 
 // `must_wait` says whether the area is held back while the sighting is recent.
@@ -139,21 +85,6 @@ fn Judge.finding(
   Finding { cell, ruling, warning, left_in_square: inspection.left_in_square }
 }
 
-// It's what judging the sighting alone would find.
-pub spec fn Judge.finds(self, sighting: Sighting, finding: Finding) -> Bool {
-  @covered_cell(sighting) == finding.cell
-    and @leaves_in_square(finding.cell, finding.left_in_square)
-    and if @clearance(sighting) returns _
-        and @rule_on(sighting) returns ruling
-        and @warning_area(sighting) returns warning {
-          ruling == finding.ruling and warning == finding.warning
-        }
-}
-
-pub spec fn Judge.leaves_in_square(self, cell: Cell, left: Int) -> Bool {
-  @terrain.blurrer().leaves_in_square(@granted, @terms.lens, cell, left)
-}
-
 // What the grant shows of each sighting, in a form that's true on any day.
 pub fn Judge.clear_all(self, sightings: [Sighting]) -> List<Clearance?> {
   claim result.size == sightings.size
@@ -172,18 +103,6 @@ pub fn Judge.clear_all(self, sightings: [Sighting]) -> List<Clearance?> {
   sightings.map(sighting => found.get(try @habitat_cell(sighting)) else panic("it was asked about"))
 }
 
-// The same for one sighting. promises.stet proves that it agrees with `rule_on` and
-// `warning_area` from then on.
-pub fn Judge.clearance(self, sighting: Sighting) -> Clearance? {
-  cell = try @habitat_cell(sighting)
-  (blurrer, larger) = (@terrain.blurrer(), @terrain.recent.minimum_cells)
-  if @terms.has_warnings {
-    blurrer.warned_clearance(larger, @granted, @terms.lens, cell)
-  } else {
-    blurrer.clearance(larger, @granted, @terms.lens, cell)
-  }
-}
-
 fn Judge.habitat_cell(self, sighting: Sighting) -> Cell? {
   cell = try @covered_cell(sighting)
   if @terrain.habitat.has(cell) { cell } else { none }
@@ -191,18 +110,6 @@ fn Judge.habitat_cell(self, sighting: Sighting) -> Cell? {
 
 pub fn Judge.is_recent(self, seen: Date) -> Bool {
   @today.day_number() < seen.day_number() + @terrain.recent.days
-}
-
-pub fn Judge.answer(self, cell: Cell) -> Answer {
-  @terrain.blurrer().answer(@granted, @terms.lens, cell)
-}
-
-pub fn Judge.warning(self, cell: Cell) -> Area? {
-  @terrain.blurrer().warning(@terrain.recent.minimum_cells, @granted, @terms.lens, cell)
-}
-
-pub fn Judge.meets_larger_minimum(self, cell: Cell) -> Bool {
-  @terrain.blurrer().also_meets(@terrain.recent.minimum_cells, @granted, @terms.lens, cell)
 }
 
 // It judges by one of the organization's stored grants, and counts all of them.
