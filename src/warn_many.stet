@@ -17,105 +17,109 @@ pub fn Blurrer.warned_clearances(
     if @warned_clearance(larger, granted, lens, cell) returns alone { together == alone }
   }
 
-  var crowd = Crowd {
+  var grouped = GroupedCells {
     usual: @one_group(cells),
     strict: @one_group(cells),
-    members: cells.map(cell => Member { cell }),
+    outcomes: cells.map(cell => CellOutcome { cell }),
   }
 
   lenses = earlier(granted, lens)
-  for done, before in lenses {
-    invariant @has_watched(larger, lenses[..done], crowd)
+  for done, looked in lenses {
+    invariant @has_watched(larger, lenses[..done], grouped)
 
-    crowd = @watch_all(larger, crowd, before, proof_only(lenses[..done]))
+    grouped = @watch_all(larger, grouped, looked, proof_only(lenses[..done]))
   }
 
   var found = Map<Cell, Clearance?>()
-  for member in @watch_all(larger, crowd, lens, proof_only(lenses)).members {
-    found[member.cell] = member.clearance
+  for outcome in @watch_all(larger, grouped, lens, proof_only(lenses)).outcomes {
+    found[outcome.cell] = outcome.clearance
   }
 
   found
 }
 
-// `clearance` is the latest lens's, and `told` is as in an Outlook.
-data Member { cell: Cell, clearance: Clearance? = none, told: Area? = none }
+// A cell, its clearance under the latest lens, and where all of its warnings so far overlap.
+data CellOutcome { cell: Cell, clearance: Clearance? = none, told: Area? = none }
 
-// How things stand for many cells once a lens has looked.
-data Crowd { usual: List<Group>, strict: List<Group>, members: List<Member> }
+// How things stand for many cells once a lens has looked. They're grouped once under the usual
+// minimum, and once under the larger one, which is called strict.
+data GroupedCells { usual: List<Group>, strict: List<Group>, outcomes: List<CellOutcome> }
 
-// Looks through one more lens, after these others.
+// Looks through one more lens. `others` are those before it, which only proofs need.
 fn Blurrer.watch_all(
   self,
   larger: Minimum,
-  before: Crowd,
+  before: GroupedCells,
   lens: Lens,
   others: ProofOnly<[Lens]>,
-) -> Crowd {
+) -> GroupedCells {
   proved require @has_watched(larger, others, before)
   claim @has_watched(larger, others + [lens], result)
 
   usual = @divide_all(before.usual, lens)
   strict = @with_minimum(larger).divide_all(before.strict, lens)
   (usual_places, strict_places) = (places_in(usual, lens.region), places_in(strict, lens.region))
-  var comparer = Comparer { blurrer: self, crowd: before }, members = List<Member>()
-  for Member { cell, told, .. } in before.members {
-    // Each member so far is as it would be alone.
-    invariant every member in members { @is_watched(larger, others + [lens], member) }
+  var comparer = ZoneComparer { blurrer: self, before }, outcomes = List<CellOutcome>()
+  for CellOutcome { cell, told, .. } in before.outcomes {
+    // Each outcome so far is as it would be alone.
+    invariant every outcome in outcomes { @is_watched(larger, others + [lens], outcome) }
 
     clearance = if lens.region.has(cell) {
-      fine = usual[usual_places.get(cell) else panic("each cell is in a group")]
-      wide = strict[strict_places.get(cell) else panic("each cell is in a group")]
+      usual_group = usual[usual_places.get(cell) else panic("each cell is in a group")]
+      strict_group = strict[strict_places.get(cell) else panic("each cell is in a group")]
       comparer.clear(
-        fine,
-        wide,
+        usual_group,
+        strict_group,
         lens,
         told,
-        proof_only((larger, cell, @watched(larger, others, cell))),
+        proof_only(ModelCell { cell, larger, outlook: @watched(larger, others, cell) }),
       )
     } else {
       none
     }
 
-    member = Member { cell, clearance, told: narrowest(told, clearance?.warning) }
-    prove @is_watched(larger, others + [lens], member)
-    members.push(member)
+    outcome = CellOutcome { cell, clearance, told: narrowest(told, clearance?.warning) }
+    prove @is_watched(larger, others + [lens], outcome)
+    outcomes.push(outcome)
   }
 
-  Crowd { usual, strict, members }
+  GroupedCells { usual, strict, outcomes }
 }
 
 // Compares what the two minimums had as possible before a lens. Many cells ask it the same thing.
-type Comparer {
+type ZoneComparer {
   blurrer: Blurrer,
-  crowd: read Crowd,
-  found: Map<(Int, Int, Area), Bool> = Map(),  // by the places of a usual group and a strict one
+  before: read GroupedCells,
+  // Whether a usual group and a strict one, given by their places, have the same cells in an area.
+  compared: Map<(Int, Int, Area), Bool> = Map(),
 }
-  claim every (usual, strict, area), is_same in @found {
-    is_same == @crowd.agrees_in(@blurrer.habitat, usual, strict, area)
+  claim every (usual, strict, area), is_same in @compared {
+    is_same == @before.agrees_in(@blurrer.habitat, usual, strict, area)
   }
 
-// The clearance of a cell that the lens has put in these two groups. `alone` has the larger
-// minimum, the cell and its outlook before the lens.
-fn Comparer.clear(
+// For proofs only: a cell, and how the model has it before the lens, under this larger minimum.
+spec data ModelCell { cell: Cell, larger: Minimum, outlook: Outlook? }
+
+// The clearance of a cell that the lens has put in these two groups.
+fn ZoneComparer.clear(
   edit self,
   usual: Group,
   strict: Group,
   lens: Lens,
   told: Area?,
-  alone: ProofOnly<(Minimum, Cell, Outlook?)>,
+  model: ProofOnly<ModelCell>,
 ) -> Clearance? {
-  proved require if alone is (larger, cell, some(before)) {
-    before.told == told
-      and @crowd.usual.get(usual.parent)?.step == before.usual
-      and @crowd.strict.get(strict.parent)?.step == before.strict
-      and @blurrer.leads_to(before.usual.known, lens, cell, usual)
-      and @blurrer.with_minimum(larger).leads_to(before.strict.known, lens, cell, strict)
+  proved require if model is ModelCell { cell, larger, outlook: some(alone) } {
+    alone.told == told
+      and @before.usual.get(usual.parent)?.step == alone.usual
+      and @before.strict.get(strict.parent)?.step == alone.strict
+      and @blurrer.leads_to(alone.usual.known, lens, cell, usual)
+      and @blurrer.with_minimum(larger).leads_to(alone.strict.known, lens, cell, strict)
   }
 
-  claim identical(@blurrer, old @blurrer) and identical(@crowd, old @crowd)
-  claim if alone is (larger, cell, some(before))
-      and @blurrer.watch(larger, before, lens, cell) returns after {
+  claim identical(@blurrer, old @blurrer) and identical(@before, old @before)
+  claim if model is ModelCell { cell, larger, outlook: some(alone) }
+      and @blurrer.watch(larger, alone, lens, cell) returns after {
     @blurrer.is_cleared(after, result)
   }
 
@@ -126,10 +130,10 @@ fn Comparer.clear(
   }
 
   at = cuts.fork_in(usual.trail, strict.trail)
-  proof if alone is (larger, cell, some(before)) {
+  proof if model is ModelCell { cell, larger, outlook: some(alone) } {
     cuts.trails_part_at_fork(
-      @blurrer.cutter(before.usual.known, lens),
-      @blurrer.with_minimum(larger).cutter(before.strict.known, lens),
+      @blurrer.cutter(alone.usual.known, lens),
+      @blurrer.with_minimum(larger).cutter(alone.strict.known, lens),
       usual.trail,
       strict.trail,
       lens.region,
@@ -142,27 +146,34 @@ fn Comparer.clear(
   Clearance { area, must_wait: true, warning: narrowest(fork, carried_over(told, lens)) }
 }
 
-// Whether these stages of the groups' trails are the same area, with the same possible cells.
-fn Comparer.is_in_step(edit self, usual: Group, fine: Int, strict: Group, wide: Int) -> Bool {
-  claim identical(@blurrer, old @blurrer) and identical(@crowd, old @crowd)
-  claim if @crowd.usual[usual.parent].counts(@blurrer.habitat, usual.trail[fine])
-      and @crowd.strict[strict.parent].counts(@blurrer.habitat, strict.trail[wide]) {
-    area = usual.trail[fine].area
+// Whether the stages at these places in the groups' trails are the same area, with the same
+// possible cells.
+fn ZoneComparer.is_in_step(
+  edit self,
+  usual: Group,
+  usual_at: Int,
+  strict: Group,
+  strict_at: Int,
+) -> Bool {
+  claim identical(@blurrer, old @blurrer) and identical(@before, old @before)
+  claim if @before.usual[usual.parent].counts(@blurrer.habitat, usual.trail[usual_at])
+      and @before.strict[strict.parent].counts(@blurrer.habitat, strict.trail[strict_at]) {
+    area = usual.trail[usual_at].area
     result
-      == (area == strict.trail[wide].area
-        and @crowd.agrees_in(@blurrer.habitat, usual.parent, strict.parent, area))
+      == (area == strict.trail[strict_at].area
+        and @before.agrees_in(@blurrer.habitat, usual.parent, strict.parent, area))
   }
 
-  area = usual.trail[fine].area
-  first = @crowd.usual[usual.parent].step.known.possible
-  second = @crowd.strict[strict.parent].step.known.possible
+  area = usual.trail[usual_at].area
+  usual_zone = @before.usual[usual.parent].step.known.possible
+  strict_zone = @before.strict[strict.parent].step.known.possible
 
   // The counts settle most, without a look at either zone.
-  if usual.trail[fine] != strict.trail[wide] { return false }
+  if usual.trail[usual_at] != strict.trail[strict_at] { return false }
   key = (usual.parent, strict.parent, area)
-  if @found.get(key) is some(is_same) { return is_same }
-  is_same = @blurrer.habitat.is_same_in(first.within(area), second.within(area))
-  @found[key] = is_same
+  if @compared.get(key) is some(is_same) { return is_same }
+  is_same = @blurrer.habitat.is_same_in(usual_zone.within(area), strict_zone.within(area))
+  @compared[key] = is_same
   is_same
 }
 
@@ -171,7 +182,13 @@ spec fn Group.counts(self, habitat: Habitat, stage: Stage) -> Bool {
     == habitat.cells_where(cell => @step.known.possible.has(cell) and stage.area.has(cell))
 }
 
-spec fn Crowd.agrees_in(self, habitat: Habitat, usual: Int, strict: Int, area: Area) -> Bool {
+spec fn GroupedCells.agrees_in(
+  self,
+  habitat: Habitat,
+  usual: Int,
+  strict: Int,
+  area: Area,
+) -> Bool {
   0 <= usual < @usual.size and 0 <= strict < @strict.size and every cell: Cell {
     if habitat.has(cell) and area.has(cell) {
       @usual[usual].step.known.possible.has(cell) == @strict[strict].step.known.possible.has(cell)
@@ -179,24 +196,24 @@ spec fn Crowd.agrees_in(self, habitat: Habitat, usual: Int, strict: Int, area: A
   }
 }
 
-// The crowd is as each of its cells would be after these lenses, if it were alone.
-spec fn Blurrer.has_watched(self, larger: Minimum, lenses: [Lens], crowd: Crowd) -> Bool {
-  (every group in crowd.usual {
+// Each of the cells is as it would be after these lenses, if it were alone.
+spec fn Blurrer.has_watched(self, larger: Minimum, lenses: [Lens], grouped: GroupedCells) -> Bool {
+  (every group in grouped.usual {
     every cell in group.cells {
       if @watched(larger, lenses, cell) is some(outlook) { outlook.usual == group.step }
     }
   })
-    and (every group in crowd.strict {
+    and (every group in grouped.strict {
       every cell in group.cells {
         if @watched(larger, lenses, cell) is some(outlook) { outlook.strict == group.step }
       }
     })
-    and every member in crowd.members { @is_watched(larger, lenses, member) }
+    and every outcome in grouped.outcomes { @is_watched(larger, lenses, outcome) }
 }
 
-spec fn Blurrer.is_watched(self, larger: Minimum, lenses: [Lens], member: Member) -> Bool {
-  outlook = @watched(larger, lenses, member.cell) else return true
-  member.told == outlook.told and @is_cleared(outlook, member.clearance)
+spec fn Blurrer.is_watched(self, larger: Minimum, lenses: [Lens], outcome: CellOutcome) -> Bool {
+  outlook = @watched(larger, lenses, outcome.cell) else return true
+  outcome.told == outlook.told and @is_cleared(outlook, outcome.clearance)
 }
 
 spec fn Blurrer.is_cleared(self, outlook: Outlook, clearance: Clearance?) -> Bool {
