@@ -51,24 +51,40 @@ fn review_terms(request: Request, name: Str, terms: Terms, wanted: Wanted) -> Re
   (terrain, now) = (Terrain.current(), Clock.now())
   database.read(request, state => {
     judge = Judge(state, terrain, name, terms, now)
-    page = state.page_of_period(terms.period, wanted, (id, seen) => {
-      if judge.covered_cell(seen) is none { none } else { some((copy id, copy seen)) }
-    })
-
+    page = state.page_of_period(terms.period, wanted, (id, seen) => if_covered(judge, id, seen))
     Review { sightings: entries_for(judge, page.items), next: page.next }
   })
 }
 
-// The sightings come with their ids, and the grant covers them all.
-fn entries_for(judge: Judge, covered: [(Text, Sighting)]) -> List<Entry> {
-  claim result.size == covered.size
+// A sighting that the grant covers.
+data Covered { id: Text, sighting: Sighting }
 
-  findings = judge.find_all(covered.map(((_, sighting)) => sighting))
-  List.filled_by(covered.size, at => entry_for(judge, covered[at].0, covered[at].1, findings[at]))
+// Chooses a review's sightings.
+fn if_covered(judge: Judge, id: Str, sighting: Sighting) -> Covered? {
+  // A sighting gets an entry just if `rule_on` covers it.
+  claim if judge.rule_on(sighting) returns ruling { (result is none) == (ruling is none) }
+  claim if result is some(covered) { covered.id == id and covered.sighting == sighting }
+
+  if judge.covered_cell(sighting) is none { none } else { Covered { id, sighting } }
+}
+
+fn entries_for(judge: Judge, covered: [Covered]) -> List<Entry> {
+  // Each that was chosen gets one entry, in the same order.
+  claim result.size == covered.size
+  claim every at, entry in result {
+    entry.id == covered[at].id and entry.date == covered[at].sighting.date
+  }
+
+  findings = judge.find_all(covered.map(it => it.sighting))
+  List.filled_by(covered.size, at => {
+    Covered { id, sighting } = covered[at]
+    entry_for(judge, id, sighting, findings[at])
+  })
 }
 
 fn entry_for(judge: Judge, id: Str, sighting: Sighting, finding: Finding) -> Entry {
   proved require judge.finds(sighting, finding)
+  claim result.id == id and result.date == sighting.date
 
   // The steward is told what a fetch does, and why if that's anything less than what was granted.
   claim result.reasons.is_empty() == (result.outcome is :as_granted) and match finding.ruling {

@@ -16,8 +16,7 @@ fn sighting_at(cell: Cell, date: Date) -> Sighting {
 
 // Returns none if the grant doesn't cover the sighting.
 fn entry_of(judge: Judge, sighting: Sighting) -> Entry? {
-  _ = try judge.covered_cell(sighting)
-  entries_for(judge, [("a", sighting)]).first()
+  entries_for(judge, [try if_covered(judge, "a", sighting)]).first()
 }
 
 // A habitat cell, and what each grant so far has shown of an old sighting there.
@@ -160,8 +159,8 @@ test "each outcome, reason and count is the one that trying every cell gives" (s
     // A whole page has the entries that each would get alone.
     page = suspects
       .filter(it => lens.region.has(it.cell))
-      .map(it => (copy "a", sighting_at(it.cell, today)))
-    expect entries_for(warning, page) == page.filter_map(((_, seen)) => entry_of(warning, seen))
+      .map(it => Covered { id: "a", sighting: sighting_at(it.cell, today) })
+    expect entries_for(warning, page) == page.filter_map(it => entry_of(warning, it.sighting))
   }
 }
 
