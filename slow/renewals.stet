@@ -1,9 +1,9 @@
 // Renews a grant twenty times on a full store, and checks that everyone is still served. It takes
 // about three minutes, and README.md says how to run it.
-import io
 import tasks
-import time
-import /test/harness { Bounds, Callers, side, sighting }
+import /test/harness {
+  on_new_server, side, sighting, timed, yesterday, Bounds, Callers, Server, Survey,
+}
 
 type Ending = revoked | expired
 
@@ -11,10 +11,12 @@ const box = "19.8,19.8,20,20"
 const in_box = List.filled(10, Bounds { west: 19.8, south: 19.8, east: 20, north: 20 })
 
 fn renew(planners: Callers, ending: Ending) {
-  (start, lasts) = (Clock.monotonic(), if ending is :revoked { 1h } else { 5s })
-  number = planners.grant(0, 0, side, side, 20, warnings: true, lasts: lasts)
-  areas = planners.fetch(number, box).sightings.map(it => it.at("area").decode<Bounds>())
-  taken = Clock.monotonic() - start
+  lasts = if ending is :revoked { 1h } else { 5s }
+  ((number, areas), taken) = timed(() => {
+    granted = planners.grant(0, 0, side, side, 20, warnings: true, lasts: lasts)
+    (granted, planners.ask(:fetch, granted, box).areas())
+  })
+
   if areas != in_box or taken > 10s { panic("grant {number} gave {areas} in {taken}") }
   match ending {
     :revoked => planners.revoke(number)
@@ -23,25 +25,21 @@ fn renew(planners: Callers, ending: Ending) {
 }
 
 fn check_warnings(herders: Callers) {
-  if herders.warnings_in(1, box).warnings.map(it => it.area) != in_box {
+  if herders.ask(:warnings, 1, box).areas() != in_box {
     panic("the other organization's warnings are wrong")
   }
 }
 
-fn check(ending: Ending) {
-  var server = harness.start()
-  (planners, herders) = (Callers.enroll(), Callers.enroll("herders"))
-  yesterday = "{time.date(Clock.now() - 24h)}"
-  reports = List.filled_by(100_000, n => {
-    sighting(n / 2 % 100 * 20 + [1, 8][n % 2], n / 200 * 4 + 1, yesterday)
+fn check(edit server: Server, ending: Ending) {
+  (planners, herders) = (server.enroll(), server.enroll("herders"))
+  planners.report(100_000, n => {
+    sighting(n / 2 % 100 * 20 + [1, 8][n % 2], n / 200 * 4 + 1, yesterday())
   })
 
-  for batch in reports.chunks(500) { planners.report(batch) }
   _ = herders.grant_square(0, 0, side, 20, warnings: true)
   for _ in 0..20 { renew(planners, ending) }
   check_warnings(herders)
-  harness.stop(server)
-  server = harness.start()
+  server.restart()
   check_warnings(herders)
 
   ledger = planners.disclosures()
@@ -49,12 +47,10 @@ fn check(ending: Ending) {
   if planners.review(1).sightings.count(it => it.outcome == "as_granted") != 100 {
     panic("the first grant's review is wrong")
   }
-
-  harness.stop(server)
-  io.remove_tree("data")
 }
 
 fn main() {
-  harness.save_survey(recent_days: 30)
-  for ending in Ending.all { check(ending) }
+  for ending in Ending.all {
+    on_new_server(Survey { recent_days: 30 }, server => check(edit server, ending))
+  }
 }

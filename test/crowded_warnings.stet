@@ -1,10 +1,7 @@
 // Checks that asking for many lists of warnings at once doesn't give a den away.
-import ./harness
+import ./harness { on_new_server }
 import ./stakeout { Stakeout }
 
 fn main() {
-  harness.save_survey()
-  server = harness.start()
-  Stakeout.unwarned().compare(tries: 40, burst: 64)
-  harness.stop(server)
+  on_new_server(server => Stakeout.unwarned(server.enroll()).compare(tries: 40, burst: 64))
 }

@@ -1,58 +1,31 @@
 // Checks that a first fetch gets past 50,000 delayed records in different cells, whatever came
 // first, and whether or not the server has been restarted since.
-import io
-import json
-import time
-import ./harness { Callers, sighting }
+import ./harness { cells, in_time, on_new_server, side, sighting, today, Bounds, Callers }
 
 type History = grants_first | sightings_first | restarted
 
 fn report(callers: Callers) {
-  today = "{time.date(Clock.now())}"
-  callers.report([sighting(1_001, 1_001)])
-  for batch in List
-      .filled_by(50_000, n => sighting(n % 100 * 20 + 1, n / 100 * 4, today))
-      .chunks(500) {
-    callers.report(batch)
-  }
+  callers.report(1, _ => sighting(1_001, 1_001))
+  callers.report(50_000, n => sighting(n % 100 * 20 + 1, n / 100 * 4, today()))
 }
 
-fn check(history: History, scattered: Int, area: Str) {
-  var server = harness.start()
-  callers = Callers.enroll()
-  if history is :sightings_first { report(callers) }
-  callers.scatter_grants(scattered)
-  number = callers.grant_square(0, 0, harness.side, 1)
-  if history is not :sightings_first { report(callers) }
-  if history is :restarted {
-    harness.stop(server)
-    server = harness.start()
-  }
+// `area` is that of the one old sighting.
+fn check(history: History, scattered: Int, area: Bounds) {
+  on_new_server(server => {
+    callers = server.enroll()
+    if history is :sightings_first { report(callers) }
+    callers.scatter_grants(scattered)
+    number = callers.grant_square(0, 0, side, 1)
+    if history is not :sightings_first { report(callers) }
+    if history is :restarted { server.restart() }
 
-  start = Clock.monotonic()
-  page = callers.fetch(number)
-  taken = Clock.monotonic() - start
-  if taken > 10s {
-    panic("with {scattered} scattered grants, {history}, it took {taken}")
-  }
-
-  [shown] = page.sightings else panic("the page has {page.sightings.size} sightings")
-  if shown.at("area").json() != area or page.next is not none {
-    panic("the page is wrong: {json.encode(page)}")
-  }
-
-  harness.stop(server)
-  io.remove_tree("data")
+    what = "a first fetch with {scattered} scattered grants, {history},"
+    page = in_time(10s, what, () => callers.ask(:fetch, number))
+    if page.areas() != [area] or page.next is not none { panic("{what} gave {page.areas()}") }
+  })
 }
 
 fn main() {
-  harness.save_survey()
-  check(
-    :grants_first,
-    19,
-    `{"west":10.000000,"south":10.010000,"east":10.050000,"north":10.090000}`,
-  )
-  for history in History.all {
-    check(history, 199, `{"west":9.910000,"south":10.010000,"east":10.050000,"north":10.110000}`)
-  }
+  check(:grants_first, 19, cells(1_000, 1_001, 1_005, 1_009))
+  for history in History.all { check(history, 199, cells(991, 1_001, 1_005, 1_011)) }
 }

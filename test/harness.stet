@@ -18,25 +18,37 @@ const steward_token = "a-token-for-the-steward"
 pub type Degrees = Decimal(2)
 
 pub data Report is Json { date: Text, latitude: Degrees, longitude: Degrees }
-pub data Page is Json { sightings: List<json.Tree>, next: Text? }
-pub data Warnings is Json { warnings: List<Warning>, next: Text? }
-pub data Warning { id: Text, area: Bounds }
+pub data Item { id: Text, date: Text, area: Bounds }
 pub data Bounds is Json { west: Degrees, south: Degrees, east: Degrees, north: Degrees }
 pub data Review is Json { sightings: List<Entry>, next: Text? }
 pub data Entry { outcome: Text, area: Bounds? }
 pub data Ledger is Json { disclosures: List<json.Tree>, next: Text? }
+data Reply is Json { sightings: List<Item>?, warnings: List<Item>?, next: Text? }
 data Enrolled is Json { token: Text }
 data Granted is Json { number: Int }
 
-// The map has ridges of habitat with valleys between them. The other helpers count cells from 0
-// degrees. `ledge` is how many rows of the last column are habitat too, from the south.
-pub fn save_survey(
+// The two routes that send an organization areas.
+pub type Route = fetch | warnings
+
+pub data Page { items: List<Item>, next: Text? }
+
+pub fn Page.areas(self) -> List<Bounds> { @items.map(item => item.area) }
+
+// Whether the whole list is empty.
+pub fn Page.has_nothing(self) -> Bool { @items.is_empty() and @next is none }
+
+// The map has ridges of habitat with valleys between them. Its corner is in degrees, but the other
+// helpers count cells from 0 degrees.
+pub data Survey {
   size: Int = side,
   west: Int = 0,
   south: Int = 0,
   recent_days: Int = 90,
-  ledge: Int = 0,
-) {
+  ledge: Int = 0,  // how many rows of the last column are habitat too, from the south
+}
+
+fn Survey.save(self) {
+  Survey { size, west, south, recent_days, ledge } = self
   row = ("#".repeat(13) + ".".repeat(7)).repeat(size / 20)
   survey = json.object()
     .put("west", west)
@@ -49,8 +61,29 @@ pub fn save_survey(
   io.save("survey.json", survey.finish())
 }
 
+pub type Server { process: exec.Child }
+
+// Runs a check on a server that has no data, and expects the server to stop cleanly afterward.
+pub fn on_new_server<E>(survey: Survey = Survey {}, check: fn(edit Server) fails E) {
+  survey.save()
+  var server = Server { process: start() }
+  check(edit server)
+  server.stop()
+  io.remove_tree("data")
+}
+
+pub fn Server.restart(edit self) {
+  @stop()
+  @process = start()
+}
+
+pub fn Server.kill_and_restart(edit self) {
+  _ = exec.stop(@process, :kill, 0s)
+  @process = start()
+}
+
 // Starts the server, and waits until it says that it's ready.
-pub fn start() -> exec.Child {
+fn start() -> exec.Child {
   program = settings.program("PROGRAM") else panic("PROGRAM isn't set")
   options = exec.Start {
     output: :pipe,
@@ -68,9 +101,26 @@ pub fn start() -> exec.Child {
   server
 }
 
-pub fn stop(server: exec.Child) {
-  if exec.stop(server, :term, 10s) is not :exited(0) { panic("the server didn't stop cleanly") }
+fn Server.stop(self) {
+  if exec.stop(@process, :term, 10s) is not :exited(0) { panic("the server didn't stop cleanly") }
 }
+
+pub fn timed<T: Owned, E>(work: fn() -> T fails E) -> (T, Duration) {
+  began = Clock.monotonic()
+  done = work()
+  (done, Clock.monotonic() - began)
+}
+
+// Panics if the work takes longer than the limit.
+pub fn in_time<T: Owned, E>(limit: Duration, what: Str, work: fn() -> T fails E) -> T {
+  (done, taken) = timed(work)
+  if taken > limit { panic("{what} took {taken}") }
+  done
+}
+
+pub fn today() -> Text { "{time.date(Clock.now())}" }
+
+pub fn yesterday() -> Text { "{time.date(Clock.now() - 24h)}" }
 
 pub fn sighting(x: Int, y: Int, date: Str = "2020-06-01") -> Report {
   Report { date, latitude: Degrees.units(y), longitude: Degrees.units(x) }
@@ -79,7 +129,7 @@ pub fn sighting(x: Int, y: Int, date: Str = "2020-06-01") -> Report {
 // The steward, and one organization.
 pub type Callers { steward: web.Client, name: Text, recipient: web.Client }
 
-pub fn Callers.enroll(name: Str = "planners") -> Callers {
+pub fn Server.enroll(self, name: Str = "planners") -> Callers {
   url = settings.url("URL") else panic("URL isn't set")
   steward = web.Client {
     site: web.site(url),
@@ -94,8 +144,11 @@ pub fn Callers.enroll(name: Str = "planners") -> Callers {
   Callers { steward, name, recipient }
 }
 
-pub fn Callers.report(self, batch: List<Report>) {
-  _ = @steward.post_json<json.Tree>("/sightings", json.object().put("sightings", batch).finish())
+// Reports this many sightings, in the largest batches that are allowed.
+pub fn Callers.report(self, count: Int, nth: fn(Int) -> Report) {
+  for batch in List.filled_by(count, nth).chunks(500) {
+    _ = @steward.post_json<json.Tree>("/sightings", json.object().put("sightings", batch).finish())
+  }
 }
 
 pub fn Callers.grant_square(
@@ -188,29 +241,26 @@ pub fn Callers.grant_ragged(self, edit rng: random.Rng) {
   }
 }
 
-pub fn Callers.fetch(self, number: Int, box: Str? = none) -> Page {
-  if box is some(edges) {
-    return @recipient.post_json<Page>("/grants/{number}/fetch?limit=200&box={edges}", "\{}")
+// Asks for a page of up to 200.
+pub fn Callers.ask(self, route: Route, number: Int, box: Str? = none, from: Str = "") -> Page {
+  url: Url = if box is some(edges) {
+    "/grants/{number}/{route.name}?limit=200&from={from}&box={edges}"
+  } else {
+    "/grants/{number}/{route.name}?limit=200&from={from}"
   }
 
-  @recipient.post_json<Page>("/grants/{number}/fetch?limit=200", "\{}")
+  Reply { sightings, warnings, next } = @recipient.post_json<Reply>(url, "\{}")
+  items = if route is :fetch { sightings } else { warnings }
+  Page { items: items else panic("the reply has the wrong list"), next }
 }
 
 // Tries again after a 503, and fails on any other error.
 pub fn Callers.fetch_in_the_end(self, number: Int, box: Str? = none) -> Page {
   for _ in 0..4 {
-    return @fetch(number, box) catch error.Error { status: 503, .. } { continue }
+    return @ask(:fetch, number, box) catch error.Error { status: 503, .. } { continue }
   }
 
   panic("a first fetch took two minutes")
-}
-
-pub fn Callers.warnings(self, number: Int, from: Str = "") -> Warnings {
-  @recipient.post_json<Warnings>("/grants/{number}/warnings?limit=200&from={from}", "\{}")
-}
-
-pub fn Callers.warnings_in(self, number: Int, box: Str) -> Warnings {
-  @recipient.post_json<Warnings>("/grants/{number}/warnings?limit=200&box={box}", "\{}")
 }
 
 pub fn Callers.check_health(self) { _ = @recipient.get("/healthz") }
@@ -218,18 +268,17 @@ pub fn Callers.check_health(self) { _ = @recipient.get("/healthz") }
 // Keeps reporting a sighting and asking for this organization's warnings, for as long as the work
 // takes, and panics if a list is late.
 pub fn Callers.keep_warned(self, number: Int, work: fn() fails error.Error) {
-  today = "{time.date(Clock.now())}"
   tasks.cancel_when(
     work,
     () => loop {
       page = {
-        @report([sighting(1, 1, today)])
-        tasks.limit_waits(4s, () => @warnings(number))
+        @report(1, _ => sighting(1, 1, today()))
+        tasks.limit_waits(4s, () => @ask(:warnings, number))
       } catch e {
         if tasks.is_canceled() { break } else { panic("warnings failed: {e}") }
       }
 
-      if page.warnings.size != 200 { panic("the list of warnings isn't full") }
+      if page.items.size != 200 { panic("the list of warnings isn't full") }
     },
   )
 }

@@ -1,23 +1,17 @@
 // Runs the built server on the largest map, with the most sightings and lenses that it allows, and
 // checks that a full page is the same after a kill.
-import exec
-import ./harness { Callers, sighting }
+import ./harness { on_new_server, side, sighting }
 
 fn main() {
-  harness.save_survey()
-  var server = harness.start()
-  callers = Callers.enroll()
-  for column in 0..200 {
-    callers.report(List.filled_by(500, row => sighting(column * 10, row * 4)))
-  }
+  on_new_server(server => {
+    callers = server.enroll()
+    callers.report(100_000, n => sighting(n / 500 * 10, n % 500 * 4))
+    callers.scatter_grants(199)
+    number = callers.grant_square(0, 0, side, 1)
+    first = callers.ask(:fetch, number)
+    if first.items.size != 200 { panic("the page isn't full") }
 
-  callers.scatter_grants(199)
-  number = callers.grant_square(0, 0, harness.side, 1)
-  first = callers.fetch(number)
-  if first.sightings.size != 200 { panic("the page isn't full") }
-
-  _ = exec.stop(server, :kill, 0s)
-  server = harness.start()
-  if callers.fetch(number) != first { panic("the blur changed") }
-  harness.stop(server)
+    server.kill_and_restart()
+    if callers.ask(:fetch, number) != first { panic("the blur changed") }
+  })
 }

@@ -1,16 +1,7 @@
 // Checks that each page of a preview or a review comes within the 10 s that the steward waits,
 // after grants that leave a ragged zone.
-import io
 import random
-import time
-import ./harness { Callers, Review, side, sighting }
-
-fn on_new_server<E>(check: fn(Callers) fails E) {
-  server = harness.start()
-  check(Callers.enroll())
-  harness.stop(server)
-  io.remove_tree("data")
-}
+import ./harness { on_new_server, side, sighting, yesterday, Callers, Review, Survey }
 
 // The sightings from column 1,900 up to `delayed_to` are delayed.
 fn check_pages<E>(delayed_to: Int, ask: fn(Str) -> Review fails E) {
@@ -27,8 +18,8 @@ fn check_pages<E>(delayed_to: Int, ask: fn(Str) -> Review fails E) {
   if entries.count(it => it.outcome == "delayed") != 200 - squares.size { panic("too few wait") }
 }
 
-fn check_coarse_grids(callers: Callers, date: Str, last_grid: Int) {
-  callers.report(List.filled_by(200, n => sighting(n % 100 * 20 + 1, n / 100 * 20 + 1, date)))
+fn check_coarse_grids(callers: Callers, last_grid: Int) {
+  callers.report(200, n => sighting(n % 100 * 20 + 1, n / 100 * 20 + 1, yesterday()))
   callers.grant_strips()
   for grid in 1_900..=last_grid { _ = callers.grant_square(0, 0, side, grid) }
   check_pages(last_grid, from => callers.preview(20, from))
@@ -36,22 +27,23 @@ fn check_coarse_grids(callers: Callers, date: Str, last_grid: Int) {
   check_pages(last_grid, from => callers.review(number, from))
 }
 
-fn check_drawn_grants(callers: Callers, date: Str, seed: Int) {
+fn check_drawn_grants(callers: Callers, seed: Int) {
   var rng = random.new(u64(seed))
-  callers.report(List.filled_by(100, _ => sighting(rng.below(side), rng.below(side), date)))
+  callers.report(100, _ => sighting(rng.below(side), rng.below(side), yesterday()))
   callers.grant_ragged(edit rng)
   if callers.preview(1 + rng.below(20)).sightings.size != 100 { panic("the page isn't full") }
 }
 
 fn main() {
-  yesterday = "{time.date(Clock.now() - 24h)}"
-  harness.save_survey(recent_days: 30)
+  plain = Survey { recent_days: 30 }
   for last_grid in [1_919, 1_998] {
-    on_new_server(callers => check_coarse_grids(callers, yesterday, last_grid))
+    on_new_server(plain, server => check_coarse_grids(server.enroll(), last_grid))
   }
 
-  harness.save_survey(recent_days: 30, ledge: 50)
   for seed in 1..=4 {
-    on_new_server(callers => check_drawn_grants(callers, yesterday, seed))
+    on_new_server(
+      Survey { ..plain, ledge: 50 },
+      server => check_drawn_grants(server.enroll(), seed),
+    )
   }
 }

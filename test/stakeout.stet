@@ -1,34 +1,25 @@
 // An organization has two grants that send nothing, one on a den and one beside it. It times the
 // server, to learn which is which.
 import tasks
-import time
-import ./harness { Callers, sighting }
+import ./harness { sighting, timed, today, Callers, Route }
 
-pub type Stakeout {
-  callers: Callers,
-  on_den: Int,
-  beside_den: Int,
-  asks_for_warnings: Bool,
-  box: Text?,
-}
+pub type Stakeout { callers: Callers, on_den: Int, beside_den: Int, route: Route, box: Text? }
 
 // The organization is shown the den coarsely. That grant is its first, or else comes after the
 // scattered ones. The other two have one cell each, and so are withheld.
-pub fn Stakeout.withheld(scattered: Int) -> Stakeout {
-  callers = Callers.enroll()
-  callers.report(List.filled(20, sighting(1_001, 1_001, "2025-06-01")))
+pub fn Stakeout.withheld(take callers: Callers, scattered: Int) -> Stakeout {
+  callers.report(20, _ => sighting(1_001, 1_001, "2025-06-01"))
   early = if scattered == 0 { some(callers.grant_square(0, 0, harness.side, 20)) } else { none }
   callers.scatter_grants(scattered)
   (on_den, beside_den) =
     (callers.grant_square(1_001, 1_001, 1, 1), callers.grant_square(1_002, 1_001, 1, 1))
   coarse = early else callers.grant_square(0, 0, harness.side, 20)
-  if callers.fetch(coarse).sightings.size != 20 { panic("the den isn't shown") }
+  if callers.ask(:fetch, coarse).items.size != 20 { panic("the den isn't shown") }
   Stakeout(callers, on_den, beside_den)
 }
 
 // The two grants are fine ones, and a camera trap at the den has many records that are delayed.
-pub fn Stakeout.delayed(take box: Text? = none) -> Stakeout {
-  callers = Callers.enroll()
+pub fn Stakeout.delayed(take callers: Callers, take box: Text? = none) -> Stakeout {
   fill_trap(callers)
   (on_den, beside_den) =
     (callers.grant_square(1_000, 1_000, 40, 1), callers.grant_square(1_040, 1_000, 40, 1))
@@ -36,46 +27,47 @@ pub fn Stakeout.delayed(take box: Text? = none) -> Stakeout {
 }
 
 // The two grants have warnings, but their regions are too small to give one.
-pub fn Stakeout.unwarned() -> Stakeout {
-  callers = Callers.enroll()
+pub fn Stakeout.unwarned(take callers: Callers) -> Stakeout {
   fill_trap(callers)
   (on_den, beside_den) = (
     callers.grant_square(1_000, 1_000, 7, 1, warnings: true),
     callers.grant_square(1_020, 1_000, 7, 1, warnings: true),
   )
-  Stakeout(callers, on_den, beside_den, asks_for_warnings: true)
+  Stakeout(callers, on_den, beside_den, route: :warnings)
 }
 
-fn fill_trap(callers: Callers) {
-  today = "{time.date(Clock.now())}"
-  for _ in 0..40 {
-    callers.report(List.filled(500, sighting(1_001, 1_001, today)))
-  }
-}
+fn fill_trap(callers: Callers) { callers.report(20_000, _ => sighting(1_001, 1_001, today())) }
 
 fn Stakeout.new(
   take callers: Callers,
   on_den: Int,
   beside_den: Int,
-  asks_for_warnings: Bool = false,
+  route: Route = :fetch,
   take box: Text? = none,
 ) -> Stakeout {
   // A first fetch's time may differ.
-  stakeout = Stakeout { callers, on_den, beside_den, asks_for_warnings, box }
+  stakeout = Stakeout { callers, on_den, beside_den, route, box }
   for number in [on_den, beside_den] { _ = stakeout.time_fetch(number) }
   stakeout
 }
 
 fn Stakeout.time_fetch(self, number: Int) -> Duration {
-  start = Clock.monotonic()
-  sent = if @asks_for_warnings {
-    @callers.warnings(number).warnings.size
-  } else {
-    @callers.fetch(number, @box).sightings.size
-  }
+  (page, taken) = timed(() => @callers.ask(@route, number, @box))
+  if not page.has_nothing() { panic("grant {number} shows something") }
+  taken
+}
 
-  if sent > 0 { panic("grant {number} shows something") }
-  Clock.monotonic() - start
+// The fastest of a few tries, since a busy machine only ever adds time.
+fn Stakeout.best_time(self, number: Int) -> Duration {
+  List.filled_by(10, _ => @time_fetch(number)).min() else panic("there were tries")
+}
+
+// Sends one fetch at a time, and panics if one grant is over a tenth slower than the other.
+pub fn Stakeout.compare_best_times(self) {
+  (on, beside) = (@best_time(@on_den), @best_time(@beside_den))
+  if max(on, beside) - min(on, beside) > min(on, beside) / 10 {
+    panic("a grant on the den took {on}, and one beside it took {beside}")
+  }
 }
 
 // The mean time of the checks that fit in the start of a fetch, when it does its work.
