@@ -257,14 +257,13 @@ tests: that a herder misses no sighting, and that shrinking a box can't find a d
 
 [src/attacks.tests](src/attacks.tests) attacks the running server with a sighting in every cell, and
 [src/reviews.tests](src/reviews.tests) checks the reasons by counting cells one at a time.
-[test/crowding.stet](test/crowding.stet) times the built server. Run the scripts by `stet test
+[test/fetch_bursts_hide_den.stet](test/fetch_bursts_hide_den.stet) times the built server. Run the scripts by `stet test
 --thorough --scripts`, since a development build may miss their deadlines. The scripts in slow/ need
-the machine to themselves. Run `timing` (seven minutes), `renewals` (three), `neighbors` or
-`timeouts` (one each) like this:
+the machine to themselves. Each says at its top how long it takes. Run one like this:
 
-    stet build && stet build slow/timing.stet -o tmp/timing
+    stet build && stet build slow/long_timing_hides_den.stet -o tmp/script
     (built=$PWD/tmp; cd "$(mktemp -d)" &&
-      PROGRAM=$built/main PORT=8090 URL=http://127.0.0.1:8090 $built/timing 2>log)
+      PROGRAM=$built/main PORT=8090 URL=http://127.0.0.1:8090 $built/script 2>log)
 
 **Not covered:** organizations that pool what they know (enroll them as one), guesses from sightings in different cells or from where cats are likelier to be, and
 the limits under "What the clock tells". Restoring an older backup forgets the grants made since,

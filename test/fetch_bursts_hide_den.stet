@@ -1,4 +1,5 @@
-// Checks that many fetches at once don't give a den away. slow/timing.stet tries harder.
+// Checks that many fetches at once don't give a den away. slow/long_timing_hides_den.stet tries
+// harder.
 import ./harness { on_new_server }
 import ./stakeout { Stakeout }
 
