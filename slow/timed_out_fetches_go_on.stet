@@ -1,5 +1,5 @@
-// Fetches three grants at once, which take too long to judge, and checks that trying again after
-// each 503 is enough. It needs all four cores for most of a minute. README.md says how to run it.
+// Fetches ten grants at once, which take too long to judge, and checks that trying again after each
+// 503 is enough. It needs all four cores for about a minute. README.md says how to run it.
 import tasks
 import /test/harness { on_new_server, side, sighting, today, Survey }
 
@@ -9,8 +9,16 @@ fn main() {
     for grid in reverse 1..=200 { _ = callers.grant_square(0, 0, side, grid) }
     callers.report(100_000, n => sighting(n / 2 % 100 * 20 + [1, 8][n % 2], n / 200 * 4, today()))
 
-    for page in tasks.map([198, 199, 200], number => callers.fetch_in_the_end(number)) {
-      if not page.has_nothing() { panic("some aren't delayed") }
+    // The last six grants are fine enough to delay every record, and so are renewals of the last.
+    for _ in 0..4 { _ = callers.grant_square(0, 0, side, 1) }
+    fetched = tasks.map_index(10, n => callers.fetch_in_the_end(195 + n))
+    if not fetched.all(((page, _)) => page.has_nothing()) { panic("some aren't delayed") }
+
+    timeouts = fetched.sum(((_, count)) => count)
+    if timeouts == 0 {
+      panic("no fetch ran out of time, so this machine needs more of them")
     }
+
+    Console.print("The fetches got {timeouts} replies of 503.")
   })
 }

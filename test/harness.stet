@@ -254,10 +254,11 @@ pub fn Callers.ask(self, route: Route, number: Int, box: Str? = none, from: Str 
   Page { items: items else panic("the reply has the wrong list"), next }
 }
 
-// Tries again after a 503, and fails on any other error.
-pub fn Callers.fetch_in_the_end(self, number: Int, box: Str? = none) -> Page {
-  for _ in 0..4 {
-    return @ask(:fetch, number, box) catch error.Error { status: 503, .. } { continue }
+// Tries again after a 503, and fails on any other error. It also returns how many 503s it got.
+pub fn Callers.fetch_in_the_end(self, number: Int, box: Str? = none) -> (Page, Int) {
+  for timeouts in 0..4 {
+    page = @ask(:fetch, number, box) catch error.Error { status: 503, .. } { continue }
+    return (page, timeouts)
   }
 
   panic("a first fetch took two minutes")
