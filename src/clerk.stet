@@ -72,7 +72,8 @@ inline fn one_at_a_time(key: Str, f: fn() fails error.Error) {
 fn judge_batch(take stored: Frozen<State>, terrain: Terrain, order: Order) {
   // The judge is one that promises.stet is about.
   claim before batches.clear(judge, _) {
-    judge.is_for(stored, organization_of(order.grant))
+    (organization, _) = order.grant
+    judge.is_for(stored, organization)
       and stored.grants.row(order.grant)?.terms == judge.terms
       and identical(judge.terrain, terrain)
   }

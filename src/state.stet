@@ -10,7 +10,7 @@ import ./calendar { Period }
 import ./clearances { Clearances }
 import ./degrees { Point }
 import ./geometry { Area }
-import ./keys { organization_of, DisclosureKey, GrantKey }
+import ./keys { DisclosureKey, GrantKey }
 import ./paging { Wanted }
 import ./survey { Survey, Terrain }
 
@@ -72,8 +72,8 @@ pub fn State.set_survey(edit self, take survey: Survey) { @surveys.put(0, survey
 // All of an organization's grants, with their keys, from the oldest.
 pub fn State.grants_of(self, organization: Str) -> List<(GrantKey, Grant)> {
   claim result.size == @last_number(organization)
-  claim every (key, grant) in result {
-    organization_of(key) == organization and @grants.row(key) == grant
+  claim every ((name, number), grant) in result {
+    name == organization and @grants.row((name, number)) == grant
   }
 
   claim every number: Int {
@@ -87,8 +87,8 @@ pub fn State.grants_of(self, organization: Str) -> List<(GrantKey, Grant)> {
   }
 
   rows = @grants.all().under(organization).to_list()
-  prove every (key, grant) in rows {
-    organization_of(key) == organization and @grants.row(key) == grant
+  prove every ((name, number), grant) in rows {
+    name == organization and @grants.row((name, number)) == grant
   }
 
   prove rows.size == @last_number(organization)
