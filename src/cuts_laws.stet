@@ -128,12 +128,6 @@ proof fn piece_has_them_all(cutter: Cutter, area: Area, axis: Axis, piece: Area)
   claim cutter.cells_before(area, axis, span(piece, axis).0) == 0
   claim cutter.cells_before(area, axis, span(piece, axis).1) == cutter.cells_in(area)
   claim if cutter.cells_in(area) > 0 { span(piece, axis).0 < span(piece, axis).1 }
-
-  (start, end) = span(piece, axis)
-  none_counted(
-    cutter.habitat,
-    cell => cutter.zone.has(cell) and area.has(cell) and along(cell, axis) < start,
-  )
 }
 
 proof fn halves_add_up(cutter: Cutter, area: Area, axis: Axis, line: Position) {
